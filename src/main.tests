@@ -1,0 +1,83 @@
+// These tests run the real main on a simulated network, disk and clock. The date is 2027-03-01.
+import server/scenarios { checkpoint, power_loss, send_sigterm, start, write_bytes }
+
+with scenarios
+
+fn with_server(scenario: fn()) { scenarios.run(main, settings: ["--port", "8090"], scenario) }
+
+// Sends a line on the named connection, which stays open. The reply is empty if there wasn't one.
+fn send_as(clerk: Str, line: Str) -> Text {
+  write_bytes(clerk, "{line}\n", 10s).bytes().utf8_lossy().trim_end()
+}
+
+fn send(line: Str) -> Text { send_as("clerk", line) }
+
+// Returns the first two words of a reply's last line, such as "ERR exists".
+fn status(reply: Str) -> Text {
+  (reply.lines().last() else "").words().list().first_items(2).join(" ")
+}
+
+// Opens ANN on 1 January 2026, with a five-digit meter that shows these figures.
+fn open_ann(figures: Str) {
+  expect send("OPEN ANN 2026-01-01 M1 5 {figures} 3000 1500") == "OK opened ANN"
+}
+
+test "an account is opened once, whatever its case, and survives a power failure" {
+  with_server(() => {
+    open_ann("20000 7000")
+    power_loss()
+    start([])
+    expect status(send_as("next", "open ann 2026-01-01 m2 5 0 0 1 1")) == "ERR exists"
+  })
+}
+
+test "a malformed line is told what's wrong with it" {
+  with_server(() => {
+    for (line, reason) in [
+      ("OPEN ANN", "arguments"),
+      ("OPEN A/B 2026-01-01 M1 5 0 0 1 1", "bad_label"),
+      ("OPEN ANN 2026-01-01 é 5 0 0 1 1", "bad_label"),
+      ("OPEN ANN 2026-02-30 M1 5 0 0 1 1", "bad_date"),
+      ("OPEN ANN 1969-12-31 M1 5 0 0 1 1", "bad_date"),
+      ("OPEN ANN 2027-03-02 M1 5 0 0 1 1", "future"),
+      ("OPEN ANN 2026-01-01 M1 3 0 0 1 1", "bad_digits"),
+      ("OPEN ANN 2026-01-01 M1 9 0 0 1 1", "bad_digits"),
+      ("OPEN ANN 2026-01-01 M1 5 -1 0 1 1", "bad_figure"),
+      ("OPEN ANN 2026-01-01 M1 5 0 12.5 1 1", "bad_figure"),
+      ("OPEN ANN 2026-01-01 M1 5 0 0 1000000000 1", "bad_figure"),
+      ("OPEN ANN 2026-01-01 M1 5 0 99999999999999999999 1 1", "bad_figure"),
+      ("OPEN ANN 2026-01-01 M1 5 0 100000 1 1", "too_many_digits"),
+    ] {
+      expect status(send(line)) == "ERR {reason}"
+    }
+
+    expect send("\n  OPEN  ANN 2027-03-01 M1 5 99999 00000 0 0\r") == "OK opened ANN"
+  })
+}
+
+test "QUIT, an unknown command and a long line each close the connection" {
+  with_server(() => {
+    long_line = "A".repeat(2_000)
+    for (line, last) in [
+      ("QUIT", "OK goodbye"),
+      ("EHLO", "ERR unknown"),
+      (long_line[..], "ERR too_long"),
+    ] {
+      reply = write_bytes(last, "{line}\nHELP\n", 5s)
+      expect status(reply.bytes().utf8_lossy()) == last
+      expect reply.is_closed()
+    }
+
+    expect send("HELP").ends_with("- HELP\n- QUIT\nOK")
+  })
+}
+
+test "a shutdown doesn't wait for an idle clerk" {
+  with_server(() => {
+    open_ann("20000 7000")
+    since = checkpoint()
+    send_sigterm()
+    expect since.exit_codes() == [0]
+    expect checkpoint().at - since.at < 1000
+  })
+}

@@ -1,0 +1,69 @@
+// Parses a clerk's line. Every number and date has its range checked here.
+import time { Date }
+import ./accounts { AccountId, Reading }
+import ./meters { Digits, Figure, Figures, Meter, Serial, Usage }
+import ./refusal { Refusal }
+
+const earliest_year = 1970
+
+pub table Verb | usage: Str {
+  open         | "OPEN account date serial digits day night yearly-day yearly-night"
+  help         | "HELP"
+  quit         | "QUIT"
+}
+
+pub type Request = open(id: AccountId, opening: Reading, yearly: Usage) | help | quit
+
+// The words are in upper case, so that case never matters.
+pub data Line { verb: Verb, arguments: List<Text> }
+
+pub fn split_line(bytes: [u8]) -> Line {
+  text = (bytes.utf8() else fail Refusal.unknown).upper_ascii()
+  words = text.words().list()
+  first = words.first() else fail Refusal.unknown
+  verb = Verb.from_name(first.lower_ascii()) else fail Refusal.unknown
+  Line { verb, arguments: words[1..].map(word => copy word) }
+}
+
+pub fn parse(line: Line, today: Date) -> Request {
+  match (line.verb, line.arguments[..]) {
+    (:open, [id, date, serial, digits, day, night, yearly_day, yearly_night]) => :open(
+      parse_id(id),
+      Reading {
+        date: parse_date(date, today),
+        meter: parse_meter(serial, digits),
+        figures: parse_figures(day, night),
+      },
+      Usage { day: parse_figure(yearly_day), night: parse_figure(yearly_night) },
+    )
+    (:help, []) => :help
+    (:quit, []) => :quit
+    else => fail Refusal.arguments
+  }
+}
+
+fn parse_id(word: Str) -> AccountId { AccountId.of(word) else fail Refusal.bad_label }
+
+fn parse_date(word: Str, today: Date) -> Date {
+  date = Date.parse(word) else fail Refusal.bad_date
+  if date.year < earliest_year { fail Refusal.bad_date }
+  if date > today { fail Refusal.future }
+  date
+}
+
+fn parse_meter(serial: Str, digits: Str) -> Meter {
+  count = digits.parse_digits(10) else fail Refusal.bad_digits
+  Meter {
+    serial: Serial.of(serial) else fail Refusal.bad_label,
+    digits: Digits.of(count) else fail Refusal.bad_digits,
+  }
+}
+
+fn parse_figures(day: Str, night: Str) -> Figures {
+  Figures { day: parse_figure(day), night: parse_figure(night) }
+}
+
+fn parse_figure(word: Str) -> Figure {
+  number = word.parse_digits(10) else fail Refusal.bad_figure
+  Figure.of(number) else fail Refusal.bad_figure
+}

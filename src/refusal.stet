@@ -1,0 +1,13 @@
+// Why a command was refused. The clerk gets "ERR", the case's name and its message.
+pub table Refusal | message: Str {
+  unknown         | "That isn't a command. Connect again, and send HELP for a list."
+  arguments       | "That's the wrong number of arguments. HELP lists them."
+  bad_label       | "An account or a serial is 1 to 32 letters, digits or hyphens."
+  bad_date        | "A date is written YYYY-MM-DD, from 1970 on."
+  bad_digits      | "A dial has 4 to 8 digits."
+  bad_figure      | "A figure is a whole number of up to 9 digits."
+  future          | "That date hasn't come yet."
+  too_many_digits | "The meter's dials can't show those figures."
+  exists          | "That account is already open."
+  full            | "There's no room for more."
+}
