@@ -1,0 +1,110 @@
+// How a household's use is spread over the year, and so over the months between two dates.
+import time { Date }
+import ./meters { Kwh, Usage }
+
+// Some days of one month, from the start of `from` to the start of `until`.
+pub data Span { from: Date, until: Date }
+
+// The part of some usage that falls in one span.
+pub data Share { span: Span, usage: Usage }
+
+// How much is likely to be used in some days, compared with others.
+type Weight = Int where 1 <= it
+pub data Weights { day: Weight, night: Weight }
+
+// An average day weighs about 100. Night use swings further, since much of it is heating.
+table one_day_in(month: time.Month) -> Weights {
+  1    => Weights { day: 125, night: 160 }
+  2    => Weights { day: 120, night: 150 }
+  3    => Weights { day: 108, night: 125 }
+  4    => Weights { day: 95, night: 95 }
+  5    => Weights { day: 86, night: 70 }
+  6    => Weights { day: 80, night: 55 }
+  7    => Weights { day: 79, night: 50 }
+  8    => Weights { day: 80, night: 50 }
+  9    => Weights { day: 87, night: 65 }
+  10   => Weights { day: 100, night: 95 }
+  11   => Weights { day: 115, night: 130 }
+  else => Weights { day: 127, night: 158 }
+}
+
+// Two readings on the same date have an empty span between them, which weighs as one day.
+pub fn Span.weights(self) -> Weights {
+  days = max(time.days_between(@from, @until), 1)
+  daily = one_day_in(@from.month)
+  Weights { day: days * daily.day, night: days * daily.night }
+}
+
+// Cuts the time between two dates wherever a month begins.
+pub fn spans(from: Date, until: Date) -> List<Span> {
+  require from <= until
+
+  // The spans run from one date to the other, with no gap and no overlap.
+  claim result.size >= 1 and result[0].from == from and result[result.size - 1].until == until
+  claim every i in 1..result.size { result[i].from == result[i - 1].until }
+
+  var found = List<Span>(), start = from
+  while start.with_day(1).plus_months(1) is some(next_month) and next_month < until {
+    invariant if found.is_empty() {
+      start == from
+    } else {
+      found[0].from == from and found[found.size - 1].until == start
+    }
+
+    invariant every i in 1..found.size { found[i].from == found[i - 1].until }
+
+    found.push(Span { from: start, until: next_month })
+    start = next_month
+  }
+
+  found.push(Span { from: start, until })
+  found
+}
+
+// Shares out what was used between two dates among their months, by the season.
+pub fn spread(usage: Usage, from: Date, until: Date) -> List<Share> {
+  require from <= until
+
+  claim result.sum(share => share.usage.day) == usage.day
+  claim result.sum(share => share.usage.night) == usage.night
+  claim every share in result {
+    0 <= share.usage.day <= usage.day and 0 <= share.usage.night <= usage.night
+  }
+
+  claim result.map(share => share.span) == spans(from, until)
+
+  months = spans(from, until)
+  day = split(usage.day, months.map(span => span.weights().day))
+  night = split(usage.night, months.map(span => span.weights().night))
+  List.filled_by(months.size, i => Share {
+    span: months[i],
+    usage: Usage { day: day[i], night: night[i] },
+  })
+}
+
+// Splits a total into whole parts in proportion to the weights. What one part loses by rounding
+// is carried to the next.
+fn split(total: Kwh, weights: [Weight]) -> List<Kwh> {
+  require not weights.is_empty()
+
+  claim result.size == weights.size and result.sum() == total
+
+  // Each part is less than 1 kWh away from its exact share.
+  claim every i, part in result {
+    (part * weights.sum() - total * weights[i]).abs() < weights.sum()
+  }
+
+  whole = weights.sum()
+  var parts = List<Kwh>(), carried = 0
+  for at, weight in weights {
+    invariant parts.size == at and 0 <= carried < whole
+    invariant parts.sum() * whole + carried == total * weights[..at].sum()
+    invariant every i, part in parts { (part * whole - total * weights[i]).abs() < whole }
+
+    owed = carried + total * weight
+    parts.push(owed / whole)
+    carried = owed % whole
+  }
+
+  parts
+}
