@@ -1,22 +1,73 @@
-// One household's history. Other modules can't write its fields.
+// One household's history. Other modules can't write its fields, so the claims here hold for every
+// account, whichever command changed it.
 import time { Date }
 import server/store
-import ./meters { Figures, Meter, Usage }
+import ./meters { Figures, Reading, Usage }
 import ./refusal { Refusal }
+import ./seasons { Share }
+
+const max_entries = 2_000  // That's a reading each week for 38 years.
 
 pub type AccountId = Text where meters.is_label(it)
 
-// What a meter showed at the start of a day.
-pub data Reading { date: Date, meter: Meter, figures: Figures }
+pub type Event =
+  | fitted                  // The meter begins to count for this account.
+  | read(entered: Figures)  // These are the figures as they were given, before any correction.
+
+// An actual reading, and what was used since the one before it.
+pub type Entry {
+  pub readonly event: Event,
+  pub readonly reading: Reading,
+  pub readonly usage: Usage = Usage { day: 0, night: 0 },
+  pub readonly shares: List<Share> = [],
+}
+  // **Months add up** to exactly what was used.
+  claim @shares.sum(share => share.usage.day) == @usage.day
+  claim @shares.sum(share => share.usage.night) == @usage.night
 
 pub type Account {
   pub readonly declared_yearly: Usage,  // What the household was expected to use when it joined.
-  pub readonly opening: Reading,
+  pub readonly entries: List<Entry>,
 }
+  claim @entries.size >= 1
+  claim every i in 1..@entries.size { follows(@entries[i - 1].reading, @entries[i]) }
 
+pub Entry is store.Row
 pub Account is store.Row
 
+// What was used is what one meter counted between two readings.
+fn follows(last: Reading, entry: Entry) -> Bool {
+  last.date <= entry.reading.date
+    and entry.reading.meter == last.meter
+    and entry.usage == last.usage_until(entry.reading.figures)
+}
+
 pub fn Account.open(opening: Reading, declared_yearly: Usage) -> Account {
-  if not opening.meter.can_show(opening.figures) { fail Refusal.too_many_digits }
-  Account { declared_yearly, opening }
+  Account { declared_yearly, entries: [Entry { event: :fitted, reading: opening }] }
+}
+
+pub fn Account.latest(self) -> Reading { @entries[@entries.size - 1].reading }
+
+pub fn Account.record_reading(edit self, date: Date, entered: Figures, figures: Figures) {
+  // The reading is stored as it's given, and nothing earlier changes.
+  claim if succeeds {
+    @entries[..@entries.size - 1] == old @entries
+      and @latest().date == date
+      and @latest().figures == figures
+  }
+
+  claim if fails { identical(self, old self) }
+
+  last = @latest()
+  if date < last.date { fail Refusal.too_early }
+  if not last.meter.can_show(figures) { fail Refusal.too_many_digits }
+  if @entries.size >= max_entries { fail Refusal.full }
+
+  usage = last.usage_until(figures)
+  @entries.push(Entry {
+    event: :read(entered),
+    reading: Reading { date, meter: last.meter, figures },
+    usage,
+    shares: seasons.spread(usage, last.date, date),
+  })
 }

@@ -1,18 +1,60 @@
 // Carries out a clerk's requests. A write is answered only once it's on disk.
 import server/rules
-import ./accounts { Account }
+import ./accounts { Account, AccountId }
+import ./inquiries { Inquiry, Report }
+import ./meters { Reading, Usage }
 import ./protocol { Request }
+import ./refusal { Refusal }
 import ./replies
 import ./state { database }
 
-pub fn respond(request: Request) -> Text {
+// Each connection has its own.
+pub type Desk { inquiry: Inquiry? = none }
+
+pub fn Desk.new() -> Desk { Desk {} }
+
+pub fn Desk.drop_inquiry(edit self) { @inquiry = none }
+
+pub fn Desk.respond(edit self, request: Request) -> Text {
   match request {
-    :open(id, opening, yearly) => {
-      account = Account.open(opening, yearly)
-      database.change(rules.no_caller(), (state, _) => state.add_account(id, account))
-      "OK opened {id}"
-    }
+    :open(id, opening, yearly) => open_account(id, opening, yearly)
+    :report(report) => @begin_inquiry(report)
+    :confirm => @confirm()
+    :cancel => @cancel()
     :help => replies.help()
     :quit => "OK goodbye"
   }
+}
+
+fn open_account(id: AccountId, opening: Reading, yearly: Usage) -> Text {
+  account = Account.open(opening, yearly)
+  database.change(rules.no_caller(), (state, _) => state.add_account(id, account))
+  "OK opened {id}"
+}
+
+fn Desk.begin_inquiry(edit self, report: Report) -> Text {
+  inquiry = Inquiry.begin(report, database.state().account(report.id))
+  @inquiry = inquiry
+  replies.proposal(inquiry)
+}
+
+// The inquiry stays open if the save fails, so that the clerk can confirm again.
+fn Desk.confirm(edit self) -> Text {
+  inquiry = @inquiry else fail Refusal.no_proposal
+  report = inquiry.report
+  entry = database.change(rules.no_caller(), (state, _) => {
+    edit account = state.account_to_edit(report.id)
+    if not inquiry.is_current(account) { fail Refusal.stale }
+    account.record_reading(report.date, report.entered, report.entered)
+    account.entries[account.entries.size - 1]
+  })
+
+  reply = replies.stored(report.id, entry)
+  @drop_inquiry()
+  reply
+}
+
+fn Desk.cancel(edit self) -> Text {
+  @drop_inquiry()
+  "OK canceled"
 }

@@ -1,4 +1,5 @@
 // These tests run the real main on a simulated network, disk and clock. The date is 2027-03-01.
+import tasks
 import server/scenarios { checkpoint, power_loss, send_sigterm, start, write_bytes }
 
 with scenarios
@@ -79,5 +80,62 @@ test "a shutdown doesn't wait for an idle clerk" {
     send_sigterm()
     expect since.exit_codes() == [0]
     expect checkpoint().at - since.at < 1000
+  })
+}
+
+// ## Confirming a reading
+
+test "a confirmed reading is shared among the months since the last one" {
+  with_server(() => {
+    open_ann("20000 7000")
+    expect send("READ ANN 2026-03-01 20700 7450") == """
+      - used day 700 night 450 since 2026-01-01
+      PROPOSE ANN 2026-03-01 day 20700 night 07450
+      """
+    expect send("CONFIRM") == """
+      - 2026-01 day 374 night 243
+      - 2026-02 day 326 night 207
+      OK stored ANN 2026-03-01 used day 700 night 450
+      """
+    expect status(send("CONFIRM")) == "ERR no_proposal"
+    expect status(send("READ ANN 2026-03-01 20700 7450")) == "ERR too_early"
+    expect status(send("READ ANN 2026-02-01 20300 7200")) == "ERR too_early"
+  })
+}
+
+test "a proposal is dropped by CANCEL, and by another reading even if that's refused" {
+  with_server(() => {
+    open_ann("20000 7000")
+    for (line, reply) in [
+      ("CANCEL", "OK canceled"),
+      ("READ BOB 2026-03-01 1 1", "ERR missing"),
+      ("READ ANN 2026-03-01 20700", "ERR arguments"),
+      ("READ ANN 2026-03-01 20700 123456789", "ERR too_many_digits"),
+    ] {
+      expect status(send("READ ANN 2026-03-01 20700 7450")).starts_with("PROPOSE")
+      expect status(send(line)) == reply
+      expect status(send("CONFIRM")) == "ERR no_proposal"
+    }
+  })
+}
+
+test "one clerk can't confirm another's proposal" {
+  with_server(() => {
+    open_ann("20000 7000")
+    expect status(send("READ ANN 2026-03-01 20700 7450")).starts_with("PROPOSE")
+    expect status(send_as("other", "CONFIRM")) == "ERR no_proposal"
+  })
+}
+
+test "when three clerks confirm readings of one meter at once, only one is stored" {
+  with_server(() => {
+    open_ann("20000 7000")
+    for i in 0..3 {
+      _ = send_as("clerk-{i}", "READ ANN 2026-03-0{i + 1} 20700 7450")
+    }
+
+    outcomes =
+      simulate(only: [], () => tasks.map_index(3, i => status(send_as("clerk-{i}", "CONFIRM"))))
+    expect outcomes.sorted() == ["ERR stale", "ERR stale", "OK stored"]
   })
 }

@@ -1,4 +1,5 @@
 // A meter with a day register and a night register, each a dial that counts whole kWh.
+import time { Date }
 
 pub type Serial = Text where is_label(it)
 pub type Digits = Int where 4 <= it <= 8
@@ -10,6 +11,9 @@ pub type Kwh = Int where 0 <= it
 pub data Figures { day: Figure, night: Figure }
 pub data Usage { day: Kwh, night: Kwh }
 pub data Meter { serial: Serial, digits: Digits }
+
+// What a meter showed at the start of a day.
+pub data Reading { date: Date, meter: Meter, figures: Figures } where meter.can_show(figures)
 
 // Returns whether a text can name a meter or an account.
 pub fn is_label(text: Str) -> Bool {
@@ -27,4 +31,25 @@ pub table full_turn(digits: Digits) -> Figure {
 
 pub fn Meter.can_show(self, figures: Figures) -> Bool {
   figures.day < full_turn(@digits) and figures.night < full_turn(@digits)
+}
+
+// Returns what the meter counts between this reading and the next time that it shows `later`.
+pub fn Reading.usage_until(self, later: Figures) -> Usage {
+  require @meter.can_show(later)
+
+  // Counting that much takes each dial to its later figure, in less than a whole turn.
+  spec turn = full_turn(@meter.digits)
+  claim (@figures.day + result.day) % turn == later.day and result.day < turn
+  claim (@figures.night + result.night) % turn == later.night and result.night < turn
+
+  Usage {
+    day: advance(@meter.digits, @figures.day, later.day),
+    night: advance(@meter.digits, @figures.night, later.night),
+  }
+}
+
+fn advance(digits: Digits, from: Figure, to: Figure) -> Kwh {
+  require from < full_turn(digits)
+
+  if to >= from { to - from } else { full_turn(digits) - from + to }
 }

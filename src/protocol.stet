@@ -1,18 +1,28 @@
 // Parses a clerk's line. Every number and date has its range checked here.
 import time { Date }
-import ./accounts { AccountId, Reading }
-import ./meters { Digits, Figure, Figures, Meter, Serial, Usage }
+import ./accounts { AccountId }
+import ./inquiries { Report }
+import ./meters { Digits, Figure, Figures, Meter, Reading, Serial, Usage }
 import ./refusal { Refusal }
 
 const earliest_year = 1970
 
 pub table Verb | usage: Str {
   open         | "OPEN account date serial digits day night yearly-day yearly-night"
+  read         | "READ account date day night"
+  confirm      | "CONFIRM"
+  cancel       | "CANCEL"
   help         | "HELP"
   quit         | "QUIT"
 }
 
-pub type Request = open(id: AccountId, opening: Reading, yearly: Usage) | help | quit
+pub type Request =
+  | open(id: AccountId, opening: Reading, yearly: Usage)
+  | report(Report)
+  | confirm
+  | cancel
+  | help
+  | quit
 
 // The words are in upper case, so that case never matters.
 pub data Line { verb: Verb, arguments: List<Text> }
@@ -29,17 +39,25 @@ pub fn parse(line: Line, today: Date) -> Request {
   match (line.verb, line.arguments[..]) {
     (:open, [id, date, serial, digits, day, night, yearly_day, yearly_night]) => :open(
       parse_id(id),
-      Reading {
-        date: parse_date(date, today),
-        meter: parse_meter(serial, digits),
-        figures: parse_figures(day, night),
-      },
+      fitting(parse_date(date, today), parse_meter(serial, digits), parse_figures(day, night)),
       Usage { day: parse_figure(yearly_day), night: parse_figure(yearly_night) },
     )
+    (:read, [id, date, day, night]) => :report(Report {
+      id: parse_id(id),
+      date: parse_date(date, today),
+      entered: parse_figures(day, night),
+    })
+    (:confirm, []) => :confirm
+    (:cancel, []) => :cancel
     (:help, []) => :help
     (:quit, []) => :quit
     else => fail Refusal.arguments
   }
+}
+
+fn fitting(date: Date, meter: Meter, figures: Figures) -> Reading {
+  if not meter.can_show(figures) { fail Refusal.too_many_digits }
+  Reading { date, meter, figures }
 }
 
 fn parse_id(word: Str) -> AccountId { AccountId.of(word) else fail Refusal.bad_label }

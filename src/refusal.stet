@@ -9,5 +9,9 @@ pub table Refusal | message: Str {
   future          | "That date hasn't come yet."
   too_many_digits | "The meter's dials can't show those figures."
   exists          | "That account is already open."
+  missing         | "There's no such account."
+  too_early       | "The account already has a reading that's as recent as that."
+  no_proposal     | "There's no proposal to confirm."
+  stale           | "The account has had a reading stored since. Enter this one again."
   full            | "There's no room for more."
 }

@@ -1,7 +1,11 @@
 // The words that a clerk sees. A reply is any number of lines that begin with "- ", and then one
 // that begins with its status.
+import ./accounts { AccountId, Entry }
+import ./inquiries { Inquiry }
+import ./meters { Figures, Meter, Usage }
 import ./protocol { Verb }
 import ./refusal { Refusal }
+import ./seasons { Share }
 
 fn listing(details: [Text], status: Str) -> Text {
   details.map(detail => "- {detail}\n").join("") + status
@@ -10,3 +14,27 @@ fn listing(details: [Text], status: Str) -> Text {
 pub fn refused(reason: Refusal) -> Text { "ERR {reason.name} {reason.message}" }
 
 pub fn help() -> Text { listing(Verb.all.map(verb => copy verb.usage), "OK") }
+
+fn usage_text(usage: Usage) -> Text { "day {usage.day} night {usage.night}" }
+
+// Leading zeros are kept, so that a clerk can read out what the dials show.
+fn dials_text(meter: Meter, figures: Figures) -> Text {
+  "day {figures.day.zero_pad(meter.digits)} night {figures.night.zero_pad(meter.digits)}"
+}
+
+fn share_text(share: Share) -> Text { "{share.span.from.year_month()} {usage_text(share.usage)}" }
+
+pub fn proposal(inquiry: Inquiry) -> Text {
+  report = inquiry.report
+  listing(
+    ["used {usage_text(inquiry.last.usage_until(report.entered))} since {inquiry.last.date}"],
+    "PROPOSE {report.id} {report.date} {dials_text(inquiry.last.meter, report.entered)}",
+  )
+}
+
+pub fn stored(id: AccountId, entry: Entry) -> Text {
+  listing(
+    entry.shares.map(share => share_text(share)),
+    "OK stored {id} {entry.reading.date} used {usage_text(entry.usage)}",
+  )
+}

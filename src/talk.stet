@@ -3,7 +3,7 @@ import error
 import net
 import time
 import server/listener
-import ./desk
+import ./desk { Desk }
 import ./protocol
 import ./refusal { Refusal }
 import ./replies
@@ -21,12 +21,13 @@ pub const options: listener.Options = listener.Options {
 data Reply { text: Text, is_last: Bool }
 
 pub fn handle_connection(edit connection: listener.Connection) {
+  var clerk = Desk.new()
   loop {
     connection.mark_idle()  // A shutdown doesn't wait for a connection that is between requests.
     line = connection.read_line(max_line_size)
     if line.trim().is_empty() { continue }
 
-    reply = respond(line) catch e {
+    reply = respond(edit clerk, line) catch e {
       match e {
         // After an unknown command, the client may be speaking another protocol.
         Refusal(reason) => Reply { text: replies.refused(reason), is_last: reason is :unknown }
@@ -39,10 +40,15 @@ pub fn handle_connection(edit connection: listener.Connection) {
   }
 }
 
-fn respond(bytes: [u8]) -> Reply {
+fn respond(edit clerk: Desk, bytes: [u8]) -> Reply {
   line = protocol.split_line(bytes)
+
+  // This comes before parsing, so that a CONFIRM after a refused reading can't store an earlier
+  // one.
+  if line.verb is :read { clerk.drop_inquiry() }
+
   request = protocol.parse(line, time.date(Clock.now() + furthest_zone_ahead))
-  Reply { text: desk.respond(request), is_last: request is :quit }
+  Reply { text: clerk.respond(request), is_last: request is :quit }
 }
 
 fn report_failed_save(failure: error.Error) -> Reply {
