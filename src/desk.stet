@@ -21,6 +21,8 @@ pub fn Desk.respond(edit self, request: Request) -> Text {
     :report(report) => @begin_inquiry(report)
     :confirm => @confirm()
     :cancel => @cancel()
+    :history(id) => replies.history(database.state().account(id))
+    :months(id) => replies.months(database.state().account(id))
     :help => replies.help()
     :quit => "OK goodbye"
   }

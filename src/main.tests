@@ -139,3 +139,39 @@ test "when three clerks confirm readings of one meter at once, only one is store
     expect outcomes.sorted() == ["ERR stale", "ERR stale", "OK stored"]
   })
 }
+
+// ## Looking back
+
+// Sends a reading that raises no question, and confirms it.
+fn store(line: Str) {
+  expect status(send(line)).starts_with("PROPOSE")
+  expect status(send("CONFIRM")) == "OK stored"
+}
+
+test "a month with a reading in the middle has a share from each side of it" {
+  with_server(() => {
+    open_ann("20000 7000")
+    expect send("MONTHS ANN") == "OK total day 0 night 0"
+
+    store("READ ANN 2026-02-11 20500 7300")
+    store("READ ANN 2026-03-11 20800 7480")
+    expect send("HISTORY ANN") == """
+      - 2026-01-01 fitted M1 day 20000 night 07000
+      - 2026-02-11 read M1 day 20500 night 07300
+      -   2026-01 day 381 night 230
+      -   2026-02 day 119 night 70
+      - 2026-03-11 read M1 day 20800 night 07480
+      -   2026-02 day 200 night 123
+      -   2026-03 day 100 night 57
+      OK
+      """
+    expect send("MONTHS ANN") == """
+      - 2026-01 day 381 night 230 actual
+      - 2026-02 day 319 night 193 actual
+      - 2026-03 day 100 night 57 partial
+      OK total day 800 night 480
+      """
+    expect status(send("MONTHS BOB")) == "ERR missing"
+    expect status(send("HISTORY BOB")) == "ERR missing"
+  })
+}

@@ -15,6 +15,10 @@ pub data Meter { serial: Serial, digits: Digits }
 // What a meter showed at the start of a day.
 pub data Reading { date: Date, meter: Meter, figures: Figures } where meter.can_show(figures)
 
+pub fn Usage.plus(self, more: Usage) -> Usage {
+  Usage { day: @day + more.day, night: @night + more.night }
+}
+
 // Returns whether a text can name a meter or an account.
 pub fn is_label(text: Str) -> Bool {
   1 <= text.size <= 32 and text.bytes.all(c => c is 'A'..='Z' | '0'..='9' | '-')

@@ -12,6 +12,8 @@ pub table Verb | usage: Str {
   read         | "READ account date day night"
   confirm      | "CONFIRM"
   cancel       | "CANCEL"
+  history      | "HISTORY account"
+  months       | "MONTHS account"
   help         | "HELP"
   quit         | "QUIT"
 }
@@ -21,6 +23,8 @@ pub type Request =
   | report(Report)
   | confirm
   | cancel
+  | history(AccountId)
+  | months(AccountId)
   | help
   | quit
 
@@ -49,6 +53,8 @@ pub fn parse(line: Line, today: Date) -> Request {
     })
     (:confirm, []) => :confirm
     (:cancel, []) => :cancel
+    (:history, [id]) => :history(parse_id(id))
+    (:months, [id]) => :months(parse_id(id))
     (:help, []) => :help
     (:quit, []) => :quit
     else => fail Refusal.arguments

@@ -1,11 +1,12 @@
 // The words that a clerk sees. A reply is any number of lines that begin with "- ", and then one
 // that begins with its status.
-import ./accounts { AccountId, Entry }
+import ./accounts { Account, AccountId, Entry }
 import ./inquiries { Inquiry }
-import ./meters { Figures, Meter, Usage }
+import ./meters { Figures, Meter, Reading, Usage }
 import ./protocol { Verb }
 import ./refusal { Refusal }
 import ./seasons { Share }
+import ./statements
 
 fn listing(details: [Text], status: Str) -> Text {
   details.map(detail => "- {detail}\n").join("") + status
@@ -37,4 +38,39 @@ pub fn stored(id: AccountId, entry: Entry) -> Text {
     entry.shares.map(share => share_text(share)),
     "OK stored {id} {entry.reading.date} used {usage_text(entry.usage)}",
   )
+}
+
+pub fn history(account: Account) -> Text {
+  var details = List<Text>()
+  for entry in account.entries {
+    details.push(entry_text(entry))
+    for share in entry.shares { details.push("  {share_text(share)}") }
+  }
+
+  listing(details, "OK")
+}
+
+fn entry_text(entry: Entry) -> Text {
+  Reading { date, meter, figures } = entry.reading
+  shown = "{meter.serial} {dials_text(meter, figures)}"
+  match entry.event {
+    :fitted => "{date} fitted {shown}"
+    :read(_) => "{date} read {shown}"
+  }
+}
+
+pub fn months(account: Account) -> Text {
+  latest = account.latest().date
+  totals = statements.actual_months(account)
+  details = totals.map(total => {
+    basis = if total.month < latest.year_month() { "actual" } else { "partial" }
+    "{total.month} {usage_text(total.usage)} {basis}"
+  })
+
+  sum = Usage {
+    day: totals.sum(total => total.usage.day),
+    night: totals.sum(total => total.usage.night),
+  }
+
+  listing(details, "OK total {usage_text(sum)}")
 }
