@@ -20,6 +20,7 @@ pub type Entry {
   pub readonly reading: Reading,
   pub readonly usage: Usage = Usage { day: 0, night: 0 },
   pub readonly shares: List<Share> = [],
+  pub readonly replaced: List<Share> = [],  // The estimates that these shares revised.
 }
   // **Months add up** to exactly what was used.
   claim @shares.sum(share => share.usage.day) == @usage.day
@@ -28,9 +29,15 @@ pub type Entry {
 pub type Account {
   pub readonly declared_yearly: Usage,  // What the household was expected to use when it joined.
   pub readonly entries: List<Entry>,
+  pub readonly estimates: List<Share> = [],
 }
   claim @entries.size >= 1
   claim every i in 1..@entries.size { follows(@entries[i - 1].reading, @entries[i]) }
+
+  // No day is both read and estimated.
+  claim every estimate in @estimates {
+    estimate.span.from >= @entries[@entries.size - 1].reading.date
+  }
 
 pub Entry is store.Row
 pub Account is store.Row
@@ -64,10 +71,45 @@ pub fn Account.record_reading(edit self, date: Date, entered: Figures, figures: 
   if @entries.size >= max_entries { fail Refusal.full }
 
   usage = last.usage_until(figures)
+  (replaced, remaining) = divide_estimates(@estimates, date)
+  @estimates = remaining
   @entries.push(Entry {
     event: :read(entered),
     reading: Reading { date, meter: last.meter, figures },
     usage,
     shares: seasons.spread(usage, last.date, date),
+    replaced,
   })
+}
+
+// Returns the estimates for the days before a date, and those for the rest.
+fn divide_estimates(estimates: [Share], date: Date) -> (List<Share>, List<Share>) {
+  claim every estimate in result.1 { estimate.span.from >= date }
+
+  var earlier = List<Share>(), later = List<Share>()
+  for estimate in estimates {
+    if estimate.span.from >= date {
+      later.push(estimate)
+    } else if estimate.span.until <= date {
+      earlier.push(estimate)
+    } else {
+      (before, rest) = estimate.cut_at(date)
+      earlier.push(before)
+      later.push(rest)
+    }
+  }
+
+  (earlier, later)
+}
+
+// Estimates the days before `until` that are neither read nor estimated, and returns their months.
+pub fn Account.estimate_until(edit self, until: Date, yearly: Usage) -> List<Share> {
+  claim @entries == old @entries
+
+  from = @estimates.last()?.span.until else @latest().date
+  if until <= from { fail Refusal.covered }
+
+  added = seasons.spread(seasons.part_of_year(yearly, from, until), from, until)
+  @estimates.extend(added)
+  added
 }

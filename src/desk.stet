@@ -1,6 +1,8 @@
 // Carries out a clerk's requests. A write is answered only once it's on disk.
+import time { Date }
 import server/rules
 import ./accounts { Account, AccountId }
+import ./forecasts
 import ./inquiries { Inquiry, Report }
 import ./meters { Reading, Usage }
 import ./protocol { Request }
@@ -18,6 +20,7 @@ pub fn Desk.drop_inquiry(edit self) { @inquiry = none }
 pub fn Desk.respond(edit self, request: Request) -> Text {
   match request {
     :open(id, opening, yearly) => open_account(id, opening, yearly)
+    :estimate(id, until) => estimate(id, until)
     :report(report) => @begin_inquiry(report)
     :confirm => @confirm()
     :cancel => @cancel()
@@ -32,6 +35,16 @@ fn open_account(id: AccountId, opening: Reading, yearly: Usage) -> Text {
   account = Account.open(opening, yearly)
   database.change(rules.no_caller(), (state, _) => state.add_account(id, account))
   "OK opened {id}"
+}
+
+fn estimate(id: AccountId, until: Date) -> Text {
+  added = database.change(rules.no_caller(), (state, _) => {
+    edit account = state.account_to_edit(id)
+    yearly = forecasts.yearly_usage(account)
+    account.estimate_until(until, yearly)
+  })
+
+  replies.estimated(id, added)
 }
 
 fn Desk.begin_inquiry(edit self, report: Report) -> Text {

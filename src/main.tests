@@ -151,7 +151,7 @@ fn store(line: Str) {
 test "a month with a reading in the middle has a share from each side of it" {
   with_server(() => {
     open_ann("20000 7000")
-    expect send("MONTHS ANN") == "OK total day 0 night 0"
+    expect send("MONTHS ANN") == "OK actual day 0 night 0 estimated day 0 night 0"
 
     store("READ ANN 2026-02-11 20500 7300")
     store("READ ANN 2026-03-11 20800 7480")
@@ -169,9 +169,63 @@ test "a month with a reading in the middle has a share from each side of it" {
       - 2026-01 day 381 night 230 actual
       - 2026-02 day 319 night 193 actual
       - 2026-03 day 100 night 57 partial
-      OK total day 800 night 480
+      OK actual day 800 night 480 estimated day 0 night 0
       """
     expect status(send("MONTHS BOB")) == "ERR missing"
     expect status(send("HISTORY BOB")) == "ERR missing"
+  })
+}
+
+// ## Estimates
+
+test "a reading revises the months that were only estimated" {
+  with_server(() => {
+    open_ann("20000 7000")
+    expect send("ESTIMATE ANN 2026-02") == """
+      - 2026-01 day 318 night 203
+      - 2026-02 day 276 night 173
+      OK estimated ANN
+      """
+    expect send("ESTIMATE ANN 2026-03") == "- 2026-03 day 274 night 159\nOK estimated ANN"
+
+    // Less was used than January and February's estimates alone, yet March doesn't go negative.
+    _ = send("READ ANN 2026-04-01 20580 7370")
+    expect send("CONFIRM") == """
+      - 2026-01 day 212 night 140 was day 318 night 203
+      - 2026-02 day 184 night 120 was day 276 night 173
+      - 2026-03 day 184 night 110 was day 274 night 159
+      OK stored ANN 2026-04-01 used day 580 night 370
+      """
+    expect send("MONTHS ANN").ends_with("OK actual day 580 night 370 estimated day 0 night 0")
+  })
+}
+
+test "a reading that's reported late leaves the estimates for the days after it" {
+  with_server(() => {
+    open_ann("20000 7000")
+    _ = send("ESTIMATE ANN 2026-03")
+    store("READ ANN 2026-02-08 20400 7250")
+    expect send("HISTORY ANN").ends_with("2026-02 day 72 night 44 was day 69 night 43\nOK")
+    expect send("MONTHS ANN") == """
+      - 2026-01 day 328 night 206 actual
+      - 2026-02 day 72 night 44 partial
+      - 2026-02 day 207 night 129 estimated
+      - 2026-03 day 275 night 160 estimated
+      OK actual day 400 night 250 estimated day 482 night 289
+      """
+  })
+}
+
+test "a month is estimated only once, and only when it has begun" {
+  with_server(() => {
+    open_ann("20000 7000")
+    expect status(send("ESTIMATE ANN 2025-12")) == "ERR covered"
+    expect status(send("ESTIMATE ANN 2027-04")) == "ERR future"
+    expect status(send("ESTIMATE ANN 2026-13")) == "ERR bad_month"
+    outcomes = simulate(only: [], () => {
+      tasks.map_index(2, i => status(send_as("clerk-{i}", "ESTIMATE ANN 2027-03")))
+    })
+
+    expect outcomes.sorted() == ["ERR covered", "OK estimated"]
   })
 }

@@ -19,6 +19,10 @@ pub fn Usage.plus(self, more: Usage) -> Usage {
   Usage { day: @day + more.day, night: @night + more.night }
 }
 
+pub fn total(usages: [Usage]) -> Usage {
+  Usage { day: usages.sum(usage => usage.day), night: usages.sum(usage => usage.night) }
+}
+
 // Returns whether a text can name a meter or an account.
 pub fn is_label(text: Str) -> Bool {
   1 <= text.size <= 32 and text.bytes.all(c => c is 'A'..='Z' | '0'..='9' | '-')

@@ -9,6 +9,7 @@ const earliest_year = 1970
 
 pub table Verb | usage: Str {
   open         | "OPEN account date serial digits day night yearly-day yearly-night"
+  estimate     | "ESTIMATE account month"
   read         | "READ account date day night"
   confirm      | "CONFIRM"
   cancel       | "CANCEL"
@@ -20,6 +21,7 @@ pub table Verb | usage: Str {
 
 pub type Request =
   | open(id: AccountId, opening: Reading, yearly: Usage)
+  | estimate(id: AccountId, until: Date)
   | report(Report)
   | confirm
   | cancel
@@ -46,6 +48,7 @@ pub fn parse(line: Line, today: Date) -> Request {
       fitting(parse_date(date, today), parse_meter(serial, digits), parse_figures(day, night)),
       Usage { day: parse_figure(yearly_day), night: parse_figure(yearly_night) },
     )
+    (:estimate, [id, month]) => :estimate(parse_id(id), parse_end_of_month(month, today))
     (:read, [id, date, day, night]) => :report(Report {
       id: parse_id(id),
       date: parse_date(date, today),
@@ -73,6 +76,13 @@ fn parse_date(word: Str, today: Date) -> Date {
   if date.year < earliest_year { fail Refusal.bad_date }
   if date > today { fail Refusal.future }
   date
+}
+
+// Returns the first day of the following month.
+fn parse_end_of_month(word: Str, today: Date) -> Date {
+  first_day = (time.YearMonth.parse(word) else fail Refusal.bad_month).first_day()
+  if first_day > today { fail Refusal.future }
+  first_day.plus_months(1) else panic("today is before the calendar's last month")
 }
 
 fn parse_meter(serial: Str, digits: Str) -> Meter {

@@ -4,6 +4,7 @@ pub table Refusal | message: Str {
   arguments       | "That's the wrong number of arguments. HELP lists them."
   bad_label       | "An account or a serial is 1 to 32 letters, digits or hyphens."
   bad_date        | "A date is written YYYY-MM-DD, from 1970 on."
+  bad_month       | "A month is written YYYY-MM."
   bad_digits      | "A dial has 4 to 8 digits."
   bad_figure      | "A figure is a whole number of up to 9 digits."
   future          | "That date hasn't come yet."
@@ -11,6 +12,7 @@ pub table Refusal | message: Str {
   exists          | "That account is already open."
   missing         | "There's no such account."
   too_early       | "The account already has a reading that's as recent as that."
+  covered         | "That month has already been read or estimated."
   no_proposal     | "There's no proposal to confirm."
   stale           | "The account has had a reading stored since. Enter this one again."
   full            | "There's no room for more."

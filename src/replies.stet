@@ -25,6 +25,19 @@ fn dials_text(meter: Meter, figures: Figures) -> Text {
 
 fn share_text(share: Share) -> Text { "{share.span.from.year_month()} {usage_text(share.usage)}" }
 
+// Lists a reading's months, each with any estimate that it revised.
+fn revised_months(entry: Entry) -> List<Text> {
+  entry.shares.map(share => {
+    estimate = entry.replaced.first_where(estimate => estimate.span.from == share.span.from)
+      else return share_text(share)
+    "{share_text(share)} was {usage_text(estimate.usage)}"
+  })
+}
+
+pub fn estimated(id: AccountId, estimates: [Share]) -> Text {
+  listing(estimates.map(estimate => share_text(estimate)), "OK estimated {id}")
+}
+
 pub fn proposal(inquiry: Inquiry) -> Text {
   report = inquiry.report
   listing(
@@ -35,7 +48,7 @@ pub fn proposal(inquiry: Inquiry) -> Text {
 
 pub fn stored(id: AccountId, entry: Entry) -> Text {
   listing(
-    entry.shares.map(share => share_text(share)),
+    revised_months(entry),
     "OK stored {id} {entry.reading.date} used {usage_text(entry.usage)}",
   )
 }
@@ -44,7 +57,7 @@ pub fn history(account: Account) -> Text {
   var details = List<Text>()
   for entry in account.entries {
     details.push(entry_text(entry))
-    for share in entry.shares { details.push("  {share_text(share)}") }
+    for month in revised_months(entry) { details.push("  {month}") }
   }
 
   listing(details, "OK")
@@ -62,15 +75,14 @@ fn entry_text(entry: Entry) -> Text {
 pub fn months(account: Account) -> Text {
   latest = account.latest().date
   totals = statements.actual_months(account)
-  details = totals.map(total => {
+  var details = totals.map(total => {
     basis = if total.month < latest.year_month() { "actual" } else { "partial" }
     "{total.month} {usage_text(total.usage)} {basis}"
   })
 
-  sum = Usage {
-    day: totals.sum(total => total.usage.day),
-    night: totals.sum(total => total.usage.night),
-  }
+  for estimate in account.estimates { details.push("{share_text(estimate)} estimated") }
 
-  listing(details, "OK total {usage_text(sum)}")
+  actual = meters.total(totals.map(total => total.usage))
+  unread = meters.total(account.estimates.map(estimate => estimate.usage))
+  listing(details, "OK actual {usage_text(actual)} estimated {usage_text(unread)}")
 }

@@ -3,7 +3,7 @@ import time { Date }
 import ./meters { Kwh, Usage }
 
 // Some days of one month, from the start of `from` to the start of `until`.
-pub data Span { from: Date, until: Date }
+pub data Span { from: Date, until: Date } where from <= until
 
 // The part of some usage that falls in one span.
 pub data Share { span: Span, usage: Usage }
@@ -35,6 +35,44 @@ pub fn Span.weights(self) -> Weights {
   Weights { day: days * daily.day, night: days * daily.night }
 }
 
+pub fn weights_between(from: Date, until: Date) -> Weights {
+  require from <= until
+
+  months = spans(from, until).map(span => span.weights())
+  Weights { day: months.sum(month => month.day), night: months.sum(month => month.night) }
+}
+
+// Any year that isn't a leap year would do.
+pub const year: Weights =
+  weights_between(Date { year: 2001, month: 1, day: 1 }, Date { year: 2002, month: 1, day: 1 })
+
+// Returns how much of a year's usage is likely to fall between two dates.
+pub fn part_of_year(yearly: Usage, from: Date, until: Date) -> Usage {
+  require from <= until
+
+  weights = weights_between(from, until)
+  Usage {
+    day: yearly.day * weights.day / year.day,
+    night: yearly.night * weights.night / year.night,
+  }
+}
+
+// Divides a share into the days before a date, and the rest.
+pub fn Share.cut_at(self, date: Date) -> (Share, Share) {
+  require @span.from < date < @span.until
+
+  claim result.0.usage.plus(result.1.usage) == @usage
+
+  before = Span { from: @span.from, until: date }
+  rest = Span { from: date, until: @span.until }
+  day = split(@usage.day, [before.weights().day, rest.weights().day])
+  night = split(@usage.night, [before.weights().night, rest.weights().night])
+  (
+    Share { span: before, usage: Usage { day: day[0], night: night[0] } },
+    Share { span: rest, usage: Usage { day: day[1], night: night[1] } },
+  )
+}
+
 // Cuts the time between two dates wherever a month begins.
 pub fn spans(from: Date, until: Date) -> List<Span> {
   require from <= until
@@ -42,6 +80,7 @@ pub fn spans(from: Date, until: Date) -> List<Span> {
   // The spans run from one date to the other, with no gap and no overlap.
   claim result.size >= 1 and result[0].from == from and result[result.size - 1].until == until
   claim every i in 1..result.size { result[i].from == result[i - 1].until }
+  claim every span in result { from <= span.from and span.until <= until }
 
   var found = List<Span>(), start = from
   while start.with_day(1).plus_months(1) is some(next_month) and next_month < until {
@@ -52,6 +91,8 @@ pub fn spans(from: Date, until: Date) -> List<Span> {
     }
 
     invariant every i in 1..found.size { found[i].from == found[i - 1].until }
+    invariant from <= start <= until
+    invariant every span in found { from <= span.from and span.until <= until }
 
     found.push(Span { from: start, until: next_month })
     start = next_month

@@ -1,0 +1,38 @@
+import time { Date }
+import ./meters { Figures, Meter, Reading }
+
+fn date(text: Str) -> Date { Date.parse(text) else panic("not a date") }
+
+// The household declared 3,000 kWh a year by day, and none by night.
+fn yearly_after(readings: [(Str, Int)]) -> Kwh {
+  opening = Reading {
+    date: date("2021-01-01"),
+    meter: Meter { serial: "M1", digits: 5 },
+    figures: Figures { day: 0, night: 0 },
+  }
+
+  var account = Account.open(opening, Usage { day: 3_000, night: 0 })
+  for (on, day) in readings {
+    figures = Figures { day, night: 0 }
+    account.record_reading(date(on), figures, figures)
+  }
+
+  yearly_usage(account).day
+}
+
+test "the declared use counts until readings replace it" {
+  expect yearly_after([]) == 3_000
+  expect yearly_after([("2021-01-02", 0)]) == 2_989
+  expect yearly_after([("2022-01-01", 5_000)]) == 5_000
+}
+
+test "only the latest year or so counts" {
+  expect yearly_after([("2022-01-01", 9_000), ("2022-07-01", 10_000), ("2023-01-01", 11_000)])
+    == 2_000
+  expect yearly_after([("2022-12-01", 7_700), ("2023-01-01", 8_000)]) == 4_000
+}
+
+test "a winter's use isn't taken for the whole year's pace" {
+  // January and February weigh 7,235 of the year's 36,531, so 594 kWh is on course for 3,000.
+  expect yearly_after([("2021-03-01", 594)]) == 2_999
+}
