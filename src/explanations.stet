@@ -1,0 +1,49 @@
+// The ways in which some figures could have come from a meter, and which of them look usual.
+import ./meters { Figures, Kwh, Reading, Usage }
+
+// Use is usual if it's within this factor of what was expected, give or take the margin. The
+// margin is for short periods, where one load of washing would outweigh any factor.
+const usual_factor = 3
+const usual_margin = 20
+
+// The mistakes that were made, if any. A slipped figure has the dial's tenths digit on its end.
+// `day` and `night` are the figures as they were entered, whichever dials they came from.
+pub data Explanation { is_swapped: Bool, has_day_slipped: Bool, has_night_slipped: Bool }
+
+// The one with no mistakes is first.
+pub const all: List<Explanation> = List.filled_by(8, i => Explanation {
+  is_swapped: i % 2 == 1,
+  has_day_slipped: i / 2 % 2 == 1,
+  has_night_slipped: i / 4 == 1,
+})
+
+pub data Evidence { last: Reading, entered: Figures, expected: Usage }
+
+// Returns what the dials really show, if this explanation is the right one.
+pub fn Evidence.figures(self, explanation: Explanation) -> Figures {
+  first = if explanation.has_day_slipped { @entered.day / 10 } else { @entered.day }
+  second = if explanation.has_night_slipped { @entered.night / 10 } else { @entered.night }
+  if explanation.is_swapped {
+    Figures { day: second, night: first }
+  } else {
+    Figures { day: first, night: second }
+  }
+}
+
+pub fn Evidence.is_possible(self, explanation: Explanation) -> Bool {
+  @last.meter.can_show(@figures(explanation))
+}
+
+pub fn Evidence.is_usual(self, explanation: Explanation) -> Bool {
+  if not @is_possible(explanation) { return false }
+
+  usage = @last.usage_until(@figures(explanation))
+  turn = meters.full_turn(@last.meter.digits)
+  is_usual_use(usage.day, @expected.day, turn) and is_usual_use(usage.night, @expected.night, turn)
+}
+
+// A dial can't show whole turns, so use isn't usual if a turn more would be as near the mark.
+fn is_usual_use(used: Kwh, expected: Kwh, turn: Kwh) -> Bool {
+  expected / usual_factor - usual_margin <= used <= expected * usual_factor + usual_margin
+    and expected - used < turn / 2
+}

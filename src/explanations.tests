@@ -1,0 +1,52 @@
+import time { Date }
+import ./meters { Meter }
+
+fn evidence(last: (Int, Int), entered: (Int, Int)) -> Evidence {
+  Evidence {
+    last: Reading {
+      date: Date { year: 2026, month: 1, day: 1 },
+      meter: Meter { serial: "M1", digits: 5 },
+      figures: Figures { day: last.0, night: last.1 },
+    },
+    entered: Figures { day: entered.0, night: entered.1 },
+    expected: Usage { day: 600, night: 300 },
+  }
+}
+
+// Returns the figures under each usual explanation.
+fn usual(last: (Int, Int), entered: (Int, Int)) -> List<(Int, Int)> {
+  case = evidence(last, entered)
+  all
+    .filter(it => case.is_usual(it))
+    .map(it => (Int(case.figures(it).day), Int(case.figures(it).night)))
+}
+
+expect Set.of(all).size == 8
+
+test "history singles out a rollover, a swap, a slipped digit, or all three at once" {
+  expect usual((20_000, 7_000), (20_600, 7_300)) == [(20_600, 7_300)]
+  expect usual((99_990, 7_000), (590, 7_300)) == [(590, 7_300)]
+  expect usual((20_000, 7_000), (7_300, 20_600)) == [(20_600, 7_300)]
+  expect usual((20_000, 7_000), (206_004, 7_300)) == [(20_600, 7_300)]
+  expect usual((20_000, 7_000), (20_600, 73_009)) == [(20_600, 7_300)]
+  expect usual((99_990, 7_000), (73_009, 590)) == [(590, 7_300)]
+}
+
+test "history can leave two explanations, or none" {
+  expect usual((0, 0), (500, 400)) == [(500, 400), (400, 500)]
+  expect usual((99_800, 7_000), (400, 7_300)) == [(400, 7_300), (40, 7_300)]
+  expect usual((20_000, 7_000), (19_999, 7_300)) == []
+}
+
+test "usual use is from a third to three times what's expected, give or take 20 kWh" {
+  for (used, is_usual) in [(179, false), (180, true), (1_820, true), (1_821, false)] {
+    expect is_usual_use(used, 600, 100_000) == is_usual
+  }
+
+  expect is_usual_use(0, 0, 100_000) and is_usual_use(20, 0, 100_000)
+}
+
+test "use isn't usual if the dial may have gone all the way round" {
+  expect is_usual_use(7_001, 12_000, 10_000)
+  expect not is_usual_use(7_000, 12_000, 10_000)
+}

@@ -1,0 +1,106 @@
+// Decides what to ask the householder next, and when there's a reading to propose.
+import ./explanations { Evidence, Explanation }
+import ./meters { Figures }
+
+// Each has a yes or no answer, which the householder can get by looking at the meter.
+pub type Question = same_meter | swapped | day_tenths | night_tenths | day_rollover | night_rollover
+
+pub type Answers = Map<Question, Bool>
+
+pub type Step =
+  | ask(Question)
+  | propose(Explanation)
+  | other_meter  // The figures aren't from the meter that's on record.
+  | unexplained  // No explanation agrees with the answers.
+
+// These tell any two explanations apart, and are easier to answer than whether a dial passed zero.
+const about_mistakes: List<Question> = [:swapped, :day_tenths, :night_tenths]
+
+pub fn next_step(evidence: Evidence, answers: Answers) -> Step {
+  claim if result is :ask(question) { not answers.has(question) }
+
+  // **Only agreed corrections.** The figures have just the corrections that got a yes, and a dial
+  // is only lower than last time if the householder said that it passed zero on this meter.
+  claim if result is :propose(chosen) {
+    evidence.figures(chosen) == with_agreed_corrections(evidence.entered, answers)
+      and (evidence.figures(chosen).day >= evidence.last.figures.day
+        or (answers.get(:day_rollover) == true and answers.get(:same_meter) == true))
+      and (evidence.figures(chosen).night >= evidence.last.figures.night
+        or (answers.get(:night_rollover) == true and answers.get(:same_meter) == true))
+  }
+
+  // **No guessing.** A proposal goes against no answer, and has no usual rival left.
+  claim if result is :propose(chosen) {
+    is_open(evidence, chosen, answers) and every rival in explanations.all {
+      if is_open(evidence, rival, answers) and evidence.is_usual(rival) {
+        evidence.figures(rival) == evidence.figures(chosen)
+      }
+    }
+  }
+
+  if answers.get(:same_meter) == false { return :other_meter }
+
+  open = explanations.all.filter(it => is_open(evidence, it, answers))
+  usual = open.filter(it => evidence.is_usual(it))
+  likely = if usual.is_empty() { open } else { usual }
+  first = likely.first() else return :unexplained
+
+  // A new meter that isn't on record looks like a rollover, or like nothing usual at all.
+  may_be_replaced = usual.is_empty() or likely.any(it => has_rollover(evidence, it))
+  if may_be_replaced and not answers.has(:same_meter) { return :ask(:same_meter) }
+
+  if likely.any(it => evidence.figures(it) != evidence.figures(first)) {
+    return :ask(best_separator(evidence, likely, answers))
+  }
+
+  unchecked = Question.all.first_where(question => {
+    question is not :same_meter
+      and answer_if(evidence, first, question)
+      and not answers.has(question)
+  })
+
+  if unchecked is some(question) { :ask(question) } else { :propose(first) }
+}
+
+spec fn with_agreed_corrections(entered: Figures, answers: Answers) -> Figures {
+  day = if answers.get(:day_tenths) == true { entered.day / 10 } else { entered.day }
+  night = if answers.get(:night_tenths) == true { entered.night / 10 } else { entered.night }
+  if answers.get(:swapped) == true {
+    Figures { day: night, night: day }
+  } else {
+    Figures { day, night }
+  }
+}
+
+// Returns what the householder would answer, if this explanation were the right one.
+pub fn answer_if(evidence: Evidence, explanation: Explanation, question: Question) -> Bool {
+  match question {
+    :same_meter => true
+    :swapped => explanation.is_swapped
+    :day_tenths => explanation.has_day_slipped
+    :night_tenths => explanation.has_night_slipped
+    :day_rollover => evidence.figures(explanation).day < evidence.last.figures.day
+    :night_rollover => evidence.figures(explanation).night < evidence.last.figures.night
+  }
+}
+
+fn has_rollover(evidence: Evidence, explanation: Explanation) -> Bool {
+  answer_if(evidence, explanation, :day_rollover)
+    or answer_if(evidence, explanation, :night_rollover)
+}
+
+// Returns whether an explanation hasn't been ruled out, by the dials' size or by an answer.
+fn is_open(evidence: Evidence, explanation: Explanation, answers: Answers) -> Bool {
+  evidence.is_possible(explanation)
+    and answers.all((question, answer) => answer_if(evidence, explanation, question) == answer)
+}
+
+// Returns the question that divides the rivals most evenly.
+fn best_separator(evidence: Evidence, rivals: [Explanation], answers: Answers) -> Question {
+  about_mistakes
+      .filter(question => not answers.has(question))
+      .min_by(
+        question => (2 * rivals.count(it => answer_if(evidence, it, question)) - rivals.size).abs()
+      )
+    else panic("rivals differ in a mistake that hasn't been asked about")
+}

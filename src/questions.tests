@@ -1,0 +1,125 @@
+import time { Date }
+import ./meters { Meter, Reading, Usage }
+
+fn evidence_of(last: Figures, entered: Figures) -> Evidence {
+  Evidence {
+    last: Reading {
+      date: Date { year: 2026, month: 1, day: 1 },
+      meter: Meter { serial: "M1", digits: 4 },
+      figures: last,
+    },
+    entered,
+    expected: Usage { day: 600, night: 300 },
+  }
+}
+
+// Returns the questions that are asked of a householder who says yes to just these, and the end.
+fn interview(evidence: Evidence, yes_to: [Question]) -> (List<Question>, Step) {
+  var answers = Answers()
+  while next_step(evidence, answers) is :ask(question) { answers[question] = yes_to.has(question) }
+
+  (answers.keys(), next_step(evidence, answers))
+}
+
+fn dialogue(last: (Int, Int), entered: (Int, Int), yes_to: [Question]) -> Text {
+  evidence = evidence_of(
+    Figures { day: last.0, night: last.1 },
+    Figures { day: entered.0, night: entered.1 },
+  )
+  (asked, end) = interview(evidence, yes_to)
+  outcome: Text = match end {
+    :propose(chosen) => "{evidence.figures(chosen).day} {evidence.figures(chosen).night}"
+    else => "{end}"
+  }
+
+  "{asked.map(question => question.name).join(" ")}: {outcome}"
+}
+
+test "a usual reading raises no question, even with a dial that has never moved" {
+  expect dialogue((5_000, 2_000), (5_600, 2_300), []) == ": 5600 2300"
+
+  unused_night = Evidence {
+    ..evidence_of(Figures { day: 5_000, night: 0 }, Figures { day: 5_600, night: 0 }),
+    expected: Usage { day: 600, night: 0 },
+  }
+
+  expect next_step(unused_night, Answers()) == :propose(explanations.all[0])
+}
+
+test "the only usual explanation is still put to the householder" {
+  expect dialogue((5_000, 2_000), (2_300, 5_600), [:swapped]) == "swapped: 5600 2300"
+  expect dialogue((5_000, 2_000), (56_004, 2_300), [:day_tenths]) == "day_tenths: 5600 2300"
+  expect dialogue((9_990, 5_000), (590, 5_300), [:same_meter, :day_rollover])
+    == "same_meter day_rollover: 590 5300"
+}
+
+test "questions separate a rollover, a swap and a slipped digit" {
+  // Either the day dial passed zero, or the night dial did and the figures are swapped. So soon
+  // after zero, 100 could also be 10.0, and a swapped 9950 could be 995.0 on a dial that passed
+  // zero.
+  expect dialogue((9_600, 9_500), (100, 9_950), [:same_meter, :day_rollover])
+    == "same_meter day_tenths swapped day_rollover: 100 9950"
+  expect dialogue((9_600, 9_500), (100, 9_950), [:same_meter, :day_tenths, :day_rollover])
+    == "same_meter day_tenths swapped day_rollover: 10 9950"
+  expect dialogue((9_600, 9_500), (100, 9_950), [:same_meter, :swapped, :night_rollover])
+    == "same_meter day_tenths swapped night_tenths night_rollover: 9950 100"
+}
+
+test "unusual use is proposed once the mistakes have been ruled out" {
+  expect dialogue((5_000, 2_000), (5_000, 2_000), [:same_meter])
+    == "same_meter swapped day_tenths night_tenths: 5000 2000"
+}
+
+test "a dial that went backwards, or another meter, gets no proposal" {
+  expect dialogue((5_000, 2_000), (4_990, 2_300), [:same_meter])
+    .ends_with("day_rollover: unexplained")
+  expect dialogue((9_800, 5_000), (400, 5_300), []) == "same_meter: other_meter"
+}
+
+type Dial = Int where 0 <= it <= 9_999
+type Tenths = Int where 0 <= it <= 9
+type DayUse = Int where 180 <= it <= 1_820
+type NightUse = Int where 80 <= it <= 920
+
+// This plays the householder from the meter's side, without the code's idea of an explanation.
+test "after usual use, true answers lead to the true figures whatever mistakes were made" (
+  last: (Dial, Dial),
+  used: (DayUse, NightUse),
+  tenths: (Tenths?, Tenths?),
+  is_swapped: Bool,
+) {
+  shown = Figures { day: (last.0 + used.0) % 10_000, night: (last.1 + used.1) % 10_000 }
+  var said = [shown.day, shown.night], yes_to: List<Question> = [:same_meter]
+  if last.0 + used.0 > 9_999 { yes_to.push(:day_rollover) }
+  if last.1 + used.1 > 9_999 { yes_to.push(:night_rollover) }
+  if is_swapped {
+    said.swap(0, 1)
+    yes_to.push(:swapped)
+  }
+
+  if tenths.0 is some(digit) {
+    said[0] = said[0] * 10 + digit
+    yes_to.push(:day_tenths)
+  }
+
+  if tenths.1 is some(digit) {
+    said[1] = said[1] * 10 + digit
+    yes_to.push(:night_tenths)
+  }
+
+  evidence =
+    evidence_of(Figures { day: last.0, night: last.1 }, Figures { day: said[0], night: said[1] })
+  expect interview(evidence, yes_to).1 is :propose(chosen) and evidence.figures(chosen) == shown
+}
+
+test "any figures and any answers bring the dialogue to an end" (
+  last: (Dial, Dial),
+  entered: (u16, u16),
+  yes_to: List<Question>,
+) {
+  evidence = evidence_of(
+    Figures { day: last.0, night: last.1 },
+    Figures { day: entered.0, night: entered.1 },
+  )
+  expect interview(evidence, yes_to).0.size <= 6
+}
