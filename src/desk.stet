@@ -22,7 +22,8 @@ pub fn Desk.respond(edit self, request: Request) -> Text {
     :open(id, opening, yearly) => open_account(id, opening, yearly)
     :estimate(id, until) => estimate(id, until)
     :report(report) => @begin_inquiry(report)
-    :confirm => @confirm()
+    :answer(is_yes) => @answer(is_yes)
+    :confirm(accepts_unusual) => @confirm(accepts_unusual)
     :cancel => @cancel()
     :history(id) => replies.history(database.state().account(id))
     :months(id) => replies.months(database.state().account(id))
@@ -50,21 +51,26 @@ fn estimate(id: AccountId, until: Date) -> Text {
 fn Desk.begin_inquiry(edit self, report: Report) -> Text {
   inquiry = Inquiry.begin(report, database.state().account(report.id))
   @inquiry = inquiry
-  replies.proposal(inquiry)
+  replies.first_step(inquiry)
+}
+
+fn Desk.answer(edit self, is_yes: Bool) -> Text {
+  edit inquiry = @inquiry else fail Refusal.no_question
+  inquiry.answer(is_yes)
+  replies.next_step(inquiry)
 }
 
 // The inquiry stays open if the save fails, so that the clerk can confirm again.
-fn Desk.confirm(edit self) -> Text {
+fn Desk.confirm(edit self, accepts_unusual: Bool) -> Text {
   inquiry = @inquiry else fail Refusal.no_proposal
-  report = inquiry.report
+  id = inquiry.report.id
   entry = database.change(rules.no_caller(), (state, _) => {
-    edit account = state.account_to_edit(report.id)
-    if not inquiry.is_current(account) { fail Refusal.stale }
-    account.record_reading(report.date, report.entered, report.entered)
+    edit account = state.account_to_edit(id)
+    inquiry.settle(edit account, accepts_unusual)
     account.entries[account.entries.size - 1]
   })
 
-  reply = replies.stored(report.id, entry)
+  reply = replies.stored(id, entry)
   @drop_inquiry()
   reply
 }

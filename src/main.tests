@@ -89,8 +89,10 @@ test "a confirmed reading is shared among the months since the last one" {
   with_server(() => {
     open_ann("20000 7000")
     expect send("READ ANN 2026-03-01 20700 7450") == """
-      - used day 700 night 450 since 2026-01-01
-      PROPOSE ANN 2026-03-01 day 20700 night 07450
+      - last 2026-01-01 M1 day 20000 night 07000
+      - expected use day 594 night 376
+      - use day 700 night 450
+      PROPOSE usual ANN 2026-03-01 day 20700 night 07450
       """
     expect send("CONFIRM") == """
       - 2026-01 day 374 night 243
@@ -227,5 +229,103 @@ test "a month is estimated only once, and only when it has begun" {
     })
 
     expect outcomes.sorted() == ["ERR covered", "OK estimated"]
+  })
+}
+
+// ## Doubtful readings
+
+const only_the_opening = "- 2026-01-01 fitted M1 day 20000 night 07000\nOK"
+
+test "swapped figures with a slipped digit are corrected, but stored only when they're confirmed" {
+  with_server(() => {
+    open_ann("20000 7000")
+    expect send("READ ANN 2026-03-01 7450 207003")
+      .ends_with("ASK swapped Is 7450 on the dial that's marked Night or Low?")
+    expect status(send("CONFIRM UNUSUAL")) == "ERR no_proposal"
+    expect send("YES")
+      == "ASK night_tenths Is the last digit of 207003 red, or after a decimal point?"
+    expect send("YES") == """
+      - correction: day and night are exchanged
+      - correction: the last digit of 207003 is dropped
+      - use day 700 night 450
+      PROPOSE usual ANN 2026-03-01 day 20700 night 07450
+      """
+    expect status(send("YES")) == "ERR no_question"
+    expect send("HISTORY ANN") == only_the_opening
+
+    expect status(send("CONFIRM")) == "OK stored"
+    expect send("HISTORY ANN").contains("read M1 day 20700 night 07450 entered as 7450 207003\n")
+  })
+}
+
+test "a dial that passed zero is counted through zero" {
+  with_server(() => {
+    open_ann("99950 7000")
+    expect send("READ ANN 2026-03-01 00650 7450")
+      .ends_with("ASK same_meter Are these figures from the meter with the serial M1?")
+    expect send("YES")
+      == "ASK day_rollover The day dial was at 99950. Has it passed 99999 and begun again from zero?"
+    expect send("YES").starts_with("- the day dial passed zero\n")
+    expect send("CONFIRM").ends_with("used day 700 night 450")
+  })
+}
+
+test "a household that was away can have its unusual use confirmed as such" {
+  with_server(() => {
+    open_ann("20000 7000")
+    expect [
+      "READ ANN 2026-03-01 20010 7000",
+      "YES",
+      "NO",
+      "NO",
+      "NO",
+      "CONFIRM",
+      "CONFIRM UNUSUAL",
+    ].map(line => status(send(line)))
+      == [
+        "ASK same_meter",
+        "ASK swapped",
+        "ASK day_tenths",
+        "ASK night_tenths",
+        "PROPOSE unusual",
+        "ERR unusual",
+        "OK stored",
+      ]
+  })
+}
+
+test "figures that nothing explains can't be confirmed" {
+  with_server(() => {
+    open_ann("20000 7000")
+    for (answers, end) in [("NO", "other_meter"), ("YES NO NO NO NO", "unexplained")] {
+      var reply = send("READ ANN 2026-03-01 19990 7450")
+      for answer in answers.words() { reply = send(answer) }
+
+      expect status(reply) == "UNRESOLVED {end}"
+      expect status(send("YES")) == "ERR no_question"
+      expect status(send("CONFIRM UNUSUAL")) == "ERR no_proposal"
+    }
+
+    expect send("HISTORY ANN") == only_the_opening
+  })
+}
+
+test "a correction is forgotten if the clerk hangs up before confirming it" {
+  with_server(() => {
+    open_ann("20000 7000")
+    expect status(send("READ ANN 2026-03-01 7450 20700")) == "ASK swapped"
+    expect status(send("YES")) == "PROPOSE usual"
+    scenarios.close("clerk")
+    expect status(send("CONFIRM")) == "ERR no_proposal"
+    expect send("HISTORY ANN") == only_the_opening
+  })
+}
+
+test "the same figures are usual after winter months, and doubtful after summer's" {
+  with_server(() => {
+    open_ann("20000 7000")
+    expect status(send("READ ANN 2026-03-01 20700 7800")) == "PROPOSE usual"
+    expect send("OPEN BOB 2026-07-01 M2 5 20000 7000 3000 1500") == "OK opened BOB"
+    expect status(send("READ BOB 2026-09-01 20700 7800")) == "ASK same_meter"
   })
 }

@@ -11,7 +11,9 @@ pub table Verb | usage: Str {
   open         | "OPEN account date serial digits day night yearly-day yearly-night"
   estimate     | "ESTIMATE account month"
   read         | "READ account date day night"
-  confirm      | "CONFIRM"
+  yes          | "YES"
+  no           | "NO"
+  confirm      | "CONFIRM [UNUSUAL]"
   cancel       | "CANCEL"
   history      | "HISTORY account"
   months       | "MONTHS account"
@@ -23,7 +25,8 @@ pub type Request =
   | open(id: AccountId, opening: Reading, yearly: Usage)
   | estimate(id: AccountId, until: Date)
   | report(Report)
-  | confirm
+  | answer(is_yes: Bool)
+  | confirm(accepts_unusual: Bool)
   | cancel
   | history(AccountId)
   | months(AccountId)
@@ -54,7 +57,10 @@ pub fn parse(line: Line, today: Date) -> Request {
       date: parse_date(date, today),
       entered: parse_figures(day, night),
     })
-    (:confirm, []) => :confirm
+    (:yes, []) => :answer(true)
+    (:no, []) => :answer(false)
+    (:confirm, []) => :confirm(false)
+    (:confirm, ["UNUSUAL"]) => :confirm(true)
     (:cancel, []) => :cancel
     (:history, [id]) => :history(parse_id(id))
     (:months, [id]) => :months(parse_id(id))

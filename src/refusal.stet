@@ -1,7 +1,7 @@
 // Why a command was refused. The clerk gets "ERR", the case's name and its message.
 pub table Refusal | message: Str {
   unknown         | "That isn't a command. Connect again, and send HELP for a list."
-  arguments       | "That's the wrong number of arguments. HELP lists them."
+  arguments       | "Those aren't the command's arguments. HELP lists them."
   bad_label       | "An account or a serial is 1 to 32 letters, digits or hyphens."
   bad_date        | "A date is written YYYY-MM-DD, from 1970 on."
   bad_month       | "A month is written YYYY-MM."
@@ -13,7 +13,9 @@ pub table Refusal | message: Str {
   missing         | "There's no such account."
   too_early       | "The account already has a reading that's as recent as that."
   covered         | "That month has already been read or estimated."
+  no_question     | "There's no question to answer."
   no_proposal     | "There's no proposal to confirm."
+  unusual         | "That use is unusual. If it's right, send CONFIRM UNUSUAL."
   stale           | "The account has had a reading stored since. Enter this one again."
   full            | "There's no room for more."
 }

@@ -1,9 +1,11 @@
 // The words that a clerk sees. A reply is any number of lines that begin with "- ", and then one
 // that begins with its status.
 import ./accounts { Account, AccountId, Entry }
+import ./explanations { Evidence, Explanation }
 import ./inquiries { Inquiry }
-import ./meters { Figures, Meter, Reading, Usage }
+import ./meters { Figure, Figures, Meter, Reading, Usage }
 import ./protocol { Verb }
+import ./questions { Question }
 import ./refusal { Refusal }
 import ./seasons { Share }
 import ./statements
@@ -15,6 +17,8 @@ fn listing(details: [Text], status: Str) -> Text {
 pub fn refused(reason: Refusal) -> Text { "ERR {reason.name} {reason.message}" }
 
 pub fn help() -> Text { listing(Verb.all.map(verb => copy verb.usage), "OK") }
+
+// ## Months and history
 
 fn usage_text(usage: Usage) -> Text { "day {usage.day} night {usage.night}" }
 
@@ -36,14 +40,6 @@ fn revised_months(entry: Entry) -> List<Text> {
 
 pub fn estimated(id: AccountId, estimates: [Share]) -> Text {
   listing(estimates.map(estimate => share_text(estimate)), "OK estimated {id}")
-}
-
-pub fn proposal(inquiry: Inquiry) -> Text {
-  report = inquiry.report
-  listing(
-    ["used {usage_text(inquiry.last.usage_until(report.entered))} since {inquiry.last.date}"],
-    "PROPOSE {report.id} {report.date} {dials_text(inquiry.last.meter, report.entered)}",
-  )
 }
 
 pub fn stored(id: AccountId, entry: Entry) -> Text {
@@ -68,7 +64,8 @@ fn entry_text(entry: Entry) -> Text {
   shown = "{meter.serial} {dials_text(meter, figures)}"
   match entry.event {
     :fitted => "{date} fitted {shown}"
-    :read(_) => "{date} read {shown}"
+    :read(entered) if entered == figures => "{date} read {shown}"
+    :read(entered) => "{date} read {shown} entered as {entered.day} {entered.night}"
   }
 }
 
@@ -85,4 +82,73 @@ pub fn months(account: Account) -> Text {
   actual = meters.total(totals.map(total => total.usage))
   unread = meters.total(account.estimates.map(estimate => estimate.usage))
   listing(details, "OK actual {usage_text(actual)} estimated {usage_text(unread)}")
+}
+
+// ## The dialogue
+
+// Says what the figures are being compared with, and then takes the first step.
+pub fn first_step(inquiry: Inquiry) -> Text {
+  Evidence { last, expected, .. } = inquiry.evidence
+  listing(
+    [
+      "last {last.date} {last.meter.serial} {dials_text(last.meter, last.figures)}",
+      "expected use {usage_text(expected)}",
+    ],
+    next_step(inquiry),
+  )
+}
+
+pub fn next_step(inquiry: Inquiry) -> Text {
+  match inquiry.step() {
+    :ask(question) => "ASK {question.name} {question_text(inquiry.evidence, question)}"
+    :propose(chosen) => proposal(inquiry, chosen)
+    :other_meter => "UNRESOLVED other_meter Check the account, or record the replacement first."
+    :unexplained => "UNRESOLVED unexplained Nothing fits those answers. Have the meter read again."
+  }
+}
+
+fn question_text(evidence: Evidence, question: Question) -> Text {
+  Evidence { last, entered, .. } = evidence
+  match question {
+    :same_meter => "Are these figures from the meter with the serial {last.meter.serial}?"
+    :swapped => "Is {entered.day} on the dial that's marked Night or Low?"
+    :day_tenths => tenths_question(entered.day)
+    :night_tenths => tenths_question(entered.night)
+    :day_rollover => rollover_question("day", last.meter, last.figures.day)
+    :night_rollover => rollover_question("night", last.meter, last.figures.night)
+  }
+}
+
+fn tenths_question(figure: Figure) -> Text {
+  "Is the last digit of {figure} red, or after a decimal point?"
+}
+
+fn rollover_question(dial: Str, meter: Meter, last: Figure) -> Text {
+  highest = meters.full_turn(meter.digits) - 1
+  "The {dial} dial was at {last.zero_pad(meter.digits)}. Has it passed {highest} and begun again from zero?"
+}
+
+fn proposal(inquiry: Inquiry, chosen: Explanation) -> Text {
+  evidence = inquiry.evidence
+  figures = evidence.figures(chosen)
+  var details = Question.all
+    .filter(question => questions.answer_if(evidence, chosen, question))
+    .filter_map(question => finding(evidence.entered, question))
+  details.push("use {usage_text(evidence.last.usage_until(figures))}")
+
+  verdict = if evidence.is_usual(chosen) { "usual" } else { "unusual" }
+  shown = dials_text(evidence.last.meter, figures)
+  listing(details, "PROPOSE {verdict} {inquiry.report.id} {inquiry.report.date} {shown}")
+}
+
+// Returns what a proposal has to point out, if the answer to this question is yes.
+fn finding(entered: Figures, question: Question) -> Text? {
+  match question {
+    :same_meter => none
+    :swapped => "correction: day and night are exchanged"
+    :day_tenths => "correction: the last digit of {entered.day} is dropped"
+    :night_tenths => "correction: the last digit of {entered.night} is dropped"
+    :day_rollover => "the day dial passed zero"
+    :night_rollover => "the night dial passed zero"
+  }
 }
