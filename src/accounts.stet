@@ -2,7 +2,7 @@
 // account, whichever command changed it.
 import time { Date }
 import server/store
-import ./meters { Figures, Reading, Usage }
+import ./meters { Figures, Meter, Reading, Usage }
 import ./refusal { Refusal }
 import ./seasons { Share }
 
@@ -32,7 +32,7 @@ pub type Account {
   pub readonly estimates: List<Share> = [],
 }
   claim @entries.size >= 1
-  claim every i in 1..@entries.size { follows(@entries[i - 1].reading, @entries[i]) }
+  claim every i in 1..@entries.size { follows(@entries[i - 1], @entries[i]) }
 
   // No day is both read and estimated.
   claim every estimate in @estimates {
@@ -42,11 +42,19 @@ pub type Account {
 pub Entry is store.Row
 pub Account is store.Row
 
-// What was used is what one meter counted between two readings.
-fn follows(last: Reading, entry: Entry) -> Bool {
-  last.date <= entry.reading.date
-    and entry.reading.meter == last.meter
-    and entry.usage == last.usage_until(entry.reading.figures)
+fn follows(last: Entry, entry: Entry) -> Bool {
+  match entry.event {
+    // What was used is what one meter counted between two readings.
+    :read(_) => last.reading.date <= entry.reading.date
+      and entry.reading.meter == last.reading.meter
+      and entry.usage == last.reading.usage_until(entry.reading.figures)
+
+    // **Replacement.** The old meter was read on the same day, so none of its count is lost, and
+    // what the new one already shows isn't counted.
+    :fitted => last.event is :read(_)
+      and last.reading.date == entry.reading.date
+      and entry.usage == Usage { day: 0, night: 0 }
+  }
 }
 
 pub fn Account.open(opening: Reading, declared_yearly: Usage) -> Account {
@@ -80,6 +88,28 @@ pub fn Account.record_reading(edit self, date: Date, entered: Figures, figures: 
     shares: seasons.spread(usage, last.date, date),
     replaced,
   })
+}
+
+// Replaces the meter, whose final figures have to be the latest reading.
+pub fn Account.fit_meter(edit self, meter: Meter, figures: Figures) {
+  proved require @entries[@entries.size - 1].event is :read(_)
+  require meter.can_show(figures)
+
+  claim @latest().meter == meter and @latest().figures == figures
+  claim @entries[..@entries.size - 1] == old @entries and @estimates == old @estimates
+  claim @entries.sum(entry => entry.usage.day) == (old @entries).sum(entry => entry.usage.day)
+  claim @entries.sum(entry => entry.usage.night) == (old @entries).sum(entry => entry.usage.night)
+
+  @entries.push(Entry { event: :fitted, reading: Reading { date: @latest().date, meter, figures } })
+}
+
+// Returns the meter that was taken out, if its successor hasn't been read yet.
+pub fn Account.just_removed(self) -> Meter? {
+  if @entries is [.., removed, newest] and newest.event is :fitted {
+    removed.reading.meter
+  } else {
+    none
+  }
 }
 
 // Returns the estimates for the days before a date, and those for the rest.

@@ -67,7 +67,6 @@ fn Desk.confirm(edit self, accepts_unusual: Bool) -> Text {
   entry = database.change(rules.no_caller(), (state, _) => {
     edit account = state.account_to_edit(id)
     inquiry.settle(edit account, accepts_unusual)
-    account.entries[account.entries.size - 1]
   })
 
   reply = replies.stored(id, entry)

@@ -1,31 +1,44 @@
 // The dialogue about one reading. It lives in the clerk's connection until it's confirmed.
 import time { Date }
-import ./accounts { Account, AccountId }
+import ./accounts { Account, AccountId, Entry }
 import ./explanations { Evidence }
 import ./forecasts
-import ./meters { Figures }
+import ./meters { Figures, Meter }
 import ./questions { Answers, Step }
 import ./refusal { Refusal }
 import ./seasons
 
-// What the householder has told the clerk.
-pub data Report { id: AccountId, date: Date, entered: Figures }
+// What the clerk has been told. If there's a new meter, `entered` is the old one's final figures.
+pub data Report { id: AccountId, date: Date, entered: Figures, new_meter: NewMeter? = none }
+pub data NewMeter { meter: Meter, figures: Figures } where meter.can_show(figures)
 
 pub type Inquiry {
   pub readonly report: Report,
   pub readonly evidence: Evidence,
+  pub readonly just_removed: Meter?,
   history_size: Size,
   answers: Answers = Answers(),
 }
 
 pub fn Inquiry.begin(report: Report, account: Account) -> Inquiry {
   last = account.latest()
-  if report.date <= last.date { fail Refusal.too_early }
+  if report.new_meter is some(new) {
+    // A meter may be replaced on a day when it has already been read.
+    if report.date < last.date { fail Refusal.too_early }
+    if new.meter.serial == last.meter.serial { fail Refusal.same_serial }
+  } else if report.date <= last.date {
+    fail Refusal.too_early
+  }
 
   expected = seasons.part_of_year(forecasts.yearly_usage(account), last.date, report.date)
   evidence = Evidence { last, entered: report.entered, expected }
   if not explanations.all.any(it => evidence.is_possible(it)) { fail Refusal.too_many_digits }
-  Inquiry { report, evidence, history_size: account.entries.size }
+  Inquiry {
+    report,
+    evidence,
+    just_removed: account.just_removed(),
+    history_size: account.entries.size,
+  }
 }
 
 pub fn Inquiry.step(self) -> Step { questions.next_step(@evidence, @answers) }
@@ -35,14 +48,25 @@ pub fn Inquiry.answer(edit self, is_yes: Bool) {
   @answers[question] = is_yes
 }
 
-// Adds the proposed reading to the account.
-pub fn Inquiry.settle(self, edit account: Account, accepts_unusual: Bool) {
+// Adds the proposed reading to the account, and any new meter. Returns the reading's entry.
+pub fn Inquiry.settle(self, edit account: Account, accepts_unusual: Bool) -> Entry {
   // What's stored is what was proposed, and unusual use has to be accepted as such.
   claim if succeeds {
     @step() is :propose(chosen)
-      and account.latest().figures == @evidence.figures(chosen)
-      and account.latest().date == @report.date
+      and result.reading.figures == @evidence.figures(chosen)
+      and result.reading.date == @report.date
       and (accepts_unusual or @evidence.is_usual(chosen))
+  }
+
+  // Nothing else is stored but the new meter, with the figures that were given for it.
+  claim if succeeds {
+    if @report.new_meter is some(new) {
+      account.entries[..account.entries.size - 1] == old account.entries + [result]
+        and account.latest().meter == new.meter
+        and account.latest().figures == new.figures
+    } else {
+      account.entries == old account.entries + [result]
+    }
   }
 
   claim if fails { identical(account, old account) }
@@ -53,4 +77,7 @@ pub fn Inquiry.settle(self, edit account: Account, accepts_unusual: Bool) {
   // Another clerk may have confirmed a reading since this one was compared with the history.
   if account.entries.size != @history_size { fail Refusal.stale }
   account.record_reading(@report.date, @report.entered, @evidence.figures(chosen))
+  entry = account.entries[account.entries.size - 1]
+  if @report.new_meter is some(new) { account.fit_meter(new.meter, new.figures) }
+  entry
 }

@@ -112,6 +112,7 @@ test "a proposal is dropped by CANCEL, and by another reading even if that's ref
       ("CANCEL", "OK canceled"),
       ("READ BOB 2026-03-01 1 1", "ERR missing"),
       ("READ ANN 2026-03-01 20700", "ERR arguments"),
+      ("REPLACE ANN", "ERR arguments"),
       ("READ ANN 2026-03-01 20700 123456789", "ERR too_many_digits"),
     ] {
       expect status(send("READ ANN 2026-03-01 20700 7450")).starts_with("PROPOSE")
@@ -327,5 +328,62 @@ test "the same figures are usual after winter months, and doubtful after summer'
     expect status(send("READ ANN 2026-03-01 20700 7800")) == "PROPOSE usual"
     expect send("OPEN BOB 2026-07-01 M2 5 20000 7000 3000 1500") == "OK opened BOB"
     expect status(send("READ BOB 2026-09-01 20700 7800")) == "ASK same_meter"
+  })
+}
+
+// ## Replacing a meter
+
+test "use across a replacement is what the old meter counted plus what the new one did" {
+  with_server(() => {
+    open_ann("20000 7000")
+    _ = send("ESTIMATE ANN 2026-03")
+    expect send("REPLACE ANN 2026-02-11 20500 7300 M2 6 480000 130000").ends_with("""
+      - use day 500 night 300
+      - then M2 is fitted at day 480000 night 130000
+      PROPOSE usual ANN 2026-02-11 day 20500 night 07300
+      """)
+    expect status(send("CONFIRM")) == "OK stored"
+    store("READ ANN 2026-04-01 480450 130270")
+    expect send("MONTHS ANN") == """
+      - 2026-01 day 381 night 230 actual
+      - 2026-02 day 295 night 180 actual
+      - 2026-03 day 274 night 160 actual
+      OK actual day 950 night 570 estimated day 0 night 0
+      """
+  })
+}
+
+test "the old meter's final figures are doubted like any others, and nothing is fitted till then" {
+  with_server(() => {
+    open_ann("20000 7000")
+    expect status(send("REPLACE ANN 2026-03-01 7450 20700 M2 5 0 0")) == "ASK swapped"
+    expect status(send("YES")) == "PROPOSE usual"
+    expect send("HISTORY ANN") == only_the_opening
+    expect status(send("CONFIRM")) == "OK stored"
+    expect send("HISTORY ANN").ends_with("- 2026-03-01 fitted M2 day 00000 night 00000\nOK")
+  })
+}
+
+test "a meter can be replaced on the day of a reading, and the hours between them count" {
+  with_server(() => {
+    open_ann("20000 7000")
+    store("READ ANN 2026-03-01 20700 7450")
+    store("REPLACE ANN 2026-03-01 20704 7450 M2 5 0 0")
+    expect send("MONTHS ANN").ends_with("OK actual day 704 night 450 estimated day 0 night 0")
+
+    expect status(send("REPLACE ANN 2026-03-01 20704 7450 M2 5 0 0")) == "ERR same_serial"
+    expect status(send("REPLACE ANN 2026-02-28 0 0 M3 5 0 0")) == "ERR too_early"
+    expect status(send("REPLACE ANN 2026-03-02 0 0 M3 4 10000 0")) == "ERR too_many_digits"
+  })
+}
+
+test "figures from a meter that has been taken out raise a question about the replacement" {
+  with_server(() => {
+    open_ann("20000 7000")
+    store("REPLACE ANN 2026-03-01 20700 7450 M2 5 0 0")
+    expect send("READ ANN 2026-04-01 20700 7450").ends_with(
+      "ASK same_meter M2 replaced M1 on 2026-03-01. Are these figures from M2's own dials?"
+    )
+    expect status(send("NO")) == "UNRESOLVED other_meter"
   })
 }

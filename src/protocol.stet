@@ -1,7 +1,7 @@
 // Parses a clerk's line. Every number and date has its range checked here.
 import time { Date }
 import ./accounts { AccountId }
-import ./inquiries { Report }
+import ./inquiries { NewMeter, Report }
 import ./meters { Digits, Figure, Figures, Meter, Reading, Serial, Usage }
 import ./refusal { Refusal }
 
@@ -11,6 +11,7 @@ pub table Verb | usage: Str {
   open         | "OPEN account date serial digits day night yearly-day yearly-night"
   estimate     | "ESTIMATE account month"
   read         | "READ account date day night"
+  replace      | "REPLACE account date final-day final-night serial digits day night"
   yes          | "YES"
   no           | "NO"
   confirm      | "CONFIRM [UNUSUAL]"
@@ -46,16 +47,25 @@ pub fn split_line(bytes: [u8]) -> Line {
 
 pub fn parse(line: Line, today: Date) -> Request {
   match (line.verb, line.arguments[..]) {
-    (:open, [id, date, serial, digits, day, night, yearly_day, yearly_night]) => :open(
-      parse_id(id),
-      fitting(parse_date(date, today), parse_meter(serial, digits), parse_figures(day, night)),
-      Usage { day: parse_figure(yearly_day), night: parse_figure(yearly_night) },
-    )
+    (:open, [id, date, serial, digits, day, night, yearly_day, yearly_night]) => {
+      NewMeter { meter, figures } = parse_new_meter(serial, digits, day, night)
+      :open(
+        parse_id(id),
+        Reading { date: parse_date(date, today), meter, figures },
+        Usage { day: parse_figure(yearly_day), night: parse_figure(yearly_night) },
+      )
+    }
     (:estimate, [id, month]) => :estimate(parse_id(id), parse_end_of_month(month, today))
     (:read, [id, date, day, night]) => :report(Report {
       id: parse_id(id),
       date: parse_date(date, today),
       entered: parse_figures(day, night),
+    })
+    (:replace, [id, date, final_day, final_night, serial, digits, day, night]) => :report(Report {
+      id: parse_id(id),
+      date: parse_date(date, today),
+      entered: parse_figures(final_day, final_night),
+      new_meter: parse_new_meter(serial, digits, day, night),
     })
     (:yes, []) => :answer(true)
     (:no, []) => :answer(false)
@@ -68,11 +78,6 @@ pub fn parse(line: Line, today: Date) -> Request {
     (:quit, []) => :quit
     else => fail Refusal.arguments
   }
-}
-
-fn fitting(date: Date, meter: Meter, figures: Figures) -> Reading {
-  if not meter.can_show(figures) { fail Refusal.too_many_digits }
-  Reading { date, meter, figures }
 }
 
 fn parse_id(word: Str) -> AccountId { AccountId.of(word) else fail Refusal.bad_label }
@@ -91,12 +96,16 @@ fn parse_end_of_month(word: Str, today: Date) -> Date {
   first_day.plus_months(1) else panic("today is before the calendar's last month")
 }
 
-fn parse_meter(serial: Str, digits: Str) -> Meter {
+fn parse_new_meter(serial: Str, digits: Str, day: Str, night: Str) -> NewMeter {
   count = digits.parse_digits(10) else fail Refusal.bad_digits
-  Meter {
+  meter = Meter {
     serial: Serial.of(serial) else fail Refusal.bad_label,
     digits: Digits.of(count) else fail Refusal.bad_digits,
   }
+
+  figures = parse_figures(day, night)
+  if not meter.can_show(figures) { fail Refusal.too_many_digits }
+  NewMeter { meter, figures }
 }
 
 fn parse_figures(day: Str, night: Str) -> Figures {

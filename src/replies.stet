@@ -100,23 +100,30 @@ pub fn first_step(inquiry: Inquiry) -> Text {
 
 pub fn next_step(inquiry: Inquiry) -> Text {
   match inquiry.step() {
-    :ask(question) => "ASK {question.name} {question_text(inquiry.evidence, question)}"
+    :ask(question) => "ASK {question.name} {question_text(inquiry, question)}"
     :propose(chosen) => proposal(inquiry, chosen)
     :other_meter => "UNRESOLVED other_meter Check the account, or record the replacement first."
     :unexplained => "UNRESOLVED unexplained Nothing fits those answers. Have the meter read again."
   }
 }
 
-fn question_text(evidence: Evidence, question: Question) -> Text {
-  Evidence { last, entered, .. } = evidence
+fn question_text(inquiry: Inquiry, question: Question) -> Text {
+  Evidence { last, entered, .. } = inquiry.evidence
   match question {
-    :same_meter => "Are these figures from the meter with the serial {last.meter.serial}?"
+    :same_meter => serial_question(last, inquiry.just_removed)
     :swapped => "Is {entered.day} on the dial that's marked Night or Low?"
     :day_tenths => tenths_question(entered.day)
     :night_tenths => tenths_question(entered.night)
     :day_rollover => rollover_question("day", last.meter, last.figures.day)
     :night_rollover => rollover_question("night", last.meter, last.figures.night)
   }
+}
+
+// After a replacement, people often read the label that has the old meter's final figures.
+fn serial_question(last: Reading, just_removed: Meter?) -> Text {
+  serial = last.meter.serial
+  removed = just_removed else return "Are these figures from the meter with the serial {serial}?"
+  "{serial} replaced {removed.serial} on {last.date}. Are these figures from {serial}'s own dials?"
 }
 
 fn tenths_question(figure: Figure) -> Text {
@@ -135,6 +142,9 @@ fn proposal(inquiry: Inquiry, chosen: Explanation) -> Text {
     .filter(question => questions.answer_if(evidence, chosen, question))
     .filter_map(question => finding(evidence.entered, question))
   details.push("use {usage_text(evidence.last.usage_until(figures))}")
+  if inquiry.report.new_meter is some(new) {
+    details.push("then {new.meter.serial} is fitted at {dials_text(new.meter, new.figures)}")
+  }
 
   verdict = if evidence.is_usual(chosen) { "usual" } else { "unusual" }
   shown = dials_text(evidence.last.meter, figures)

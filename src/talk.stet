@@ -45,7 +45,7 @@ fn respond(edit clerk: Desk, bytes: [u8]) -> Reply {
 
   // This comes before parsing, so that a CONFIRM after a refused reading can't store an earlier
   // one.
-  if line.verb is :read { clerk.drop_inquiry() }
+  if line.verb is :read | :replace { clerk.drop_inquiry() }
 
   request = protocol.parse(line, time.date(Clock.now() + furthest_zone_ahead))
   Reply { text: clerk.respond(request), is_last: request is :quit }
