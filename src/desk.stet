@@ -18,6 +18,9 @@ pub fn Desk.new() -> Desk { Desk {} }
 pub fn Desk.drop_inquiry(edit self) { @inquiry = none }
 
 pub fn Desk.respond(edit self, request: Request) -> Text {
+  // **Confirmation.** No other request stores a reading.
+  claim if request is not :confirm(_) { Desk.confirm never called }
+
   match request {
     :open(id, opening, yearly) => open_account(id, opening, yearly)
     :estimate(id, until) => estimate(id, until)

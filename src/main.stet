@@ -7,8 +7,15 @@ import system
 import tasks
 import server/listener
 import server/saved_state
+import ./accounts { Account }
+import ./desk { Desk }
 import ./state { database }
 import ./talk
+
+// Nothing adds a reading or a meter to an account, except through a clerk's confirmation.
+claim never uses Account.record_reading except [Desk.confirm]
+claim never uses Account.fit_meter except [Desk.confirm]
+claim never uses Desk.confirm except [Desk.respond]
 
 data Options is cli.Cli {
   port: net.Port,   // where clerks connect, on this machine

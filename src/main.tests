@@ -1,6 +1,6 @@
 // These tests run the real main on a simulated network, disk and clock. The date is 2027-03-01.
 import tasks
-import server/scenarios { checkpoint, power_loss, send_sigterm, start, write_bytes }
+import server/scenarios { checkpoint, power_loss, send_sigterm, set_disk_fault, start, write_bytes }
 
 with scenarios
 
@@ -385,5 +385,41 @@ test "figures from a meter that has been taken out raise a question about the re
       "ASK same_meter M2 replaced M1 on 2026-03-01. Are these figures from M2's own dials?"
     )
     expect status(send("NO")) == "UNRESOLVED other_meter"
+  })
+}
+
+// ## Failures
+
+test "a confirmation that can't be saved changes nothing, and can be sent again" {
+  with_server(() => {
+    open_ann("20000 7000")
+    _ = send("READ ANN 2026-03-01 20700 7450")
+    set_disk_fault(:full)
+    expect status(send("CONFIRM")) == "ERR not_saved"
+    expect send_as("other", "HISTORY ANN") == only_the_opening
+
+    set_disk_fault(:ok)
+    expect status(send("CONFIRM")) == "OK stored"
+  })
+}
+
+// This runs many times, with a crash, a power loss or a bad disk at each step of the save.
+test "whatever fails, a replacement is stored whole or not at all, and a confirmed one is kept" {
+  with_server(() => {
+    open_ann("20000 7000")
+    _ = send("ESTIMATE ANN 2026-01")
+    _ = send("REPLACE ANN 2026-02-01 20400 7250 M2 5 10 20")
+    reply = simulate(() => send("CONFIRM"))
+
+    history = send_as("other", "HISTORY ANN")
+    months = send_as("other", "MONTHS ANN")
+    if history == only_the_opening {
+      expect status(reply) != "OK stored"
+      expect months.ends_with("OK actual day 0 night 0 estimated day 318 night 203")
+    } else {
+      expect status(reply) != "ERR not_saved"
+      expect history.ends_with("fitted M2 day 00010 night 00020\nOK")
+      expect months.ends_with("OK actual day 400 night 250 estimated day 0 night 0")
+    }
   })
 }

@@ -1,4 +1,4 @@
-// The stored data.
+// The stored data, and the rule that every change to it has to follow.
 import server/saved_state
 import server/store
 import ./accounts { Account, AccountId }
@@ -13,7 +13,14 @@ pub State is store.Tables
 pub const database = saved_state.Database<State>.new()
 
 pub State is saved_state.Stored {
-  fn rules(_before: State, _after: State, edit _tx: saved_state.Tx) {}
+  fn rules(before: State, after: State, edit tx: saved_state.Tx) {
+    history_is_kept = after.accounts.all_changes(before.accounts, (_, earlier, later) => {
+      was = earlier else return true
+      later is some(now) and now.entries.first_items(was.entries.size) == was.entries
+    })
+
+    tx.guard_rule("a stored reading is never changed or removed", history_is_kept)
+  }
 }
 
 pub fn State.account(self, id: AccountId) -> Account { @accounts.get(id) else fail Refusal.missing }
