@@ -24,11 +24,19 @@ say() {
 
 start
 say 'OPEN ANN 2026-01-01 M1 5 20000 7000 3000 1500' 'OK opened'
+say 'ESTIMATE ANN 2026-02' 'OK estimated'
+say 'READ ANN 2026-03-01 7450 20700' 'ASK swapped'
+say 'YES' 'PROPOSE usual'
+say 'CONFIRM' 'OK stored'
+say 'READ ANN 2026-04-01 7600 21000' 'ASK swapped'
+say 'YES' 'PROPOSE usual'
 
 kill -9 "$server"
 wait "$server" 2> /dev/null || true
 start
 say 'OPEN ANN 2026-01-01 M1 5 20000 7000 3000 1500' 'ERR exists'
+say 'CONFIRM' 'ERR no_proposal'
+say 'MONTHS ANN' 'OK actual day 700 night 450 estimated day 0 night 0'
 
 kill "$server"
 wait "$server" || { echo "the server didn't stop cleanly"; exit 1; }

@@ -1,0 +1,109 @@
+// Follows a household through years of calls, and compares its account with what it really used.
+import ./meters { Reading, Usage }
+import ./statements
+
+type Days = Int where 1 <= it <= 200
+type Dial = Int where 0 <= it <= 9_999
+data Slips { swaps: Bool, day_tenths: Bool, night_tenths: Bool }
+
+type Happening =
+  | estimate(days_ahead: Days)
+  | call(after: Days, slips: Slips)
+  | replacement(after: Days, slips: Slips, new_day: Dial, new_night: Dial)
+
+// It uses 8 kWh each day and 4 each night, on four-digit dials that soon pass zero.
+type Household {
+  today: Date = Date { year: 2020, month: 1, day: 15 },
+  dials: Figures,
+  used: Usage = Usage { day: 0, night: 0 },
+}
+
+fn Household.live(edit self, days: Days) {
+  @today = @today.plus_days(days) else panic("in range")
+  @dials = Figures {
+    day: (@dials.day + 8 * days) % 10_000,
+    night: (@dials.night + 4 * days) % 10_000,
+  }
+
+  @used = Usage { day: @used.day + 8 * days, night: @used.night + 4 * days }
+}
+
+// Reads out the dials with these slips, and then answers each question truthfully.
+fn Household.call(self, account: Account, slips: Slips, new_meter: NewMeter?) -> Inquiry {
+  (first, second) = if slips.swaps {
+    (@dials.night, @dials.day)
+  } else {
+    (@dials.day, @dials.night)
+  }
+
+  entered = Figures {
+    day: if slips.day_tenths { first * 10 + 7 } else { first },
+    night: if slips.night_tenths { second * 10 + 2 } else { second },
+  }
+
+  var inquiry = Inquiry.begin(Report { id: "ANN", date: @today, entered, new_meter }, account)
+  while inquiry.step() is :ask(question) {
+    inquiry.answer(match question {
+      :same_meter => true
+      :swapped => slips.swaps
+      :day_tenths => slips.day_tenths
+      :night_tenths => slips.night_tenths
+      :day_rollover => @dials.day < account.latest().figures.day
+      :night_rollover => @dials.night < account.latest().figures.night
+    })
+  }
+
+  inquiry
+}
+
+fn expect_true_months(account: Account, home: Household) {
+  months = statements.actual_months(account)
+  expect meters.total(months.map(month => month.usage)) == home.used
+  expect months.map(month => month.month) == months[0].month.through(months[months.size - 1].month)
+
+  var next_day = home.today
+  for estimate in account.estimates {
+    expect estimate.span.from == next_day
+    next_day = estimate.span.until
+  }
+}
+
+test "a household is charged for just what it used, through slips, rollovers and replacements" (
+  start: (Dial, Dial),
+  happenings: List<Happening>,
+) {
+  var home = Household { dials: Figures { day: start.0, night: start.1 } }
+  opening = Reading {
+    date: home.today,
+    meter: Meter { serial: "FIRST", digits: 4 },
+    figures: home.dials,
+  }
+
+  var account = Account.open(opening, Usage { day: 2_920, night: 1_460 })
+  for number, happening in happenings {
+    match happening {
+      :estimate(days_ahead) => {
+        until = (home.today.plus_days(days_ahead) else panic("in range")).with_day(1)
+        _ = account.estimate_until(until, forecasts.yearly_usage(account)) catch :covered {
+          continue
+        }
+      }
+      :call(days, slips) => {
+        home.live(days)
+        _ = home.call(account, slips, none).settle(edit account, accepts_unusual: false)
+        expect_true_months(account, home)
+      }
+      :replacement(days, slips, day, night) => {
+        home.live(days)
+        new_meter = NewMeter {
+          meter: Meter { serial: "M{number}", digits: 4 },
+          figures: Figures { day, night },
+        }
+
+        _ = home.call(account, slips, new_meter).settle(edit account, accepts_unusual: false)
+        home.dials = new_meter.figures
+        expect_true_months(account, home)
+      }
+    }
+  }
+}

@@ -1,0 +1,91 @@
+#!/usr/bin/env python3
+"""Runs the built server at its limits: the longest gap, the fullest history and many clerks.
+
+The test runner sets PROGRAM and PORT.
+"""
+import datetime
+import os
+import socket
+import subprocess
+from concurrent.futures import ThreadPoolExecutor
+
+PORT = int(os.environ["PORT"])
+MOST = 99_999_999  # on an eight-digit dial
+
+
+class Clerk:
+    def __init__(self):
+        self.socket = socket.create_connection(("127.0.0.1", PORT), timeout=60)
+        self.lines = self.socket.makefile()
+
+    def say(self, request, status=""):
+        """Returns the reply's lines, the last of which has to begin with `status`."""
+        self.socket.sendall(f"{request}\n".encode())
+        reply = [self.lines.readline()]
+        while reply[-1].startswith("- "):
+            reply.append(self.lines.readline())
+        assert reply[-1].startswith(status), (request, reply[-1])
+        return reply
+
+    def report(self, request):
+        """Enters figures that have no mistakes, and returns the reply to confirming them."""
+        reply = self.say(request)
+        while reply[-1].startswith("ASK"):
+            question = reply[-1].split()[1]
+            reply = self.say("YES" if question.endswith(("same_meter", "rollover")) else "NO")
+        return self.say("CONFIRM UNUSUAL")
+
+    def expect_months(self, account, day, night):
+        months = self.say(f"MONTHS {account}", f"OK actual day {day} night {night} ")[:-1]
+        actual = [line.split() for line in months if "estimated" not in line]
+        assert sum(int(words[3]) for words in actual) == day
+        assert sum(int(words[5]) for words in actual) == night
+
+
+def longest_gap():
+    clerk = Clerk()
+    clerk.say("OPEN GAP 1970-01-01 M 8 0 1 999999999 999999999", "OK")
+    assert len(clerk.say("ESTIMATE GAP 2025-12", "OK")) == 56 * 12 + 1
+    assert len(clerk.report(f"READ GAP 2026-01-01 {MOST} 0")) == 56 * 12 + 1
+    clerk.expect_months("GAP", MOST, MOST)
+
+
+def fullest_history():
+    """Each day's reading is 1 less than the last, which is the most that a dial can count."""
+    clerk = Clerk()
+    clerk.say(f"OPEN FULL 1970-01-01 M 8 {MOST} {MOST} 999999999 999999999", "OK")
+    for days in range(1, 2_001):
+        date = datetime.date(1970, 1, 1) + datetime.timedelta(days)
+        outcome = clerk.report(f"READ FULL {date} {MOST - days} {MOST - days}")[-1]
+        assert outcome.startswith("OK stored" if days < 2_000 else "ERR full"), outcome
+    clerk.say("ESTIMATE FULL 2025-12", "OK")
+    clerk.say("READ FULL 2026-01-01 999999999 999999999", "ASK")
+    assert len(clerk.say("HISTORY FULL", "OK")) == 2 * 2_000
+    clerk.expect_months("FULL", 1_999 * MOST, 1_999 * MOST)
+
+
+def many_clerks():
+    clerks = [Clerk() for _ in range(100)]
+
+    def take_calls(number):
+        clerk, account = clerks[number], f"HOME-{number}"
+        clerk.say(f"OPEN {account} 2025-01-01 M 5 99000 7000 3000 1500", "OK")
+        for month in range(1, 12):
+            day, night = (99_000 + 250 * month) % 100_000, 7_000 + 120 * month
+            clerk.report(f"READ {account} 2025-{month + 1:02}-01 {day} {night}")
+        clerk.expect_months(account, 11 * 250, 11 * 120)
+
+    with ThreadPoolExecutor(len(clerks)) as pool:
+        list(pool.map(take_calls, range(len(clerks))))
+
+
+server = subprocess.Popen([os.environ["PROGRAM"], "--port", str(PORT)], stdout=subprocess.PIPE)
+try:
+    assert server.stdout.readline().startswith(b"listening")
+    longest_gap()
+    fullest_history()
+    many_clerks()
+finally:
+    server.terminate()
+    exit_code = server.wait()
+assert exit_code == 0
