@@ -14,7 +14,7 @@ pub table Refusal | message: Str {
   too_early       | "The account already has a reading that's as recent as that."
   same_serial     | "That meter is already fitted."
   covered         | "That month has already been read or estimated."
-  no_question     | "There's no question to answer."
+  no_question     | "There's no question to answer. A proposal takes CONFIRM or CANCEL."
   no_proposal     | "There's no proposal to confirm."
   unusual         | "That use is unusual. If it's right, send CONFIRM UNUSUAL."
   stale           | "The account has had a reading stored since. Enter this one again."
