@@ -15,3 +15,18 @@ SPEC.md is a short brief, so these were decided here. The owner may want to deci
 4. Replacing my meter neither adds to my consumption nor loses any of it.
 5. The desk never corrects my figures in a way that I haven't agreed to, or that goes against one of my answers.
 6. A confirmed reading is never lost, changed or counted twice.
+
+## Other rules
+- A reading is taken at the start of its date, so one on the 1st completes the month before.
+- A reading has to be later than the last. A replacement may be on the same date, and any use between the two goes to that date.
+- A date is from 1970 on, and has to have begun somewhere on Earth. So does a month that's estimated.
+- Expected use comes from the latest year or so of actual readings, on any meter. The use declared at OPEN stands in for whatever part of a year they don't cover.
+- Use is usual if each register's is from a third to three times what's expected, give or take 20 kWh.
+- A dial has 4 to 8 digits, and is taken to have made less than one whole turn. If a turn more would be as close to what's expected, the use is unusual.
+- If the figures as entered are the only usual explanation and no dial passed zero, they're proposed with no question. So a mistake that looks more usual than the truth is only caught when the clerk reads it back.
+- The serial is asked about first if a rollover is likely, or if no explanation is usual, since an unrecorded replacement looks like either.
+- A reading's use is shared among its months by their days and the season, whatever their estimates were. Each gets its exact share to within 1 kWh.
+- Estimates for the days after a reading stay as they were. One that spans the reading's date is divided by days.
+- A dialogue belongs to one connection. It's dropped by any new READ or REPLACE, even one that's refused, and when the connection ends, as it does after 30 idle minutes.
+- If a reading of the account is stored during a dialogue, CONFIRM gets `ERR stale`. So it's safe to confirm again after `ERR uncertain`.
+- There's room for a million accounts. An account takes no more readings once its history has 2,000 readings and fittings.
