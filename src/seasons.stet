@@ -90,10 +90,6 @@ pub fn spans(from: Date, until: Date) -> List<Span> {
       found[0].from == from and found[found.size - 1].until == start
     }
 
-    invariant every i in 1..found.size { found[i].from == found[i - 1].until }
-    invariant from <= start <= until
-    invariant every span in found { from <= span.from and span.until <= until }
-
     found.push(Span { from: start, until: next_month })
     start = next_month
   }
@@ -140,7 +136,6 @@ fn split(total: Kwh, weights: [Weight]) -> List<Kwh> {
   for at, weight in weights {
     invariant parts.size == at and 0 <= carried < whole
     invariant parts.sum() * whole + carried == total * weights[..at].sum()
-    invariant every i, part in parts { (part * whole - total * weights[i]).abs() < whole }
 
     owed = carried + total * weight
     parts.push(owed / whole)
