@@ -21,6 +21,13 @@ pub fn Desk.respond(edit self, request: Request) -> Text {
   // **Confirmation.** No other request stores a reading.
   claim if request is not :confirm(_) { Desk.confirm never called }
 
+  // Only YES or NO answers a question. It answers just one, in this dialogue, and as it was sent.
+  claim before Inquiry.answer(inquiry, is_yes) {
+    request == :answer(is_yes) and identical(some(inquiry), old @inquiry)
+  }
+
+  claim Inquiry.answer.calls.size <= 1
+
   match request {
     :open(id, opening, yearly) => open_account(id, opening, yearly)
     :estimate(id, until) => estimate(id, until)

@@ -4,7 +4,7 @@ import ./accounts { Account, AccountId, Entry }
 import ./explanations { Evidence }
 import ./forecasts
 import ./meters { Figures, Meter }
-import ./questions { Answers, Step }
+import ./questions { Answers, Question, Step }
 import ./refusal { Refusal }
 import ./seasons
 
@@ -17,10 +17,17 @@ pub type Inquiry {
   pub readonly evidence: Evidence,
   pub readonly just_removed: Meter?,
   history_size: Size,
-  answers: Answers = Answers(),
+  pub readonly answers: Answers = Answers(),
 }
 
 pub fn Inquiry.begin(report: Report, account: Account) -> Inquiry {
+  // The figures are taken as they were given, and nothing has been agreed yet.
+  claim if succeeds {
+    result.report == report
+      and result.evidence.entered == report.entered
+      and result.answers.is_empty()
+  }
+
   last = account.latest()
   if report.new_meter is some(new) {
     // A meter may be replaced on a day when it has already been read.
@@ -44,6 +51,18 @@ pub fn Inquiry.begin(report: Report, account: Account) -> Inquiry {
 pub fn Inquiry.step(self) -> Step { questions.next_step(@evidence, @answers) }
 
 pub fn Inquiry.answer(edit self, is_yes: Bool) {
+  // **What the householder said** is kept under the question that was asked, and nothing else
+  // changes.
+  claim if (old self).step() is :ask(asked) {
+    succeeds and @answers.get(asked) == is_yes and every other: Question {
+      other == asked or @answers.get(other) == (old @answers).get(other)
+    }
+  } else {
+    fails Refusal.no_question and identical(self, old self)
+  }
+
+  claim identical(self, Inquiry { ..old self, answers: @answers })
+
   :ask(question) = @step() else fail Refusal.no_question
   @answers[question] = is_yes
 }

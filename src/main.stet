@@ -9,6 +9,7 @@ import server/listener
 import server/saved_state
 import ./accounts { Account }
 import ./desk { Desk }
+import ./inquiries { Inquiry }
 import ./state { database }
 import ./talk
 
@@ -16,6 +17,9 @@ import ./talk
 claim never uses Account.record_reading except [Desk.confirm]
 claim never uses Account.fit_meter except [Desk.confirm]
 claim never uses Desk.confirm except [Desk.respond]
+
+// Nothing answers for the householder.
+claim never uses Inquiry.answer except [Desk.respond]
 
 data Options is cli.Cli {
   port: net.Port,   // where clerks connect, on this machine

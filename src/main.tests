@@ -311,6 +311,21 @@ test "figures that nothing explains can't be confirmed" {
   })
 }
 
+test "a dial that's lower is only taken to have passed zero if the householder says that it did" {
+  with_server(() => {
+    open_ann("20000 7000")
+    for (figures, question) in [("19990 7450", "day_rollover"), ("20700 6990", "night_rollover")] {
+      for (answer, end) in [("NO", "UNRESOLVED unexplained"), ("YES", "PROPOSE unusual")] {
+        var reply = send("READ ANN 2026-03-01 {figures}")
+        for earlier in ["YES", "NO", "NO", "NO"] { reply = send(earlier) }
+
+        expect status(reply) == "ASK {question}"
+        expect status(send(answer)) == end
+      }
+    }
+  })
+}
+
 test "a correction is forgotten if the clerk hangs up before confirming it" {
   with_server(() => {
     open_ann("20000 7000")

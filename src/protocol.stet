@@ -46,6 +46,14 @@ pub fn split_line(bytes: [u8]) -> Line {
 }
 
 pub fn parse(line: Line, today: Date) -> Request {
+  // An answer or a confirmation comes only from the word for it.
+  claim if succeeds {
+    (result is :answer(true)) == (line.verb is :yes)
+      and (result is :answer(false)) == (line.verb is :no)
+      and (result is :confirm(_)) == (line.verb is :confirm)
+      and (result is not :confirm(true) or line.arguments is ["UNUSUAL"])
+  }
+
   match (line.verb, line.arguments[..]) {
     (:open, [id, date, serial, digits, day, night, yearly_day, yearly_night]) => {
       NewMeter { meter, figures } = parse_new_meter(serial, digits, day, night)
