@@ -6,7 +6,7 @@ import ./meters { Figures, Meter, Reading, Usage }
 import ./refusal { Refusal }
 import ./seasons { Share }
 
-const max_entries = 2_000  // That's a reading each week for 38 years.
+pub const max_entries = 2_000  // That's a reading each week for 38 years.
 
 pub type AccountId = Text where meters.is_label(it)
 
@@ -69,8 +69,13 @@ pub fn Account.record_reading(edit self, date: Date, entered: Figures, figures: 
     @entries[..@entries.size - 1] == old @entries
       and @latest().date == date
       and @latest().figures == figures
+      and @entries[@entries.size - 1].event == :read(entered)
   }
 
+  claim fails
+    == (date < (old self).latest().date
+      or not (old self).latest().meter.can_show(figures)
+      or old @entries.size >= max_entries)
   claim if fails { identical(self, old self) }
 
   last = @latest()

@@ -21,6 +21,11 @@ pub fn Desk.respond(edit self, request: Request) -> Text {
   // **Confirmation.** No other request stores a reading.
   claim if request is not :confirm(_) { Desk.confirm never called }
 
+  // CONFIRM stores this dialogue's proposal, and only CONFIRM UNUSUAL accepts unusual use.
+  claim before Inquiry.settle(inquiry, _, accepts_unusual) {
+    request == :confirm(accepts_unusual) and identical(some(inquiry), old @inquiry)
+  }
+
   // Only YES or NO answers a question. It answers just one, in this dialogue, and as it was sent.
   claim before Inquiry.answer(inquiry, is_yes) {
     request == :answer(is_yes) and identical(some(inquiry), old @inquiry)
@@ -72,6 +77,9 @@ fn Desk.answer(edit self, is_yes: Bool) -> Text {
 
 // The inquiry stays open if the save fails, so that the clerk can confirm again.
 fn Desk.confirm(edit self, accepts_unusual: Bool) -> Text {
+  // A proposal that has been stored can't be confirmed again.
+  claim if succeeds { @inquiry is none }
+
   inquiry = @inquiry else fail Refusal.no_proposal
   id = inquiry.report.id
   entry = database.change(rules.no_caller(), (state, _) => {

@@ -19,13 +19,18 @@ pub type Inquiry {
   history_size: Size,
   pub readonly answers: Answers = Answers(),
 }
+  claim @evidence.entered == @report.entered
+
+  // Only a replacement may have the same date as the last reading, so no day is read twice.
+  claim @evidence.last.date < @report.date
+    or (@evidence.last.date == @report.date and @report.new_meter is not none)
+  claim if @report.new_meter is some(new) { new.meter.serial != @evidence.last.meter.serial }
 
 pub fn Inquiry.begin(report: Report, account: Account) -> Inquiry {
-  // The figures are taken as they were given, and nothing has been agreed yet.
+  // The report is taken as it was given, and nothing has been agreed yet.
+  claim if succeeds { result.report == report and result.answers.is_empty() }
   claim if succeeds {
-    result.report == report
-      and result.evidence.entered == report.entered
-      and result.answers.is_empty()
+    result.evidence.last == account.latest() and result.history_size == account.entries.size
   }
 
   last = account.latest()
@@ -88,13 +93,35 @@ pub fn Inquiry.settle(self, edit account: Account, accepts_unusual: Bool) -> Ent
     }
   }
 
+  // **Never stale.** The reading is stored straight after the one that it was compared with, on the
+  // same meter, and with the use that was read back to the householder.
+  claim if succeeds {
+    (old account).latest() == @evidence.last
+      and (old account).entries.size == @history_size
+      and result.reading.meter == @evidence.last.meter
+      and result.usage == @evidence.last.usage_until(result.reading.figures)
+      and result.event == :read(@report.entered)
+  }
+
+  // A proposal isn't refused without a reason.
+  claim if @step() is :propose(chosen)
+      and (accepts_unusual or @evidence.is_usual(chosen))
+      and (old account).latest() == @evidence.last
+      and (old account).entries.size == @history_size
+      and @history_size < accounts.max_entries {
+    succeeds
+  }
+
   claim if fails { identical(account, old account) }
 
   :propose(chosen) = @step() else fail Refusal.no_proposal
   if not (accepts_unusual or @evidence.is_usual(chosen)) { fail Refusal.unusual }
 
   // Another clerk may have confirmed a reading since this one was compared with the history.
-  if account.entries.size != @history_size { fail Refusal.stale }
+  if account.entries.size != @history_size or account.latest() != @evidence.last {
+    fail Refusal.stale
+  }
+
   account.record_reading(@report.date, @report.entered, @evidence.figures(chosen))
   entry = account.entries[account.entries.size - 1]
   if @report.new_meter is some(new) { account.fit_meter(new.meter, new.figures) }

@@ -14,8 +14,9 @@ import ./state { database }
 import ./talk
 
 // Nothing adds a reading or a meter to an account, except through a clerk's confirmation.
-claim never uses Account.record_reading except [Desk.confirm]
-claim never uses Account.fit_meter except [Desk.confirm]
+claim never uses Account.record_reading except [Inquiry.settle]
+claim never uses Account.fit_meter except [Inquiry.settle]
+claim never uses Inquiry.settle except [Desk.confirm]
 claim never uses Desk.confirm except [Desk.respond]
 
 // Nothing answers for the householder.

@@ -219,6 +219,15 @@ test "a reading that's reported late leaves the estimates for the days after it"
   })
 }
 
+test "an estimate that's made during a dialogue is revised by its reading" {
+  with_server(() => {
+    open_ann("20000 7000")
+    _ = send("READ ANN 2026-02-01 20400 7250")
+    expect status(send_as("other", "ESTIMATE ANN 2026-01")) == "OK estimated"
+    expect send("CONFIRM").starts_with("- 2026-01 day 400 night 250 was day 318 night 203\n")
+  })
+}
+
 test "a month is estimated only once, and only when it has begun" {
   with_server(() => {
     open_ann("20000 7000")
@@ -389,6 +398,28 @@ test "a meter can be replaced on the day of a reading, and the hours between the
     expect status(send("REPLACE ANN 2026-03-01 20704 7450 M2 5 0 0")) == "ERR same_serial"
     expect status(send("REPLACE ANN 2026-02-28 0 0 M3 5 0 0")) == "ERR too_early"
     expect status(send("REPLACE ANN 2026-03-02 0 0 M3 4 10000 0")) == "ERR too_many_digits"
+  })
+}
+
+test "a proposal is stale once another clerk replaces the meter, even on the last reading's date" {
+  with_server(() => {
+    open_ann("20000 7000")
+    expect status(send_as("first", "READ ANN 2026-03-01 20700 07450")) == "PROPOSE usual"
+    store("REPLACE ANN 2026-01-01 20000 07000 M2 5 0 0")
+    expect status(send_as("first", "CONFIRM")) == "ERR stale"
+    expect send("MONTHS ANN").ends_with("OK actual day 0 night 0 estimated day 0 night 0")
+  })
+}
+
+test "a replacement isn't stored twice, even if the old meter has been put back as it was" {
+  with_server(() => {
+    open_ann("20000 7000")
+    replacement = "REPLACE ANN 2026-01-01 20004 07000 M2 5 0 0"
+    expect status(send_as("first", replacement)) == "PROPOSE usual"
+    store(replacement)
+    store("REPLACE ANN 2026-01-01 0 0 M1 5 20000 07000")
+    expect status(send_as("first", "CONFIRM")) == "ERR stale"
+    expect send("MONTHS ANN").ends_with("OK actual day 4 night 0 estimated day 0 night 0")
   })
 }
 
