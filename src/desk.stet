@@ -64,12 +64,24 @@ fn estimate(id: AccountId, until: Date) -> Text {
 }
 
 fn Desk.begin_inquiry(edit self, report: Report) -> Text {
+  claim if succeeds {
+    @inquiry is some(begun)
+      and begun.report == report
+      and begun.answers.is_empty()
+      and result.ends_with(replies.next_step(begun))
+  }
+
   inquiry = Inquiry.begin(report, database.state().account(report.id))
   @inquiry = inquiry
   replies.first_step(inquiry)
 }
 
 fn Desk.answer(edit self, is_yes: Bool) -> Text {
+  // The clerk is shown where the dialogue now stands.
+  claim if succeeds {
+    @inquiry is some(answered) and result == replies.next_step(answered)
+  }
+
   edit inquiry = @inquiry else fail Refusal.no_question
   inquiry.answer(is_yes)
   replies.next_step(inquiry)

@@ -280,6 +280,46 @@ test "a dial that passed zero is counted through zero" {
   })
 }
 
+test "each question and each finding names its own dial, with that dial's figure" {
+  with_server(() => {
+    open_ann("99950 99800")
+    expect status(send("READ ANN 2026-03-01 002508 006503")) == "ASK same_meter"
+    for question in [
+      "swapped Is 2508 on the dial that's marked Night or Low?",
+      "day_tenths Is the last digit of 2508 red, or after a decimal point?",
+      "night_tenths Is the last digit of 6503 red, or after a decimal point?",
+      "day_rollover The day dial was at 99950. Has it passed 99999 and begun again from zero?",
+      "night_rollover The night dial was at 99800. Has it passed 99999 and begun again from zero?",
+    ] {
+      expect send("YES") == "ASK {question}"
+    }
+
+    expect send("YES") == """
+      - correction: day and night are exchanged
+      - correction: the last digit of 2508 is dropped
+      - correction: the last digit of 6503 is dropped
+      - the day dial passed zero
+      - the night dial passed zero
+      - use day 700 night 450
+      PROPOSE usual ANN 2026-03-01 day 00650 night 00250
+      """
+  })
+}
+
+test "a rollover of the night dial alone is asked about and reported as the night dial's" {
+  with_server(() => {
+    expect send("OPEN ANN 2026-01-01 M1 7 20000 9999990 3000 1500") == "OK opened ANN"
+    expect status(send("READ ANN 2026-03-01 20700 440")) == "ASK same_meter"
+    expect send("YES")
+      == "ASK night_rollover The night dial was at 9999990. Has it passed 9999999 and begun again from zero?"
+    expect send("YES") == """
+      - the night dial passed zero
+      - use day 700 night 450
+      PROPOSE usual ANN 2026-03-01 day 0020700 night 0000440
+      """
+  })
+}
+
 test "a household that was away can have its unusual use confirmed as such" {
   with_server(() => {
     open_ann("20000 7000")

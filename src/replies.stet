@@ -2,8 +2,8 @@
 // that begins with its status.
 import ./accounts { Account, AccountId, Entry }
 import ./explanations { Evidence, Explanation }
-import ./inquiries { Inquiry }
-import ./meters { Figure, Figures, Meter, Reading, Usage }
+import ./inquiries { Inquiry, Report }
+import ./meters { Digits, Figure, Figures, Meter, Reading, Usage }
 import ./protocol { Verb }
 import ./questions { Question }
 import ./refusal { Refusal }
@@ -99,12 +99,31 @@ pub fn first_step(inquiry: Inquiry) -> Text {
 }
 
 pub fn next_step(inquiry: Inquiry) -> Text {
+  // The question that's named is the one that the next answer is kept under.
+  claim if inquiry.step() is :ask(question) { result.starts_with("ASK {question.name} ") }
+
+  // **What the clerk confirms.** A proposal ends with the date and the figures that would be
+  // stored.
+  claim if inquiry.step() is :propose(chosen) {
+    result.ends_with(
+      read_back(
+        inquiry.report,
+        inquiry.evidence.last.meter.digits,
+        inquiry.evidence.figures(chosen),
+      )
+    )
+  }
+
   match inquiry.step() {
     :ask(question) => "ASK {question.name} {question_text(inquiry, question)}"
     :propose(chosen) => proposal(inquiry, chosen)
     :other_meter => "UNRESOLVED other_meter Check the account, or record the replacement first."
     :unexplained => "UNRESOLVED unexplained Nothing fits those answers. Have the meter read again."
   }
+}
+
+spec fn read_back(report: Report, digits: Digits, figures: Figures) -> [u8] {
+  " {report.id} {report.date} day {figures.day.zero_pad(digits)} night {figures.night.zero_pad(digits)}".bytes
 }
 
 fn question_text(inquiry: Inquiry, question: Question) -> Text {
