@@ -32,6 +32,9 @@ pub type Account {
   pub readonly estimates: List<Share> = [],
 }
   claim @entries.size >= 1
+
+  // What the first meter already showed isn't counted.
+  claim @entries[0].event is :fitted and is_unused(@entries[0])
   claim every i in 1..@entries.size { follows(@entries[i - 1], @entries[i]) }
 
   // No day is both read and estimated.
@@ -39,22 +42,31 @@ pub type Account {
     estimate.span.from >= @entries[@entries.size - 1].reading.date
   }
 
+  // The estimates run on from the latest reading, so no day is skipped or estimated twice.
+  claim seasons.runs_from(@estimates, @entries[@entries.size - 1].reading.date)
+  claim every estimate in @estimates { estimate.span.from < estimate.span.until }
+
 pub Entry is store.Row
 pub Account is store.Row
 
-fn follows(last: Entry, entry: Entry) -> Bool {
+spec fn follows(last: Entry, entry: Entry) -> Bool {
   match entry.event {
-    // What was used is what one meter counted between two readings.
+    // What was used is what one meter counted between two readings, and it goes to the months
+    // between them.
     :read(_) => last.reading.date <= entry.reading.date
       and entry.reading.meter == last.reading.meter
       and entry.usage == last.reading.usage_until(entry.reading.figures)
+      and seasons.are_months_between(entry.shares, last.reading.date, entry.reading.date)
 
     // **Replacement.** The old meter was read on the same day, so none of its count is lost, and
     // what the new one already shows isn't counted.
-    :fitted => last.event is :read(_)
-      and last.reading.date == entry.reading.date
-      and entry.usage == Usage { day: 0, night: 0 }
+    :fitted =>
+      last.event is :read(_) and last.reading.date == entry.reading.date and is_unused(entry)
   }
+}
+
+spec fn is_unused(entry: Entry) -> Bool {
+  entry.usage == Usage { day: 0, night: 0 } and entry.shares.is_empty()
 }
 
 pub fn Account.open(opening: Reading, declared_yearly: Usage) -> Account {
@@ -70,6 +82,11 @@ pub fn Account.record_reading(edit self, date: Date, entered: Figures, figures: 
       and @latest().date == date
       and @latest().figures == figures
       and @entries[@entries.size - 1].event == :read(entered)
+  }
+
+  // The days after it that were estimated still are, and no others.
+  claim if succeeds {
+    end_of(@estimates, date) == later_of(date, end_of(old @estimates, date))
   }
 
   claim fails
@@ -117,12 +134,34 @@ pub fn Account.just_removed(self) -> Meter? {
   }
 }
 
+// Returns the first day that isn't estimated, given the date of the latest reading.
+spec fn end_of(estimates: [Share], read: Date) -> Date {
+  if estimates.is_empty() { read } else { estimates[estimates.size - 1].span.until }
+}
+
+spec fn later_of(a: Date, b: Date) -> Date {
+  if a < b { b } else { a }
+}
+
 // Returns the estimates for the days before a date, and those for the rest.
 fn divide_estimates(estimates: [Share], date: Date) -> (List<Share>, List<Share>) {
-  claim every estimate in result.1 { estimate.span.from >= date }
+  proved require if estimates.first() is some(first) {
+    first.span.from <= date and seasons.runs_from(estimates, first.span.from)
+  }
+
+  proved require every estimate in estimates { estimate.span.from < estimate.span.until }
+
+  claim every estimate in result.1 { date <= estimate.span.from < estimate.span.until }
+  claim seasons.runs_from(result.1, date)
+  claim end_of(result.1, date) == later_of(date, end_of(estimates, date))
 
   var earlier = List<Share>(), later = List<Share>()
-  for estimate in estimates {
+  for at, estimate in estimates {
+    invariant seasons.runs_from(later, date)
+    invariant every kept in later { date <= kept.span.from < kept.span.until }
+    invariant end_of(later, date) == later_of(date, end_of(estimates[..at], date))
+    invariant later.is_empty() or (at > 0 and estimates[at - 1].span.until > date)
+
     if estimate.span.from >= date {
       later.push(estimate)
     } else if estimate.span.until <= date {
@@ -140,6 +179,13 @@ fn divide_estimates(estimates: [Share], date: Date) -> (List<Share>, List<Share>
 // Estimates the days before `until` that are neither read nor estimated, and returns their months.
 pub fn Account.estimate_until(edit self, until: Date, yearly: Usage) -> List<Share> {
   claim @entries == old @entries
+  claim fails == (until <= end_of(old @estimates, @latest().date))
+  claim if succeeds {
+    @estimates == old @estimates + result
+      and seasons.are_months_between(result, end_of(old @estimates, @latest().date), until)
+  }
+
+  claim if fails { identical(self, old self) }
 
   from = @estimates.last()?.span.until else @latest().date
   if until <= from { fail Refusal.covered }

@@ -8,6 +8,31 @@ pub data Span { from: Date, until: Date } where from <= until
 // The part of some usage that falls in one span.
 pub data Share { span: Span, usage: Usage }
 
+spec fn month_number(date: Date) -> Int { date.year * 12 + date.month }
+
+spec fn is_in_one_month(span: Span) -> Bool {
+  month_number(span.until) == month_number(span.from)
+    or (month_number(span.until) == month_number(span.from) + 1 and span.until.day == 1)
+}
+
+// Returns whether the shares run on from a date with no gap or overlap, each within one month.
+pub spec fn runs_from(shares: [Share], from: Date) -> Bool {
+  (shares.is_empty() or shares[0].span.from == from)
+    and every i in 1..shares.size { shares[i].span.from == shares[i - 1].span.until }
+    and every share in shares { is_in_one_month(share.span) }
+}
+
+// Returns whether the shares cover just the days between two dates, with one share for each month.
+pub spec fn are_months_between(shares: [Share], from: Date, until: Date) -> Bool {
+  runs_from(shares, from)
+    and shares.size >= 1
+    and shares[shares.size - 1].span.until == until
+    and every i in 1..shares.size {
+      month_number(shares[i].span.from) == month_number(shares[i - 1].span.from) + 1
+    }
+    and every share in shares { share.span.from < share.span.until or from == until }
+}
+
 // How much is likely to be used in some days, compared with others.
 type Weight = Int where 1 <= it
 pub data Weights { day: Weight, night: Weight }
@@ -62,6 +87,8 @@ pub fn Share.cut_at(self, date: Date) -> (Share, Share) {
   require @span.from < date < @span.until
 
   claim result.0.usage.plus(result.1.usage) == @usage
+  claim result.0.span == Span { from: @span.from, until: date }
+  claim result.1.span == Span { from: date, until: @span.until }
 
   before = Span { from: @span.from, until: date }
   rest = Span { from: date, until: @span.until }
@@ -81,6 +108,15 @@ pub fn spans(from: Date, until: Date) -> List<Span> {
   claim result.size >= 1 and result[0].from == from and result[result.size - 1].until == until
   claim every i in 1..result.size { result[i].from == result[i - 1].until }
   claim every span in result { from <= span.from and span.until <= until }
+
+  // Each month has one span, which isn't empty unless the dates are the same.
+  claim every span in result {
+    is_in_one_month(span) and (span.from < span.until or from == until)
+  }
+
+  claim every i in 1..result.size {
+    month_number(result[i].from) == month_number(result[i - 1].from) + 1
+  }
 
   var found = List<Span>(), start = from
   while start.with_day(1).plus_months(1) is some(next_month) and next_month < until {
@@ -109,6 +145,7 @@ pub fn spread(usage: Usage, from: Date, until: Date) -> List<Share> {
   }
 
   claim result.map(share => share.span) == spans(from, until)
+  claim are_months_between(result, from, until)
 
   months = spans(from, until)
   day = split(usage.day, months.map(span => span.weights().day))
