@@ -55,7 +55,7 @@ spec fn follows(last: Entry, entry: Entry) -> Bool {
     // between them.
     :read(_) => last.reading.date <= entry.reading.date
       and entry.reading.meter == last.reading.meter
-      and entry.usage == last.reading.usage_until(entry.reading.figures)
+      and has_counted(last.reading, entry.usage, entry.reading.figures)
       and seasons.are_months_between(entry.shares, last.reading.date, entry.reading.date)
 
     // **Replacement.** The old meter was read on the same day, so none of its count is lost, and
@@ -63,6 +63,16 @@ spec fn follows(last: Entry, entry: Entry) -> Bool {
     :fitted =>
       last.event is :read(_) and last.reading.date == entry.reading.date and is_unused(entry)
   }
+}
+
+// Returns whether this much use takes each dial to its later figure, in less than a whole turn.
+// This doesn't call `usage_until`, since a proof can't follow a row whose claims have a `require`.
+spec fn has_counted(last: Reading, usage: Usage, later: Figures) -> Bool {
+  turn = meters.full_turn(last.meter.digits)
+  usage.day < turn
+    and (last.figures.day + usage.day) % turn == later.day
+    and usage.night < turn
+    and (last.figures.night + usage.night) % turn == later.night
 }
 
 spec fn is_unused(entry: Entry) -> Bool {

@@ -8,7 +8,7 @@ import ./meters { Reading, Usage }
 import ./protocol { Request }
 import ./refusal { Refusal }
 import ./replies
-import ./state { database }
+import ./state { State, database }
 
 // Each connection has its own.
 pub type Desk { inquiry: Inquiry? = none }
@@ -55,9 +55,10 @@ fn open_account(id: AccountId, opening: Reading, yearly: Usage) -> Text {
 
 fn estimate(id: AccountId, until: Date) -> Text {
   added = database.change(rules.no_caller(), (state, _) => {
-    edit account = state.account_to_edit(id)
-    yearly = forecasts.yearly_usage(account)
-    account.estimate_until(until, yearly)
+    state.edit_account(id, (edit account) => {
+      yearly = forecasts.yearly_usage(account)
+      account.estimate_until(until, yearly)
+    })
   })
 
   replies.estimated(id, added)
@@ -89,14 +90,16 @@ fn Desk.answer(edit self, is_yes: Bool) -> Text {
 
 // The inquiry stays open if the save fails, so that the clerk can confirm again.
 fn Desk.confirm(edit self, accepts_unusual: Bool) -> Text {
+  // No account is edited but the one that the dialogue is about.
+  claim before State.edit_account(_, id, _) { old @inquiry is some(open) and open.report.id == id }
+
   // A proposal that has been stored can't be confirmed again.
   claim if succeeds { @inquiry is none }
 
   inquiry = @inquiry else fail Refusal.no_proposal
   id = inquiry.report.id
   entry = database.change(rules.no_caller(), (state, _) => {
-    edit account = state.account_to_edit(id)
-    inquiry.settle(edit account, accepts_unusual)
+    state.edit_account(id, (edit account) => inquiry.settle(edit account, accepts_unusual))
   })
 
   reply = replies.stored(id, entry)

@@ -231,6 +231,7 @@ test "an estimate that's made during a dialogue is revised by its reading" {
 test "a month is estimated only once, and only when it has begun" {
   with_server(() => {
     open_ann("20000 7000")
+    expect status(send("ESTIMATE BOB 2026-01")) == "ERR missing"
     expect status(send("ESTIMATE ANN 2025-12")) == "ERR covered"
     expect status(send("ESTIMATE ANN 2027-04")) == "ERR future"
     expect status(send("ESTIMATE ANN 2026-13")) == "ERR bad_month"

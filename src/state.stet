@@ -19,15 +19,23 @@ pub State is saved_state.Stored {
       later is some(now) and now.entries.first_items(was.entries.size) == was.entries
     })
 
-    tx.guard_rule("a stored reading is never changed or removed", history_is_kept)
+    kept = tx.keeps_rule("a stored reading is never changed or removed", history_is_kept)
+    proved require kept
   }
 }
 
 pub fn State.account(self, id: AccountId) -> Account { @accounts.get(id) else fail Refusal.missing }
 
-pub fn State.account_to_edit(edit self, id: AccountId) -> edit Account fails Refusal {
-  edit account = @accounts.get_to_edit(id) else fail Refusal.missing
-  account
+// This edits a copy and puts it back, since the rule's proof can't follow an edit in place.
+pub fn State.edit_account<R, E>(
+  edit self,
+  id: AccountId,
+  change: fn(edit Account) -> R fails E,
+) -> R {
+  var account = @account(id)
+  outcome = change(edit account)
+  @accounts.put(id, account)
+  outcome
 }
 
 pub fn State.add_account(edit self, id: AccountId, take account: Account) {
