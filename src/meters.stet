@@ -37,7 +37,7 @@ pub table full_turn(digits: Digits) -> Figure {
   else => 100_000_000
 }
 
-claim every digits: Digits { full_turn(digits) == 10.pow(digits) }
+claim every digits: Digits { full_turn(digits) == 10.power(digits) }
 
 pub fn Meter.can_show(self, figures: Figures) -> Bool {
   figures.day < full_turn(@digits) and figures.night < full_turn(@digits)

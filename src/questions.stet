@@ -17,6 +17,7 @@ pub type Step =
 const about_mistakes: List<Question> = [:swapped, :day_tenths, :night_tenths]
 
 pub fn next_step(evidence: Evidence, answers: Answers) -> Step {
+  claim never panics
   claim if result is :ask(question) { not answers.has(question) }
 
   // **Only agreed corrections.** The figures have just the corrections that got a yes, and a dial
@@ -35,6 +36,25 @@ pub fn next_step(evidence: Evidence, answers: Answers) -> Step {
       if is_open(evidence, rival, answers) and evidence.is_usual(rival) {
         evidence.figures(rival) == evidence.figures(chosen)
       }
+    }
+  }
+
+  // This says the same of the answers about the meter, without the code's idea of what agrees.
+  claim if result is :propose(chosen) {
+    figures = evidence.figures(chosen)
+    evidence.last.meter.can_show(figures)
+      and answers.get(:same_meter) != false
+      and (answers.get(:day_rollover) != true or figures.day < evidence.last.figures.day)
+      and (answers.get(:night_rollover) != true or figures.night < evidence.last.figures.night)
+  }
+
+  // **True answers lead to the true figures.** The desk doesn't give up on a householder who
+  // answers truthfully, and if the use was usual, it proposes no other figures.
+  claim every truth: Explanation {
+    if is_truthful(evidence, truth, answers) {
+      result is :ask(_)
+        or (result is :propose(chosen)
+          and (evidence.figures(chosen) == evidence.figures(truth) or not evidence.is_usual(truth)))
     }
   }
 
@@ -72,6 +92,20 @@ spec fn with_agreed_corrections(entered: Figures, answers: Answers) -> Figures {
   }
 }
 
+// Returns whether these are true answers, from someone who read this meter with just these
+// mistakes.
+spec fn is_truthful(evidence: Evidence, truth: Explanation, answers: Answers) -> Bool {
+  shown = evidence.figures(truth)
+  last = evidence.last.figures
+  evidence.last.meter.can_show(shown)
+    and answers.get(:same_meter) != false
+    and answers.get(:swapped) != some(not truth.is_swapped)
+    and answers.get(:day_tenths) != some(not truth.has_day_slipped)
+    and answers.get(:night_tenths) != some(not truth.has_night_slipped)
+    and answers.get(:day_rollover) != some(shown.day >= last.day)
+    and answers.get(:night_rollover) != some(shown.night >= last.night)
+}
+
 // Returns what the householder would answer, if this explanation were the right one.
 pub fn answer_if(evidence: Evidence, explanation: Explanation, question: Question) -> Bool {
   match question {
@@ -97,10 +131,21 @@ fn is_open(evidence: Evidence, explanation: Explanation, answers: Answers) -> Bo
 
 // Returns the question that divides the rivals most evenly.
 fn best_separator(evidence: Evidence, rivals: [Explanation], answers: Answers) -> Question {
+  // If any question that's left would separate the rivals, this one does.
+  claim every question in about_mistakes {
+    if not answers.has(question) and separates(evidence, rivals, question) {
+      separates(evidence, rivals, result)
+    }
+  }
+
   about_mistakes
       .filter(question => not answers.has(question))
       .min_by(
         question => (2 * rivals.count(it => answer_if(evidence, it, question)) - rivals.size).abs()
       )
     else panic("rivals differ in a mistake that hasn't been asked about")
+}
+
+spec fn separates(evidence: Evidence, rivals: [Explanation], question: Question) -> Bool {
+  0 < rivals.count(it => answer_if(evidence, it, question)) < rivals.size
 }
