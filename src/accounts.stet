@@ -99,6 +99,12 @@ pub fn Account.record_reading(edit self, date: Date, entered: Figures, figures: 
     end_of(@estimates, date) == later_of(date, end_of(old @estimates, date))
   }
 
+  // Later estimates stay as they were, and what's taken off the rest is kept as what was revised.
+  claim every estimate in old @estimates { estimate.span.from < date or @estimates.has(estimate) }
+  claim if succeeds {
+    add_up_to(@entries[@entries.size - 1].replaced, @estimates, old @estimates)
+  }
+
   claim fails
     == (date < (old self).latest().date
       or not (old self).latest().meter.can_show(figures)
@@ -153,6 +159,12 @@ spec fn later_of(a: Date, b: Date) -> Date {
   if a < b { b } else { a }
 }
 
+spec fn add_up_to(part: [Share], rest: [Share], whole: [Share]) -> Bool {
+  part.sum(it => it.usage.day) + rest.sum(it => it.usage.day) == whole.sum(it => it.usage.day)
+    and part.sum(it => it.usage.night) + rest.sum(it => it.usage.night)
+      == whole.sum(it => it.usage.night)
+}
+
 // Returns the estimates for the days before a date, and those for the rest.
 fn divide_estimates(estimates: [Share], date: Date) -> (List<Share>, List<Share>) {
   proved require if estimates.first() is some(first) {
@@ -164,6 +176,8 @@ fn divide_estimates(estimates: [Share], date: Date) -> (List<Share>, List<Share>
   claim every estimate in result.1 { date <= estimate.span.from < estimate.span.until }
   claim seasons.runs_from(result.1, date)
   claim end_of(result.1, date) == later_of(date, end_of(estimates, date))
+  claim every estimate in estimates { estimate.span.from < date or result.1.has(estimate) }
+  claim add_up_to(result.0, result.1, estimates)
 
   var earlier = List<Share>(), later = List<Share>()
   for at, estimate in estimates {
@@ -171,6 +185,7 @@ fn divide_estimates(estimates: [Share], date: Date) -> (List<Share>, List<Share>
     invariant every kept in later { date <= kept.span.from < kept.span.until }
     invariant end_of(later, date) == later_of(date, end_of(estimates[..at], date))
     invariant later.is_empty() or (at > 0 and estimates[at - 1].span.until > date)
+    invariant add_up_to(earlier, later, estimates[..at])
 
     if estimate.span.from >= date {
       later.push(estimate)

@@ -11,19 +11,63 @@ pub fn actual_months(account: Account) -> List<MonthTotal> {
   claim result.sum(total => total.usage.day) == account.entries.sum(entry => entry.usage.day)
   claim result.sum(total => total.usage.night) == account.entries.sum(entry => entry.usage.night)
 
+  // Each month is listed once, with its own shares and no other month's.
+  claim are_in_order(result)
+  claim every month: YearMonth {
+    listed_day(result, month) == account.entries.sum(entry => shared_day(entry.shares, month))
+  }
+
+  claim every month: YearMonth {
+    listed_night(result, month) == account.entries.sum(entry => shared_night(entry.shares, month))
+  }
+
   var totals = List<MonthTotal>()
-  for entry in account.entries { add_shares(edit totals, entry.shares) }
+  for at, entry in account.entries {
+    invariant are_in_order(totals)
+    invariant totals.is_empty()
+      or (at > 0
+        and totals[totals.size - 1].month <= account.entries[at - 1].reading.date.year_month())
+
+    add_shares(edit totals, entry.shares)
+  }
 
   totals
 }
 
 fn add_shares(edit totals: List<MonthTotal>, shares: [Share]) {
+  proved require are_in_order(totals)
+  proved require totals.is_empty()
+    or shares.is_empty()
+    or totals[totals.size - 1].month <= shares[0].span.from.year_month()
+  proved require every i in 1..shares.size { shares[i - 1].span.from <= shares[i].span.from }
+
   claim totals.sum(total => total.usage.day)
     == (old totals).sum(total => total.usage.day) + shares.sum(share => share.usage.day)
   claim totals.sum(total => total.usage.night)
     == (old totals).sum(total => total.usage.night) + shares.sum(share => share.usage.night)
+  claim every month: YearMonth {
+    listed_day(totals, month) == listed_day(old totals, month) + shared_day(shares, month)
+  }
 
-  for share in shares {
+  claim every month: YearMonth {
+    listed_night(totals, month) == listed_night(old totals, month) + shared_night(shares, month)
+  }
+
+  claim are_in_order(totals)
+  claim if shares.last() is some(last) {
+    totals.last()?.month == last.span.from.year_month()
+  } else {
+    totals == old totals
+  }
+
+  for at, share in shares {
+    invariant are_in_order(totals)
+    invariant if at == 0 {
+      totals == old totals
+    } else {
+      totals.last()?.month == shares[at - 1].span.from.year_month()
+    }
+
     month = share.span.from.year_month()
     if totals.last() is some(last) and last.month == month {
       totals[totals.size - 1] = MonthTotal { month, usage: last.usage.plus(share.usage) }
@@ -31,4 +75,24 @@ fn add_shares(edit totals: List<MonthTotal>, shares: [Share]) {
       totals.push(MonthTotal { month, usage: share.usage })
     }
   }
+}
+
+spec fn are_in_order(totals: [MonthTotal]) -> Bool {
+  every i in 1..totals.size { totals[i - 1].month < totals[i].month }
+}
+
+spec fn listed_day(totals: [MonthTotal], month: YearMonth) -> Int {
+  totals.sum(total => if total.month == month { total.usage.day } else { 0 })
+}
+
+spec fn listed_night(totals: [MonthTotal], month: YearMonth) -> Int {
+  totals.sum(total => if total.month == month { total.usage.night } else { 0 })
+}
+
+spec fn shared_day(shares: [Share], month: YearMonth) -> Int {
+  shares.sum(share => if share.span.from.year_month() == month { share.usage.day } else { 0 })
+}
+
+spec fn shared_night(shares: [Share], month: YearMonth) -> Int {
+  shares.sum(share => if share.span.from.year_month() == month { share.usage.night } else { 0 })
 }
