@@ -33,6 +33,6 @@ test "only the latest year or so counts" {
 }
 
 test "a winter's use isn't taken for the whole year's pace" {
-  // January and February weigh 7,235 of the year's 36,531, so 594 kWh is on course for 3,000.
+  // January and February weigh 7,235 of the year's 36,525, so 594 kWh is on course for 3,000.
   expect yearly_after([("2021-03-01", 594)]) == 2_999
 }

@@ -147,9 +147,30 @@ pub fn spread(usage: Usage, from: Date, until: Date) -> List<Share> {
   claim result.map(share => share.span) == spans(from, until)
   claim are_months_between(result, from, until)
 
+  // Each month is less than 1 kWh away from its exact share, by that register's weights.
+  spec whole_day = spans(from, until).sum(span => span.weights().day)
+  spec whole_night = spans(from, until).sum(span => span.weights().night)
+  claim every share in result {
+    (share.usage.day * whole_day - usage.day * share.span.weights().day).abs() < whole_day
+  }
+
+  claim every share in result {
+    (share.usage.night * whole_night - usage.night * share.span.weights().night).abs() < whole_night
+  }
+
   months = spans(from, until)
   day = split(usage.day, months.map(span => span.weights().day))
   night = split(usage.night, months.map(span => span.weights().night))
+  prove months.map(span => span.weights().day).sum() == whole_day
+  prove months.map(span => span.weights().night).sum() == whole_night
+  prove every i in 0..months.size {
+    (day[i] * whole_day - usage.day * months[i].weights().day).abs() < whole_day
+  }
+
+  prove every i in 0..months.size {
+    (night[i] * whole_night - usage.night * months[i].weights().night).abs() < whole_night
+  }
+
   List.filled_by(months.size, i => Share {
     span: months[i],
     usage: Usage { day: day[i], night: night[i] },

@@ -48,3 +48,11 @@ test "each span is all of one month's days between the dates" (offset: Days, len
 
   expect spans(from, until) == expected
 }
+
+test "every month of a year has its own weight, and February's is a day more in a leap year" {
+  expect (year.day, year.night) == (36_525, 36_498)
+  expect spread(Usage { day: 36_645, night: 36_648 }, date("2024-01-01"), date("2025-01-01"))
+      .map(share => "{share.usage.day}/{share.usage.night}")
+      .join(" ")
+    == "3875/4960 3480/4350 3348/3875 2850/2850 2666/2170 2400/1650 2449/1550 2480/1550 2610/1950 3100/2945 3450/3900 3937/4898"
+}
