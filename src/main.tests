@@ -57,6 +57,17 @@ test "a malformed line is told what's wrong with it" {
   })
 }
 
+test "a date can be used once it has begun 14 hours ahead of UTC" {
+  with_server(() => {
+    scenarios.move_clock(55m)  // It's now just after 09:55 UTC.
+    expect status(send("OPEN ANN 2027-03-02 M1 5 0 0 1 1")) == "ERR future"
+    scenarios.move_clock(5m)
+    expect status(send("OPEN ANN 2027-03-02 M1 5 0 0 1 1")) == "OK opened"
+    expect status(send("READ ANN 2027-03-03 1 1")) == "ERR future"
+    expect status(send("REPLACE ANN 2027-03-03 1 1 M2 5 0 0")) == "ERR future"
+  })
+}
+
 test "QUIT, an unknown command and a long line each close the connection" {
   with_server(() => {
     long_line = "A".repeat(2_000)
@@ -120,6 +131,39 @@ test "a proposal is dropped by CANCEL, and by another reading even if that's ref
       expect status(send(line)) == reply
       expect status(send("CONFIRM")) == "ERR no_proposal"
     }
+  })
+}
+
+test "a proposal outlasts other requests, and only a well-formed CONFIRM stores it" {
+  with_server(() => {
+    open_ann("20000 7000")
+    expect status(send("YES")) == "ERR no_question"
+    expect status(send("READ ANN 2026-03-01 20700 7450")) == "PROPOSE usual"
+    for line in [
+      "YES",
+      "NO",
+      "CONFIRM NO",
+      "HELP",
+      "MONTHS ANN",
+      "OPEN BOB 2026-01-01 M2 5 0 0 1 1",
+    ] {
+      _ = send(line)
+      expect send("HISTORY ANN") == only_the_opening
+    }
+
+    expect send("CONFIRM").ends_with("OK stored ANN 2026-03-01 used day 700 night 450")
+  })
+}
+
+test "a dialogue is dropped after 30 idle minutes, and not before" {
+  with_server(() => {
+    open_ann("20000 7000")
+    expect status(send("READ ANN 2026-03-01 7450 20700")) == "ASK swapped"
+    scenarios.wait(29m, jumps: 10)
+    expect status(send("YES")) == "PROPOSE usual"
+    scenarios.wait(31m, jumps: 10)
+    expect write_bytes("clerk", "CONFIRM\n", 5s).is_closed()
+    expect send_as("other", "HISTORY ANN") == only_the_opening
   })
 }
 
@@ -488,6 +532,23 @@ test "a confirmation that can't be saved changes nothing, and can be sent again"
 
     set_disk_fault(:ok)
     expect status(send("CONFIRM")) == "OK stored"
+  })
+}
+
+test "a confirmation that may have been saved is counted once when it's sent again" {
+  with_server(() => {
+    open_ann("20000 7000")
+    _ = send("READ ANN 2026-03-01 20700 7450")
+    set_disk_fault(:error)
+    expect status(send("CONFIRM")) == "ERR uncertain"
+
+    set_disk_fault(:ok)
+    scenarios.wait(10s)  // The store goes back to what it last synced.
+    expect status(send("CONFIRM")) == "OK stored"
+    power_loss()
+    start([])
+    expect send_as("next", "MONTHS ANN")
+      .ends_with("OK actual day 700 night 450 estimated day 0 night 0")
   })
 }
 
