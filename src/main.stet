@@ -18,6 +18,7 @@ claim never uses Account.record_reading except [Inquiry.settle]
 claim never uses Account.fit_meter except [Inquiry.settle]
 claim never uses Inquiry.settle except [Desk.confirm]
 claim never uses Desk.confirm except [Desk.respond]
+claim never uses Desk.respond except [talk.respond]
 
 // Nothing answers for the householder.
 claim never uses Inquiry.answer except [Desk.respond]

@@ -432,6 +432,16 @@ test "a correction is forgotten if the clerk hangs up before confirming it" {
   })
 }
 
+test "QUIT doesn't confirm a proposal" {
+  with_server(() => {
+    open_ann("20000 7000")
+    expect status(send("READ ANN 2026-03-01 7450 20700")) == "ASK swapped"
+    expect status(send("YES")) == "PROPOSE usual"
+    expect send("QUIT") == "OK goodbye"
+    expect send_as("other", "HISTORY ANN") == only_the_opening
+  })
+}
+
 test "the same figures are usual after winter months, and doubtful after summer's" {
   with_server(() => {
     open_ann("20000 7000")

@@ -21,6 +21,11 @@ pub const options: listener.Options = listener.Options {
 data Reply { text: Text, is_last: Bool }
 
 pub fn handle_connection(edit connection: listener.Connection) {
+  // Each request is a line that the clerk sent.
+  claim before respond(_, bytes) {
+    last listener.Connection.read_line returned line and line == bytes
+  }
+
   var clerk = Desk.new()
   loop {
     connection.mark_idle()  // A shutdown doesn't wait for a connection that is between requests.
@@ -41,6 +46,17 @@ pub fn handle_connection(edit connection: listener.Connection) {
 }
 
 fn respond(edit clerk: Desk, bytes: [u8]) -> Reply {
+  // The desk carries out this line's request, at most once, and no other.
+  claim before Desk.respond(_, request) {
+    last protocol.parse returned parsed and parsed == request
+  }
+
+  claim before protocol.parse(line, _) {
+    last protocol.split_line(split) returned words and split == bytes and words == line
+  }
+
+  claim Desk.respond.calls.size <= 1
+
   line = protocol.split_line(bytes)
 
   // This comes before parsing, so that a CONFIRM after a refused reading can't store an earlier
