@@ -50,3 +50,18 @@ test "use isn't usual if the dial may have gone all the way round" {
   expect is_usual_use(7_001, 12_000, 10_000)
   expect not is_usual_use(7_000, 12_000, 10_000)
 }
+
+test "either dial may be the one that went all the way round" {
+  for (day, night) in [(120_000, 600), (600, 120_000)] {
+    case = Evidence {
+      ..evidence((0, 0), (min(day, 70_000), min(night, 70_000))),
+      expected: Usage { day, night },
+    }
+
+    expect not case.is_usual(all[0])
+    expect Evidence {
+      ..case,
+      expected: Usage { day: min(day, 119_999), night: min(night, 119_999) },
+    }.is_usual(all[0])
+  }
+}

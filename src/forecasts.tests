@@ -3,21 +3,24 @@ import ./meters { Figures, Meter, Reading }
 
 fn date(text: Str) -> Date { Date.parse(text) else panic("not a date") }
 
-// The household declared 3,000 kWh a year by day, and none by night.
-fn yearly_after(readings: [(Str, Int)]) -> Kwh {
+fn yearly_after(readings: [(Str, Int)]) -> Kwh { forecast_after(readings).day }
+
+// The household declared 3,000 kWh a year by day and 1,500 by night, and its night dial stays at
+// half its day dial.
+fn forecast_after(readings: [(Str, Int)]) -> Usage {
   opening = Reading {
     date: date("2021-01-01"),
     meter: Meter { serial: "M1", digits: 5 },
     figures: Figures { day: 0, night: 0 },
   }
 
-  var account = Account.open(opening, Usage { day: 3_000, night: 0 })
+  var account = Account.open(opening, Usage { day: 3_000, night: 1_500 })
   for (on, day) in readings {
-    figures = Figures { day, night: 0 }
+    figures = Figures { day, night: day / 2 }
     account.record_reading(date(on), figures, figures)
   }
 
-  yearly_usage(account).day
+  yearly_usage(account)
 }
 
 test "the declared use counts until readings replace it" {
@@ -35,4 +38,13 @@ test "only the latest year or so counts" {
 test "a winter's use isn't taken for the whole year's pace" {
   // January and February weigh 7,235 of the year's 36,525, so 594 kWh is on course for 3,000.
   expect yearly_after([("2021-03-01", 594)]) == 2_999
+}
+
+test "364 days are too few to go by" {
+  expect yearly_after([("2022-01-02", 7_000), ("2023-01-01", 8_000)]) == 4_000
+}
+
+test "night use is scaled by the night's own seasons" {
+  // By night, January and February weigh 9,160 of 36,498, so the other months add 1,123 kWh.
+  expect forecast_after([("2021-03-01", 594)]).night == 297 + 1_123
 }

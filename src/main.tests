@@ -38,6 +38,8 @@ test "a malformed line is told what's wrong with it" {
     for (line, reason) in [
       ("OPEN ANN", "arguments"),
       ("OPEN A/B 2026-01-01 M1 5 0 0 1 1", "bad_label"),
+      ("OPEN ABCDEFGHIJKLMNOPQRSTUVWXYZ-123456 2026-01-01 M1 5 0 0 1 1", "bad_label"),
+      ("OPEN ANN 2026-01-01 M1 five 0 0 1 1", "bad_digits"),
       ("OPEN ANN 2026-01-01 é 5 0 0 1 1", "bad_label"),
       ("OPEN ANN 2026-02-30 M1 5 0 0 1 1", "bad_date"),
       ("OPEN ANN 1969-12-31 M1 5 0 0 1 1", "bad_date"),
@@ -53,6 +55,8 @@ test "a malformed line is told what's wrong with it" {
       expect status(send(line)) == "ERR {reason}"
     }
 
+    expect status(send("OPEN ABCDEFGHIJKLMNOPQRSTUVWXYZ-12345 1970-01-01 M1 4 0 0 1 1"))
+      == "OK opened"
     expect send("\n  OPEN  ANN 2027-03-01 M1 5 99999 00000 0 0\r") == "OK opened ANN"
   })
 }
@@ -145,6 +149,7 @@ test "a proposal outlasts other requests, and only a well-formed CONFIRM stores 
       "CONFIRM NO",
       "HELP",
       "MONTHS ANN",
+      "ESTIMATE ANN 2026-01",
       "OPEN BOB 2026-01-01 M2 5 0 0 1 1",
     ] {
       _ = send(line)
@@ -224,7 +229,41 @@ test "a month with a reading in the middle has a share from each side of it" {
   })
 }
 
+test "history shows what was entered, even if only a ninth digit of one figure was dropped" {
+  with_server(() => {
+    expect send("OPEN ANN 2026-01-01 M1 8 20000 98700000 3000 1500") == "OK opened ANN"
+    expect status(send("READ ANN 2026-03-01 20700 987004503")) == "ASK night_tenths"
+    store("YES")
+    expect send("HISTORY ANN").contains("day 00020700 night 98700450 entered as 20700 987004503\n")
+  })
+}
+
 // ## Estimates
+
+test "a gap of years lists every month, each beside its own estimate" {
+  with_server(() => {
+    expect send("OPEN ANN 2024-01-01 M1 5 20000 7000 3000 1500") == "OK opened ANN"
+    estimates = send("ESTIMATE ANN 2026-02")
+    _ = send("READ ANN 2026-03-01 27000 10500")
+    revised = send("CONFIRM")
+    months = send("MONTHS ANN")
+    expect [estimates.lines().size, revised.lines().size, months.lines().size] == [27, 27, 27]
+    for i in 0..26 {
+      (actual, was) = revised.lines()[i].cut_text(" was ")
+      expect estimates.lines()[i] == "{actual[..9]} {was else ""}"
+      expect months.lines()[i] == "{actual} actual"
+    }
+  })
+}
+
+test "once a year has been read, estimates and doubts go by that and not by the declared use" {
+  with_server(() => {
+    open_ann("20000 7000")
+    store("READ ANN 2027-01-01 26000 10000")  // That's twice what was declared.
+    expect send("ESTIMATE ANN 2027-01") == "- 2027-01 day 636 night 407\nOK estimated ANN"
+    expect send("READ ANN 2027-02-01 26600 10400").contains("- expected use day 636 night 407\n")
+  })
+}
 
 test "a reading revises the months that were only estimated" {
   with_server(() => {
@@ -492,6 +531,7 @@ test "a meter can be replaced on the day of a reading, and the hours between the
     expect send("MONTHS ANN").ends_with("OK actual day 704 night 450 estimated day 0 night 0")
 
     expect status(send("REPLACE ANN 2026-03-01 20704 7450 M2 5 0 0")) == "ERR same_serial"
+    expect status(send("REPLACE ANN 2026-03-01 0 0 M2 6 0 0")) == "ERR same_serial"
     expect status(send("REPLACE ANN 2026-02-28 0 0 M3 5 0 0")) == "ERR too_early"
     expect status(send("REPLACE ANN 2026-03-02 0 0 M3 4 10000 0")) == "ERR too_many_digits"
   })
@@ -527,6 +567,32 @@ test "figures from a meter that has been taken out raise a question about the re
       "ASK same_meter M2 replaced M1 on 2026-03-01. Are these figures from M2's own dials?"
     )
     expect status(send("NO")) == "UNRESOLVED other_meter"
+  })
+}
+
+test "the question about a replacement names the latest one, until the new meter has been read" {
+  with_server(() => {
+    open_ann("20000 7000")
+    store("REPLACE ANN 2026-02-01 20400 7250 M2 5 0 0")
+    expect send("REPLACE ANN 2026-03-01 600 60 M3 6 10 20")
+      .contains("M3 is fitted at day 000010 night 000020\n")
+    expect status(send("CONFIRM")) == "OK stored"
+    expect send("READ ANN 2026-05-01 20700 7450").contains("M3 replaced M2 on 2026-03-01.")
+
+    store("READ ANN 2026-04-01 510 80")
+    expect send("READ ANN 2026-05-01 20700 7450").ends_with("from the meter with the serial M3?")
+  })
+}
+
+test "unusual final figures need CONFIRM UNUSUAL too" {
+  with_server(() => {
+    open_ann("20000 7000")
+    var reply = send("REPLACE ANN 2026-03-01 20010 7000 M2 5 0 0")
+    for answer in ["YES", "NO", "NO", "NO"] { reply = send(answer) }
+
+    expect status(reply) == "PROPOSE unusual"
+    expect status(send("CONFIRM")) == "ERR unusual"
+    expect send("HISTORY ANN") == only_the_opening
   })
 }
 
