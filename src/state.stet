@@ -32,6 +32,8 @@ pub fn State.edit_account<R, E>(
   id: AccountId,
   change: fn(edit Account) -> R fails E,
 ) -> R {
+  claim if succeeds { @accounts.differs_only_at(old @accounts, id) }
+
   var account = @account(id)
   outcome = change(edit account)
   @accounts.put(id, account)
