@@ -57,11 +57,23 @@ A reply is any number of lines that begin with `- `, and then one of these:
 | `ERR reason …` | Nothing was stored, unless the reason is `uncertain`. An unknown command, or a line of over 1,024 bytes, also closes the connection |
 
 ## What's proved
-- **Months add up.** A reading's monthly amounts add up to exactly what the meter counted since the reading before, for day and for night, even through zero. None is negative. The actual months that MONTHS works out add up to the use of all the readings, and no estimate is left for a day that has been read.
-- **Only confirmed readings are stored.** After OPEN, no request but CONFIRM adds a reading or a meter. Confirming adds the proposed figures, any new meter that was given, and no other reading.
-- **Only agreed corrections are proposed.** A proposal has just the corrections that got a yes, and goes against no answer. It has a dial pass zero only if the householder said that it did, on the same meter. No question is asked twice.
+- **Months add up.** A reading's monthly amounts add up to exactly what the meter counted since the reading before, for day and for night, even through zero. None is negative. That takes a dial to have made less than one whole turn.
+- **They're the right months.** A reading has one amount for each month since the reading before, and none for any other. Each is within 1 kWh of its share by the seasonal weights. The actual months that MONTHS works out come once each and in order, and each is the sum of the readings' amounts for it. The weights themselves are only tested.
+- **Estimates cover each day once.** They run on from the latest reading with no gap or overlap. A reading leaves those for later days as they were, and dividing one at its date loses none of it. How much is estimated, and how much falls on each side of that date, are only tested.
+- **Only confirmed readings are stored.** After OPEN, no request but CONFIRM adds a reading or a meter, and unusual use takes CONFIRM UNUSUAL. The desk carries out only requests that it parsed from the clerk's lines. Confirming adds the date and figures that the proposal's last line shows, any new meter that was given, and no other reading.
+- **A proposal is never stale.** It's stored straight after the reading that it was compared with, on the same meter, and never once the history has grown. Otherwise the desk accepts it, unless the history is full or unusual use wasn't accepted. That it then reaches the disk is only tested.
+- **Only agreed corrections are proposed.** A dialogue begins with no answers, and each YES or NO is kept as it was sent, under the question that the last `ASK` named. A proposal has just the corrections that got a yes, and goes against no answer. It has a dial pass zero only if the householder said that it did, on the same meter. No question is asked twice. The words that follow a question's name are only tested.
+- **True answers lead to the true figures,** if the use was usual and the only mistakes were a swap or a digit too many. If the use was unusual, true answers still lead to a proposal, but it may be of figures that look more usual. What counts as usual is only tested.
 - **A replacement neither creates nor loses consumption.** A meter is only fitted straight after the old one's reading of that day, and fitting it adds no use. The next reading counts from the new meter's own first figures.
+- **History only grows.** No change to the store alters or removes a stored reading. Each save checks that at run time too. A READ has to be dated after the latest reading, and a REPLACE has to name another meter, so sending either again stores nothing more.
 
-Each save checks at run time that no stored reading is changed or removed.
+The proofs assume that Stet's libraries work as they say, including the store. Most of them don't rule out a panic, which ends that clerk's connection and saves nothing of an unfinished change.
 
-The rest is only tested. That includes which month gets which amount, the estimates, what counts as usual, and that true answers lead to the true figures when use was usual. It also includes parsing, the wording and numbers in replies, clerks who work at the same time, and that a confirmed reading survives a crash or a power failure.
+## What's only tested
+Besides what's named above:
+- Splitting a line into words, and reading its dates and figures.
+- The wording and numbers in replies, apart from a question's name and the end of a proposal.
+- When a dialogue is dropped, other than by a CONFIRM that succeeds.
+- Clerks who work at the same time, and that a confirmed reading survives a crash or a power failure.
+
+src/main.tests compares the whole server with a plain model of two households, and test/largest.py runs it at its limits. The quota of a million accounts and `ERR busy` aren't tested.
