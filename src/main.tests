@@ -628,6 +628,22 @@ test "a confirmation that may have been saved is counted once when it's sent aga
   })
 }
 
+test "a confirmation whose clerk is cut off during a slow save is shown once it's on disk" {
+  with_server(() => {
+    open_ann("20000 7000")
+    _ = send("READ ANN 2026-03-01 20700 7450")
+    set_disk_fault(:slow(2s))
+    expect write_bytes("clerk", "CONFIRM\n", 200ms).bytes().is_empty()
+    scenarios.close("clerk")
+    expect send_as("other", "HISTORY ANN") == only_the_opening
+
+    scenarios.wait(10s)
+    expect send_as("other", "MONTHS ANN")
+      .ends_with("OK actual day 700 night 450 estimated day 0 night 0")
+    expect status(send("READ ANN 2026-03-01 20700 7450")) == "ERR too_early"
+  })
+}
+
 // This runs many times, with a crash, a power loss or a bad disk at each step of the save.
 test "whatever fails, a replacement is stored whole or not at all, and a confirmed one is kept" {
   with_server(() => {
@@ -636,10 +652,19 @@ test "whatever fails, a replacement is stored whole or not at all, and a confirm
     _ = send("REPLACE ANN 2026-02-01 20400 7250 M2 5 10 20")
     reply = simulate(() => send("CONFIRM"))
 
+    at_once = send_as("other", "HISTORY ANN")
+    if at_once == only_the_opening {
+      expect status(reply) != "OK stored"
+    } else {
+      expect at_once.ends_with("fitted M2 day 00010 night 00020\nOK")
+    }
+
+    // If the clerk was cut off, the save may still be under way, and could end between two reads.
+    scenarios.wait(30s)
     history = send_as("other", "HISTORY ANN")
     months = send_as("other", "MONTHS ANN")
     if history == only_the_opening {
-      expect status(reply) != "OK stored"
+      expect status(reply) != "OK stored" and at_once == only_the_opening
       expect months.ends_with("OK actual day 0 night 0 estimated day 318 night 203")
     } else {
       expect status(reply) != "ERR not_saved"
