@@ -570,6 +570,22 @@ test "figures from a meter that has been taken out raise a question about the re
   })
 }
 
+test "a removed meter's final figures are doubted even if they'd be usual for the new one" {
+  with_server(() => {
+    expect send("OPEN ANN 2025-11-01 M1 5 0 0 3000 1500") == "OK opened ANN"
+    store("REPLACE ANN 2026-01-01 00700 00150 M2 5 0 0")
+    question = "ASK same_meter M2 replaced M1 on 2026-01-01. Are these figures from M2's own dials?"
+    expect send("READ ANN 2026-03-01 00700 00150").ends_with(question)
+    expect status(send("NO")) == "UNRESOLVED other_meter"
+
+    // The label is still there after the new meter has been read, which may come to show the same.
+    store("READ ANN 2026-02-01 00350 00075")
+    expect send("READ ANN 2026-03-01 00700 00150").ends_with(question)
+    store("YES")
+    expect send("MONTHS ANN").ends_with("OK actual day 1400 night 300 estimated day 0 night 0")
+  })
+}
+
 test "the question about a replacement names the latest one, until the new meter has been read" {
   with_server(() => {
     open_ann("20000 7000")
