@@ -15,6 +15,7 @@ type Happening =
 type Household {
   today: Date = Date { year: 2020, month: 1, day: 15 },
   dials: Figures,
+  is_reading_own_meter: Bool = true,
   used: Usage = Usage { day: 0, night: 0 },
 }
 
@@ -44,7 +45,7 @@ fn Household.call(self, account: Account, slips: Slips, new_meter: NewMeter?) ->
   var inquiry = Inquiry.begin(Report { id: "ANN", date: @today, entered, new_meter }, account)
   while inquiry.step() is :ask(question) {
     inquiry.answer(match question {
-      :same_meter => true
+      :same_meter => @is_reading_own_meter
       :swapped => slips.swaps
       :day_tenths => slips.day_tenths
       :night_tenths => slips.night_tenths
@@ -104,6 +105,37 @@ test "a household is charged for just what it used, through slips, rollovers and
         home.dials = new_meter.figures
         expect_true_months(account, home)
       }
+    }
+  }
+}
+
+data Visit { after: Days, replaces: Bool }
+type Visits = List<Visit> where it.size <= 8
+
+// Every meter starts from zero, so an old one's final figures often look usual for its successor.
+test "no figures from a removed meter's label are proposed, whatever mistakes are made in them" (
+  visits: Visits,
+  later: Days,
+  slips: Slips,
+) {
+  zero = Figures { day: 0, night: 0 }
+  var home = Household { dials: zero }, labels = List<Figures>()
+  opening = Reading { date: home.today, meter: Meter { serial: "FIRST", digits: 4 }, figures: zero }
+  var account = Account.open(opening, Usage { day: 2_920, night: 1_460 })
+  for number, visit in visits {
+    home.live(visit.after)
+    fitted = NewMeter { meter: Meter { serial: "M{number}", digits: 4 }, figures: zero }
+    inquiry = home.call(account, slips, if visit.replaces { fitted } else { none })
+    _ = inquiry.settle(edit account, accepts_unusual: false)
+    if visit.replaces {
+      labels.push(home.dials)
+      home.dials = zero
+    }
+
+    for label in labels {
+      var mistaken = Household { ..home, dials: label, is_reading_own_meter: false }
+      mistaken.today = home.today.plus_days(later) else panic("in range")
+      expect mistaken.call(account, slips, none).step() == :other_meter
     }
   }
 }
