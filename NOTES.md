@@ -23,8 +23,9 @@ SPEC.md is a short brief, so these were decided here. The owner may want to deci
 - Expected use comes from the latest year or so of actual readings, on any meter. The use declared at OPEN stands in for whatever part of a year they don't cover.
 - Use is usual if each register's is from a third to three times what's expected, give or take 20 kWh.
 - A dial has 4 to 8 digits, and is taken to have made less than one whole turn. If a turn more would be as close to what's expected, the use is unusual.
-- If the figures as entered are the only usual explanation and no dial passed zero, they're proposed with no question. So a mistake that looks more usual than the truth is only caught when the clerk reads it back.
+- If the figures as entered are the only usual explanation, no dial passed zero and they can't be a removed meter's final figures, they're proposed with no question. So a mistake that looks more usual than the truth is only caught when the clerk reads it back.
 - The serial is asked about first if a rollover is likely, or if no explanation is usual, since an unrecorded replacement looks like either.
+- It's also asked about first if the figures could be the final ones of any meter that the account has had, even swapped or with a digit too many, since people read them off a label.
 - A reading's use is shared among its months by their days and the season, whatever their estimates were. Each gets its exact share to within 1 kWh.
 - Estimates for the days after a reading stay as they were. One that spans the reading's date is divided by days.
 - A dialogue belongs to one connection. It's dropped by any new READ or REPLACE, even one that's refused, and when the connection ends, as it does after 30 idle minutes.

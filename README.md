@@ -64,7 +64,7 @@ A reply is any number of lines that begin with `- `, and then one of these:
 - **A proposal is never stale.** It's stored straight after the reading that it was compared with, on the same meter, and never once the history has grown. Otherwise the desk accepts it, unless the history is full or unusual use wasn't accepted. That it then reaches the disk is only tested.
 - **Only agreed corrections are proposed.** A dialogue begins with no answers, and each YES or NO is kept as it was sent, under the question that the last `ASK` named. A proposal has just the corrections that got a yes, and goes against no answer. It has a dial pass zero only if the householder said that it did, on the same meter. No question is asked twice. The words that follow a question's name are only tested.
 - **True answers lead to the true figures,** if the use was usual and the only mistakes were a swap or a digit too many. If the use was unusual, true answers still lead to a proposal, but it may be of figures that look more usual. What counts as usual is only tested.
-- **A replacement neither creates nor loses consumption.** A meter is only fitted straight after the old one's reading of that day, and fitting it adds no use. The next reading counts from the new meter's own first figures.
+- **A replacement neither creates nor loses consumption.** A meter is only fitted straight after the old one's reading of that day, and fitting it adds no use. The next reading counts from the new meter's own first figures. A removed meter's final figures are only proposed again if the householder says that they're from the present meter.
 - **History only grows.** No change to the store alters or removes a stored reading. Each save checks that at run time too. A READ has to be dated after the latest reading, and a REPLACE can't fit the meter that's already there, so repeating the latest one stores nothing more.
 
 The proofs assume that Stet's libraries work as they say, including the store. Most of them don't rule out a panic, which ends that clerk's connection and saves nothing of an unfinished change.

@@ -141,13 +141,18 @@ pub fn Account.fit_meter(edit self, meter: Meter, figures: Figures) {
   @entries.push(Entry { event: :fitted, reading: Reading { date: @latest().date, meter, figures } })
 }
 
-// Returns the meter that was taken out, if its successor hasn't been read yet.
-pub fn Account.just_removed(self) -> Meter? {
-  if @entries is [.., removed, newest] and newest.event is :fitted {
-    removed.reading.meter
-  } else {
-    none
+// Returns the final reading of each meter that has been taken out, oldest first.
+pub fn Account.final_readings(self) -> List<Reading> {
+  claim every i in 1..@entries.size {
+    if @entries[i].event is :fitted { result.has(@entries[i - 1].reading) }
   }
+
+  var finals = List<Reading>()
+  for i in 1..@entries.size {
+    if @entries[i].event is :fitted { finals.push(@entries[i - 1].reading) }
+  }
+
+  finals
 }
 
 // Returns the first day that isn't estimated, given the date of the latest reading.

@@ -17,7 +17,12 @@ pub const all: List<Explanation> = List.filled_by(8, i => Explanation {
   has_night_slipped: i / 4 == 1,
 })
 
-pub data Evidence { last: Reading, entered: Figures, expected: Usage }
+pub data Evidence {
+  last: Reading,
+  entered: Figures,
+  expected: Usage,
+  removed: List<Reading> = [],  // The final readings of the household's earlier meters.
+}
 
 // Returns what the dials really show, if this explanation is the right one.
 pub fn Evidence.figures(self, explanation: Explanation) -> Figures {
@@ -32,6 +37,11 @@ pub fn Evidence.figures(self, explanation: Explanation) -> Figures {
 
 pub fn Evidence.is_possible(self, explanation: Explanation) -> Bool {
   @last.meter.can_show(@figures(explanation))
+}
+
+// After a replacement, people often read the label that has the old meter's final figures.
+pub fn Evidence.may_be_from_label(self) -> Bool {
+  all.any(explanation => @removed.any(final => final.figures == @figures(explanation)))
 }
 
 pub fn Evidence.is_usual(self, explanation: Explanation) -> Bool {

@@ -15,7 +15,6 @@ pub data NewMeter { meter: Meter, figures: Figures } where meter.can_show(figure
 pub type Inquiry {
   pub readonly report: Report,
   pub readonly evidence: Evidence,
-  pub readonly just_removed: Meter?,
   history_size: Size,
   pub readonly answers: Answers = Answers(),
 }
@@ -33,6 +32,9 @@ pub fn Inquiry.begin(report: Report, account: Account) -> Inquiry {
     result.evidence.last == account.latest() and result.history_size == account.entries.size
   }
 
+  // The figures are compared with the final ones of every meter that has been taken out.
+  claim if succeeds { result.evidence.removed == account.final_readings() }
+
   last = account.latest()
   if report.new_meter is some(new) {
     // A meter may be replaced on a day when it has already been read.
@@ -43,14 +45,9 @@ pub fn Inquiry.begin(report: Report, account: Account) -> Inquiry {
   }
 
   expected = seasons.part_of_year(forecasts.yearly_usage(account), last.date, report.date)
-  evidence = Evidence { last, entered: report.entered, expected }
+  evidence = Evidence { last, entered: report.entered, expected, removed: account.final_readings() }
   if not explanations.all.any(it => evidence.is_possible(it)) { fail Refusal.too_many_digits }
-  Inquiry {
-    report,
-    evidence,
-    just_removed: account.just_removed(),
-    history_size: account.entries.size,
-  }
+  Inquiry { report, evidence, history_size: account.entries.size }
 }
 
 pub fn Inquiry.step(self) -> Step { questions.next_step(@evidence, @answers) }

@@ -48,6 +48,14 @@ pub fn next_step(evidence: Evidence, answers: Answers) -> Step {
       and (answers.get(:night_rollover) != true or figures.night < evidence.last.figures.night)
   }
 
+  // **Not counted twice.** If the figures could be a removed meter's final ones, there's no
+  // proposal until the householder has said that they're from the present meter.
+  claim if result is :propose(_) and answers.get(:same_meter) != true {
+    every final in evidence.removed {
+      every mistakes: Explanation { evidence.figures(mistakes) != final.figures }
+    }
+  }
+
   // **True answers lead to the true figures.** The desk doesn't give up on a householder who
   // answers truthfully, and if the use was usual, it proposes no other figures.
   claim every truth: Explanation {
@@ -67,7 +75,9 @@ pub fn next_step(evidence: Evidence, answers: Answers) -> Step {
 
   // A new meter that isn't on record looks like a rollover, or like nothing usual at all.
   may_be_replaced = usual.is_empty() or likely.any(it => has_rollover(evidence, it))
-  if may_be_replaced and not answers.has(:same_meter) { return :ask(:same_meter) }
+  if (may_be_replaced or evidence.may_be_from_label()) and not answers.has(:same_meter) {
+    return :ask(:same_meter)
+  }
 
   if likely.any(it => evidence.figures(it) != evidence.figures(first)) {
     return :ask(best_separator(evidence, likely, answers))

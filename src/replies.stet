@@ -129,7 +129,7 @@ spec fn read_back(report: Report, digits: Digits, figures: Figures) -> [u8] {
 fn question_text(inquiry: Inquiry, question: Question) -> Text {
   Evidence { last, entered, .. } = inquiry.evidence
   match question {
-    :same_meter => serial_question(last, inquiry.just_removed)
+    :same_meter => serial_question(inquiry.evidence)
     :swapped => "Is {entered.day} on the dial that's marked Night or Low?"
     :day_tenths => tenths_question(entered.day)
     :night_tenths => tenths_question(entered.night)
@@ -138,11 +138,16 @@ fn question_text(inquiry: Inquiry, question: Question) -> Text {
   }
 }
 
-// After a replacement, people often read the label that has the old meter's final figures.
-fn serial_question(last: Reading, just_removed: Meter?) -> Text {
-  serial = last.meter.serial
-  removed = just_removed else return "Are these figures from the meter with the serial {serial}?"
-  "{serial} replaced {removed.serial} on {last.date}. Are these figures from {serial}'s own dials?"
+// Names the latest replacement if the new meter hasn't been read yet, or if the figures may be from
+// an old one's label, which could be stuck on the new one.
+fn serial_question(evidence: Evidence) -> Text {
+  serial = evidence.last.meter.serial
+  if evidence.removed.last() is some(final)
+      and (final.date == evidence.last.date or evidence.may_be_from_label()) {
+    return "{serial} replaced {final.meter.serial} on {final.date}. Are these figures from {serial}'s own dials?"
+  }
+
+  "Are these figures from the meter with the serial {serial}?"
 }
 
 fn tenths_question(figure: Figure) -> Text {
