@@ -94,6 +94,12 @@ pub fn Account.record_reading(edit self, date: Date, entered: Figures, figures: 
       and @entries[@entries.size - 1].event == :read(entered)
   }
 
+  // Its months get their seasonal shares, which `spread` proves to within 1 kWh.
+  claim if succeeds {
+    added = @entries[@entries.size - 1]
+    added.shares == seasons.spread(added.usage, (old self).latest().date, date)
+  }
+
   // The days after it that were estimated still are, and no others.
   claim if succeeds {
     end_of(@estimates, date) == later_of(date, end_of(old @estimates, date))
