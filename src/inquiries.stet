@@ -35,6 +35,16 @@ pub fn Inquiry.begin(report: Report, account: Account) -> Inquiry {
   // The figures are compared with the final ones of every meter that has been taken out.
   claim if succeeds { result.evidence.removed == account.final_readings() }
 
+  // A report is refused only for its date, for fitting the meter that's there, or for a figure that
+  // the dials can't show even with a digit dropped.
+  spec latest = account.latest()
+  claim fails
+    == (report.date < latest.date
+      or (report.date == latest.date and report.new_meter is none)
+      or (report.new_meter is some(fitted) and fitted.meter.serial == latest.meter.serial)
+      or max(report.entered.day, report.entered.night) / 10
+        >= meters.full_turn(latest.meter.digits))
+
   last = account.latest()
   if report.new_meter is some(new) {
     // A meter may be replaced on a day when it has already been read.
@@ -77,6 +87,11 @@ pub fn Inquiry.settle(self, edit account: Account, accepts_unusual: Bool) -> Ent
       and result.reading.figures == @evidence.figures(chosen)
       and result.reading.date == @report.date
       and (accepts_unusual or @evidence.is_usual(chosen))
+  }
+
+  // It has just the corrections and rollovers that this householder agreed to.
+  claim if succeeds {
+    questions.is_agreed(@evidence, result.reading.figures, @answers)
   }
 
   // Nothing else is stored but the new meter, with the figures that were given for it.

@@ -20,15 +20,8 @@ pub fn next_step(evidence: Evidence, answers: Answers) -> Step {
   claim never panics
   claim if result is :ask(question) { not answers.has(question) }
 
-  // **Only agreed corrections.** The figures have just the corrections that got a yes, and a dial
-  // is only lower than last time if the householder said that it passed zero on this meter.
-  claim if result is :propose(chosen) {
-    evidence.figures(chosen) == with_agreed_corrections(evidence.entered, answers)
-      and (evidence.figures(chosen).day >= evidence.last.figures.day
-        or (answers.get(:day_rollover) == true and answers.get(:same_meter) == true))
-      and (evidence.figures(chosen).night >= evidence.last.figures.night
-        or (answers.get(:night_rollover) == true and answers.get(:same_meter) == true))
-  }
+  // **Only agreed corrections** are proposed.
+  claim if result is :propose(chosen) { is_agreed(evidence, evidence.figures(chosen), answers) }
 
   // **No guessing.** A proposal goes against no answer, and has no usual rival left.
   claim if result is :propose(chosen) {
@@ -90,6 +83,16 @@ pub fn next_step(evidence: Evidence, answers: Answers) -> Step {
   })
 
   if unchecked is some(question) { :ask(question) } else { :propose(first) }
+}
+
+// Returns whether the figures have just the corrections that got a yes, and a dial is only lower
+// than last time if the householder said that it passed zero on this meter.
+pub spec fn is_agreed(evidence: Evidence, figures: Figures, answers: Answers) -> Bool {
+  figures == with_agreed_corrections(evidence.entered, answers)
+    and (figures.day >= evidence.last.figures.day
+      or (answers.get(:day_rollover) == true and answers.get(:same_meter) == true))
+    and (figures.night >= evidence.last.figures.night
+      or (answers.get(:night_rollover) == true and answers.get(:same_meter) == true))
 }
 
 spec fn with_agreed_corrections(entered: Figures, answers: Answers) -> Figures {
