@@ -33,6 +33,14 @@ pub fn Desk.respond(edit self, request: Request) -> Text {
 
   claim Inquiry.answer.calls.size <= 1
 
+  // An answer isn't acknowledged unless the dialogue has kept it.
+  claim if succeeds and request is :answer(_) {
+    any Inquiry.answer(answered, _) returned _ { identical(some(answered), @inquiry) }
+  }
+
+  // Only READ or REPLACE begins a dialogue, and with the report as it was sent.
+  claim before Inquiry.begin(report, _) { request == :report(report) }
+
   match request {
     :open(id, opening, yearly) => open_account(id, opening, yearly)
     :estimate(id, until) => estimate(id, until)

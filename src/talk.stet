@@ -26,6 +26,12 @@ pub fn handle_connection(edit connection: listener.Connection) {
     last listener.Connection.read_line returned line and line == bytes
   }
 
+  // No line is carried out twice, so one YES can't answer two questions.
+  claim before respond(_, _) {
+    after respond returned _ { listener.Connection.read_line called }
+      and after respond failed _ { listener.Connection.read_line called }
+  }
+
   var clerk = Desk.new()
   loop {
     connection.mark_idle()  // A shutdown doesn't wait for a connection that is between requests.
