@@ -76,4 +76,4 @@ Besides what's named above:
 - When a dialogue is dropped, other than by a CONFIRM that succeeds.
 - Clerks who work at the same time, and that a confirmed reading survives a crash or a power failure.
 
-src/main.tests compares the whole server with a plain model of two households, and test/largest.py runs it at its limits. The quota of a million accounts and `ERR busy` aren't tested.
+src/main.tests compares the whole server with a plain model of two households, and test/largest.py runs it at its limits, which include a million accounts and `ERR busy`.

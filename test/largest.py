@@ -1,10 +1,14 @@
 #!/usr/bin/env python3
-"""Runs the built server at its limits: the longest gap, the fullest history and many clerks.
+"""Runs the built server at its limits: the longest gap, the fullest history, many clerks, a
+million accounts and more connections than it has room for.
 
 The test runner sets PROGRAM and PORT.
 """
+import collections
+import contextlib
 import datetime
 import os
+import resource
 import socket
 import subprocess
 from concurrent.futures import ThreadPoolExecutor
@@ -79,13 +83,60 @@ def many_clerks():
         list(pool.map(take_calls, range(len(clerks))))
 
 
-server = subprocess.Popen([os.environ["PROGRAM"], "--port", str(PORT)], stdout=subprocess.PIPE)
-try:
-    assert server.stdout.readline().startswith(b"listening")
+def most_accounts():
+    """Several callers at once ask for more than a million accounts, and just a million open."""
+    batch = 100
+
+    def open_accounts(number):
+        clerk, outcomes = Clerk(), collections.Counter()
+        for first in range(0, 5_100, batch):
+            clerk.socket.sendall(b"".join(
+                f"OPEN H-{number}-{i} 2026-01-01 M 5 20000 7000 3000 1500\n".encode()
+                for i in range(first, first + batch)
+            ))
+            outcomes.update(" ".join(clerk.lines.readline().split()[:2]) for _ in range(batch))
+        return outcomes
+
+    with ThreadPoolExecutor(200) as pool:
+        outcomes = sum(pool.map(open_accounts, range(200)), collections.Counter())
+    assert outcomes == {"OK opened": 1_000_000, "ERR full": 20_000}, outcomes
+    assert Clerk().report("READ H-0-0 2026-03-01 20700 7450")[-1].startswith("OK stored")
+
+
+def too_many_clerks(max_files):
+    """The newcomer is turned away, and a clerk who's in the middle of a call isn't."""
+    clerks = [Clerk()]
+    clerks[0].say("OPEN ANN 2026-01-01 M 5 20000 7000 3000 1500", "OK")
+    status = clerks[0].say("READ ANN 2026-03-01 20700 7450", "PROPOSE")[-1]
+    while not status.startswith("ERR") and len(clerks) < max_files:
+        clerks.append(Clerk())
+        status = clerks[-1].say("MONTHS ANN")[-1]
+    assert status.startswith("ERR busy"), status
+    clerks[0].say("CONFIRM", "OK stored")
+
+
+@contextlib.contextmanager
+def serving(data, max_files=None):
+    def limit_files():
+        if max_files:
+            resource.setrlimit(resource.RLIMIT_NOFILE, (max_files, max_files))
+
+    command = [os.environ["PROGRAM"], "--port", str(PORT), "--data", data]
+    server = subprocess.Popen(command, stdout=subprocess.PIPE, preexec_fn=limit_files)
+    try:
+        assert server.stdout.readline().startswith(b"listening")
+        yield
+    finally:
+        server.terminate()
+        exit_code = server.wait()
+    assert exit_code == 0
+
+
+with serving("data"):
     longest_gap()
     fullest_history()
     many_clerks()
-finally:
-    server.terminate()
-    exit_code = server.wait()
-assert exit_code == 0
+with serving("million"):
+    most_accounts()
+with serving("busy", max_files=256):
+    too_many_clerks(max_files=256)
