@@ -3,7 +3,12 @@
 ## Open questions
 SPEC.md is a short brief, so these were decided here. The owner may want to decide otherwise.
 
-- **Can a confirmed reading be taken back?** Not today. History only grows, and a reading can't be dated before the latest one.
+- **Can a confirmed reading be taken back?** Not today. History only grows, and neither a reading nor a replacement can be dated before the latest one. So after figures that were too high, true ones end in `UNRESOLVED` until the dial catches up. That raises the cost of the next four questions.
+- **Should a whole turn of a dial be counted?** Not today, so rule 1 fails for a household that uses a turn or more between readings. 12,000 kWh on a four-digit dial can only be stored as 2,000. The first time, that's `unusual`, but it then sets what's expected, and the next year's is `usual`. The alternative is to ask how many times the dial passed zero.
+- **Should a figure that's longer than its dial always be doubted?** Today leading zeros mean nothing, in case a client pads its figures. So `001204` from a new five-digit dial at 120.4 is proposed as 1,204 if that looks usual. The alternative is to count the digits, and ask.
+- **Should a red digit on one dial raise the question for the other?** Today it doesn't if the other figure looks usual. A householder who reads out 2700.4 and 45.3 as `027004 000453` may be asked only about the first, and offered 453 for the second. The alternative costs one more question after each such yes.
+- **Should a meter's first figures be doubted?** OPEN and REPLACE take them as given, since there's no history to compare them with. If 12.4 is entered as 124, 112 kWh is never counted. If they're swapped, later readings may not fit at all. The alternative is to ask about a swap and red digits at every fitting.
+- **May two accounts have a meter with the same serial?** Today they may, so a household that's opened twice is counted twice.
 - **What if a removed meter can't be read?** A replacement needs the old meter's final figures, since a guess would create or lose consumption.
 - **Whose seasons?** There's one fixed profile, for a northern winter, scaled to each household's own use.
 - **Who may call?** There's no sign-in, so the server listens only on the loopback address.
@@ -23,7 +28,7 @@ SPEC.md is a short brief, so these were decided here. The owner may want to deci
 - Expected use comes from the latest year or so of actual readings, on any meter. The use declared at OPEN stands in for whatever part of a year they don't cover.
 - Use is usual if each register's is from a third to three times what's expected, give or take 20 kWh.
 - A dial has 4 to 8 digits, and is taken to have made less than one whole turn. If a turn more would be as close to what's expected, the use is unusual.
-- If the figures as entered are the only usual explanation, no dial passed zero and they can't be a removed meter's final figures, they're proposed with no question. So a mistake that looks more usual than the truth is only caught when the clerk reads it back.
+- If the figures as entered are the only usual explanation, no dial passed zero and they can't be a removed meter's final figures, they're proposed with no question. So a mistake that looks more usual than the truth can only be caught when the clerk reads it back.
 - The serial is asked about first if a rollover is likely, or if no explanation is usual, since an unrecorded replacement looks like either.
 - It's also asked about first if the figures could be the final ones of any meter that the account has had, even swapped or with a digit too many, since people read them off a label.
 - A reading's use is shared among its months by their days and the season, whatever their estimates were. Each gets its exact share to within 1 kWh.

@@ -57,14 +57,14 @@ A reply is any number of lines that begin with `- `, and then one of these:
 | `ERR reason …` | Nothing was stored, unless the reason is `uncertain`. An unknown command, or a line of over 1,024 bytes, also closes the connection |
 
 ## What's proved
-- **Months add up.** A reading's monthly amounts add up to exactly what the meter counted since the reading before, for day and for night, even through zero. None is negative. That takes a dial to have made less than one whole turn.
+- **Months add up.** A reading's monthly amounts add up to exactly what the meter counted since the reading before, for day and for night, even through zero. None is negative. That takes a dial to have made less than one whole turn, and any whole turn goes uncounted.
 - **They're the right months.** A reading has one amount for each month since the reading before, and none for any other. Each is within 1 kWh of its share by the seasonal weights. The actual months that MONTHS works out come once each and in order, and each is the sum of the readings' amounts for it. The weights themselves are only tested.
 - **Estimates cover each day once.** They run on from the latest reading with no gap or overlap. A reading leaves those for later days as they were, and dividing one at its date loses none of it. How much is estimated, and how much falls on each side of that date, are only tested.
-- **Only confirmed readings are stored.** After OPEN, no request but CONFIRM adds a reading or a meter, and unusual use takes CONFIRM UNUSUAL. The desk carries out only requests that it parsed from the clerk's lines. Confirming adds the date and figures that the proposal's last line shows, any new meter that was given, and no other reading.
-- **A proposal is never stale.** It's stored straight after the reading that it was compared with, on the same meter, and never once the history has grown. Otherwise the desk accepts it, unless the history is full or unusual use wasn't accepted. That it then reaches the disk is only tested.
+- **Only confirmed readings are stored.** After OPEN, no request but CONFIRM adds a reading or a meter, and unusual use takes CONFIRM UNUSUAL. The desk carries out only requests that it parsed from the clerk's lines, and none twice. Confirming adds the date and figures that the proposal's last line shows, any new meter that was given, and no other reading.
+- **A proposal is never stale.** It's stored straight after the reading that it was compared with, on the same meter, and never once the history has grown. Otherwise the desk accepts it, unless the history is full or unusual use wasn't accepted. That it's then put in the store, and reaches the disk, is only tested.
 - **Only agreed corrections are proposed.** A dialogue begins with no answers, and each YES or NO is kept as it was sent, under the question that the last `ASK` named. A proposal has just the corrections that got a yes, and goes against no answer. It has a dial pass zero only if the householder said that it did, on the same meter. No question is asked twice. The words that follow a question's name are only tested.
-- **True answers lead to the true figures,** if the use was usual and the only mistakes were a swap or a digit too many. If the use was unusual, true answers still lead to a proposal, but it may be of figures that look more usual. What counts as usual is only tested.
-- **A replacement neither creates nor loses consumption.** A meter is only fitted straight after the old one's reading of that day, and fitting it adds no use. The next reading counts from the new meter's own first figures. A removed meter's final figures are only proposed again if the householder says that they're from the present meter.
+- **True answers lead to the true figures,** if the use was usual and the only mistakes were a swap or a digit too many. If the use was unusual, true answers still lead to a proposal, but it may be of wrong figures that look more usual. A well-formed report for an open account is refused only for its date, for fitting the meter that's already there, or for a figure that's too long even with a digit dropped. What counts as usual is only tested.
+- **A replacement neither creates nor loses consumption.** A meter is only fitted straight after the old one's reading of that day, and fitting it adds no use. The next reading counts from the new meter's first figures, which are taken as they were given. A removed meter's final figures are only proposed again if the householder says that they're from the present meter.
 - **History only grows.** No change to the store alters or removes a stored reading. Each save checks that at run time too. A READ has to be dated after the latest reading, and a REPLACE can't fit the meter that's already there, so repeating the latest one stores nothing more.
 
 The proofs assume that Stet's libraries work as they say, including the store. Most of them don't rule out a panic, which ends that clerk's connection and saves nothing of an unfinished change.
