@@ -2,6 +2,7 @@
 import tasks
 import time { Date }
 import server/scenarios { checkpoint, power_loss, send_sigterm, set_disk_fault, start, write_bytes }
+import ./meters
 
 with scenarios
 
@@ -706,6 +707,54 @@ test "the whole turns of a meter that's being replaced count too" {
     _ = dialogue("REPLACE A 2022-01-01 3000 3500 M2 5 00000 00000", ["day_turns"])
     expect status(send("CONFIRM")) == "OK stored"
     expect send("MONTHS A").ends_with("OK actual day 12000 night 1500 estimated day 0 night 0")
+  })
+}
+
+// These are in ten-thousandths of a turn. The real use is within half a turn of what's expected.
+type Position = Int where 0 <= it <= 9_999
+type Forecast = Int where 0 <= it <= 40_000
+type Surprise = Int where -4_999 <= it <= 5_000
+data Register { start: Position, expected: Forecast, surprise: Surprise, admits_turns: Bool }
+
+test "a household is charged for all that its dials counted, less only the turns that it denies" (
+  digits: meters.Digits,
+  registers: [Register; 2],
+  replaces: Bool,
+) {
+  turn = 10.pow(digits)
+  unit = turn / 10_000
+  starts = registers.map(it => it.start * unit)
+  yearly = registers.map(it => it.expected * unit)
+  used = registers.map(it => max(it.expected + it.surprise, 0) * unit)
+  shown = [0, 1].map(i => (starts[i] + used[i]) % turn)
+  charged = [0, 1].map(i => if registers[i].admits_turns { used[i] } else { used[i] % turn })
+
+  var yes_to = List<Text>(), turns_questions = List<Text>()
+  for i, dial in ["day", "night"] {
+    if starts[i] + used[i] >= turn { yes_to.push("{dial}_rollover") }
+    if registers[i].admits_turns { yes_to.push("{dial}_turns") }
+    if used[i] >= turn {
+      turns_questions.push(
+        "ASK {dial}_turns Has the {dial} dial gone all the way round, so that it counted {used[i]} kWh and not {used[i] % turn} kWh?"
+      )
+    }
+  }
+
+  with_server(() => {
+    expect send("OPEN A 2021-01-01 M1 {digits} {starts[0]} {starts[1]} {yearly[0]} {yearly[1]}")
+      == "OK opened A"
+    said = "A 2022-01-01 {shown[0]} {shown[1]}"
+    replies = dialogue(
+      if replaces { "REPLACE {said} M2 5 0 0" } else { "READ {said}" },
+      yes_to.map(it => it[..]),
+    )
+    expect replies.lines().filter(line => line.contains("_turns ")).map(line => copy line)
+      == turns_questions
+    expect replies.contains("- use day {charged[0]} night {charged[1]}\n")
+    if charged != used { expect status(replies) == "PROPOSE unusual" }
+
+    expect status(send("CONFIRM UNUSUAL")) == "OK stored"
+    expect send("MONTHS A").contains("OK actual day {charged[0]} night {charged[1]} ")
   })
 }
 
