@@ -1,5 +1,5 @@
 # Doubtful Meter Reading Desk
-A TCP server for clerks who take meter readings by phone. It compares a household's day and night figures with its earlier readings, the season and any meter replacement. If a dial may have passed zero, or the figures may be swapped or have an extra decimal digit, it asks the householder yes-or-no questions until one explanation is left. When the clerk confirms the reading, it revises the months that had only been estimated.
+A TCP server for clerks who take meter readings by phone. It compares a household's day and night figures with its earlier readings, the season and any meter replacement. If a dial may have passed zero, or the figures may be swapped or have an extra decimal digit, it asks the householder yes-or-no questions until one explanation is left. It then asks about any whole turns that the dials can't show. When the clerk confirms the reading, it revises the months that had only been estimated.
 
 ## Running it
 
@@ -43,7 +43,7 @@ A request is one line of words, in either case. Amounts are whole kWh, a date is
 | `CONFIRM`, `CONFIRM UNUSUAL` | Stores the proposal. Unusual use needs the second form |
 | `CANCEL` | Drops the dialogue |
 | `MONTHS account` | Lists each month's use as `actual`, `partial` (read up to some day in it) or `estimated` |
-| `HISTORY account` | Lists the readings, with their corrections and the estimates that they revised |
+| `HISTORY account` | Lists the readings, with their corrections, any whole turns (as in `turns day 1 night 0`) and the estimates that they revised |
 | `HELP`, `QUIT` | Lists the requests, or hangs up |
 
 A reply is any number of lines that begin with `- `, and then one of these:
@@ -51,19 +51,27 @@ A reply is any number of lines that begin with `- `, and then one of these:
 | Last line | What it means |
 |-|-|
 | `OK …` | It's done, and any change is on disk |
-| `ASK question …` | Put the rest of the line to the householder. The questions are `same_meter`, `swapped`, `day_tenths`, `night_tenths`, `day_rollover` and `night_rollover` |
+| `ASK question …` | Put the rest of the line to the householder. The questions are `same_meter`, `swapped`, `day_tenths`, `night_tenths`, `day_rollover`, `night_rollover`, `day_turns` and `night_turns` |
 | `PROPOSE usual …`, `PROPOSE unusual …` | Read the figures back, and then confirm or cancel |
 | `UNRESOLVED reason …` | The figures are from another meter, or nothing fits the answers. They can't be confirmed |
 | `ERR reason …` | Nothing was stored, unless the reason is `uncertain`. An unknown command, or a line of over 1,024 bytes, also closes the connection |
 
+## Whole turns
+A four-digit dial looks the same after 2,000 kWh as after 12,000. So once the figures and any rollovers are settled, the desk finds the number of whole turns that brings each dial's count nearest to its expected use, and a tie goes to more. If that's one or more, it asks `day_turns` or `night_turns`, day first, giving the use with those turns and without. It doesn't ask about a dial that the householder said hasn't passed zero.
+
+YES counts those turns, and the dial's whole use is judged like any other. NO counts none, and the proposal is unusual. This goes for REPLACE's final figures too.
+
+**No other number of turns can be entered.** So use of a turn or more is only counted in full if it's within half a turn of what was expected. An earlier release can't open data that has a whole turn in it.
+
 ## What's proved
-- **Months add up.** A reading's monthly amounts add up to exactly what the meter counted since the reading before, for day and for night, even through zero. None is negative. That takes a dial to have made less than one whole turn, and any whole turn goes uncounted.
+- **Months add up.** A reading's monthly amounts add up to exactly what the meter counted since the reading before, for day and for night, even through zero, and with any whole turns that were agreed to. None is negative.
+- **Whole turns are asked about, and count only after a yes.** If one or more would bring a dial nearest to its expected use, nothing is proposed until the householder has answered that question, or said that the dial hasn't passed zero. A confirmed reading has that many after a yes, and otherwise none. The expected use, and that the question gives the same amounts that are then counted, are only tested.
 - **They're the right months.** A reading has one amount for each month since the reading before, and none for any other. Each is within 1 kWh of its share by the seasonal weights. The actual months that MONTHS works out come once each and in order, and each is the sum of the readings' amounts for it. The weights themselves are only tested.
 - **Estimates cover each day once.** They run on from the latest reading with no gap or overlap. A reading leaves those for later days as they were, and dividing one at its date loses none of it. How much is estimated, and how much falls on each side of that date, are only tested.
 - **Only confirmed readings are stored.** After OPEN, no request but CONFIRM adds a reading or a meter, and unusual use takes CONFIRM UNUSUAL. The desk carries out only requests that it parsed from the clerk's lines, and none twice. Confirming adds the date and figures that the proposal's last line shows, any new meter that was given, and no other reading.
 - **A proposal is never stale.** It's stored straight after the reading that it was compared with, on the same meter, and never once the history has grown. Otherwise the desk accepts it, unless the history is full or unusual use wasn't accepted. That it's then put in the store, and reaches the disk, is only tested.
 - **Only agreed corrections are proposed.** A dialogue begins with no answers, and each YES or NO is kept as it was sent, under the question that the last `ASK` named. A proposal has just the corrections that got a yes, and goes against no answer. It has a dial pass zero only if the householder said that it did, on the same meter. No question is asked twice. The words that follow a question's name are only tested.
-- **True answers lead to the true figures,** if the use was usual and the only mistakes were a swap or a digit too many. If the use was unusual, true answers still lead to a proposal, but it may be of wrong figures that look more usual. A well-formed report for an open account is refused only for its date, for fitting the meter that's already there, or for a figure that's too long even with a digit dropped. What counts as usual is only tested.
+- **True answers lead to the true figures,** if the use was usual and under a whole turn, and the only mistakes were a swap or a digit too many. If it was under a turn but unusual, true answers still lead to a proposal, but it may be of wrong figures that look more usual. A well-formed report for an open account is refused only for its date, for fitting the meter that's already there, or for a figure that's too long even with a digit dropped. What counts as usual is only tested.
 - **A replacement neither creates nor loses consumption.** A meter is only fitted straight after the old one's reading of that day, and fitting it adds no use. The next reading counts from the new meter's first figures, which are taken as they were given. A removed meter's final figures are only proposed again if the householder says that they're from the present meter.
 - **History only grows.** No change to the store alters or removes a stored reading. Each save checks that at run time too. A READ has to be dated after the latest reading, and a REPLACE can't fit the meter that's already there, so repeating the latest one stores nothing more.
 

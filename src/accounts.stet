@@ -2,7 +2,7 @@
 // account, whichever command changed it.
 import time { Date }
 import server/store
-import ./meters { Figures, Meter, Reading, Usage }
+import ./meters { Figures, Meter, Reading, Turns, Usage }
 import ./refusal { Refusal }
 import ./seasons { Share }
 
@@ -65,13 +65,11 @@ spec fn follows(last: Entry, entry: Entry) -> Bool {
   }
 }
 
-// Returns whether this much use takes each dial to its later figure, in less than a whole turn.
+// Returns whether this much use takes each dial to its later figure, after any whole turns.
 // This doesn't call `usage_until`, since a proof can't follow a row whose claims have a `require`.
 spec fn has_counted(last: Reading, usage: Usage, later: Figures) -> Bool {
   turn = meters.full_turn(last.meter.digits)
-  usage.day < turn
-    and (last.figures.day + usage.day) % turn == later.day
-    and usage.night < turn
+  (last.figures.day + usage.day) % turn == later.day
     and (last.figures.night + usage.night) % turn == later.night
 }
 
@@ -79,19 +77,28 @@ spec fn is_unused(entry: Entry) -> Bool {
   entry.usage == Usage { day: 0, night: 0 } and entry.shares.is_empty()
 }
 
+pub fn Entry.turns(self) -> Turns { @reading.meter.turns_in(@usage) }
+
 pub fn Account.open(opening: Reading, declared_yearly: Usage) -> Account {
   Account { declared_yearly, entries: [Entry { event: :fitted, reading: opening }] }
 }
 
 pub fn Account.latest(self) -> Reading { @entries[@entries.size - 1].reading }
 
-pub fn Account.record_reading(edit self, date: Date, entered: Figures, figures: Figures) {
+pub fn Account.record_reading(
+  edit self,
+  date: Date,
+  entered: Figures,
+  figures: Figures,
+  turns: Turns,
+) {
   // The reading is stored as it's given, and nothing earlier changes.
   claim if succeeds {
     @entries[..@entries.size - 1] == old @entries
       and @latest().date == date
       and @latest().figures == figures
       and @entries[@entries.size - 1].event == :read(entered)
+      and @entries[@entries.size - 1].turns() == turns
   }
 
   // Its months get their seasonal shares, which `spread` proves to within 1 kWh.
@@ -122,7 +129,7 @@ pub fn Account.record_reading(edit self, date: Date, entered: Figures, figures: 
   if not last.meter.can_show(figures) { fail Refusal.too_many_digits }
   if @entries.size >= max_entries { fail Refusal.full }
 
-  usage = last.usage_until(figures)
+  usage = last.usage_until(figures, turns)
   (replaced, remaining) = divide_estimates(@estimates, date)
   @estimates = remaining
   @entries.push(Entry {

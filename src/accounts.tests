@@ -22,7 +22,7 @@ fn starts(shares: [Share]) -> Text {
 fn after_reading_on(day: Str) -> Text {
   var account = estimated_account()
   figures = Figures { day: 500, night: 300 }
-  account.record_reading(date(day), figures, figures)
+  account.record_reading(date(day), figures, figures, meters.no_turns)
   entry = account.entries[1]
   "{starts(entry.shares)} | {starts(entry.replaced)} | {starts(account.estimates)}"
 }

@@ -17,7 +17,7 @@ fn forecast_after(readings: [(Str, Int)]) -> Usage {
   var account = Account.open(opening, Usage { day: 3_000, night: 1_500 })
   for (on, day) in readings {
     figures = Figures { day, night: day / 2 }
-    account.record_reading(date(on), figures, figures)
+    account.record_reading(date(on), figures, figures, meters.no_turns)
   }
 
   yearly_usage(account)

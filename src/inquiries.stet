@@ -1,9 +1,9 @@
 // The dialogue about one reading. It lives in the clerk's connection until it's confirmed.
 import time { Date }
 import ./accounts { Account, AccountId, Entry }
-import ./explanations { Evidence }
+import ./explanations { Evidence, Explanation }
 import ./forecasts
-import ./meters { Figures, Meter }
+import ./meters { Figures, Meter, Turns }
 import ./questions { Answers, Question, Step }
 import ./refusal { Refusal }
 import ./seasons
@@ -62,10 +62,14 @@ pub fn Inquiry.begin(report: Report, account: Account) -> Inquiry {
 
 pub fn Inquiry.step(self) -> Step { questions.next_step(@evidence, @answers) }
 
+pub fn Inquiry.turns(self, chosen: Explanation) -> Turns {
+  questions.agreed_turns(@evidence, chosen, @answers)
+}
+
 pub fn Inquiry.answer(edit self, is_yes: Bool) {
   // **What the householder said** is kept under the question that was asked, and nothing else
   // changes.
-  claim if (old self).step() is :ask(asked) {
+  claim if (old self).step() is :ask(asked, _) {
     succeeds and @answers.get(asked) == is_yes and every other: Question {
       other == asked or @answers.get(other) == (old @answers).get(other)
     }
@@ -75,7 +79,7 @@ pub fn Inquiry.answer(edit self, is_yes: Bool) {
 
   claim identical(self, Inquiry { ..old self, answers: @answers })
 
-  :ask(question) = @step() else fail Refusal.no_question
+  :ask(question, _) = @step() else fail Refusal.no_question
   @answers[question] = is_yes
 }
 
@@ -85,13 +89,25 @@ pub fn Inquiry.settle(self, edit account: Account, accepts_unusual: Bool) -> Ent
   claim if succeeds {
     @step() is :propose(chosen)
       and result.reading.figures == @evidence.figures(chosen)
+      and result.turns() == @turns(chosen)
       and result.reading.date == @report.date
-      and (accepts_unusual or @evidence.is_usual(chosen))
+      and (accepts_unusual or @evidence.is_usual(chosen, @turns(chosen)))
   }
 
   // It has just the corrections and rollovers that this householder agreed to.
   claim if succeeds {
     questions.is_agreed(@evidence, result.reading.figures, @answers)
+  }
+
+  // **Only agreed turns.** A dial is charged for a whole turn or more only after a yes, and never
+  // if it hasn't passed zero. After a yes, it has the number of turns that's nearest the mark.
+  claim if succeeds and @step() is :propose(chosen) {
+    nearest = @evidence.nearest_turns(chosen)
+    turn = meters.full_turn(result.reading.meter.digits)
+    counts_day = @answers.get(:day_turns) == true and @answers.get(:day_rollover) != false
+    counts_night = @answers.get(:night_turns) == true and @answers.get(:night_rollover) != false
+    result.usage.day / turn == (if counts_day { nearest.day } else { 0 })
+      and result.usage.night / turn == (if counts_night { nearest.night } else { 0 })
   }
 
   // Nothing else is stored but the new meter, with the figures that were given for it.
@@ -111,13 +127,13 @@ pub fn Inquiry.settle(self, edit account: Account, accepts_unusual: Bool) -> Ent
     (old account).latest() == @evidence.last
       and (old account).entries.size == @history_size
       and result.reading.meter == @evidence.last.meter
-      and result.usage == @evidence.last.usage_until(result.reading.figures)
+      and result.usage == @evidence.last.usage_until(result.reading.figures, result.turns())
       and result.event == :read(@report.entered)
   }
 
   // A proposal isn't refused without a reason.
   claim if @step() is :propose(chosen)
-      and (accepts_unusual or @evidence.is_usual(chosen))
+      and (accepts_unusual or @evidence.is_usual(chosen, @turns(chosen)))
       and (old account).latest() == @evidence.last
       and (old account).entries.size == @history_size
       and @history_size < accounts.max_entries {
@@ -127,14 +143,14 @@ pub fn Inquiry.settle(self, edit account: Account, accepts_unusual: Bool) -> Ent
   claim if fails { identical(account, old account) }
 
   :propose(chosen) = @step() else fail Refusal.no_proposal
-  if not (accepts_unusual or @evidence.is_usual(chosen)) { fail Refusal.unusual }
+  if not (accepts_unusual or @evidence.is_usual(chosen, @turns(chosen))) { fail Refusal.unusual }
 
   // Another clerk may have confirmed a reading since this one was compared with the history.
   if account.entries.size != @history_size or account.latest() != @evidence.last {
     fail Refusal.stale
   }
 
-  account.record_reading(@report.date, @report.entered, @evidence.figures(chosen))
+  account.record_reading(@report.date, @report.entered, @evidence.figures(chosen), @turns(chosen))
   entry = account.entries[account.entries.size - 1]
   if @report.new_meter is some(new) { account.fit_meter(new.meter, new.figures) }
   entry

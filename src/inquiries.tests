@@ -43,7 +43,7 @@ fn Household.call(self, account: Account, slips: Slips, new_meter: NewMeter?) ->
   }
 
   var inquiry = Inquiry.begin(Report { id: "ANN", date: @today, entered, new_meter }, account)
-  while inquiry.step() is :ask(question) {
+  while inquiry.step() is :ask(question, _) {
     inquiry.answer(match question {
       :same_meter => @is_reading_own_meter
       :swapped => slips.swaps
@@ -51,6 +51,7 @@ fn Household.call(self, account: Account, slips: Slips, new_meter: NewMeter?) ->
       :night_tenths => slips.night_tenths
       :day_rollover => @dials.day < account.latest().figures.day
       :night_rollover => @dials.night < account.latest().figures.night
+      :day_turns | :night_turns => false
     })
   }
 

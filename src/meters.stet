@@ -12,6 +12,12 @@ pub data Figures { day: Figure, night: Figure }
 pub data Usage { day: Kwh, night: Kwh }
 pub data Meter { serial: Serial, digits: Digits }
 
+// How often each dial went all the way round between two readings, which its figures can't show.
+pub data Turns { day: TurnCount, night: TurnCount }
+pub type TurnCount = Int where 0 <= it
+
+pub const no_turns = Turns { day: 0, night: 0 }
+
 // What a meter showed at the start of a day.
 pub data Reading { date: Date, meter: Meter, figures: Figures } where meter.can_show(figures)
 
@@ -43,18 +49,24 @@ pub fn Meter.can_show(self, figures: Figures) -> Bool {
   figures.day < full_turn(@digits) and figures.night < full_turn(@digits)
 }
 
-// Returns what the meter counts between this reading and the next time that it shows `later`.
-pub fn Reading.usage_until(self, later: Figures) -> Usage {
+// Returns the whole turns that the dials make in counting this much.
+pub fn Meter.turns_in(self, usage: Usage) -> Turns {
+  Turns { day: usage.day / full_turn(@digits), night: usage.night / full_turn(@digits) }
+}
+
+// Returns what the meter counts after this reading, if it makes these turns and then shows `later`.
+pub fn Reading.usage_until(self, later: Figures, turns: Turns) -> Usage {
   require @meter.can_show(later)
 
-  // Counting that much takes each dial to its later figure, in less than a whole turn.
+  // Counting that much takes each dial to its later figure, with just those whole turns.
   spec turn = full_turn(@meter.digits)
-  claim (@figures.day + result.day) % turn == later.day and result.day < turn
-  claim (@figures.night + result.night) % turn == later.night and result.night < turn
+  claim (@figures.day + result.day) % turn == later.day and result.day / turn == turns.day
+  claim (@figures.night + result.night) % turn == later.night and result.night / turn == turns.night
 
   Usage {
-    day: advance(@meter.digits, @figures.day, later.day),
-    night: advance(@meter.digits, @figures.night, later.night),
+    day: advance(@meter.digits, @figures.day, later.day) + turns.day * full_turn(@meter.digits),
+    night: advance(@meter.digits, @figures.night, later.night)
+      + turns.night * full_turn(@meter.digits),
   }
 }
 

@@ -1,14 +1,22 @@
 // Decides what to ask the householder next, and when there's a reading to propose.
 import ./explanations { Evidence, Explanation }
-import ./meters { Figures }
+import ./meters { Figures, Turns }
 
-// Each has a yes or no answer, which the householder can get by looking at the meter.
-pub type Question = same_meter | swapped | day_tenths | night_tenths | day_rollover | night_rollover
+// Each has a yes or no answer. Those that an explanation still needs are asked in this order.
+pub type Question =
+  | same_meter
+  | swapped
+  | day_tenths
+  | night_tenths
+  | day_rollover
+  | night_rollover
+  | day_turns
+  | night_turns
 
 pub type Answers = Map<Question, Bool>
 
 pub type Step =
-  | ask(Question)
+  | ask(Question, likeliest: Explanation)
   | propose(Explanation)
   | other_meter  // The figures aren't from the meter that's on record.
   | unexplained  // No explanation agrees with the answers.
@@ -18,7 +26,8 @@ const about_mistakes: List<Question> = [:swapped, :day_tenths, :night_tenths]
 
 pub fn next_step(evidence: Evidence, answers: Answers) -> Step {
   claim never panics
-  claim if result is :ask(question) { not answers.has(question) }
+  claim if result is :ask(question, _) { not answers.has(question) }
+  claim if result is :ask(_, likeliest) { evidence.is_possible(likeliest) }
 
   // **Only agreed corrections** are proposed.
   claim if result is :propose(chosen) { is_agreed(evidence, evidence.figures(chosen), answers) }
@@ -41,6 +50,26 @@ pub fn next_step(evidence: Evidence, answers: Answers) -> Step {
       and (answers.get(:night_rollover) != true or figures.night < evidence.last.figures.night)
   }
 
+  // **Whole turns aren't overlooked.** They're asked about before any proposal, unless the dial
+  // hasn't passed zero.
+  claim if result is :propose(chosen) {
+    nearest = evidence.nearest_turns(chosen)
+    (nearest.day == 0 or answers.has(:day_turns) or answers.get(:day_rollover) == false)
+      and (nearest.night == 0 or answers.has(:night_turns) or answers.get(:night_rollover) == false)
+  }
+
+  // They're asked about only then, and once the meter, the figures and any rollovers are settled.
+  claim if result is :ask(question, likeliest) and question is :day_turns | :night_turns {
+    nearest = evidence.nearest_turns(likeliest)
+    answers.get(:same_meter) == true
+      and is_agreed(evidence, evidence.figures(likeliest), answers)
+      and if question is :day_turns {
+        nearest.day > 0 and answers.get(:day_rollover) != false
+      } else {
+        nearest.night > 0 and answers.get(:night_rollover) != false
+      }
+  }
+
   // **Not counted twice.** If the figures could be a removed meter's final ones, there's no
   // proposal until the householder has said that they're from the present meter.
   claim if result is :propose(_) and answers.get(:same_meter) != true {
@@ -53,7 +82,7 @@ pub fn next_step(evidence: Evidence, answers: Answers) -> Step {
   // answers truthfully, and if the use was usual, it proposes no other figures.
   claim every truth: Explanation {
     if is_truthful(evidence, truth, answers) {
-      result is :ask(_)
+      result is :ask(_, _)
         or (result is :propose(chosen)
           and (evidence.figures(chosen) == evidence.figures(truth) or not evidence.is_usual(truth)))
     }
@@ -69,20 +98,53 @@ pub fn next_step(evidence: Evidence, answers: Answers) -> Step {
   // A new meter that isn't on record looks like a rollover, or like nothing usual at all.
   may_be_replaced = usual.is_empty() or likely.any(it => has_rollover(evidence, it))
   if (may_be_replaced or evidence.may_be_from_label()) and not answers.has(:same_meter) {
-    return :ask(:same_meter)
+    return :ask(:same_meter, first)
   }
 
   if likely.any(it => evidence.figures(it) != evidence.figures(first)) {
-    return :ask(best_separator(evidence, likely, answers))
+    prove not (answers.has(:swapped) and answers.has(:day_tenths) and answers.has(:night_tenths))
+    return :ask(best_separator(evidence, likely, answers), first)
   }
 
   unchecked = Question.all.first_where(question => {
-    question is not :same_meter
-      and answer_if(evidence, first, question)
-      and not answers.has(question)
+    needs_answer(evidence, first, answers, question) and not answers.has(question)
   })
 
-  if unchecked is some(question) { :ask(question) } else { :propose(first) }
+  if unchecked is some(question) { :ask(question, first) } else { :propose(first) }
+}
+
+// Returns whether a question has to be answered before this explanation is proposed.
+fn needs_answer(
+  evidence: Evidence,
+  explanation: Explanation,
+  answers: Answers,
+  question: Question,
+) -> Bool {
+  match question {
+    :same_meter => false
+    :swapped | :day_tenths | :night_tenths | :day_rollover | :night_rollover =>
+      answer_if(evidence, explanation, question)
+    :day_turns => suggested_turns(evidence, explanation, answers).day > 0
+    :night_turns => suggested_turns(evidence, explanation, answers).night > 0
+  }
+}
+
+// Returns the whole turns to ask about. A dial that hasn't passed zero can't have made any.
+fn suggested_turns(evidence: Evidence, explanation: Explanation, answers: Answers) -> Turns {
+  nearest = evidence.nearest_turns(explanation)
+  Turns {
+    day: if answers.get(:day_rollover) == false { 0 } else { nearest.day },
+    night: if answers.get(:night_rollover) == false { 0 } else { nearest.night },
+  }
+}
+
+// Returns the whole turns that count, which are those that got a yes.
+pub fn agreed_turns(evidence: Evidence, explanation: Explanation, answers: Answers) -> Turns {
+  suggested = suggested_turns(evidence, explanation, answers)
+  Turns {
+    day: if answers.get(:day_turns) == true { suggested.day } else { 0 },
+    night: if answers.get(:night_turns) == true { suggested.night } else { 0 },
+  }
 }
 
 // Returns whether the figures have just the corrections that got a yes, and a dial is only lower
@@ -128,6 +190,7 @@ pub fn answer_if(evidence: Evidence, explanation: Explanation, question: Questio
     :night_tenths => explanation.has_night_slipped
     :day_rollover => evidence.figures(explanation).day < evidence.last.figures.day
     :night_rollover => evidence.figures(explanation).night < evidence.last.figures.night
+    :day_turns | :night_turns => false  // An explanation only covers what the dials show.
   }
 }
 
@@ -136,10 +199,12 @@ fn has_rollover(evidence: Evidence, explanation: Explanation) -> Bool {
     or answer_if(evidence, explanation, :night_rollover)
 }
 
-// Returns whether an explanation hasn't been ruled out, by the dials' size or by an answer.
+// Returns whether an explanation hasn't been ruled out, by the dials' size or by an answer. Whole
+// turns are counted on top of an explanation, so no answer about them rules one out.
 fn is_open(evidence: Evidence, explanation: Explanation, answers: Answers) -> Bool {
-  evidence.is_possible(explanation)
-    and answers.all((question, answer) => answer_if(evidence, explanation, question) == answer)
+  evidence.is_possible(explanation) and answers.all((question, answer) => {
+    question is :day_turns | :night_turns or answer_if(evidence, explanation, question) == answer
+  })
 }
 
 // Returns the question that divides the rivals most evenly.

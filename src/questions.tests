@@ -16,7 +16,9 @@ fn evidence_of(last: Figures, entered: Figures) -> Evidence {
 // Returns the questions that are asked of a householder who says yes to just these, and the end.
 fn interview(evidence: Evidence, yes_to: [Question]) -> (List<Question>, Step) {
   var answers = Answers()
-  while next_step(evidence, answers) is :ask(question) { answers[question] = yes_to.has(question) }
+  while next_step(evidence, answers) is :ask(question, _) {
+    answers[question] = yes_to.has(question)
+  }
 
   (answers.keys(), next_step(evidence, answers))
 }
@@ -76,6 +78,26 @@ test "a dial that went backwards, or another meter, gets no proposal" {
   expect dialogue((9_800, 5_000), (400, 5_300), []) == "same_meter: other_meter"
 }
 
+test "whole turns aren't asked about for a dial that's said not to have passed zero" {
+  evidence = Evidence {
+    ..evidence_of(Figures { day: 9_000, night: 1_000 }, Figures { day: 8_000, night: 9_500 }),
+    expected: Usage { day: 12_000, night: 20_000 },
+  }
+
+  var answers: Answers = Map.of_pairs([
+    (Question.same_meter, true),
+    (Question.swapped, true),
+    (Question.day_tenths, false),
+    (Question.night_tenths, false),
+  ])
+
+  expect next_step(evidence, answers) is :ask(:day_turns, _)
+  answers[:day_rollover] = false
+  expect next_step(evidence, answers) is :ask(:night_turns, _)
+  answers[:night_rollover] = false
+  expect next_step(evidence, answers) is :propose(_)
+}
+
 type Dial = Int where 0 <= it <= 9_999
 type Tenths = Int where 0 <= it <= 9
 type DayUse = Int where 180 <= it <= 1_820
@@ -122,4 +144,34 @@ test "any figures and any answers bring the dialogue to an end" (
     Figures { day: entered.0, night: entered.1 },
   )
   expect interview(evidence, yes_to).0.size <= 6
+}
+
+type Forecast = Int where 0 <= it <= 40_000
+
+test "an answer about whole turns never reopens the figures that it was about" (
+  last: (Dial, Dial),
+  entered: (u16, u16),
+  expected: (Forecast, Forecast),
+  replies: [Bool; 8],
+) {
+  evidence = Evidence {
+    ..evidence_of(
+      Figures { day: last.0, night: last.1 },
+      Figures { day: entered.0, night: entered.1 },
+    ),
+    expected: Usage { day: expected.0, night: expected.1 },
+  }
+
+  var answers = Answers(), asked_about = List<Explanation>()
+  while next_step(evidence, answers) is :ask(question, likeliest) {
+    if question is :day_turns | :night_turns {
+      asked_about.push(likeliest)
+    } else {
+      expect asked_about.is_empty()
+    }
+
+    answers[question] = question is :same_meter or replies[answers.size]
+  }
+
+  for settled in asked_about { expect next_step(evidence, answers) == :propose(settled) }
 }

@@ -3,7 +3,7 @@
 import ./accounts { Account, AccountId, Entry }
 import ./explanations { Evidence, Explanation }
 import ./inquiries { Inquiry, Report }
-import ./meters { Digits, Figure, Figures, Meter, Reading, Usage }
+import ./meters { Digits, Figure, Figures, Kwh, Meter, Reading, TurnCount, Usage, no_turns }
 import ./protocol { Verb }
 import ./questions { Question }
 import ./refusal { Refusal }
@@ -62,11 +62,14 @@ pub fn history(account: Account) -> Text {
 fn entry_text(entry: Entry) -> Text {
   Reading { date, meter, figures } = entry.reading
   shown = "{meter.serial} {dials_text(meter, figures)}"
-  match entry.event {
+  text: Text = match entry.event {
     :fitted => "{date} fitted {shown}"
     :read(entered) if entered == figures => "{date} read {shown}"
     :read(entered) => "{date} read {shown} entered as {entered.day} {entered.night}"
   }
+
+  turns = entry.turns()
+  if turns == no_turns { text } else { "{text} turns day {turns.day} night {turns.night}" }
 }
 
 pub fn months(account: Account) -> Text {
@@ -100,7 +103,7 @@ pub fn first_step(inquiry: Inquiry) -> Text {
 
 pub fn next_step(inquiry: Inquiry) -> Text {
   // The question that's named is the one that the next answer is kept under.
-  claim if inquiry.step() is :ask(question) { result.starts_with("ASK {question.name} ") }
+  claim if inquiry.step() is :ask(question, _) { result.starts_with("ASK {question.name} ") }
 
   // **What the clerk confirms.** A proposal ends with the date and the figures that would be
   // stored.
@@ -115,7 +118,7 @@ pub fn next_step(inquiry: Inquiry) -> Text {
   }
 
   match inquiry.step() {
-    :ask(question) => "ASK {question.name} {question_text(inquiry, question)}"
+    :ask(question, likeliest) => "ASK {question.name} {question_text(inquiry, question, likeliest)}"
     :propose(chosen) => proposal(inquiry, chosen)
     :other_meter => "UNRESOLVED other_meter Check the account, or record the replacement first."
     :unexplained => "UNRESOLVED unexplained Nothing fits those answers. Have the meter read again."
@@ -126,8 +129,11 @@ spec fn read_back(report: Report, digits: Digits, figures: Figures) -> [u8] {
   " {report.id} {report.date} day {figures.day.zero_pad(digits)} night {figures.night.zero_pad(digits)}".bytes
 }
 
-fn question_text(inquiry: Inquiry, question: Question) -> Text {
+fn question_text(inquiry: Inquiry, question: Question, likeliest: Explanation) -> Text {
   Evidence { last, entered, .. } = inquiry.evidence
+  figures = inquiry.evidence.figures(likeliest)
+  count = last.usage_until(figures, no_turns)
+  with_turns = last.usage_until(figures, inquiry.evidence.nearest_turns(likeliest))
   match question {
     :same_meter => serial_question(inquiry.evidence)
     :swapped => "Is {entered.day} on the dial that's marked Night or Low?"
@@ -135,6 +141,8 @@ fn question_text(inquiry: Inquiry, question: Question) -> Text {
     :night_tenths => tenths_question(entered.night)
     :day_rollover => rollover_question("day", last.meter, last.figures.day)
     :night_rollover => rollover_question("night", last.meter, last.figures.night)
+    :day_turns => turns_question("day", with_turns.day, count.day)
+    :night_turns => turns_question("night", with_turns.night, count.night)
   }
 }
 
@@ -159,30 +167,41 @@ fn rollover_question(dial: Str, meter: Meter, last: Figure) -> Text {
   "The {dial} dial was at {last.zero_pad(meter.digits)}. Has it passed {highest} and begun again from zero?"
 }
 
+fn turns_question(dial: Str, with_turns: Kwh, without: Kwh) -> Text {
+  "Has the {dial} dial gone all the way round, so that it counted {with_turns} kWh and not {without} kWh?"
+}
+
 fn proposal(inquiry: Inquiry, chosen: Explanation) -> Text {
   evidence = inquiry.evidence
   figures = evidence.figures(chosen)
   var details = Question.all
     .filter(question => questions.answer_if(evidence, chosen, question))
     .filter_map(question => finding(evidence.entered, question))
-  details.push("use {usage_text(evidence.last.usage_until(figures))}")
+  turns = inquiry.turns(chosen)
+  if turns.day > 0 { details.push(turns_finding("day", turns.day)) }
+  if turns.night > 0 { details.push(turns_finding("night", turns.night)) }
+  details.push("use {usage_text(evidence.last.usage_until(figures, turns))}")
   if inquiry.report.new_meter is some(new) {
     details.push("then {new.meter.serial} is fitted at {dials_text(new.meter, new.figures)}")
   }
 
-  verdict = if evidence.is_usual(chosen) { "usual" } else { "unusual" }
+  verdict = if evidence.is_usual(chosen, turns) { "usual" } else { "unusual" }
   shown = dials_text(evidence.last.meter, figures)
   listing(details, "PROPOSE {verdict} {inquiry.report.id} {inquiry.report.date} {shown}")
 }
 
-// Returns what a proposal has to point out, if the answer to this question is yes.
+// Returns what a proposal has to point out, if its explanation answers this question with yes.
 fn finding(entered: Figures, question: Question) -> Text? {
   match question {
-    :same_meter => none
+    :same_meter | :day_turns | :night_turns => none
     :swapped => "correction: day and night are exchanged"
     :day_tenths => "correction: the last digit of {entered.day} is dropped"
     :night_tenths => "correction: the last digit of {entered.night} is dropped"
     :day_rollover => "the day dial passed zero"
     :night_rollover => "the night dial passed zero"
   }
+}
+
+fn turns_finding(dial: Str, turns: TurnCount) -> Text {
+  "the {dial} use includes {turns.with_noun("whole turn", "whole turns")} of the dial"
 }

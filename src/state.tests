@@ -13,7 +13,12 @@ fn account_with(days: [Int]) -> Account {
   var account = Account.open(opening, Usage { day: 0, night: 0 })
   for i, day in days {
     figures = Figures { day, night: 0 }
-    account.record_reading(Date { year: 2026, month: i + 2, day: 1 }, figures, figures)
+    account.record_reading(
+      Date { year: 2026, month: i + 2, day: 1 },
+      figures,
+      figures,
+      meters.no_turns,
+    )
   }
 
   account
