@@ -758,6 +758,28 @@ test "a household is charged for all that its dials counted, less only the turns
   })
 }
 
+// ## Red digits
+
+test "leading zeros don't hide a red digit" {
+  with_server(() => {
+    open_ann("00000 00000")
+    replies = dialogue("READ ANN 2026-03-01 001204 00380", ["day_tenths"])
+    expect asked(replies) == "swapped day_tenths same_meter night_tenths"
+    expect replies.ends_with("PROPOSE unusual ANN 2026-03-01 day 00120 night 00380")
+  })
+}
+
+test "a figure with too many leading zeros stands after a no, and a short one isn't doubted" {
+  with_server(() => {
+    open_ann("20000 07000")
+    for (figures, questions) in [("020600 007380", "day_tenths night_tenths"), ("20600 7380", "")] {
+      replies = dialogue("READ ANN 2026-03-01 {figures}")
+      expect asked(replies) == questions
+      expect replies.ends_with("PROPOSE usual ANN 2026-03-01 day 20600 night 07380")
+    }
+  })
+}
+
 // ## Failures
 
 test "a confirmation that can't be saved changes nothing, and can be sent again" {
