@@ -780,6 +780,38 @@ test "a figure with too many leading zeros stands after a no, and a short one is
   })
 }
 
+type Tenths = Int where 0 <= it <= 9
+type Padding = Int where 0 <= it <= 2
+data ReadOut { shown: Position, red_digit: Tenths?, extra_zeros: Padding }
+
+test "whoever reads out every digit of the dials is offered the true figures, whatever was used" (
+  digits: meters.Digits,
+  dials: [ReadOut; 2],
+  replaces: Bool,
+) {
+  var words = List<Text>(), yes_to = List<Str>(), in_doubt = List<Str>()
+  for i, question in ["day_tenths", "night_tenths"] {
+    var word = dials[i].shown.zero_pad(digits + dials[i].extra_zeros)
+    if dials[i].red_digit is some(digit) {
+      word += "{digit}"
+      yes_to.push(question)
+    }
+
+    if word.size > digits { in_doubt.push(question) }
+    words.push(word)
+  }
+
+  with_server(() => {
+    expect send("OPEN A 2026-01-01 M1 {digits} 0 0 3000 1500") == "OK opened A"
+    said = "A 2026-03-01 {words.join(" ")}"
+    replies = dialogue(if replaces { "REPLACE {said} M2 5 0 0" } else { "READ {said}" }, yes_to)
+    for question in in_doubt { expect asked(replies).contains(question) }
+    expect replies.ends_with(
+      "usual A 2026-03-01 day {dials[0].shown.zero_pad(digits)} night {dials[1].shown.zero_pad(digits)}"
+    )
+  })
+}
+
 // ## Failures
 
 test "a confirmation that can't be saved changes nothing, and can be sent again" {
