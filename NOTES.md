@@ -3,8 +3,7 @@
 ## Open questions
 SPEC.md is a short brief, so these were decided here. The owner may want to decide otherwise.
 
-- **Can a confirmed reading be taken back?** Not today. History only grows, and neither a reading nor a replacement can be dated before the latest one. So after figures that were too high, true ones end in `UNRESOLVED` until the dial catches up. That raises the cost of the next three questions.
-- **Should a figure that's longer than its dial always be doubted?** Today leading zeros mean nothing, in case a client pads its figures. So `001204` from a new five-digit dial at 120.4 is proposed as 1,204 if that looks usual. The alternative is to count the digits, and ask.
+- **Can a confirmed reading be taken back?** Not today. History only grows, and neither a reading nor a replacement can be dated before the latest one. So after figures that were too high, true ones end in `UNRESOLVED` until the dial catches up. That raises the cost of the next two questions.
 - **Should a red digit on one dial raise the question for the other?** Today it doesn't if the other figure looks usual. A householder who reads out 2700.4 and 45.3 as `027004 000453` may be asked only about the first, and offered 453 for the second. The alternative costs one more question after each such yes.
 - **Should a meter's first figures be doubted?** OPEN and REPLACE take them as given, since there's no history to compare them with. If 12.4 is entered as 124, 112 kWh is never counted. If they're swapped, later readings may not fit at all. The alternative is to ask about a swap and red digits at every fitting.
 - **May two accounts have a meter with the same serial?** Today they may, so a household that's opened twice is counted twice.
@@ -20,6 +19,7 @@ SPEC.md is a short brief, so these were decided here. The owner may want to deci
 5. The desk never corrects my figures in a way that I haven't agreed to, or that goes against one of my answers.
 6. A confirmed reading is never lost, changed or counted twice.
 7. No whole turn is counted unless I said yes to it and the clerk confirmed it.
+8. If I read out more digits than my dial has, nothing is proposed until I've been asked about each figure in doubt.
 
 ## Other rules
 - A reading is taken at the start of its date, so one on the 1st completes the month before.
@@ -29,7 +29,7 @@ SPEC.md is a short brief, so these were decided here. The owner may want to deci
 - Use is usual if each register's is from a third to three times what's expected, give or take 20 kWh.
 - A dial has 4 to 8 digits.
 - Explanations are weighed without whole turns. If a turn more would be as close to what's expected, an explanation isn't usual.
-- If the figures as entered are the only usual explanation, no dial passed zero and they can't be a removed meter's final figures, they're proposed with no question. So a mistake that looks more usual than the truth can only be caught when the clerk reads it back.
+- If the figures as entered are the only usual explanation, neither is longer than its dial, no dial passed zero and they can't be a removed meter's final figures, they're proposed with no question. So a mistake that looks more usual than the truth can only be caught when the clerk reads it back.
 - The serial is asked about first if a rollover is likely, or if no explanation is usual, since an unrecorded replacement looks like either.
 - It's also asked about first if the figures could be the final ones of any meter that the account has had, even swapped or with a digit too many, since people read them off a label.
 - A reading's use is shared among its months by their days and the season, whatever their estimates were. Each gets its exact share to within 1 kWh.

@@ -17,9 +17,13 @@ pub const all: List<Explanation> = List.filled_by(8, i => Explanation {
   has_night_slipped: i / 4 == 1,
 })
 
+// How many digits each figure was entered with, counting leading zeros.
+pub data Lengths { day: Size, night: Size }
+
 pub data Evidence {
   last: Reading,
   entered: Figures,
+  lengths: Lengths,
   expected: Usage,
   removed: List<Reading> = [],  // The final readings of the household's earlier meters.
 }

@@ -9,6 +9,7 @@ fn evidence(last: (Int, Int), entered: (Int, Int)) -> Evidence {
       figures: Figures { day: last.0, night: last.1 },
     },
     entered: Figures { day: entered.0, night: entered.1 },
+    lengths: Lengths { day: "{entered.0}".size, night: "{entered.1}".size },
     expected: Usage { day: 600, night: 300 },
   }
 }

@@ -1,7 +1,7 @@
 // The dialogue about one reading. It lives in the clerk's connection until it's confirmed.
 import time { Date }
 import ./accounts { Account, AccountId, Entry }
-import ./explanations { Evidence, Explanation }
+import ./explanations { Evidence, Explanation, Lengths }
 import ./forecasts
 import ./meters { Figures, Meter, Turns }
 import ./questions { Answers, Question, Step }
@@ -9,7 +9,14 @@ import ./refusal { Refusal }
 import ./seasons
 
 // What the clerk has been told. If there's a new meter, `entered` is the old one's final figures.
-pub data Report { id: AccountId, date: Date, entered: Figures, new_meter: NewMeter? = none }
+pub data Report {
+  id: AccountId,
+  date: Date,
+  entered: Figures,
+  lengths: Lengths,
+  new_meter: NewMeter? = none,
+}
+
 pub data NewMeter { meter: Meter, figures: Figures } where meter.can_show(figures)
 
 pub type Inquiry {
@@ -18,7 +25,7 @@ pub type Inquiry {
   history_size: Size,
   pub readonly answers: Answers = Answers(),
 }
-  claim @evidence.entered == @report.entered
+  claim @evidence.entered == @report.entered and @evidence.lengths == @report.lengths
 
   // Only a replacement may have the same date as the last reading, so no day is read twice.
   claim @evidence.last.date < @report.date
@@ -55,7 +62,14 @@ pub fn Inquiry.begin(report: Report, account: Account) -> Inquiry {
   }
 
   expected = seasons.part_of_year(forecasts.yearly_usage(account), last.date, report.date)
-  evidence = Evidence { last, entered: report.entered, expected, removed: account.final_readings() }
+  evidence = Evidence {
+    last,
+    entered: report.entered,
+    lengths: report.lengths,
+    expected,
+    removed: account.final_readings(),
+  }
+
   if not explanations.all.any(it => evidence.is_possible(it)) { fail Refusal.too_many_digits }
   Inquiry { report, evidence, history_size: account.entries.size }
 }

@@ -42,7 +42,9 @@ fn Household.call(self, account: Account, slips: Slips, new_meter: NewMeter?) ->
     night: if slips.night_tenths { second * 10 + 2 } else { second },
   }
 
-  var inquiry = Inquiry.begin(Report { id: "ANN", date: @today, entered, new_meter }, account)
+  lengths = Lengths { day: "{entered.day}".size, night: "{entered.night}".size }
+  var inquiry =
+    Inquiry.begin(Report { id: "ANN", date: @today, entered, lengths, new_meter }, account)
   while inquiry.step() is :ask(question, _) {
     inquiry.answer(match question {
       :same_meter => @is_reading_own_meter

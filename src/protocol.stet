@@ -1,6 +1,7 @@
 // Parses a clerk's line. Every number and date has its range checked here.
 import time { Date }
 import ./accounts { AccountId }
+import ./explanations { Lengths }
 import ./inquiries { NewMeter, Report }
 import ./meters { Digits, Figure, Figures, Meter, Reading, Serial, Usage }
 import ./refusal { Refusal }
@@ -54,6 +55,13 @@ pub fn parse(line: Line, today: Date) -> Request {
       and (result is not :confirm(true) or line.arguments is ["UNUSUAL"])
   }
 
+  // A report says how long its figures were as they were written, leading zeros and all.
+  claim if succeeds and result is :report(report) {
+    line.arguments is [_, _, day, night, ..]
+      and report.lengths.day == day.size
+      and report.lengths.night == night.size
+  }
+
   match (line.verb, line.arguments[..]) {
     (:open, [id, date, serial, digits, day, night, yearly_day, yearly_night]) => {
       NewMeter { meter, figures } = parse_new_meter(serial, digits, day, night)
@@ -68,11 +76,13 @@ pub fn parse(line: Line, today: Date) -> Request {
       id: parse_id(id),
       date: parse_date(date, today),
       entered: parse_figures(day, night),
+      lengths: Lengths { day: day.size, night: night.size },
     })
     (:replace, [id, date, final_day, final_night, serial, digits, day, night]) => :report(Report {
       id: parse_id(id),
       date: parse_date(date, today),
       entered: parse_figures(final_day, final_night),
+      lengths: Lengths { day: final_day.size, night: final_night.size },
       new_meter: parse_new_meter(serial, digits, day, night),
     })
     (:yes, []) => :answer(true)

@@ -50,6 +50,13 @@ pub fn next_step(evidence: Evidence, answers: Answers) -> Step {
       and (answers.get(:night_rollover) != true or figures.night < evidence.last.figures.night)
   }
 
+  // **Red digits aren't overlooked.** A figure that's longer than its dial is asked about before
+  // any proposal, however usual it looks.
+  claim if result is :propose(_) {
+    (evidence.lengths.day <= evidence.last.meter.digits or answers.has(:day_tenths))
+      and (evidence.lengths.night <= evidence.last.meter.digits or answers.has(:night_tenths))
+  }
+
   // **Whole turns aren't overlooked.** They're asked about before any proposal, unless the dial
   // hasn't passed zero.
   claim if result is :propose(chosen) {
@@ -120,10 +127,12 @@ fn needs_answer(
   answers: Answers,
   question: Question,
 ) -> Bool {
+  digits = evidence.last.meter.digits
   match question {
     :same_meter => false
-    :swapped | :day_tenths | :night_tenths | :day_rollover | :night_rollover =>
-      answer_if(evidence, explanation, question)
+    :swapped | :day_rollover | :night_rollover => answer_if(evidence, explanation, question)
+    :day_tenths => explanation.has_day_slipped or evidence.lengths.day > digits
+    :night_tenths => explanation.has_night_slipped or evidence.lengths.night > digits
     :day_turns => suggested_turns(evidence, explanation, answers).day > 0
     :night_turns => suggested_turns(evidence, explanation, answers).night > 0
   }

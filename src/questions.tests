@@ -9,6 +9,7 @@ fn evidence_of(last: Figures, entered: Figures) -> Evidence {
       figures: last,
     },
     entered,
+    lengths: explanations.Lengths { day: "{entered.day}".size, night: "{entered.night}".size },
     expected: Usage { day: 600, night: 300 },
   }
 }
