@@ -780,6 +780,19 @@ test "a figure with too many leading zeros stands after a no, and a short one is
   })
 }
 
+test "a red digit on one dial is suspected on the other" {
+  with_server(() => {
+    open_ann("02100 00000")
+    report = "READ ANN 2026-03-01 27004 453"
+    expect dialogue(report, ["day_tenths", "night_tenths"])
+      .ends_with("PROPOSE unusual ANN 2026-03-01 day 02700 night 00045")
+
+    replies = dialogue(report, ["day_tenths"])
+    expect asked(replies) == "day_tenths night_tenths"
+    expect replies.ends_with("PROPOSE usual ANN 2026-03-01 day 02700 night 00453")
+  })
+}
+
 type Tenths = Int where 0 <= it <= 9
 type Padding = Int where 0 <= it <= 2
 data ReadOut { shown: Position, red_digit: Tenths?, extra_zeros: Padding }
