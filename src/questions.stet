@@ -57,6 +57,12 @@ pub fn next_step(evidence: Evidence, answers: Answers) -> Step {
       and (evidence.lengths.night <= evidence.last.meter.digits or answers.has(:night_tenths))
   }
 
+  // Once one figure is known to end in a red digit, neither is taken on trust.
+  claim if result is :propose(_)
+      and (answers.get(:day_tenths) == true or answers.get(:night_tenths) == true) {
+    answers.has(:day_tenths) and answers.has(:night_tenths)
+  }
+
   // **Whole turns aren't overlooked.** They're asked about before any proposal, unless the dial
   // hasn't passed zero.
   claim if result is :propose(chosen) {

@@ -135,6 +135,27 @@ test "after usual use, true answers lead to the true figures whatever mistakes w
   expect interview(evidence, yes_to).1 is :propose(chosen) and evidence.figures(chosen) == shown
 }
 
+test "whoever is caught reading out both red digits gets the true figures, whatever was used" (
+  last: (Dial, Dial),
+  shown: (Dial, Dial),
+  tenths: (Tenths, Tenths),
+) {
+  evidence = evidence_of(
+    Figures { day: last.0, night: last.1 },
+    Figures { day: shown.0 * 10 + tenths.0, night: shown.1 * 10 + tenths.1 },
+  )
+
+  var yes_to: List<Question> = [:same_meter, :day_tenths, :night_tenths]
+  if shown.0 < last.0 { yes_to.push(:day_rollover) }
+  if shown.1 < last.1 { yes_to.push(:night_rollover) }
+
+  (asked, end) = interview(evidence, yes_to)
+  if asked.has(:day_tenths) or asked.has(:night_tenths) {
+    expect end is :propose(chosen)
+      and evidence.figures(chosen) == Figures { day: shown.0, night: shown.1 }
+  }
+}
+
 test "any figures and any answers bring the dialogue to an end" (
   last: (Dial, Dial),
   entered: (u16, u16),
