@@ -3,8 +3,7 @@
 ## Open questions
 SPEC.md is a short brief, so these were decided here. The owner may want to decide otherwise.
 
-- **Can a confirmed reading be taken back?** Not today. History only grows, and neither a reading nor a replacement can be dated before the latest one. So after figures that were too high, true ones end in `UNRESOLVED` until the dial catches up. That raises the cost of the next two questions.
-- **Should a red digit on one dial raise the question for the other?** Today it doesn't if the other figure looks usual. A householder who reads out 2700.4 and 45.3 as `027004 000453` may be asked only about the first, and offered 453 for the second. The alternative costs one more question after each such yes.
+- **Can a confirmed reading be taken back?** Not today. History only grows, and neither a reading nor a replacement can be dated before the latest one. So after figures that were too high, true ones end in `UNRESOLVED` until the dial catches up. That raises the cost of the next question.
 - **Should a meter's first figures be doubted?** OPEN and REPLACE take them as given, since there's no history to compare them with. If 12.4 is entered as 124, 112 kWh is never counted. If they're swapped, later readings may not fit at all. The alternative is to ask about a swap and red digits at every fitting.
 - **May two accounts have a meter with the same serial?** Today they may, so a household that's opened twice is counted twice.
 - **What if a removed meter can't be read?** A replacement needs the old meter's final figures, since a guess would create or lose consumption.
@@ -19,7 +18,7 @@ SPEC.md is a short brief, so these were decided here. The owner may want to deci
 5. The desk never corrects my figures in a way that I haven't agreed to, or that goes against one of my answers.
 6. A confirmed reading is never lost, changed or counted twice.
 7. No whole turn is counted unless I said yes to it and the clerk confirmed it.
-8. If I read out more digits than my dial has, nothing is proposed until I've been asked about each figure in doubt.
+8. If I read out more digits than my dial has, or say that one figure ends in a red digit, nothing is proposed until I've been asked about each figure in doubt.
 
 ## Other rules
 - A reading is taken at the start of its date, so one on the 1st completes the month before.

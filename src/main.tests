@@ -234,7 +234,8 @@ test "history shows what was entered, even if only a ninth digit of one figure w
   with_server(() => {
     expect send("OPEN ANN 2026-01-01 M1 8 20000 98700000 3000 1500") == "OK opened ANN"
     expect status(send("READ ANN 2026-03-01 20700 987004503")) == "ASK night_tenths"
-    store("YES")
+    expect status(send("YES")) == "ASK day_tenths"
+    store("NO")
     expect send("HISTORY ANN").contains("day 00020700 night 98700450 entered as 20700 987004503\n")
   })
 }
@@ -340,7 +341,8 @@ test "swapped figures with a slipped digit are corrected, but stored only when t
     expect status(send("CONFIRM UNUSUAL")) == "ERR no_proposal"
     expect send("YES")
       == "ASK night_tenths Is the last digit of 207003 red, or after a decimal point?"
-    expect send("YES") == """
+    expect send("YES") == "ASK day_tenths Is the last digit of 7450 red, or after a decimal point?"
+    expect send("NO") == """
       - correction: day and night are exchanged
       - correction: the last digit of 207003 is dropped
       - use day 700 night 450

@@ -134,11 +134,13 @@ fn needs_answer(
   question: Question,
 ) -> Bool {
   digits = evidence.last.meter.digits
+  has_red_digits = answers.get(:day_tenths) == true or answers.get(:night_tenths) == true
   match question {
     :same_meter => false
     :swapped | :day_rollover | :night_rollover => answer_if(evidence, explanation, question)
-    :day_tenths => explanation.has_day_slipped or evidence.lengths.day > digits
-    :night_tenths => explanation.has_night_slipped or evidence.lengths.night > digits
+    :day_tenths => explanation.has_day_slipped or evidence.lengths.day > digits or has_red_digits
+    :night_tenths =>
+      explanation.has_night_slipped or evidence.lengths.night > digits or has_red_digits
     :day_turns => suggested_turns(evidence, explanation, answers).day > 0
     :night_turns => suggested_turns(evidence, explanation, answers).night > 0
   }

@@ -51,7 +51,8 @@ test "a usual reading raises no question, even with a dial that has never moved"
 
 test "the only usual explanation is still put to the householder" {
   expect dialogue((5_000, 2_000), (2_300, 5_600), [:swapped]) == "swapped: 5600 2300"
-  expect dialogue((5_000, 2_000), (56_004, 2_300), [:day_tenths]) == "day_tenths: 5600 2300"
+  expect dialogue((5_000, 2_000), (56_004, 2_300), [:day_tenths])
+    == "day_tenths night_tenths: 5600 2300"
   expect dialogue((9_990, 5_000), (590, 5_300), [:same_meter, :day_rollover])
     == "same_meter day_rollover: 590 5300"
 }
@@ -63,7 +64,7 @@ test "questions separate a rollover, a swap and a slipped digit" {
   expect dialogue((9_600, 9_500), (100, 9_950), [:same_meter, :day_rollover])
     == "same_meter day_tenths swapped day_rollover: 100 9950"
   expect dialogue((9_600, 9_500), (100, 9_950), [:same_meter, :day_tenths, :day_rollover])
-    == "same_meter day_tenths swapped day_rollover: 10 9950"
+    == "same_meter day_tenths swapped night_tenths day_rollover: 10 9950"
   expect dialogue((9_600, 9_500), (100, 9_950), [:same_meter, :swapped, :night_rollover])
     == "same_meter day_tenths swapped night_tenths night_rollover: 9950 100"
 }
