@@ -795,6 +795,21 @@ test "a red digit on one dial is suspected on the other" {
   })
 }
 
+test "a meter's first figures are refused if they're longer than its dials" {
+  with_server(() => {
+    expect status(send("OPEN ANN 2026-01-01 M1 5 020000 07000 3000 1500")) == "ERR too_many_digits"
+    open_ann("20000 07000")
+
+    replacement = "REPLACE ANN 2026-03-01 20600 07380 M2 5"
+    for figures in ["000124 000031", "000124 3", "00012 000031"] {
+      expect status(send("{replacement} {figures}")) == "ERR too_many_digits"
+    }
+
+    store("{replacement} 00012 3")
+    expect dialogue("READ ANN 2026-06-01 00732 00353").contains("- use day 720 night 350\n")
+  })
+}
+
 type Tenths = Int where 0 <= it <= 9
 type Padding = Int where 0 <= it <= 2
 data ReadOut { shown: Position, red_digit: Tenths?, extra_zeros: Padding }
