@@ -62,6 +62,16 @@ pub fn parse(line: Line, today: Date) -> Request {
       and report.lengths.night == night.size
   }
 
+  // No meter starts from figures that were written longer than its dials, by OPEN or by REPLACE.
+  claim if succeeds and result is :open(_, opening, _) {
+    line.arguments is [_, _, _, _, day, night, _, _]
+      and max(day.size, night.size) <= opening.meter.digits
+  }
+
+  claim if succeeds and result is :report(report) and report.new_meter is some(new) {
+    line.arguments is [.., day, night] and max(day.size, night.size) <= new.meter.digits
+  }
+
   match (line.verb, line.arguments[..]) {
     (:open, [id, date, serial, digits, day, night, yearly_day, yearly_night]) => {
       NewMeter { meter, figures } = parse_new_meter(serial, digits, day, night)
