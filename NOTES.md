@@ -3,8 +3,7 @@
 ## Open questions
 SPEC.md is a short brief, so these were decided here. The owner may want to decide otherwise.
 
-- **Can a confirmed reading be taken back?** Not today. History only grows, and neither a reading nor a replacement can be dated before the latest one. So after figures that were too high, true ones end in `UNRESOLVED` until the dial catches up. That raises the cost of the next question.
-- **Should a meter's first figures be doubted?** OPEN and REPLACE take them as given, since there's no history to compare them with. If 12.4 is entered as 124, 112 kWh is never counted. If they're swapped, later readings may not fit at all. The alternative is to ask about a swap and red digits at every fitting.
+- **Can a confirmed reading be taken back?** Not today. History only grows, and neither a reading nor a replacement can be dated before the latest one. So after figures that were too high, true ones end in `UNRESOLVED` until the dial catches up.
 - **May two accounts have a meter with the same serial?** Today they may, so a household that's opened twice is counted twice.
 - **What if a removed meter can't be read?** A replacement needs the old meter's final figures, since a guess would create or lose consumption.
 - **Whose seasons?** There's one fixed profile, for a northern winter, scaled to each household's own use.
@@ -27,6 +26,7 @@ SPEC.md is a short brief, so these were decided here. The owner may want to deci
 - Expected use comes from the latest year or so of actual readings, on any meter. The use declared at OPEN stands in for whatever part of a year they don't cover.
 - Use is usual if each register's is from a third to three times what's expected, give or take 20 kWh.
 - A dial has 4 to 8 digits.
+- A figure that isn't a whole number below a billion gets `ERR bad_figure`, before its length is looked at.
 - Explanations are weighed without whole turns. If a turn more would be as close to what's expected, an explanation isn't usual.
 - If the figures as entered are the only usual explanation, neither is longer than its dial, no dial passed zero and they can't be a removed meter's final figures, they're proposed with no question. So a mistake that looks more usual than the truth can only be caught when the clerk reads it back.
 - The serial is asked about first if a rollover is likely, or if no explanation is usual, since an unrecorded replacement looks like either.

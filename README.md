@@ -61,6 +61,8 @@ A reply is any number of lines that begin with `- `, and then one of these:
 ## Red digits
 If a figure in READ, or a final figure in REPLACE, is written with more digits than the dial has, counting leading zeros, its tenths question has to be answered before any proposal. After NO, the figure stands, if the dial can show it. After YES to either tenths question, the other has to be answered too.
 
+OPEN and REPLACE refuse a meter's first figure with `ERR too_many_digits` if it's written with more digits than the dial has, counting leading zeros. **Other first figures are taken as given,** since there's no history to compare them with. So the desk doesn't notice if they're swapped, or if 12.4 is entered as `124`.
+
 ## Whole turns
 A four-digit dial looks the same after 2,000 kWh as after 12,000. So once the figures and any rollovers are settled, the desk finds the number of whole turns that brings each dial's count nearest to its expected use, and a tie goes to more. If that's one or more, it asks `day_turns` or `night_turns`, day first, giving the use with those turns and without. It doesn't ask about a dial that the householder said hasn't passed zero.
 
@@ -76,7 +78,7 @@ YES counts those turns, and the dial's whole use is judged like any other. NO co
 - **Only confirmed readings are stored.** After OPEN, no request but CONFIRM adds a reading or a meter, and unusual use takes CONFIRM UNUSUAL. The desk carries out only requests that it parsed from the clerk's lines, and none twice. Confirming adds the date and figures that the proposal's last line shows, any new meter that was given, and no other reading.
 - **A proposal is never stale.** It's stored straight after the reading that it was compared with, on the same meter, and never once the history has grown. Otherwise the desk accepts it, unless the history is full or unusual use wasn't accepted. That it's then put in the store, and reaches the disk, is only tested.
 - **Only agreed corrections are proposed.** A dialogue begins with no answers, and each YES or NO is kept as it was sent, under the question that the last `ASK` named. A proposal has just the corrections that got a yes, and goes against no answer. It has a dial pass zero only if the householder said that it did, on the same meter. No question is asked twice. The words that follow a question's name are only tested.
-- **Red digits are asked about.** Nothing is proposed until the tenths question has been answered for each figure that was written longer than its dial, and for both figures after a yes for either.
+- **Red digits are asked about.** Nothing is proposed until the tenths question has been answered for each figure that was written longer than its dial, and for both figures after a yes for either. A first figure that was written longer than its dial is refused. That shorter ones are accepted is only tested.
 - **True answers lead to the true figures,** if the use was usual and under a whole turn, and the only mistakes were a swap or a digit too many. If it was under a turn but unusual, true answers still lead to a proposal, but it may be of wrong figures that look more usual. A well-formed report for an open account is refused only for its date, for fitting the meter that's already there, or for a figure that's too long even with a digit dropped. What counts as usual is only tested.
 - **A replacement neither creates nor loses consumption.** A meter is only fitted straight after the old one's reading of that day, and fitting it adds no use. The next reading counts from the new meter's first figures, which are taken as they were given. A removed meter's final figures are only proposed again if the householder says that they're from the present meter.
 - **History only grows.** No change to the store alters or removes a stored reading. Each save checks that at run time too. A READ has to be dated after the latest reading, and a REPLACE can't fit the meter that's already there, so repeating the latest one stores nothing more.

@@ -132,7 +132,9 @@ fn parse_new_meter(serial: Str, digits: Str, day: Str, night: Str) -> NewMeter {
   }
 
   figures = parse_figures(day, night)
-  if not meter.can_show(figures) { fail Refusal.too_many_digits }
+
+  // Leading zeros count, since 000124 from a five-digit dial may be 12.4.
+  if max(day.size, night.size) > meter.digits { fail Refusal.too_many_digits }
   NewMeter { meter, figures }
 }
 
