@@ -1,13 +1,7 @@
 # Notes
 
 ## Open questions
-SPEC.md is a short brief, so these were decided here. The owner may want to decide otherwise.
-
-- **Can a confirmed reading be taken back?** Not today. History only grows, and neither a reading nor a replacement can be dated before the latest one. So after figures that were too high, true ones end in `UNRESOLVED` until the dial catches up.
-- **May two accounts have a meter with the same serial?** Today they may, so a household that's opened twice is counted twice.
-- **What if a removed meter can't be read?** A replacement needs the old meter's final figures, since a guess would create or lose consumption.
-- **Whose seasons?** There's one fixed profile, for a northern winter, scaled to each household's own use.
-- **Who may call?** There's no sign-in, so the server listens only on the loopback address.
+None.
 
 ## Rules that must always hold
 1. My revised months add up to exactly what my meter counted between two actual readings, for day and for night, including any whole turns that I agreed to.
@@ -20,6 +14,11 @@ SPEC.md is a short brief, so these were decided here. The owner may want to deci
 8. If I read out more digits than my dial has, or say that one figure ends in a red digit, nothing is proposed until I've been asked about each figure in doubt.
 
 ## Other rules
+- A confirmed reading can't be taken back, for now. So after figures that were too high, true ones end in `UNRESOLVED` until the dial catches up.
+- Two accounts may have the same serial, since a new tenant gets a new account on the old meter.
+- A replacement needs the old meter's final figures, since a guess would create or lose consumption.
+- There's one fixed seasonal profile, for a northern winter, scaled to each household's own use.
+- The server listens only on the loopback address, and has no sign-in.
 - A reading is taken at the start of its date, so one on the 1st completes the month before.
 - A reading has to be later than the last. A replacement may be on the same date, and any use between the two goes to that date.
 - A date is from 1970 on, and has to have begun somewhere on Earth. So does a month that's estimated.
