@@ -925,7 +925,7 @@ test "whatever fails, a replacement is stored whole or not at all, and a confirm
 type Clerk = first | second
 type Home = ann | bob
 type Days = Int where 0 <= it <= 70
-data Slips { swaps: Bool, day_tenths: Bool, night_tenths: Bool }
+data Slips { swaps: Bool, day_tenths: Bool, night_tenths: Bool, has_leading_zeros: Bool }
 
 // A call ends with a proposal, which is confirmed at once unless the clerk hesitates.
 data Call { clerk: Clerk, home: Home, after: Days, slips: Slips, replaces: Bool, hesitates: Bool }
@@ -965,8 +965,9 @@ fn make_call(call: Call, before: Household) -> Proposal? {
   date = days_after(before.read_on, call.after)
   (day, night) = ((before.day + 8 * call.after) % 10_000, (before.night + 4 * call.after) % 10_000)
   (first, second) = if slips.swaps { (night, day) } else { (day, night) }
-  said_day = if slips.day_tenths { first * 10 + 7 } else { first }
-  said_night = if slips.night_tenths { second * 10 + 2 } else { second }
+  width = if slips.has_leading_zeros { 4 } else { 1 }
+  said_day = first.zero_pad(width) + if slips.day_tenths { "7" } else { "" }
+  said_night = second.zero_pad(width) + if slips.night_tenths { "2" } else { "" }
   said = "{home.name} {date} {said_day} {said_night}"
   var reply = send_as(
     clerk.name,
@@ -986,8 +987,15 @@ fn make_call(call: Call, before: Household) -> Proposal? {
     ("night_rollover", night < before.night),
   ]
 
-  while truths.first_where(truth => status(reply) == "ASK {truth.0}") is some((_, is_yes)) {
+  // These households never come near a whole turn, so a question about one fails the test.
+  var answered = List<Text>()
+  while truths.first_where(truth => status(reply) == "ASK {truth.0}") is some((question, is_yes)) {
+    answered.push(question)
     reply = send_as(clerk.name, if is_yes { "YES" } else { "NO" })
+  }
+
+  if said_day.size > 4 or said_night.size > 4 {
+    expect answered.has("day_tenths") and answered.has("night_tenths")
   }
 
   expect reply.ends_with(

@@ -1,6 +1,6 @@
 #!/usr/bin/env python3
-"""Runs the built server at its limits: the longest gap, the fullest history, many clerks, a
-million accounts and more connections than it has room for.
+"""Runs the built server at its limits: the longest gap, the fullest history, the most whole
+turns, many clerks, a million accounts and more connections than it has room for.
 
 The test runner sets PROGRAM and PORT.
 """
@@ -31,12 +31,12 @@ class Clerk:
         assert reply[-1].startswith(status), (request, reply[-1])
         return reply
 
-    def report(self, request):
+    def report(self, request, yes_to=("same_meter", "rollover")):
         """Enters figures that have no mistakes, and returns the reply to confirming them."""
         reply = self.say(request)
         while reply[-1].startswith("ASK"):
             question = reply[-1].split()[1]
-            reply = self.say("YES" if question.endswith(("same_meter", "rollover")) else "NO")
+            reply = self.say("YES" if question.endswith(yes_to) else "NO")
         return self.say("CONFIRM UNUSUAL")
 
     def expect_months(self, account, day, night):
@@ -66,6 +66,28 @@ def fullest_history():
     clerk.say("READ FULL 2026-01-01 999999999 999999999", "ASK")
     assert len(clerk.say("HISTORY FULL", "OK")) == 2 * 2_000
     clerk.expect_months("FULL", 1_999 * MOST, 1_999 * MOST)
+
+
+def most_turns():
+    """Each turn that's agreed to raises the forecast. Replacements on one day raise it fastest, and
+    the longest gap then multiplies it."""
+    clerk = Clerk()
+    clerk.say("OPEN TURNS 1970-01-01 M 8 0 0 999999999 999999999", "OK")
+    reports = [f"REPLACE TURNS 1970-01-02 {{}} {{}} M{i} 8 0 0" for i in range(998)]
+    reports += [f"READ TURNS {date} {{}} {{}}" for date in ("1970-12-31", "2026-01-01")]
+    total, shown = [0, 0], [0, 0]
+    for report in reports:
+        words = clerk.say(report.format(0, 0))[1].split()
+        used = [int(words[i]) + (MOST + 1) // 2 for i in (4, 6)]  # A tie goes to more turns.
+        figures = [(shown[i] + used[i]) % (MOST + 1) for i in (0, 1)]
+        outcome = clerk.report(report.format(*figures), ("same_meter", "rollover", "turns"))[-1]
+        assert outcome.endswith(f" used day {used[0]} night {used[1]}\n"), (used, outcome)
+        total = [total[i] + used[i] for i in (0, 1)]
+        shown = figures if report.startswith("READ") else [0, 0]
+    turns = f" turns day {used[0] // (MOST + 1)} night {used[1] // (MOST + 1)}\n"
+    assert any(line.endswith(turns) for line in clerk.say("HISTORY TURNS", "OK"))
+    clerk.say("ESTIMATE TURNS 2026-12", "OK")
+    clerk.expect_months("TURNS", *total)
 
 
 def many_clerks():
@@ -135,6 +157,7 @@ def serving(data, max_files=None):
 with serving("data"):
     longest_gap()
     fullest_history()
+    most_turns()
     many_clerks()
 with serving("million"):
     most_accounts()
