@@ -1,7 +1,7 @@
 # Notes
 
 ## Open questions
-None.
+- **Should whole turns count when explanations are weighed?** Today they only come up once the figures are settled, so a mistake can look more usual than true figures that need a turn. A household that's expected to use 12,000 and 3,000 kWh on four-digit dials, and uses 11,500 and 7,500 from zero, may read them swapped as `7500 1500`. That's proposed as usual with no question. The alternative changes which questions other dialogues get.
 
 ## Rules that must always hold
 1. My revised months add up to exactly what my meter counted between two actual readings, for day and for night, including any whole turns that I agreed to.

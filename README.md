@@ -72,14 +72,14 @@ YES counts those turns, and the dial's whole use is judged like any other. NO co
 
 ## What's proved
 - **Months add up.** A reading's monthly amounts add up to exactly what the meter counted since the reading before, for day and for night, even through zero, and with any whole turns that were agreed to. None is negative.
-- **Whole turns are asked about, and count only after a yes.** If one or more would bring a dial nearest to its expected use, nothing is proposed until the householder has answered that question, or said that the dial hasn't passed zero. A confirmed reading has that many after a yes, and otherwise none. The expected use, and that the question gives the same amounts that are then counted, are only tested.
+- **Whole turns are asked about, and count only after a yes.** If one or more would bring a dial nearest to its expected use, nothing is proposed until the householder has answered that question, or said that the dial hasn't passed zero. A confirmed reading has that many after a yes, unless the dial was said not to have passed zero, and otherwise none. The expected use, and that the question and the proposal give the amounts that are then counted, are only tested.
 - **They're the right months.** A reading has one amount for each month since the reading before, and none for any other. Each is within 1 kWh of its share by the seasonal weights. The actual months that MONTHS works out come once each and in order, and each is the sum of the readings' amounts for it. The weights themselves are only tested.
 - **Estimates cover each day once.** They run on from the latest reading with no gap or overlap. A reading leaves those for later days as they were, and dividing one at its date loses none of it. How much is estimated, and how much falls on each side of that date, are only tested.
 - **Only confirmed readings are stored.** After OPEN, no request but CONFIRM adds a reading or a meter, and unusual use takes CONFIRM UNUSUAL. The desk carries out only requests that it parsed from the clerk's lines, and none twice. Confirming adds the date and figures that the proposal's last line shows, any new meter that was given, and no other reading.
 - **A proposal is never stale.** It's stored straight after the reading that it was compared with, on the same meter, and never once the history has grown. Otherwise the desk accepts it, unless the history is full or unusual use wasn't accepted. That it's then put in the store, and reaches the disk, is only tested.
 - **Only agreed corrections are proposed.** A dialogue begins with no answers, and each YES or NO is kept as it was sent, under the question that the last `ASK` named. A proposal has just the corrections that got a yes, and goes against no answer. It has a dial pass zero only if the householder said that it did, on the same meter. No question is asked twice. The words that follow a question's name are only tested.
 - **Red digits are asked about.** Nothing is proposed until the tenths question has been answered for each figure that was written longer than its dial, and for both figures after a yes for either. A first figure that was written longer than its dial is refused. That shorter ones are accepted is only tested.
-- **True answers lead to the true figures,** if the use was usual and under a whole turn, and the only mistakes were a swap or a digit too many. If it was under a turn but unusual, true answers still lead to a proposal, but it may be of wrong figures that look more usual. A well-formed report for an open account is refused only for its date, for fitting the meter that's already there, or for a figure that's too long even with a digit dropped. What counts as usual is only tested.
+- **True answers lead to the true figures,** if the use was usual and under a whole turn, and the only mistakes were a swap or a digit too many. If it was under a turn but unusual, true answers still lead to a proposal, but it may be of wrong figures that look more usual. A well-formed report for an open account is refused only for its date, for fitting the meter that's already there, or for a figure that's too large even with a digit dropped. One with a first figure that's too long isn't well-formed. What counts as usual is only tested.
 - **A replacement neither creates nor loses consumption.** A meter is only fitted straight after the old one's reading of that day, and fitting it adds no use. The next reading counts from the new meter's first figures, which are taken as they were given. A removed meter's final figures are only proposed again if the householder says that they're from the present meter.
 - **History only grows.** No change to the store alters or removes a stored reading. Each save checks that at run time too. A READ has to be dated after the latest reading, and a REPLACE can't fit the meter that's already there, so repeating the latest one stores nothing more.
 
