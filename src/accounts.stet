@@ -2,11 +2,13 @@
 // account, whichever command changed it.
 import time { Date }
 import server/store
+import ./changes { Change, Period, Remedy }
 import ./meters { Figures, Meter, Reading, Turns, Usage }
 import ./refusal { Refusal }
 import ./seasons { Share }
+import ./statements
 
-pub const max_entries = 2_000  // That's a reading each week for 38 years.
+pub const max_history_size = 2_000  // That's a reading each week for 38 years.
 
 pub type AccountId = Text where meters.is_label(it)
 
@@ -26,12 +28,21 @@ pub type Entry {
   claim @shares.sum(share => share.usage.day) == @usage.day
   claim @shares.sum(share => share.usage.night) == @usage.night
 
+// One line of the history, as it was first written.
+pub type Record = entry(Entry) | change(Change)
+
 pub type Account {
   pub readonly declared_yearly: Usage,  // What the household was expected to use when it joined.
-  pub readonly entries: List<Entry>,
+  pub readonly entries: List<Entry>,    // The readings that count, as they've been put right.
   pub readonly estimates: List<Share> = [],
+
+  // The history up to the latest change, and how many entries that change left. The entries after
+  // those are still as they were stored, so they're the rest of the history.
+  pub readonly archive: List<Record> = [],
+  pub readonly archived: Size = 0,
 }
   claim @entries.size >= 1
+  claim @archived <= @entries.size
 
   // What the first meter already showed isn't counted.
   claim @entries[0].event is :fitted and is_unused(@entries[0])
@@ -85,6 +96,12 @@ pub fn Account.open(opening: Reading, declared_yearly: Usage) -> Account {
 
 pub fn Account.latest(self) -> Reading { @entries[@entries.size - 1].reading }
 
+pub fn Account.history(self) -> List<Record> {
+  @archive + @entries[@archived..].map(entry => Record.entry(entry))
+}
+
+pub fn Account.history_size(self) -> Size { @archive.size + @entries.size - @archived }
+
 pub fn Account.record_reading(
   edit self,
   date: Date,
@@ -121,13 +138,13 @@ pub fn Account.record_reading(
   claim fails
     == (date < (old self).latest().date
       or not (old self).latest().meter.can_show(figures)
-      or old @entries.size >= max_entries)
+      or (old self).history_size() >= max_history_size)
   claim if fails { identical(self, old self) }
 
   last = @latest()
   if date < last.date { fail Refusal.too_early }
   if not last.meter.can_show(figures) { fail Refusal.too_many_digits }
-  if @entries.size >= max_entries { fail Refusal.full }
+  if @history_size() >= max_history_size { fail Refusal.full }
 
   usage = last.usage_until(figures, turns)
   (replaced, remaining) = divide_estimates(@estimates, date)
@@ -236,4 +253,72 @@ pub fn Account.estimate_until(edit self, until: Date, yearly: Usage) -> List<Sha
   added = seasons.spread(seasons.part_of_year(yearly, from, until), from, until)
   @estimates.extend(added)
   added
+}
+
+// ## Putting a reading right
+
+// Returns whether the entry at this position ends a period, so that the one before it is a reading
+// of the same meter.
+pub fn ends_period(entries: [Entry], at: Size) -> Bool {
+  at < entries.size and entries[at].event is :read(_)
+}
+
+// Returns the entry with its use counted afresh from an earlier reading of its meter.
+fn Entry.counted_from(self, last: Reading, turns: Turns) -> Entry {
+  usage = last.usage_until(@reading.figures, turns)
+  Entry { ..self, usage, shares: seasons.spread(usage, last.date, @reading.date) }
+}
+
+// Returns the entry at this position with new figures, and with any period that it ends recounted.
+pub fn amended(entries: [Entry], at: Size, figures: Figures, turns: Turns) -> Entry {
+  entry = Entry { ..entries[at], reading: Reading { ..entries[at].reading, figures } }
+  if ends_period(entries, at) { entry.counted_from(entries[at - 1].reading, turns) } else { entry }
+}
+
+fn period_ending(entries: [Entry], at: Size, was: Usage) -> Period {
+  Period {
+    from: entries[at - 1].reading.date,
+    until: entries[at].reading.date,
+    usage: entries[at].usage,
+    was,
+  }
+}
+
+// Gives a reading new figures, and recounts the periods before and after it with these turns.
+pub fn Account.amend(
+  edit self,
+  at: Size,
+  figures: Figures,
+  turns_before: Turns,
+  turns_after: Turns,
+) -> Change {
+  require at < @entries.size and @entries[at].reading.meter.can_show(figures)
+
+  var entries = copy @entries, periods = List<Period>()
+  entries[at] = amended(@entries, at, figures, turns_before)
+  if ends_period(@entries, at) { periods.push(period_ending(entries, at, @entries[at].usage)) }
+  if ends_period(@entries, at + 1) {
+    entries[at + 1] = @entries[at + 1].counted_from(entries[at].reading, turns_after)
+    periods.push(period_ending(entries, at + 1, @entries[at + 1].usage))
+  }
+
+  revised = Account { declared_yearly: @declared_yearly, entries, estimates: @estimates }
+  @record_change(revised, @entries[at].reading, :amend(figures), periods)
+}
+
+// Takes on the revised account's entries and estimates, and adds the change to the history.
+fn Account.record_change(
+  edit self,
+  take revised: Account,
+  take reading: Reading,
+  remedy: Remedy,
+  take periods: List<Period>,
+) -> Change {
+  if @history_size() >= max_history_size { fail Refusal.full }
+
+  change = Change { reading, remedy, periods, months: statements.changed_months(self, revised) }
+  var archive = @history()
+  archive.push(:change(change))
+  self = Account { ..revised, archive, archived: revised.entries.size }
+  change
 }

@@ -35,3 +35,34 @@ test after_reading_on {
   "2026-04-01" => "01-15 02-01 03-01 | 01-15 02-01 03-01 | "
   "2026-05-02" => "01-15 02-01 03-01 04-01 05-01 | 01-15 02-01 03-01 | "
 }
+
+// ## Putting a reading right
+
+fn day_figure(day: Int) -> Figures { Figures { day, night: 0 } }
+
+// It's read on 1 February, 1 March and 1 April, at these day figures.
+fn account_read_at(days: [Int]) -> Account {
+  var account = estimated_account()
+  for i, day in days {
+    account.record_reading(
+      date("2026-0{i + 2}-01"),
+      day_figure(day),
+      day_figure(day),
+      meters.no_turns,
+    )
+  }
+
+  account
+}
+
+test "an amendment recounts the periods on either side, and the history keeps what they were" {
+  before = account_read_at([100, 900, 300])
+  var account = copy before
+  change = account.amend(2, day_figure(250), meters.no_turns, Turns { day: 1, night: 0 })
+
+  expect account.entries.map(entry => entry.usage.day) == [0, 100, 150, 100_050]
+  expect change.periods.map(period => (period.usage.day, period.was.day))
+    == [(150, 800), (100_050, 99_400)]
+  expect change.months.map(it => "{it.month}") == ["2026-02", "2026-03"]
+  expect account.history() == before.history() + [Record.change(change)]
+}

@@ -36,7 +36,7 @@ pub fn Inquiry.begin(report: Report, account: Account) -> Inquiry {
   // The report is taken as it was given, and nothing has been agreed yet.
   claim if succeeds { result.report == report and result.answers.is_empty() }
   claim if succeeds {
-    result.evidence.last == account.latest() and result.history_size == account.entries.size
+    result.evidence.last == account.latest() and result.history_size == account.history_size()
   }
 
   // The figures are compared with the final ones of every meter that has been taken out.
@@ -71,7 +71,7 @@ pub fn Inquiry.begin(report: Report, account: Account) -> Inquiry {
   }
 
   if not explanations.all.any(it => evidence.is_possible(it)) { fail Refusal.too_many_digits }
-  Inquiry { report, evidence, history_size: account.entries.size }
+  Inquiry { report, evidence, history_size: account.history_size() }
 }
 
 pub fn Inquiry.step(self) -> Step { questions.next_step(@evidence, @answers) }
@@ -139,7 +139,7 @@ pub fn Inquiry.settle(self, edit account: Account, accepts_unusual: Bool) -> Ent
   // same meter, and with the use that was read back to the householder.
   claim if succeeds {
     (old account).latest() == @evidence.last
-      and (old account).entries.size == @history_size
+      and (old account).history_size() == @history_size
       and result.reading.meter == @evidence.last.meter
       and result.usage == @evidence.last.usage_until(result.reading.figures, result.turns())
       and result.event == :read(@report.entered)
@@ -149,8 +149,8 @@ pub fn Inquiry.settle(self, edit account: Account, accepts_unusual: Bool) -> Ent
   claim if @step() is :propose(chosen)
       and (accepts_unusual or @evidence.is_usual(chosen, @turns(chosen)))
       and (old account).latest() == @evidence.last
-      and (old account).entries.size == @history_size
-      and @history_size < accounts.max_entries {
+      and (old account).history_size() == @history_size
+      and @history_size < accounts.max_history_size {
     succeeds
   }
 
@@ -159,8 +159,8 @@ pub fn Inquiry.settle(self, edit account: Account, accepts_unusual: Bool) -> Ent
   :propose(chosen) = @step() else fail Refusal.no_proposal
   if not (accepts_unusual or @evidence.is_usual(chosen, @turns(chosen))) { fail Refusal.unusual }
 
-  // Another clerk may have confirmed a reading since this one was compared with the history.
-  if account.entries.size != @history_size or account.latest() != @evidence.last {
+  // Another clerk may have added to the history since this reading was compared with it.
+  if account.history_size() != @history_size or account.latest() != @evidence.last {
     fail Refusal.stale
   }
 

@@ -1,6 +1,7 @@
 // The words that a clerk sees. A reply is any number of lines that begin with "- ", and then one
 // that begins with its status.
 import ./accounts { Account, AccountId, Entry }
+import ./changes { Change, MonthChange, Period }
 import ./explanations { Evidence, Explanation }
 import ./inquiries { Inquiry, Report }
 import ./meters { Digits, Figure, Figures, Kwh, Meter, Reading, TurnCount, Usage, no_turns }
@@ -51,9 +52,17 @@ pub fn stored(id: AccountId, entry: Entry) -> Text {
 
 pub fn history(account: Account) -> Text {
   var details = List<Text>()
-  for entry in account.entries {
-    details.push(entry_text(entry))
-    for month in revised_months(entry) { details.push("  {month}") }
+  for record in account.history() {
+    (heading, lines) = match record {
+      :entry(entry) => (entry_text(entry), revised_months(entry))
+      :change(change) => (
+        change_text(change),
+        change.periods.map(period => period_text(period)) + changed_months(change),
+      )
+    }
+
+    details.push(heading)
+    for line in lines { details.push("  {line}") }
   }
 
   listing(details, "OK")
@@ -70,6 +79,23 @@ fn entry_text(entry: Entry) -> Text {
 
   turns = entry.turns()
   if turns == no_turns { text } else { "{text} turns day {turns.day} night {turns.night}" }
+}
+
+fn change_text(change: Change) -> Text {
+  Reading { date, meter, figures } = change.reading
+  was = dials_text(meter, figures)
+  match change.remedy {
+    :amend(amended) => "{date} amended {meter.serial} {dials_text(meter, amended)} was {was}"
+    :withdraw => "{date} withdrawn {meter.serial} {was}"
+  }
+}
+
+fn period_text(period: Period) -> Text {
+  "{period.from} to {period.until} use {usage_text(period.usage)} was {usage_text(period.was)}"
+}
+
+fn changed_months(change: Change) -> List<Text> {
+  change.months.map(it => "{it.month} {usage_text(it.usage)} was {usage_text(it.was)}")
 }
 
 pub fn months(account: Account) -> Text {

@@ -16,12 +16,22 @@ pub State is saved_state.Stored {
   fn rules(before: State, after: State, edit tx: saved_state.Tx) {
     history_is_kept = after.accounts.all_changes(before.accounts, (_, earlier, later) => {
       was = earlier else return true
-      later is some(now) and now.entries.first_items(was.entries.size) == was.entries
+      later is some(now) and keeps_history(was, now)
     })
 
-    kept = tx.keeps_rule("a stored reading is never changed or removed", history_is_kept)
+    kept = tx.keeps_rule("history only grows, and shows each change", history_is_kept)
     proved require kept
   }
+}
+
+// Returns whether the stored readings are as they were, or else a change has been recorded after
+// all of the earlier history.
+fn keeps_history(was: Account, now: Account) -> Bool {
+  if now.archive == was.archive {
+    return now.archived == was.archived and now.entries.first_items(was.entries.size) == was.entries
+  }
+
+  now.archive is [.., :change(_)] and now.archive[..now.archive.size - 1] == was.history()
 }
 
 pub fn State.account(self, id: AccountId) -> Account { @accounts.get(id) else fail Refusal.missing }

@@ -24,10 +24,10 @@ fn account_with(days: [Int]) -> Account {
   account
 }
 
-// Returns whether the rule lets an account with one reading, of 100, become this.
-fn may_become(account: Account?) -> Bool {
+// Returns whether the rule lets an account become this. By default it had one reading, of 100.
+fn may_become(account: Account?, was: Account? = none) -> Bool {
   var before = State {}
-  before.add_account("ANN", account_with([100]))
+  before.add_account("ANN", was else account_with([100]))
 
   var after = copy before, tx = saved_state.fake_tx("", Moment.epoch())
   if account is some(changed) {
@@ -45,4 +45,18 @@ test "history can grow, but can't be changed, shortened or removed" {
   expect not may_become(account_with([101, 200]))
   expect not may_become(account_with([]))
   expect not may_become(none)
+}
+
+fn amended_to(take account: Account, day: Int) -> Account {
+  _ = account.amend(1, Figures { day, night: 0 }, meters.no_turns, meters.no_turns)
+  account
+}
+
+test "a reading can be amended, but only if the history keeps what it said before" {
+  amended = amended_to(account_with([100]), 150)
+  expect may_become(amended)
+  expect not may_become(amended_to(account_with([101]), 150))
+  expect not may_become(account_with([150]), was: amended)
+  expect not may_become(amended_to(account_with([100]), 151), was: amended)
+  expect may_become(amended_to(amended, 151), was: amended)
 }

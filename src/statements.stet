@@ -1,6 +1,7 @@
 // A household's consumption by calendar month. A month may have shares of several readings.
 import time { YearMonth }
 import ./accounts { Account }
+import ./changes { MonthChange }
 import ./meters { Usage }
 import ./seasons { Share }
 
@@ -31,6 +32,24 @@ pub fn actual_months(account: Account) -> List<MonthTotal> {
     add_shares(edit totals, entry.shares)
   }
 
+  totals
+}
+
+// Returns the months whose totals a change alters. It may leave a month with no days, but it never
+// adds one.
+pub fn changed_months(before: Account, after: Account) -> List<MonthChange> {
+  totals = billed_months(after)
+  billed_months(before).filter_map(was => {
+    usage = totals.first_where(total => total.month == was.month)?.usage
+      else Usage { day: 0, night: 0 }
+    if usage == was.usage { none } else { MonthChange { month: was.month, usage, was: was.usage } }
+  })
+}
+
+// Returns each month's use, actual and estimated together.
+fn billed_months(account: Account) -> List<MonthTotal> {
+  var totals = actual_months(account)
+  add_shares(edit totals, account.estimates)
   totals
 }
 
