@@ -8,43 +8,61 @@ import ./meters { Reading, Usage }
 import ./protocol { Request }
 import ./refusal { Refusal }
 import ./replies
+import ./revisions { Instruction, Revision }
 import ./state { State, database }
 
+type Dialogue = idle | inquiry(Inquiry) | revision(Revision)
+
 // Each connection has its own.
-pub type Desk { inquiry: Inquiry? = none }
+pub type Desk { dialogue: Dialogue = :idle }
 
 pub fn Desk.new() -> Desk { Desk {} }
 
-pub fn Desk.drop_inquiry(edit self) { @inquiry = none }
+pub fn Desk.drop_dialogue(edit self) { @dialogue = :idle }
 
 pub fn Desk.respond(edit self, request: Request) -> Text {
-  // **Confirmation.** No other request stores a reading.
+  // **Confirmation.** No other request stores a reading or a change.
   claim if request is not :confirm(_) { Desk.confirm never called }
 
   // CONFIRM stores this dialogue's proposal, and only CONFIRM UNUSUAL accepts unusual use.
   claim before Inquiry.settle(inquiry, _, accepts_unusual) {
-    request == :confirm(accepts_unusual) and identical(some(inquiry), old @inquiry)
+    request == :confirm(accepts_unusual) and identical(Dialogue.inquiry(inquiry), old @dialogue)
+  }
+
+  claim before Revision.settle(revision, _, accepts_unusual) {
+    request == :confirm(accepts_unusual) and identical(Dialogue.revision(revision), old @dialogue)
   }
 
   // Only YES or NO answers a question. It answers just one, in this dialogue, and as it was sent.
   claim before Inquiry.answer(inquiry, is_yes) {
-    request == :answer(is_yes) and identical(some(inquiry), old @inquiry)
+    request == :answer(is_yes) and identical(Dialogue.inquiry(inquiry), old @dialogue)
   }
 
-  claim Inquiry.answer.calls.size <= 1
+  claim before Revision.answer(revision, is_yes) {
+    request == :answer(is_yes) and identical(Dialogue.revision(revision), old @dialogue)
+  }
+
+  claim Inquiry.answer.calls.size + Revision.answer.calls.size <= 1
 
   // An answer isn't acknowledged unless the dialogue has kept it.
   claim if succeeds and request is :answer(_) {
-    any Inquiry.answer(answered, _) returned _ { identical(some(answered), @inquiry) }
+    (any Inquiry.answer(answered, _) returned _ {
+      identical(Dialogue.inquiry(answered), @dialogue)
+    })
+      or (any Revision.answer(answered, _) returned _ {
+        identical(Dialogue.revision(answered), @dialogue)
+      })
   }
 
-  // Only READ or REPLACE begins a dialogue, and with the report as it was sent.
+  // A dialogue begins only with a request for one, as it was sent.
   claim before Inquiry.begin(report, _) { request == :report(report) }
+  claim before Revision.begin(instruction, _) { request == :revise(instruction) }
 
   match request {
     :open(id, opening, yearly) => open_account(id, opening, yearly)
     :estimate(id, until) => estimate(id, until)
     :report(report) => @begin_inquiry(report)
+    :revise(instruction) => @begin_revision(instruction)
     :answer(is_yes) => @answer(is_yes)
     :confirm(accepts_unusual) => @confirm(accepts_unusual)
     :cancel => @cancel()
@@ -74,48 +92,83 @@ fn estimate(id: AccountId, until: Date) -> Text {
 
 fn Desk.begin_inquiry(edit self, report: Report) -> Text {
   claim if succeeds {
-    @inquiry is some(begun)
+    @dialogue is :inquiry(begun)
       and begun.report == report
       and begun.answers.is_empty()
       and result.ends_with(replies.next_step(begun))
   }
 
   inquiry = Inquiry.begin(report, database.state().account(report.id))
-  @inquiry = inquiry
+  @dialogue = :inquiry(inquiry)
   replies.first_step(inquiry)
+}
+
+fn Desk.begin_revision(edit self, instruction: Instruction) -> Text {
+  revision = Revision.begin(instruction, database.state().account(instruction.id))
+  reply = replies.next_revision_step(revision)
+  @dialogue = :revision(revision)
+  reply
 }
 
 fn Desk.answer(edit self, is_yes: Bool) -> Text {
   // The clerk is shown where the dialogue now stands.
   claim if succeeds {
-    @inquiry is some(answered) and result == replies.next_step(answered)
+    match @dialogue {
+      :idle => false
+      :inquiry(answered) => result == replies.next_step(answered)
+      :revision(answered) => result == replies.next_revision_step(answered)
+    }
   }
 
-  edit inquiry = @inquiry else fail Refusal.no_question
-  inquiry.answer(is_yes)
-  replies.next_step(inquiry)
+  match edit @dialogue {
+    :idle => fail Refusal.no_question
+    :inquiry(inquiry) => {
+      inquiry.answer(is_yes)
+      replies.next_step(inquiry)
+    }
+    :revision(revision) => {
+      revision.answer(is_yes)
+      replies.next_revision_step(revision)
+    }
+  }
 }
 
-// The inquiry stays open if the save fails, so that the clerk can confirm again.
+// The dialogue stays open if the save fails, so that the clerk can confirm again.
 fn Desk.confirm(edit self, accepts_unusual: Bool) -> Text {
   // No account is edited but the one that the dialogue is about.
-  claim before State.edit_account(_, id, _) { old @inquiry is some(open) and open.report.id == id }
+  claim before State.edit_account(_, id, _) {
+    (old @dialogue is :inquiry(open) and open.report.id == id)
+      or (old @dialogue is :revision(open) and open.instruction.id == id)
+  }
 
   // A proposal that has been stored can't be confirmed again.
-  claim if succeeds { @inquiry is none }
+  claim if succeeds { @dialogue is :idle }
 
-  inquiry = @inquiry else fail Refusal.no_proposal
-  id = inquiry.report.id
-  entry = database.change(rules.no_caller(), (state, _) => {
-    state.edit_account(id, (edit account) => inquiry.settle(edit account, accepts_unusual))
-  })
+  reply = match @dialogue {
+    :idle => fail Refusal.no_proposal
+    :inquiry(inquiry) => {
+      id = inquiry.report.id
+      entry = database.change(rules.no_caller(), (state, _) => {
+        state.edit_account(id, (edit account) => inquiry.settle(edit account, accepts_unusual))
+      })
 
-  reply = replies.stored(id, entry)
-  @drop_inquiry()
+      replies.stored(id, entry)
+    }
+    :revision(revision) => {
+      id = revision.instruction.id
+      change = database.change(rules.no_caller(), (state, _) => {
+        state.edit_account(id, (edit account) => revision.settle(edit account, accepts_unusual))
+      })
+
+      replies.changed(id, change)
+    }
+  }
+
+  @drop_dialogue()
   reply
 }
 
 fn Desk.cancel(edit self) -> Text {
-  @drop_inquiry()
+  @drop_dialogue()
   "OK canceled"
 }

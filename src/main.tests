@@ -130,6 +130,7 @@ test "a proposal is dropped by CANCEL, and by another reading even if that's ref
       ("READ BOB 2026-03-01 1 1", "ERR missing"),
       ("READ ANN 2026-03-01 20700", "ERR arguments"),
       ("REPLACE ANN", "ERR arguments"),
+      ("AMEND ANN", "ERR arguments"),
       ("READ ANN 2026-03-01 20700 123456789", "ERR too_many_digits"),
     ] {
       expect status(send("READ ANN 2026-03-01 20700 7450")).starts_with("PROPOSE")
@@ -839,6 +840,224 @@ test "whoever reads out every digit of the dials is offered the true figures, wh
     expect replies.ends_with(
       "usual A 2026-03-01 day {dials[0].shown.zero_pad(digits)} night {dials[1].shown.zero_pad(digits)}"
     )
+  })
+}
+
+// ## Amending a reading
+
+fn open_home(id: Str) {
+  expect send("OPEN {id} 2026-01-01 M1 5 20000 07000 3000 1500") == "OK opened {id}"
+}
+
+// Goes through a dialogue as `dialogue` does, and returns the reply to confirming it.
+fn carry_out(request: Str, yes_to: [Str] = []) -> Text {
+  is_usual = status(dialogue(request, yes_to)) == "PROPOSE usual"
+  reply = send(if is_usual { "CONFIRM" } else { "CONFIRM UNUSUAL" })
+  expect status(reply).starts_with("OK")
+  reply
+}
+
+// In March, 20600 was misheard as 21600.
+fn open_misheard(id: Str) {
+  open_home(id)
+  _ = carry_out("READ {id} 2026-03-01 21600 07380")
+}
+
+// June's true figures were then taken to have passed zero.
+fn open_false_rollover(id: Str) {
+  open_misheard(id)
+  _ = carry_out("READ {id} 2026-06-01 21320 07730", ["day_rollover"])
+}
+
+test "the latest reading is amended, the next one goes by it, and the history shows both" {
+  with_server(() => {
+    open_misheard("A")
+    expect send("AMEND A 2026-03-01 M1 20600 07380") == """
+      - 2026-01-01 to 2026-03-01 use day 600 night 380 was day 1600 night 380
+      PROPOSE usual A 2026-03-01 day 20600 night 07380
+      """
+    expect send("CONFIRM") == """
+      - 2026-01 day 321 night 205 was day 856 night 205
+      - 2026-02 day 279 night 175 was day 744 night 175
+      OK amended A 2026-03-01
+      """
+    expect status(send("CONFIRM")) == "ERR no_proposal"
+
+    expect send("READ A 2026-06-01 21320 07730") == """
+      - last 2026-03-01 M1 day 20600 night 07380
+      - expected use day 729 night 366
+      - use day 720 night 350
+      PROPOSE usual A 2026-06-01 day 21320 night 07730
+      """
+    expect status(send("CONFIRM")) == "OK stored"
+    power_loss()
+    start([])
+    expect send_as("next", "HISTORY A") == """
+      - 2026-01-01 fitted M1 day 20000 night 07000
+      - 2026-03-01 read M1 day 21600 night 07380
+      -   2026-01 day 856 night 205
+      -   2026-02 day 744 night 175
+      - 2026-03-01 amended M1 day 20600 night 07380 was day 21600 night 07380
+      -   2026-01-01 to 2026-03-01 use day 600 night 380 was day 1600 night 380
+      -   2026-01 day 321 night 205 was day 856 night 205
+      -   2026-02 day 279 night 175 was day 744 night 175
+      - 2026-06-01 read M1 day 21320 night 07730
+      -   2026-03 day 271 night 152
+      -   2026-04 day 232 night 112
+      -   2026-05 day 217 night 86
+      OK
+      """
+  })
+}
+
+test "an amendment forgets a false rollover, and leaves the months that the true figures give" {
+  with_server(() => {
+    open_false_rollover("B")
+    expect send("AMEND B 2026-03-01 M1 20600 07380") == """
+      - 2026-01-01 to 2026-03-01 use day 600 night 380 was day 1600 night 380
+      - 2026-03-01 to 2026-06-01 use day 720 night 350 was day 99720 night 350
+      PROPOSE usual B 2026-03-01 day 20600 night 07380
+      """
+    confirmed = send("CONFIRM")
+    expect confirmed.lines().size == 6
+    expect confirmed.lines()[2] == "- 2026-03 day 271 night 152 was day 37665 night 152"
+
+    open_home("A")
+    store("READ A 2026-03-01 20600 07380")
+    store("READ A 2026-06-01 21320 07730")
+    expect send("MONTHS B") == send("MONTHS A")
+    expect send("MONTHS B").ends_with("OK actual day 1320 night 730 estimated day 0 night 0")
+  })
+}
+
+// E's meter is replaced in March, and the new one's first figures have their red digits.
+fn open_replaced() {
+  open_home("E")
+  _ = carry_out("REPLACE E 2026-03-01 20600 07380 M2 5 124 31")
+  _ = carry_out("READ E 2026-06-01 00732 00353")
+}
+
+test "a meter's first and final figures each have one period" {
+  with_server(() => {
+    open_replaced()
+    expect send("AMEND E 2026-03-01 M2 00012 00003") == """
+      - 2026-03-01 to 2026-06-01 use day 720 night 350 was day 608 night 322
+      PROPOSE usual E 2026-03-01 day 00012 night 00003
+      """
+    expect status(send("CONFIRM")) == "OK amended"
+    expect send("AMEND E 2026-03-01 M1 20650 07380") == """
+      - 2026-01-01 to 2026-03-01 use day 650 night 380 was day 600 night 380
+      PROPOSE usual E 2026-03-01 day 20650 night 07380
+      """
+    expect status(send("CONFIRM")) == "OK amended"
+    expect send("MONTHS E").ends_with("OK actual day 1370 night 730 estimated day 0 night 0")
+
+    // The old meter's label is now expected to have the amended figures.
+    expect send("READ E 2026-07-01 20650 07380").contains("M2 replaced M1 on 2026-03-01.")
+  })
+}
+
+test "an amendment has to name a stored reading, and fit its dials" {
+  with_server(() => {
+    open_replaced()
+    for (arguments, reason) in [
+      ("E 2026-06-01 M1 00732 00353", "no_reading"),
+      ("E 2026-05-01 M2 00732 00353", "no_reading"),
+      ("E 2026-06-01 M2 007320 00353", "too_many_digits"),
+      ("E 2026-06-01 M2 00732 100000", "too_many_digits"),
+      ("E 2026-06-01 M2 1000000000 0", "bad_figure"),
+      ("E 2026-06-01 M/2 00732 00353", "bad_label"),
+      ("E 2027-06-01 M2 00732 00353", "future"),
+      ("F 2026-06-01 M2 00732 00353", "missing"),
+    ] {
+      expect status(send("AMEND {arguments}")) == "ERR {reason}"
+    }
+  })
+}
+
+test "first figures with no reading after them have no period, and leave the estimates alone" {
+  with_server(() => {
+    open_home("A")
+    _ = send("ESTIMATE A 2026-02")
+    months = send("MONTHS A")
+    expect send("amend a 2026-01-01 m1 2000 700")
+      == "PROPOSE usual A 2026-01-01 day 02000 night 00700"
+    expect send("CONFIRM") == "OK amended A 2026-01-01"
+    expect send("MONTHS A") == months
+    expect send("READ A 2026-03-01 2600 1080").contains("- use day 600 night 380\n")
+  })
+}
+
+test "of several readings with one date and serial, the last is amended" {
+  with_server(() => {
+    open_home("A")
+    store("READ A 2026-03-01 20600 07380")
+    store("REPLACE A 2026-03-01 20604 07380 M2 5 0 0")
+    expect carry_out("AMEND A 2026-03-01 M1 20607 07380")
+      == "- 2026-03 day 7 night 0 was day 4 night 0\nOK amended A 2026-03-01"
+  })
+}
+
+test "a wrong answer about turns is put right with the same figures" {
+  with_server(() => {
+    expect send("OPEN F 2021-01-01 M1 4 1000 2000 12000 1500") == "OK opened F"
+    _ = carry_out("READ F 2022-01-01 3000 3500")
+    expect dialogue("AMEND F 2022-01-01 M1 3000 3500", ["day_turns"]) == """
+      ASK day_turns From 2021-01-01 to 2022-01-01 did the day dial go all the way round, so that it counted 12000 kWh and not 2000 kWh?
+      - 2021-01-01 to 2022-01-01 use day 12000 night 1500 was day 2000 night 1500
+      PROPOSE usual F 2022-01-01 day 3000 night 3500
+      """
+    expect send("CONFIRM").starts_with("- 2021-01 day 1273 night 203 was day 212 night 203\n")
+
+    // The turn is forgotten by the next amendment, unless it's agreed to again.
+    expect dialogue("AMEND F 2022-01-01 M1 3000 3500").ends_with("""
+      - 2021-01-01 to 2022-01-01 use day 2000 night 1500 was day 12000 night 1500
+      PROPOSE unusual F 2022-01-01 day 3000 night 3500
+      """)
+  })
+}
+
+test "the later period's turns go by what was just said about the earlier one" {
+  with_server(() => {
+    open_heavy_user()
+    _ = carry_out("READ A 2022-01-01 3000 3500")
+    _ = carry_out("READ A 2023-01-01 5000 5000")
+    amendment = "AMEND A 2022-01-01 M1 3000 3500"
+    expect asked(dialogue(amendment)) == "day_turns"
+
+    expect send(amendment).starts_with("ASK day_turns From 2021-01-01 to 2022-01-01 ")
+    expect send("YES").starts_with("ASK day_turns From 2022-01-01 to 2023-01-01 ")
+    expect send("NO") == """
+      - 2021-01-01 to 2022-01-01 use day 12000 night 1500 was day 2000 night 1500
+      - 2022-01-01 to 2023-01-01 use day 2000 night 1500 was day 2000 night 1500
+      PROPOSE unusual A 2022-01-01 day 3000 night 3500
+      """
+  })
+}
+
+test "an amendment above the next reading needs a rollover, and stores nothing until it's confirmed" {
+  with_server(() => {
+    open_misheard("A")
+    _ = carry_out("AMEND A 2026-03-01 M1 20600 07380")
+    store("READ A 2026-06-01 21320 07730")
+    before = [send("MONTHS A"), send("HISTORY A")]
+
+    amendment = "AMEND A 2026-03-01 M1 21400 07380"
+    expect send(amendment)
+      == "ASK day_rollover From 2026-03-01 to 2026-06-01 the day dial went from 21400 to 21320. Did it pass 99999 and begin again from zero?"
+    expect status(send("CONFIRM UNUSUAL")) == "ERR no_proposal"
+    expect send("NO").starts_with("UNRESOLVED unexplained")
+    expect status(send("YES")) == "ERR no_question"
+    expect status(send("CONFIRM UNUSUAL")) == "ERR no_proposal"
+
+    expect dialogue(amendment, ["day_rollover"]).ends_with("""
+      - 2026-03-01 to 2026-06-01 use day 99920 night 350 was day 720 night 350
+      PROPOSE unusual A 2026-03-01 day 21400 night 07380
+      """)
+    expect status(send("CONFIRM")) == "ERR unusual"
+    expect send("CANCEL") == "OK canceled"
+    expect status(send("CONFIRM UNUSUAL")) == "ERR no_proposal"
+    expect [send("MONTHS A"), send("HISTORY A")] == before
   })
 }
 

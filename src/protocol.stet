@@ -5,6 +5,7 @@ import ./explanations { Lengths }
 import ./inquiries { NewMeter, Report }
 import ./meters { Digits, Figure, Figures, Meter, Reading, Serial, Usage }
 import ./refusal { Refusal }
+import ./revisions { Amendment, Instruction }
 
 const earliest_year = 1970
 
@@ -13,6 +14,7 @@ pub table Verb | usage: Str {
   estimate     | "ESTIMATE account month"
   read         | "READ account date day night"
   replace      | "REPLACE account date final-day final-night serial digits day night"
+  amend        | "AMEND account date serial day night"
   yes          | "YES"
   no           | "NO"
   confirm      | "CONFIRM [UNUSUAL]"
@@ -27,6 +29,7 @@ pub type Request =
   | open(id: AccountId, opening: Reading, yearly: Usage)
   | estimate(id: AccountId, until: Date)
   | report(Report)
+  | revise(Instruction)
   | answer(is_yes: Bool)
   | confirm(accepts_unusual: Bool)
   | cancel
@@ -95,6 +98,15 @@ pub fn parse(line: Line, today: Date) -> Request {
       lengths: Lengths { day: final_day.size, night: final_night.size },
       new_meter: parse_new_meter(serial, digits, day, night),
     })
+    (:amend, [id, date, serial, day, night]) => :revise(Instruction {
+      id: parse_id(id),
+      date: parse_date(date, today),
+      amendment: Amendment {
+        serial: parse_serial(serial),
+        figures: parse_figures(day, night),
+        lengths: Lengths { day: day.size, night: night.size },
+      },
+    })
     (:yes, []) => :answer(true)
     (:no, []) => :answer(false)
     (:confirm, []) => :confirm(false)
@@ -109,6 +121,8 @@ pub fn parse(line: Line, today: Date) -> Request {
 }
 
 fn parse_id(word: Str) -> AccountId { AccountId.of(word) else fail Refusal.bad_label }
+
+fn parse_serial(word: Str) -> Serial { Serial.of(word) else fail Refusal.bad_label }
 
 fn parse_date(word: Str, today: Date) -> Date {
   date = Date.parse(word) else fail Refusal.bad_date
@@ -127,7 +141,7 @@ fn parse_end_of_month(word: Str, today: Date) -> Date {
 fn parse_new_meter(serial: Str, digits: Str, day: Str, night: Str) -> NewMeter {
   count = digits.parse_digits(10) else fail Refusal.bad_digits
   meter = Meter {
-    serial: Serial.of(serial) else fail Refusal.bad_label,
+    serial: parse_serial(serial),
     digits: Digits.of(count) else fail Refusal.bad_digits,
   }
 

@@ -1,5 +1,5 @@
 // Decides what to ask the householder next, and when there's a reading to propose.
-import ./explanations { Evidence, Explanation }
+import ./explanations { Evidence, Explanation, no_mistakes }
 import ./meters { Figures, Turns }
 
 // Each has a yes or no answer. Those that an explanation still needs are asked in this order.
@@ -23,6 +23,8 @@ pub type Step =
 
 // These tell any two explanations apart, and are easier to answer than whether a dial passed zero.
 const about_mistakes: List<Question> = [:swapped, :day_tenths, :night_tenths]
+
+const about_counting: List<Question> = [:day_rollover, :night_rollover, :day_turns, :night_turns]
 
 pub fn next_step(evidence: Evidence, answers: Answers) -> Step {
   claim never panics
@@ -124,6 +126,19 @@ pub fn next_step(evidence: Evidence, answers: Answers) -> Step {
   })
 
   if unchecked is some(question) { :ask(question, first) } else { :propose(first) }
+}
+
+// The same for a period whose figures are taken as given, so that only its count is in doubt.
+pub fn next_recount_step(evidence: Evidence, answers: Answers) -> Step {
+  if answers.get(:day_rollover) == false or answers.get(:night_rollover) == false {
+    return :unexplained
+  }
+
+  unchecked = about_counting.first_where(question => {
+    needs_answer(evidence, no_mistakes, answers, question) and not answers.has(question)
+  })
+
+  if unchecked is some(question) { :ask(question, no_mistakes) } else { :propose(no_mistakes) }
 }
 
 // Returns whether a question has to be answered before this explanation is proposed.

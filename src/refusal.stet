@@ -12,6 +12,7 @@ pub table Refusal | message: Str {
   exists          | "That account is already open."
   missing         | "There's no such account."
   too_early       | "The account already has a reading that's as recent as that."
+  no_reading      | "No stored reading matches that."
   same_serial     | "That meter is already fitted."
   covered         | "That month has already been read or estimated."
   no_question     | "There's no question to answer. A proposal takes CONFIRM or CANCEL."

@@ -2,12 +2,14 @@
 // that begins with its status.
 import ./accounts { Account, AccountId, Entry }
 import ./changes { Change, MonthChange, Period }
-import ./explanations { Evidence, Explanation }
+import ./explanations { Evidence, Explanation, no_mistakes }
 import ./inquiries { Inquiry, Report }
 import ./meters { Digits, Figure, Figures, Kwh, Meter, Reading, TurnCount, Usage, no_turns }
 import ./protocol { Verb }
 import ./questions { Question }
+import ./recounts { Recount }
 import ./refusal { Refusal }
+import ./revisions { Revision }
 import ./seasons { Share }
 import ./statements
 
@@ -48,6 +50,15 @@ pub fn stored(id: AccountId, entry: Entry) -> Text {
     revised_months(entry),
     "OK stored {id} {entry.reading.date} used {usage_text(entry.usage)}",
   )
+}
+
+pub fn changed(id: AccountId, change: Change) -> Text {
+  done = match change.remedy {
+    :amend(_) => "amended"
+    :withdraw => "withdrawn"
+  }
+
+  listing(changed_months(change), "OK {done} {id} {change.reading.date}")
 }
 
 pub fn history(account: Account) -> Text {
@@ -115,6 +126,8 @@ pub fn months(account: Account) -> Text {
 
 // ## The dialogue
 
+const unexplained = "UNRESOLVED unexplained Nothing fits those answers. Have the meter read again."
+
 // Says what the figures are being compared with, and then takes the first step.
 pub fn first_step(inquiry: Inquiry) -> Text {
   Evidence { last, expected, .. } = inquiry.evidence
@@ -147,7 +160,7 @@ pub fn next_step(inquiry: Inquiry) -> Text {
     :ask(question, likeliest) => "ASK {question.name} {question_text(inquiry, question, likeliest)}"
     :propose(chosen) => proposal(inquiry, chosen)
     :other_meter => "UNRESOLVED other_meter Check the account, or record the replacement first."
-    :unexplained => "UNRESOLVED unexplained Nothing fits those answers. Have the meter read again."
+    :unexplained => unexplained
   }
 }
 
@@ -230,4 +243,52 @@ fn finding(entered: Figures, question: Question) -> Text? {
 
 fn turns_finding(dial: Str, turns: TurnCount) -> Text {
   "the {dial} use includes {turns.with_noun("whole turn", "whole turns")} of the dial"
+}
+
+// ## Putting a reading right
+
+pub fn next_revision_step(revision: Revision) -> Text {
+  match revision.step() {
+    :ask(question, side) => {
+      recount = revision.recount(side) else panic("a question is about a period")
+      "ASK {question.name} {recount_question(recount, question)}"
+    }
+    :propose => revision_proposal(revision)
+    :unexplained => unexplained
+  }
+}
+
+fn recount_question(recount: Recount, question: Question) -> Text {
+  Recount { last, date, figures, .. } = recount
+  count = last.usage_until(figures, no_turns)
+  with_turns = last.usage_until(figures, recount.evidence().nearest_turns(no_mistakes))
+  words = match question {
+    :day_rollover => past_rollover_question("day", last.meter, last.figures.day, figures.day)
+    :night_rollover =>
+      past_rollover_question("night", last.meter, last.figures.night, figures.night)
+    :day_turns => past_turns_question("day", with_turns.day, count.day)
+    :night_turns => past_turns_question("night", with_turns.night, count.night)
+    :same_meter | :swapped | :day_tenths | :night_tenths => panic("the figures are taken as given")
+  }
+
+  "From {last.date} to {date} {words}"
+}
+
+fn past_rollover_question(dial: Str, meter: Meter, from: Figure, to: Figure) -> Text {
+  highest = meters.full_turn(meter.digits) - 1
+  "the {dial} dial went from {from.zero_pad(meter.digits)} to {to.zero_pad(meter.digits)}. Did it pass {highest} and begin again from zero?"
+}
+
+fn past_turns_question(dial: Str, with_turns: Kwh, without: Kwh) -> Text {
+  "did the {dial} dial go all the way round, so that it counted {with_turns} kWh and not {without} kWh?"
+}
+
+fn revision_proposal(revision: Revision) -> Text {
+  instruction = revision.instruction
+  verdict = if revision.is_usual() { "usual" } else { "unusual" }
+  outcome = dials_text(revision.reading().meter, instruction.amendment.figures)
+  listing(
+    revision.recounts().map(recount => period_text(recount.period())),
+    "PROPOSE {verdict} {instruction.id} {instruction.date} {outcome}",
+  )
 }

@@ -65,9 +65,9 @@ fn respond(edit clerk: Desk, bytes: [u8]) -> Reply {
 
   line = protocol.split_line(bytes)
 
-  // This comes before parsing, so that a CONFIRM after a refused reading can't store an earlier
-  // one.
-  if line.verb is :read | :replace { clerk.drop_inquiry() }
+  // This comes before parsing, so that a CONFIRM after a refused request can't store an earlier
+  // proposal.
+  if line.verb is :read | :replace | :amend { clerk.drop_dialogue() }
 
   request = protocol.parse(line, time.date(Clock.now() + furthest_zone_ahead))
   Reply { text: clerk.respond(request), is_last: request is :quit }
