@@ -3,6 +3,7 @@
 import time { Date }
 import server/store
 import ./changes { Change, Period, Remedy }
+import ./forecasts
 import ./meters { Figures, Meter, Reading, Turns, Usage }
 import ./refusal { Refusal }
 import ./seasons { Share }
@@ -250,9 +251,13 @@ pub fn Account.estimate_until(edit self, until: Date, yearly: Usage) -> List<Sha
   from = @estimates.last()?.span.until else @latest().date
   if until <= from { fail Refusal.covered }
 
-  added = seasons.spread(seasons.part_of_year(yearly, from, until), from, until)
+  added = estimates_between(from, until, yearly)
   @estimates.extend(added)
   added
+}
+
+fn estimates_between(from: Date, until: Date, yearly: Usage) -> List<Share> {
+  seasons.spread(seasons.part_of_year(yearly, from, until), from, until)
 }
 
 // ## Putting a reading right
@@ -261,6 +266,15 @@ pub fn Account.estimate_until(edit self, until: Date, yearly: Usage) -> List<Sha
 // of the same meter.
 pub fn ends_period(entries: [Entry], at: Size) -> Bool {
   at < entries.size and entries[at].event is :read(_)
+}
+
+// Returns whether READ stored the entry at this position. Any other is a meter's first or final
+// figures.
+pub fn can_withdraw(entries: [Entry], at: Size) -> Bool {
+  at > 0
+    and ends_period(entries, at)
+    and entries[at - 1].reading.date < entries[at].reading.date
+    and (at == entries.size - 1 or ends_period(entries, at + 1))
 }
 
 // Returns the entry with its use counted afresh from an earlier reading of its meter.
@@ -304,6 +318,27 @@ pub fn Account.amend(
 
   revised = Account { declared_yearly: @declared_yearly, entries, estimates: @estimates }
   @record_change(revised, @entries[at].reading, :amend(figures), periods)
+}
+
+// Takes a reading out, and recounts its two periods as one with these turns. The latest reading has
+// only one, which is estimated instead.
+pub fn Account.withdraw(edit self, at: Size, turns: Turns) -> Change {
+  require can_withdraw(@entries, at)
+
+  last = @entries[at - 1].reading
+  withdrawn = @entries[at]
+  var entries = copy @entries, estimates = copy @estimates, periods = List<Period>()
+  _ = entries.remove(at)
+  if @entries.get(at + 1) is some(next) {
+    entries[at] = next.counted_from(last, turns)
+    periods.push(period_ending(entries, at, withdrawn.usage.plus(next.usage)))
+  } else {
+    yearly = forecasts.yearly_usage_after(entries, @declared_yearly)
+    estimates = estimates_between(last.date, withdrawn.reading.date, yearly) + @estimates
+  }
+
+  revised = Account { declared_yearly: @declared_yearly, entries, estimates }
+  @record_change(revised, withdrawn.reading, :withdraw, periods)
 }
 
 // Takes on the revised account's entries and estimates, and adds the change to the history.

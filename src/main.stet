@@ -23,6 +23,7 @@ claim never uses Desk.respond except [talk.respond]
 
 // Nor does anything else put a stored reading right.
 claim never uses Account.amend except [Revision.settle]
+claim never uses Account.withdraw except [Revision.settle]
 claim never uses Revision.settle except [Desk.confirm]
 
 // Nothing answers for the householder.

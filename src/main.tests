@@ -131,6 +131,7 @@ test "a proposal is dropped by CANCEL, and by another reading even if that's ref
       ("READ ANN 2026-03-01 20700", "ERR arguments"),
       ("REPLACE ANN", "ERR arguments"),
       ("AMEND ANN", "ERR arguments"),
+      ("WITHDRAW ANN 2026-02-01", "ERR no_reading"),
       ("READ ANN 2026-03-01 20700 123456789", "ERR too_many_digits"),
     ] {
       expect status(send("READ ANN 2026-03-01 20700 7450")).starts_with("PROPOSE")
@@ -1058,6 +1059,140 @@ test "an amendment above the next reading needs a rollover, and stores nothing u
     expect send("CANCEL") == "OK canceled"
     expect status(send("CONFIRM UNUSUAL")) == "ERR no_proposal"
     expect [send("MONTHS A"), send("HISTORY A")] == before
+  })
+}
+
+// ## Withdrawing a reading
+
+test "a withdrawn reading's two periods are counted as one, and it never matches again" {
+  with_server(() => {
+    open_false_rollover("C")
+    history = send("HISTORY C").trim_suffix("OK")
+    expect send("WITHDRAW C 2026-03-01") == """
+      - 2026-01-01 to 2026-06-01 use day 1320 night 730 was day 101320 night 730
+      PROPOSE usual C 2026-03-01 withdrawn
+      """
+    confirmed = send("CONFIRM")
+    expect confirmed.starts_with("- 2026-01 day 317 night 200 was day 856 night 205\n")
+    expect confirmed.ends_with("\nOK withdrawn C 2026-03-01")
+    expect send("HISTORY C").starts_with(
+      history + """
+        - 2026-03-01 withdrawn M1 day 21600 night 07380
+        -   2026-01-01 to 2026-06-01 use day 1320 night 730 was day 101320 night 730
+        -   2026-01 day 317 night 200 was day 856 night 205
+        """
+    )
+    expect status(send("WITHDRAW C 2026-03-01")) == "ERR no_reading"
+    expect status(send("AMEND C 2026-03-01 M1 20600 07380")) == "ERR no_reading"
+  })
+}
+
+test "a withdrawal asks again about a rollover, naming the dates on either side" {
+  with_server(() => {
+    open_ann("20000 99800")
+    _ = carry_out("READ ANN 2026-03-01 20600 00180", ["night_rollover"])
+    store("READ ANN 2026-06-01 21320 00530")
+    expect send("WITHDRAW ANN 2026-03-01")
+      == "ASK night_rollover From 2026-01-01 to 2026-06-01 the night dial went from 99800 to 00530. Did it pass 99999 and begin again from zero?"
+    expect send("YES")
+      .starts_with("- 2026-01-01 to 2026-06-01 use day 1320 night 730 was day 1320 night 730\n")
+  })
+}
+
+test "the latest reading's period is estimated afresh, and its dates can be read again" {
+  with_server(() => {
+    open_home("D")
+    _ = send("ESTIMATE D 2026-01")
+    _ = carry_out("READ D 2026-02-15 21200 07290")
+    _ = send("ESTIMATE D 2026-03")
+    expect send("WITHDRAW D 2026-02-15") == "PROPOSE usual D 2026-02-15 withdrawn"
+    expect send("CONFIRM") == """
+      - 2026-01 day 318 night 203 was day 837 night 203
+      - 2026-02 day 310 night 173 was day 535 night 173
+      OK withdrawn D 2026-02-15
+      """
+    expect send("MONTHS D") == """
+      - 2026-01 day 318 night 203 estimated
+      - 2026-02 day 310 night 173 estimated
+      - 2026-03 day 343 night 159 estimated
+      OK actual day 0 night 0 estimated day 971 night 535
+      """
+
+    expect status(send("READ D 2026-02-15 20450 07290")) == "PROPOSE usual"
+    expect status(send("CONFIRM")) == "OK stored"
+    expect send("MONTHS D").contains("- 2026-02 day 172 night 86 estimated\n")
+  })
+}
+
+test "the rest of a freed month can be estimated, and a reading revises the month as one" {
+  with_server(() => {
+    open_home("D")
+    _ = carry_out("READ D 2026-02-15 21200 07290")
+    _ = carry_out("WITHDRAW D 2026-02-15")
+    expect status(send("ESTIMATE D 2026-01")) == "ERR covered"
+    expect send("ESTIMATE D 2026-02") == "- 2026-02 day 137 night 86\nOK estimated D"
+    expect send("MONTHS D").contains("estimated\n- 2026-02 day 275 night 173 estimated\nOK")
+    expect carry_out("READ D 2026-03-01 20600 07380")
+      .contains("- 2026-02 day 279 night 175 was day 275 night 173\n")
+  })
+}
+
+test "first and final figures can't be withdrawn, but a reading on the same date can" {
+  with_server(() => {
+    open_replaced()
+    expect status(send("WITHDRAW E 2026-03-01")) == "ERR meter_figures"
+    expect status(send("WITHDRAW E 2026-01-01")) == "ERR meter_figures"
+
+    store("REPLACE E 2026-06-01 00736 00353 M3 5 0 0")
+    expect carry_out("WITHDRAW E 2026-06-01")
+      .ends_with("- 2026-06 day 0 night 0 was day 4 night 0\nOK withdrawn E 2026-06-01")
+    expect status(send("WITHDRAW E 2026-06-01")) == "ERR meter_figures"
+    expect send("MONTHS E").ends_with("OK actual day 1212 night 702 estimated day 0 night 0")
+  })
+}
+
+test "a change makes the account's other dialogues stale" {
+  with_server(() => {
+    open_misheard("G")
+    expect status(send_as("first", "WITHDRAW G 2026-03-01")) == "PROPOSE usual"
+    expect status(send_as("second", "READ G 2026-06-01 22320 07730")) == "PROPOSE usual"
+    _ = carry_out("AMEND G 2026-03-01 M1 20600 07380")
+    for clerk in ["first", "second"] { expect status(send_as(clerk, "CONFIRM")) == "ERR stale" }
+  })
+}
+
+test "when four clerks confirm at once, one is stored, even if it leaves the figures as they were" {
+  with_server(() => {
+    open_misheard("G")
+    requests = [
+      "AMEND G 2026-03-01 M1 21600 07380",
+      "AMEND G 2026-01-01 M1 20000 07000",
+      "WITHDRAW G 2026-03-01",
+      "READ G 2026-06-01 22320 07730",
+    ]
+
+    for i, request in requests { _ = send_as("clerk-{i}", request) }
+
+    outcomes =
+      simulate(only: [], () => tasks.map_index(4, i => status(send_as("clerk-{i}", "CONFIRM"))))
+    expect outcomes.count(it => it == "ERR stale") == 3
+    expect outcomes.count(it => it.starts_with("OK")) == 1
+  })
+}
+
+test "a change's proposal is dropped by another request for a dialogue, and outlasts an estimate" {
+  with_server(() => {
+    open_misheard("A")
+    for line in ["READ A", "REPLACE A", "AMEND A 2026-03-01 M2 0 0", "WITHDRAW A 2026-01-01"] {
+      expect status(send("WITHDRAW A 2026-03-01")) == "PROPOSE usual"
+      expect status(send(line)).starts_with("ERR")
+      expect status(send("CONFIRM")) == "ERR no_proposal"
+    }
+
+    _ = send("WITHDRAW A 2026-03-01")
+    estimate = send("ESTIMATE A 2026-03").lines()[0]
+    expect status(send("CONFIRM")) == "OK withdrawn"
+    expect send("MONTHS A").contains("{estimate} estimated\n")
   })
 }
 

@@ -15,6 +15,7 @@ pub table Verb | usage: Str {
   read         | "READ account date day night"
   replace      | "REPLACE account date final-day final-night serial digits day night"
   amend        | "AMEND account date serial day night"
+  withdraw     | "WITHDRAW account date"
   yes          | "YES"
   no           | "NO"
   confirm      | "CONFIRM [UNUSUAL]"
@@ -107,6 +108,8 @@ pub fn parse(line: Line, today: Date) -> Request {
         lengths: Lengths { day: day.size, night: night.size },
       },
     })
+    (:withdraw, [id, date]) =>
+      :revise(Instruction { id: parse_id(id), date: parse_date(date, today) })
     (:yes, []) => :answer(true)
     (:no, []) => :answer(false)
     (:confirm, []) => :confirm(false)

@@ -13,6 +13,7 @@ pub table Refusal | message: Str {
   missing         | "There's no such account."
   too_early       | "The account already has a reading that's as recent as that."
   no_reading      | "No stored reading matches that."
+  meter_figures   | "That date has only a meter's first or final figures, which can be amended."
   same_serial     | "That meter is already fitted."
   covered         | "That month has already been read or estimated."
   no_question     | "There's no question to answer. A proposal takes CONFIRM or CANCEL."

@@ -34,8 +34,9 @@ fn share_text(share: Share) -> Text { "{share.span.from.year_month()} {usage_tex
 
 // Lists a reading's months, each with any estimate that it revised.
 fn revised_months(entry: Entry) -> List<Text> {
+  estimates = statements.estimated_months(entry.replaced)
   entry.shares.map(share => {
-    estimate = entry.replaced.first_where(estimate => estimate.span.from == share.span.from)
+    estimate = estimates.first_where(estimate => estimate.month == share.span.from.year_month())
       else return share_text(share)
     "{share_text(share)} was {usage_text(estimate.usage)}"
   })
@@ -117,7 +118,9 @@ pub fn months(account: Account) -> Text {
     "{total.month} {usage_text(total.usage)} {basis}"
   })
 
-  for estimate in account.estimates { details.push("{share_text(estimate)} estimated") }
+  for estimate in statements.estimated_months(account.estimates) {
+    details.push("{estimate.month} {usage_text(estimate.usage)} estimated")
+  }
 
   actual = meters.total(totals.map(total => total.usage))
   unread = meters.total(account.estimates.map(estimate => estimate.usage))
@@ -286,7 +289,12 @@ fn past_turns_question(dial: Str, with_turns: Kwh, without: Kwh) -> Text {
 fn revision_proposal(revision: Revision) -> Text {
   instruction = revision.instruction
   verdict = if revision.is_usual() { "usual" } else { "unusual" }
-  outcome = dials_text(revision.reading().meter, instruction.amendment.figures)
+  outcome: Text = if instruction.amendment is some(amendment) {
+    dials_text(revision.reading().meter, amendment.figures)
+  } else {
+    "withdrawn"
+  }
+
   listing(
     revision.recounts().map(recount => period_text(recount.period())),
     "PROPOSE {verdict} {instruction.id} {instruction.date} {outcome}",

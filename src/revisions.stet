@@ -11,12 +11,13 @@ import ./recounts { Recount }
 import ./refusal { Refusal }
 import ./seasons
 
-// What the clerk has asked for.
-pub data Instruction { id: AccountId, date: Date, amendment: Amendment }
+// What the clerk has asked for. With no amendment, the reading is to be withdrawn.
+pub data Instruction { id: AccountId, date: Date, amendment: Amendment? = none }
 
 pub data Amendment { serial: Serial, figures: Figures, lengths: Lengths }
 
-// The period that ends at the reading, or the one that ends at the next.
+// The period that ends at the reading, or the one that ends at the next. A withdrawal has only the
+// second, which then runs from the reading before.
 pub type Side = before | after
 
 pub type Step = ask(Question, Side) | propose | unexplained
@@ -35,13 +36,10 @@ pub type Revision {
 }
 
 pub fn Revision.begin(instruction: Instruction, account: Account) -> Revision {
-  Amendment { serial, lengths, .. } = instruction.amendment
-  at = account.entries.find_last_where(entry => {
-    entry.reading.date == instruction.date and entry.reading.meter.serial == serial
-  }) else fail Refusal.no_reading
-
-  if max(lengths.day, lengths.night) > account.entries[at].reading.meter.digits {
-    fail Refusal.too_many_digits
+  at = if instruction.amendment is some(amendment) {
+    find_to_amend(account.entries, instruction.date, amendment)
+  } else {
+    find_to_withdraw(account.entries, instruction.date)
   }
 
   Revision {
@@ -51,6 +49,24 @@ pub fn Revision.begin(instruction: Instruction, account: Account) -> Revision {
     history_size: account.history_size(),
     at,
   }
+}
+
+fn find_to_amend(entries: [Entry], date: Date, amendment: Amendment) -> Size {
+  at = entries.find_last_where(
+    entry => entry.reading.date == date and entry.reading.meter.serial == amendment.serial
+  ) else fail Refusal.no_reading
+  if max(amendment.lengths.day, amendment.lengths.night) > entries[at].reading.meter.digits {
+    fail Refusal.too_many_digits
+  }
+
+  at
+}
+
+// READ has to be later than the latest reading, so only a date's first entry can be from one.
+fn find_to_withdraw(entries: [Entry], date: Date) -> Size {
+  at = entries.find_where(entry => entry.reading.date == date) else fail Refusal.no_reading
+  if not accounts.can_withdraw(entries, at) { fail Refusal.meter_figures }
+  at
 }
 
 // Returns the reading as it's stored.
@@ -64,9 +80,10 @@ pub fn Revision.recount(self, side: Side) -> Recount? {
 }
 
 fn Revision.recount_before(self) -> Recount? {
+  amendment = try @instruction.amendment
   if not accounts.ends_period(@entries, @at) { return none }
 
-  reading = Reading { ..@reading(), figures: @instruction.amendment.figures }
+  reading = Reading { ..@reading(), figures: amendment.figures }
   @recount_from(@entries[..@at], reading, @entries[@at].usage, @answers_before)
 }
 
@@ -74,8 +91,13 @@ fn Revision.recount_after(self) -> Recount? {
   if not accounts.ends_period(@entries, @at + 1) { return none }
 
   next = @entries[@at + 1]
+  amendment = @instruction.amendment else {
+    was = @entries[@at].usage.plus(next.usage)
+    return @recount_from(@entries[..@at], next.reading, was, @answers_after)
+  }
+
   turns = @recount_before()?.turns() else no_turns
-  amended = accounts.amended(@entries, @at, @instruction.amendment.figures, turns)
+  amended = accounts.amended(@entries, @at, amendment.figures, turns)
   @recount_from(@entries[..@at] + [amended], next.reading, next.usage, @answers_after)
 }
 
@@ -130,5 +152,9 @@ pub fn Revision.settle(self, edit account: Account, accepts_unusual: Bool) -> Ch
   // Another clerk may have added to the history since the periods were counted.
   if account.history_size() != @history_size or account.entries != @entries { fail Refusal.stale }
 
-  account.amend(@at, @instruction.amendment.figures, @turns(:before), @turns(:after))
+  if @instruction.amendment is some(amendment) {
+    account.amend(@at, amendment.figures, @turns(:before), @turns(:after))
+  } else {
+    account.withdraw(@at, @turns(:after))
+  }
 }

@@ -35,6 +35,14 @@ pub fn actual_months(account: Account) -> List<MonthTotal> {
   totals
 }
 
+// Returns each month's sum of some estimates, since a withdrawal can leave a month with several.
+pub fn estimated_months(estimates: [Share]) -> List<MonthTotal> {
+  estimates.chunks_by(estimate => estimate.span.from.year_month()).map(parts => MonthTotal {
+    month: parts[0].span.from.year_month(),
+    usage: meters.total(parts.map(part => part.usage)),
+  })
+}
+
 // Returns the months whose totals a change alters. It may leave a month with no days, but it never
 // adds one.
 pub fn changed_months(before: Account, after: Account) -> List<MonthChange> {

@@ -67,7 +67,7 @@ fn respond(edit clerk: Desk, bytes: [u8]) -> Reply {
 
   // This comes before parsing, so that a CONFIRM after a refused request can't store an earlier
   // proposal.
-  if line.verb is :read | :replace | :amend { clerk.drop_dialogue() }
+  if line.verb is :read | :replace | :amend | :withdraw { clerk.drop_dialogue() }
 
   request = protocol.parse(line, time.date(Clock.now() + furthest_zone_ahead))
   Reply { text: clerk.respond(request), is_last: request is :quit }
