@@ -22,6 +22,7 @@ pub data NewMeter { meter: Meter, figures: Figures } where meter.can_show(figure
 pub type Inquiry {
   pub readonly report: Report,
   pub readonly evidence: Evidence,
+  without_latest: Evidence?,  // This is none if the latest reading can't be withdrawn.
   history_size: Size,
   pub readonly answers: Answers = Answers(),
 }
@@ -71,7 +72,26 @@ pub fn Inquiry.begin(report: Report, account: Account) -> Inquiry {
   }
 
   if not explanations.all.any(it => evidence.is_possible(it)) { fail Refusal.too_many_digits }
-  Inquiry { report, evidence, history_size: account.history_size() }
+  Inquiry {
+    report,
+    evidence,
+    without_latest: evidence_without_latest(evidence, account, report.date),
+    history_size: account.history_size(),
+  }
+}
+
+fn evidence_without_latest(evidence: Evidence, account: Account, date: Date) -> Evidence? {
+  latest = account.entries.size - 1
+  if not accounts.can_withdraw(account.entries, latest) { return none }
+
+  last = account.entries[latest - 1].reading
+  yearly = forecasts.yearly_usage_after(account.entries[..latest], account.declared_yearly)
+  Evidence { ..evidence, last, expected: seasons.part_of_year(yearly, last.date, date) }
+}
+
+// Returns whether withdrawing the latest reading would leave nothing to explain.
+pub fn Inquiry.suspects_latest(self) -> Bool {
+  @without_latest is some(evidence) and questions.is_plainly_usual(evidence, @answers)
 }
 
 pub fn Inquiry.step(self) -> Step { questions.next_step(@evidence, @answers) }

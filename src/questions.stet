@@ -179,6 +179,17 @@ pub fn agreed_turns(evidence: Evidence, explanation: Explanation, answers: Answe
   }
 }
 
+// Returns whether the figures, with any agreed corrections, are usual with no dial passing zero.
+pub fn is_plainly_usual(evidence: Evidence, answers: Answers) -> Bool {
+  agreed = Explanation {
+    is_swapped: answers.get(:swapped) == true,
+    has_day_slipped: answers.get(:day_tenths) == true,
+    has_night_slipped: answers.get(:night_tenths) == true,
+  }
+
+  evidence.is_usual(agreed) and not has_rollover(evidence, agreed)
+}
+
 // Returns whether the figures have just the corrections that got a yes, and a dial is only lower
 // than last time if the householder said that it passed zero on this meter.
 pub spec fn is_agreed(evidence: Evidence, figures: Figures, answers: Answers) -> Bool {

@@ -163,6 +163,8 @@ pub fn next_step(inquiry: Inquiry) -> Text {
     :ask(question, likeliest) => "ASK {question.name} {question_text(inquiry, question, likeliest)}"
     :propose(chosen) => proposal(inquiry, chosen)
     :other_meter => "UNRESOLVED other_meter Check the account, or record the replacement first."
+    :unexplained if inquiry.suspects_latest() =>
+      listing(["suspect {inquiry.evidence.last.date}"], unexplained)
     :unexplained => unexplained
   }
 }
