@@ -1331,6 +1331,32 @@ test "whatever fails, a replacement is stored whole or not at all, and a confirm
   })
 }
 
+test "whatever fails, a change is stored whole or not at all, and never twice" {
+  with_server(() => {
+    open_false_rollover("B")
+    (request, heading) = each(
+      ("AMEND B 2026-03-01 M1 20600 07380", "- 2026-03-01 amended "),
+      ("WITHDRAW B 2026-03-01", "- 2026-03-01 withdrawn "),
+    )
+    (history, months) = (send("HISTORY B"), send("MONTHS B"))
+    _ = send(request)
+    reply = simulate(() => send("CONFIRM"))
+
+    scenarios.wait(30s)
+    if send_as("other", "HISTORY B") == history {
+      expect not status(reply).starts_with("OK")
+      expect send_as("other", "MONTHS B") == months
+    } else {
+      expect status(reply) != "ERR not_saved"
+      expect not status(send("CONFIRM")).starts_with("OK")
+      expect send_as("other", "HISTORY B").starts_with(history.trim_suffix("OK") + heading)
+      expect send_as("other", "HISTORY B").count(heading) == 1
+      expect send_as("other", "MONTHS B")
+        .ends_with("OK actual day 1320 night 730 estimated day 0 night 0")
+    }
+  })
+}
+
 // ## Against a plain model
 
 type Clerk = first | second

@@ -1,6 +1,6 @@
 #!/usr/bin/env python3
 """Runs the built server at its limits: the longest gap, the fullest history, the most whole
-turns, many clerks, a million accounts and more connections than it has room for.
+turns, the most changes, many clerks, a million accounts and more connections than it has room for.
 
 The test runner sets PROGRAM and PORT.
 """
@@ -52,6 +52,10 @@ def longest_gap():
     assert len(clerk.say("ESTIMATE GAP 2025-12", "OK")) == 56 * 12 + 1
     assert len(clerk.report(f"READ GAP 2026-01-01 {MOST} 0")) == 56 * 12 + 1
     clerk.expect_months("GAP", MOST, MOST)
+    assert len(clerk.report("AMEND GAP 1970-01-01 M 50000000 1")) == 56 * 12 + 1
+    clerk.expect_months("GAP", MOST - 50_000_000, MOST)
+    assert len(clerk.report("WITHDRAW GAP 2026-01-01")) == 56 * 12 + 1
+    assert len(clerk.say("MONTHS GAP", "OK actual day 0 night 0 ")) == 56 * 12 + 1
 
 
 def fullest_history():
@@ -64,6 +68,8 @@ def fullest_history():
         assert outcome.startswith("OK stored" if days < 2_000 else "ERR full"), outcome
     clerk.say("ESTIMATE FULL 2025-12", "OK")
     clerk.say("READ FULL 2026-01-01 999999999 999999999", "ASK")
+    assert clerk.report("WITHDRAW FULL 1972-01-01")[-1].startswith("ERR full")
+    assert clerk.report("AMEND FULL 1972-01-01 M 0 0")[-1].startswith("ERR full")
     assert len(clerk.say("HISTORY FULL", "OK")) == 2 * 2_000
     clerk.expect_months("FULL", 1_999 * MOST, 1_999 * MOST)
 
@@ -88,6 +94,26 @@ def most_turns():
     assert any(line.endswith(turns) for line in clerk.say("HISTORY TURNS", "OK"))
     clerk.say("ESTIMATE TURNS 2026-12", "OK")
     clerk.expect_months("TURNS", *total)
+    amendment = f"AMEND TURNS 2026-01-01 M997 {figures[0]} {figures[1]}"
+    assert clerk.report(amendment, ("rollover", "turns")) == ["OK amended TURNS 2026-01-01\n"]
+
+
+def most_changes():
+    """Changes fill the history as readings do, and a withdrawn reading keeps its place."""
+    clerk, opened = Clerk(), datetime.date(1970, 1, 1)
+    clerk.say("OPEN CHANGES 1970-01-01 M 8 0 0 3650 3650", "OK")
+    for week in range(1, 1_000):
+        date = opened + datetime.timedelta(weeks=week)
+        clerk.report(f"READ CHANGES {date} {70 * week} {70 * week}")
+    for week in range(1, 1_000, 2):
+        date = opened + datetime.timedelta(weeks=week)
+        assert clerk.report(f"AMEND CHANGES {date} M {70 * week + 9} {70 * week}")[-1][:2] == "OK"
+        assert clerk.report(f"WITHDRAW CHANGES {date}")[-1][:2] == "OK"
+    for request in ("READ CHANGES 2026-01-01 200000 200000", "AMEND CHANGES 1970-01-01 M 0 0"):
+        assert clerk.report(request)[-1].startswith("ERR full")
+    history = clerk.say("HISTORY CHANGES", "OK")[:-1]
+    assert sum(not line.startswith("-  ") for line in history) == 2_000
+    clerk.expect_months("CHANGES", 70 * 998, 70 * 998)
 
 
 def many_clerks():
@@ -158,6 +184,7 @@ with serving("data"):
     longest_gap()
     fullest_history()
     most_turns()
+    most_changes()
     many_clerks()
 with serving("million"):
     most_accounts()
