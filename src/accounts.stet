@@ -29,17 +29,14 @@ pub type Entry {
   claim @shares.sum(share => share.usage.day) == @usage.day
   claim @shares.sum(share => share.usage.night) == @usage.night
 
-// One line of the history, as it was first written.
-pub type Record = entry(Entry) | change(Change)
-
 pub type Account {
   pub readonly declared_yearly: Usage,  // What the household was expected to use when it joined.
   pub readonly entries: List<Entry>,    // The readings that count, as they've been put right.
   pub readonly estimates: List<Share> = [],
 
-  // The history up to the latest change, and how many entries that change left. The entries after
-  // those are still as they were stored, so they're the rest of the history.
-  pub readonly archive: List<Record> = [],
+  // The history up to the latest change is kept with the changes. These are its size, and how many
+  // entries that change left.
+  pub readonly archive_size: Size = 0,
   pub readonly archived: Size = 0,
 }
   claim @entries.size >= 1
@@ -97,11 +94,10 @@ pub fn Account.open(opening: Reading, declared_yearly: Usage) -> Account {
 
 pub fn Account.latest(self) -> Reading { @entries[@entries.size - 1].reading }
 
-pub fn Account.history(self) -> List<Record> {
-  @archive + @entries[@archived..].map(entry => Record.entry(entry))
-}
+// Returns the history since the latest change. These entries are still as they were stored.
+pub fn Account.recent_entries(self) -> [Entry] { @entries[@archived..] }
 
-pub fn Account.history_size(self) -> Size { @archive.size + @entries.size - @archived }
+pub fn Account.history_size(self) -> Size { @archive_size + @entries.size - @archived }
 
 pub fn Account.record_reading(
   edit self,
@@ -341,7 +337,7 @@ pub fn Account.withdraw(edit self, at: Size, turns: Turns) -> Change {
   @record_change(revised, withdrawn.reading, :withdraw, periods)
 }
 
-// Takes on the revised account's entries and estimates, and adds the change to the history.
+// Takes on the revised account's entries and estimates, and returns what the history has to keep.
 fn Account.record_change(
   edit self,
   take revised: Account,
@@ -351,9 +347,8 @@ fn Account.record_change(
 ) -> Change {
   if @history_size() >= max_history_size { fail Refusal.full }
 
-  change = Change { reading, remedy, periods, months: statements.changed_months(self, revised) }
-  var archive = @history()
-  archive.push(:change(change))
-  self = Account { ..revised, archive, archived: revised.entries.size }
+  months = statements.changed_months(self, revised)
+  change = Change { earlier: copy @recent_entries(), reading, remedy, periods, months }
+  self = Account { ..revised, archive_size: @history_size() + 1, archived: revised.entries.size }
   change
 }

@@ -64,5 +64,6 @@ test "an amendment recounts the periods on either side, and the history keeps wh
   expect change.periods.map(period => (period.usage.day, period.was.day))
     == [(150, 800), (100_050, 99_400)]
   expect change.months.map(it => "{it.month}") == ["2026-02", "2026-03"]
-  expect account.history() == before.history() + [Record.change(change)]
+  expect change.earlier == before.entries and account.recent_entries().is_empty()
+  expect account.history_size() == before.history_size() + 1
 }

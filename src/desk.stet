@@ -66,7 +66,7 @@ pub fn Desk.respond(edit self, request: Request) -> Text {
     :answer(is_yes) => @answer(is_yes)
     :confirm(accepts_unusual) => @confirm(accepts_unusual)
     :cancel => @cancel()
-    :history(id) => replies.history(database.state().account(id))
+    :history(id) => history(id)
     :months(id) => replies.months(database.state().account(id))
     :help => replies.help()
     :quit => "OK goodbye"
@@ -88,6 +88,11 @@ fn estimate(id: AccountId, until: Date) -> Text {
   })
 
   replies.estimated(id, added)
+}
+
+fn history(id: AccountId) -> Text {
+  state = database.state()
+  replies.history(state.account(id), state.changes_to(id))
 }
 
 fn Desk.begin_inquiry(edit self, report: Report) -> Text {
@@ -157,7 +162,7 @@ fn Desk.confirm(edit self, accepts_unusual: Bool) -> Text {
     :revision(revision) => {
       id = revision.instruction.id
       change = database.change(rules.no_caller(), (state, _) => {
-        state.edit_account(id, (edit account) => revision.settle(edit account, accepts_unusual))
+        state.revise_account(id, (edit account) => revision.settle(edit account, accepts_unusual))
       })
 
       replies.changed(id, change)

@@ -62,22 +62,24 @@ pub fn changed(id: AccountId, change: Change) -> Text {
   listing(changed_months(change), "OK {done} {id} {change.reading.date}")
 }
 
-pub fn history(account: Account) -> Text {
+pub fn history(account: Account, changes: [Change]) -> Text {
   var details = List<Text>()
-  for record in account.history() {
-    (heading, lines) = match record {
-      :entry(entry) => (entry_text(entry), revised_months(entry))
-      :change(change) => (
-        change_text(change),
-        change.periods.map(period => period_text(period)) + changed_months(change),
-      )
-    }
-
-    details.push(heading)
-    for line in lines { details.push("  {line}") }
+  for change in changes {
+    add_entries(edit details, change.earlier)
+    details.push(change_text(change))
+    for period in change.periods { details.push("  {period_text(period)}") }
+    for month in changed_months(change) { details.push("  {month}") }
   }
 
+  add_entries(edit details, account.recent_entries())
   listing(details, "OK")
+}
+
+fn add_entries(edit details: List<Text>, entries: [Entry]) {
+  for entry in entries {
+    details.push(entry_text(entry))
+    for month in revised_months(entry) { details.push("  {month}") }
+  }
 }
 
 fn entry_text(entry: Entry) -> Text {

@@ -2,11 +2,18 @@
 import server/saved_state
 import server/store
 import ./accounts { Account, AccountId }
+import ./changes { Change }
 import ./refusal { Refusal }
 
 const max_accounts = 1_000_000
 
-pub type State { accounts: store.Table<AccountId, Account> = store.Table(max_rows: max_accounts) }
+pub type State {
+  accounts: store.Table<AccountId, Account> = store.Table(max_rows: max_accounts),
+
+  // Each is under its position in its account's history. They're kept apart from the account, which
+  // is rewritten by every save, since each may list hundreds of months.
+  changes: store.Table<(AccountId, Size), Change> = store.Table(),
+}
 
 pub State is store.Tables
 
@@ -14,27 +21,43 @@ pub const database = saved_state.Database<State>.new()
 
 pub State is saved_state.Stored {
   fn rules(before: State, after: State, edit tx: saved_state.Tx) {
-    history_is_kept = after.accounts.all_changes(before.accounts, (_, earlier, later) => {
+    history_is_kept = after.accounts.all_changes(before.accounts, (id, earlier, later) => {
       was = earlier else return true
-      later is some(now) and keeps_history(was, now)
+      now = later else return false
+      only_adds_entries(was, now)
+        or (after.changes.get((id, was.history_size())) is some(change)
+          and records(change, was, now))
     })
 
-    kept = tx.keeps_rule("history only grows, and shows each change", history_is_kept)
+    kept = tx.keeps_rule("a stored reading is only altered by a recorded change", history_is_kept)
     proved require kept
+
+    changes_are_kept = after.changes.all_changes(before.changes, ((id, position), earlier, _) => {
+      earlier is none and before.accounts.get(id)?.history_size() == position
+    })
+
+    only_added = tx.keeps_rule("a change is only added at the end of a history", changes_are_kept)
+    proved require only_added
   }
 }
 
-// Returns whether the stored readings are as they were, or else a change has been recorded after
-// all of the earlier history.
-fn keeps_history(was: Account, now: Account) -> Bool {
-  if now.archive == was.archive {
-    return now.archived == was.archived and now.entries.first_items(was.entries.size) == was.entries
-  }
+fn only_adds_entries(was: Account, now: Account) -> Bool {
+  now.archive_size == was.archive_size
+    and now.archived == was.archived
+    and now.entries.first_items(was.entries.size) == was.entries
+}
 
-  now.archive is [.., :change(_)] and now.archive[..now.archive.size - 1] == was.history()
+// Returns whether the change keeps the entries that no other has kept, and now ends the history.
+fn records(change: Change, was: Account, now: Account) -> Bool {
+  change.earlier == was.recent_entries()
+    and now.archive_size == was.history_size() + 1
+    and now.recent_entries().is_empty()
 }
 
 pub fn State.account(self, id: AccountId) -> Account { @accounts.get(id) else fail Refusal.missing }
+
+// Returns an account's changes, oldest first.
+pub fn State.changes_to(self, id: AccountId) -> List<Change> { @changes.all().under(id).values() }
 
 // This edits a copy and puts it back, since the rule's proof can't follow an edit in place.
 pub fn State.edit_account<R, E>(
@@ -48,6 +71,18 @@ pub fn State.edit_account<R, E>(
   outcome = change(edit account)
   @accounts.put(id, account)
   outcome
+}
+
+// Does the same for an edit that puts a reading right, and keeps the change that it returns.
+pub fn State.revise_account<E>(
+  edit self,
+  id: AccountId,
+  revise: fn(edit Account) -> Change fails E,
+) -> Change {
+  position = @account(id).history_size()
+  change = @edit_account(id, (edit account) => revise(edit account))
+  @changes.insert((id, position), change)
+  change
 }
 
 pub fn State.add_account(edit self, id: AccountId, take account: Account) {

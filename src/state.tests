@@ -24,20 +24,30 @@ fn account_with(days: [Int]) -> Account {
   account
 }
 
-// Returns whether the rule lets an account become this. By default it had one reading, of 100.
-fn may_become(account: Account?, was: Account? = none) -> Bool {
-  var before = State {}
-  before.add_account("ANN", was else account_with([100]))
+// ANN has one reading, of 100.
+fn first_state() -> State {
+  var state = State {}
+  state.add_account("ANN", account_with([100]))
+  state
+}
 
+// Returns whether the rules allow this edit.
+fn allows<E>(before: State, change: fn(edit State) fails E) -> Bool {
   var after = copy before, tx = saved_state.fake_tx("", Moment.epoch())
-  if account is some(changed) {
-    after.accounts.put("ANN", changed)
-  } else {
-    after.accounts.remove("ANN")
-  }
-
+  change(edit after)
   saved_state.run_rules(before, after, edit tx)
   tx.broken_rule is none
+}
+
+// Returns whether the rule lets an account with one reading, of 100, become this.
+fn may_become(account: Account?) -> Bool {
+  allows(first_state(), (edit after) => {
+    if account is some(changed) {
+      after.accounts.put("ANN", changed)
+    } else {
+      after.accounts.remove("ANN")
+    }
+  })
 }
 
 test "history can grow, but can't be changed, shortened or removed" {
@@ -47,16 +57,39 @@ test "history can grow, but can't be changed, shortened or removed" {
   expect not may_become(none)
 }
 
-fn amended_to(take account: Account, day: Int) -> Account {
-  _ = account.amend(1, Figures { day, night: 0 }, meters.no_turns, meters.no_turns)
-  account
+fn amend_to(edit account: Account, day: Int) -> Change {
+  account.amend(1, Figures { day, night: 0 }, meters.no_turns, meters.no_turns)
+}
+
+fn revise(edit state: State, day: Int) {
+  _ = state.revise_account("ANN", (edit account) => amend_to(edit account, day))
 }
 
 test "a reading can be amended, but only if the history keeps what it said before" {
-  amended = amended_to(account_with([100]), 150)
-  expect may_become(amended)
-  expect not may_become(amended_to(account_with([101]), 150))
-  expect not may_become(account_with([150]), was: amended)
-  expect not may_become(amended_to(account_with([100]), 151), was: amended)
-  expect may_become(amended_to(amended, 151), was: amended)
+  expect allows(first_state(), (edit after) => revise(edit after, 150))
+
+  var unrecorded = account_with([100]), other = account_with([101])
+  _ = amend_to(edit unrecorded, 150)
+  expect not may_become(unrecorded)
+
+  misremembered = amend_to(edit other, 150)
+  expect not allows(first_state(), (edit after) => {
+    after.accounts.put("ANN", other)
+    after.changes.insert(("ANN", 2), misremembered)
+  })
+}
+
+test "a change can't be altered, removed, undone or put earlier in the history" {
+  var amended = first_state()
+  revise(edit amended, 150)
+  change = amended.changes_to("ANN")[0]
+  expect allows(amended, (edit after) => revise(edit after, 151))
+  expect not allows(amended, (edit after) => after.changes.put(("ANN", 2), Change {
+    ..change,
+    months: [],
+  }))
+
+  expect not allows(amended, (edit after) => after.changes.remove(("ANN", 2)))
+  expect not allows(amended, (edit after) => after.changes.insert(("ANN", 1), change))
+  expect not allows(amended, (edit after) => after.accounts.put("ANN", account_with([100])))
 }

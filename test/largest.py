@@ -116,6 +116,19 @@ def most_changes():
     clerk.expect_months("CHANGES", 70 * 998, 70 * 998)
 
 
+def longest_changes():
+    """A history is filled with records that each list every month since 1970."""
+    clerk = Clerk()
+    clerk.say("OPEN LONG 1970-01-01 M 8 0 0 999999999 999999999", "OK")
+    reading = "READ LONG 2026-01-01 50000000 50000000"
+    for _ in range(999):
+        assert len(clerk.report(reading)) == 56 * 12 + 1
+        assert len(clerk.report("WITHDRAW LONG 2026-01-01")) == 56 * 12 + 1
+    assert clerk.report(reading)[-1].startswith("OK stored")
+    assert clerk.report("WITHDRAW LONG 2026-01-01")[-1].startswith("ERR full")
+    assert len(clerk.say("HISTORY LONG", "OK")) == 1_999 * (56 * 12 + 1) + 2
+
+
 def many_clerks():
     clerks = [Clerk() for _ in range(100)]
 
@@ -185,6 +198,7 @@ with serving("data"):
     fullest_history()
     most_turns()
     most_changes()
+    longest_changes()
     many_clerks()
 with serving("million"):
     most_accounts()
