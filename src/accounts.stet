@@ -294,6 +294,30 @@ fn period_ending(entries: [Entry], at: Size, was: Usage) -> Period {
   }
 }
 
+// Returns whether just this reading has been given these figures, and every period that isn't next
+// to it is as it was.
+pub spec fn is_amended(was: [Entry], now: [Entry], at: Int, figures: Figures) -> Bool {
+  now.size == was.size and every i in 0..now.size {
+    now[i].event == was[i].event
+      and now[i].reading.date == was[i].reading.date
+      and now[i].reading.meter == was[i].reading.meter
+      and now[i].reading.figures == (if i == at { figures } else { was[i].reading.figures })
+      and (i == at or i == at + 1 or now[i] == was[i])
+  }
+}
+
+// Returns whether just this reading has been taken out, and every period that wasn't next to it is
+// as it was.
+pub spec fn is_withdrawn(was: [Entry], now: [Entry], at: Int) -> Bool {
+  now.size == was.size - 1 and every i in 0..now.size {
+    if i == at {
+      now[i].event == was[i + 1].event and now[i].reading == was[i + 1].reading
+    } else {
+      now[i] == was[if i < at { i } else { i + 1 }]
+    }
+  }
+}
+
 // Gives a reading new figures, and recounts the periods before and after it with these turns.
 pub fn Account.amend(
   edit self,
@@ -303,6 +327,28 @@ pub fn Account.amend(
   turns_after: Turns,
 ) -> Change {
   require at < @entries.size and @entries[at].reading.meter.can_show(figures)
+
+  claim if succeeds {
+    is_amended(old @entries, @entries, at, figures) and @estimates == old @estimates
+  }
+
+  // The periods on either side have just these turns, and are shared out as a new reading's are.
+  claim every (end, turns) in [(at, turns_before), (at + 1, turns_after)] {
+    if succeeds and ends_period(@entries, end) {
+      entry = @entries[end]
+      entry.turns() == turns
+        and entry.usage == @entries[end - 1].reading.usage_until(entry.reading.figures, turns)
+        and entry.shares
+          == seasons.spread(entry.usage, @entries[end - 1].reading.date, entry.reading.date)
+    }
+  }
+
+  claim if succeeds {
+    result.reading == old @entries[at].reading and result.remedy == :amend(figures)
+  }
+
+  claim fails == ((old self).history_size() >= max_history_size)
+  claim if fails { identical(self, old self) }
 
   var entries = copy @entries, periods = List<Period>()
   entries[at] = amended(@entries, at, figures, turns_before)
@@ -321,6 +367,33 @@ pub fn Account.amend(
 pub fn Account.withdraw(edit self, at: Size, turns: Turns) -> Change {
   require can_withdraw(@entries, at)
 
+  claim if succeeds { is_withdrawn(old @entries, @entries, at) }
+
+  // The joined period has just these turns, and is shared out as a new reading's is.
+  claim if succeeds and at < @entries.size {
+    entry = @entries[at]
+    entry.turns() == turns
+      and entry.usage == @entries[at - 1].reading.usage_until(entry.reading.figures, turns)
+      and entry.shares
+        == seasons.spread(entry.usage, @entries[at - 1].reading.date, entry.reading.date)
+      and @estimates == old @estimates
+  }
+
+  // The days that the latest reading covered are estimated, and later estimates stay as they were.
+  claim if succeeds and at == @entries.size {
+    freed = @estimates.size - old @estimates.size
+    freed > 0
+      and @estimates[freed..] == old @estimates
+      and @estimates[freed - 1].span.until == (old self).latest().date
+  }
+
+  claim if succeeds {
+    result.reading == old @entries[at].reading and result.remedy == :withdraw
+  }
+
+  claim fails == ((old self).history_size() >= max_history_size)
+  claim if fails { identical(self, old self) }
+
   last = @entries[at - 1].reading
   withdrawn = @entries[at]
   var entries = copy @entries, estimates = copy @estimates, periods = List<Period>()
@@ -335,6 +408,18 @@ pub fn Account.withdraw(edit self, at: Size, turns: Turns) -> Change {
 
   revised = Account { declared_yearly: @declared_yearly, entries, estimates }
   @record_change(revised, withdrawn.reading, :withdraw, periods)
+}
+
+// **As if only the right readings had been entered.** A period's use depends on its two readings
+// and its turns, and not on how the account came to have them. Its months then follow, since
+// `record_reading`, `amend` and `withdraw` each claim to share it out by `spread`.
+pub proof fn only_the_readings_matter(a: Account, i: Size, b: Account, j: Size) {
+  require ends_period(a.entries, i), ends_period(b.entries, j)
+  require a.entries[i - 1].reading == b.entries[j - 1].reading
+  require a.entries[i].reading == b.entries[j].reading
+  require a.entries[i].turns() == b.entries[j].turns()
+
+  claim a.entries[i].usage == b.entries[j].usage
 }
 
 // Takes on the revised account's entries and estimates, and returns what the history has to keep.

@@ -109,6 +109,14 @@ fn Desk.begin_inquiry(edit self, report: Report) -> Text {
 }
 
 fn Desk.begin_revision(edit self, instruction: Instruction) -> Text {
+  claim if succeeds {
+    @dialogue is :revision(begun)
+      and begun.instruction == instruction
+      and begun.answers_before.is_empty()
+      and begun.answers_after.is_empty()
+      and result == replies.next_revision_step(begun)
+  }
+
   revision = Revision.begin(instruction, database.state().account(instruction.id))
   reply = replies.next_revision_step(revision)
   @dialogue = :revision(revision)

@@ -66,6 +66,17 @@ pub fn parse(line: Line, today: Date) -> Request {
       and report.lengths.night == night.size
   }
 
+  // So does an amendment, and only WITHDRAW asks for a withdrawal.
+  claim if succeeds and result is :revise(instruction) {
+    if instruction.amendment is some(amendment) {
+      line.arguments is [_, _, _, day, night]
+        and amendment.lengths.day == day.size
+        and amendment.lengths.night == night.size
+    } else {
+      line.verb is :withdraw
+    }
+  }
+
   // No meter starts from figures that were written longer than its dials, by OPEN or by REPLACE.
   claim if succeeds and result is :open(_, opening, _) {
     line.arguments is [_, _, _, _, day, night, _, _]

@@ -130,6 +130,27 @@ pub fn next_step(evidence: Evidence, answers: Answers) -> Step {
 
 // The same for a period whose figures are taken as given, so that only its count is in doubt.
 pub fn next_recount_step(evidence: Evidence, answers: Answers) -> Step {
+  require evidence.last.meter.can_show(evidence.entered)
+
+  // It asks just what's due, in this order, and proposes once nothing is. A denied rollover ends
+  // it.
+  spec nearest = evidence.nearest_turns(no_mistakes)
+  claim result
+    == if answers.get(:day_rollover) == false or answers.get(:night_rollover) == false {
+      :unexplained
+    } else if evidence.entered.day < evidence.last.figures.day and not answers.has(:day_rollover) {
+      :ask(:day_rollover, no_mistakes)
+    } else if evidence.entered.night < evidence.last.figures.night
+        and not answers.has(:night_rollover) {
+          :ask(:night_rollover, no_mistakes)
+        } else if nearest.day > 0 and not answers.has(:day_turns) {
+          :ask(:day_turns, no_mistakes)
+        } else if nearest.night > 0 and not answers.has(:night_turns) {
+          :ask(:night_turns, no_mistakes)
+        } else {
+          :propose(no_mistakes)
+        }
+
   if answers.get(:day_rollover) == false or answers.get(:night_rollover) == false {
     return :unexplained
   }

@@ -20,9 +20,23 @@ pub fn Recount.evidence(self) -> Evidence {
   Evidence { last: @last, entered: @figures, lengths, expected: @expected }
 }
 
-pub fn Recount.step(self) -> Step { questions.next_recount_step(@evidence(), @answers) }
+pub fn Recount.step(self) -> Step {
+  claim if result is :propose(_) { @has_agreed_rollovers() }
 
-pub fn Recount.turns(self) -> Turns { questions.agreed_turns(@evidence(), no_mistakes, @answers) }
+  questions.next_recount_step(@evidence(), @answers)
+}
+
+pub spec fn Recount.has_agreed_rollovers(self) -> Bool {
+  (@figures.day >= @last.figures.day or @answers.get(:day_rollover) == true)
+    and (@figures.night >= @last.figures.night or @answers.get(:night_rollover) == true)
+}
+
+pub fn Recount.turns(self) -> Turns {
+  claim result.day == 0 or @answers.get(:day_turns) == true
+  claim result.night == 0 or @answers.get(:night_turns) == true
+
+  questions.agreed_turns(@evidence(), no_mistakes, @answers)
+}
 
 pub fn Recount.is_usual(self) -> Bool { @evidence().is_usual(no_mistakes, @turns()) }
 

@@ -1,9 +1,10 @@
 // The words that a clerk sees. A reply is any number of lines that begin with "- ", and then one
 // that begins with its status.
+import time { Date }
 import ./accounts { Account, AccountId, Entry }
 import ./changes { Change, MonthChange, Period }
 import ./explanations { Evidence, Explanation, no_mistakes }
-import ./inquiries { Inquiry, Report }
+import ./inquiries { Inquiry }
 import ./meters { Digits, Figure, Figures, Kwh, Meter, Reading, TurnCount, Usage, no_turns }
 import ./protocol { Verb }
 import ./questions { Question }
@@ -154,7 +155,8 @@ pub fn next_step(inquiry: Inquiry) -> Text {
   claim if inquiry.step() is :propose(chosen) {
     result.ends_with(
       read_back(
-        inquiry.report,
+        inquiry.report.id,
+        inquiry.report.date,
         inquiry.evidence.last.meter.digits,
         inquiry.evidence.figures(chosen),
       )
@@ -171,8 +173,8 @@ pub fn next_step(inquiry: Inquiry) -> Text {
   }
 }
 
-spec fn read_back(report: Report, digits: Digits, figures: Figures) -> [u8] {
-  " {report.id} {report.date} day {figures.day.zero_pad(digits)} night {figures.night.zero_pad(digits)}".bytes
+spec fn read_back(id: AccountId, date: Date, digits: Digits, figures: Figures) -> [u8] {
+  " {id} {date} day {figures.day.zero_pad(digits)} night {figures.night.zero_pad(digits)}".bytes
 }
 
 fn question_text(inquiry: Inquiry, question: Question, likeliest: Explanation) -> Text {
@@ -255,6 +257,20 @@ fn turns_finding(dial: Str, turns: TurnCount) -> Text {
 // ## Putting a reading right
 
 pub fn next_revision_step(revision: Revision) -> Text {
+  claim if revision.step() is :ask(question, _) { result.starts_with("ASK {question.name} ") }
+
+  // **What the clerk confirms.** A proposal ends with the reading's date and what becomes of it.
+  spec named = revision.instruction
+  claim if revision.step() is :propose {
+    if named.amendment is some(amendment) {
+      result.ends_with(
+        read_back(named.id, named.date, revision.reading().meter.digits, amendment.figures)
+      )
+    } else {
+      result.ends_with(" {named.id} {named.date} withdrawn")
+    }
+  }
+
   match revision.step() {
     :ask(question, side) => {
       recount = revision.recount(side) else panic("a question is about a period")

@@ -31,11 +31,37 @@ pub type Revision {
   history_size: Size,
   at: Size,
 
-  answers_before: Answers = Answers(),
-  answers_after: Answers = Answers(),
+  pub readonly answers_before: Answers = Answers(),
+  pub readonly answers_after: Answers = Answers(),
+}
+  claim @at < @entries.size and @entries[@at].reading.date == @instruction.date
+  claim if @instruction.amendment is some(amendment) {
+    @entries[@at].reading.meter.serial == amendment.serial and every i in @at + 1..@entries.size {
+      not is_named(@entries[i], @instruction.date, amendment.serial)
+    }
+  } else {
+    accounts.can_withdraw(@entries, @at)
+  }
+
+spec fn is_named(entry: Entry, date: Date, serial: Serial) -> Bool {
+  entry.reading.date == date and entry.reading.meter.serial == serial
 }
 
 pub fn Revision.begin(instruction: Instruction, account: Account) -> Revision {
+  // The instruction is taken as it was given, and every earlier answer is forgotten.
+  claim if succeeds {
+    result.instruction == instruction
+      and result.answers_before.is_empty()
+      and result.answers_after.is_empty()
+      and result.entries == account.entries
+      and result.history_size == account.history_size()
+  }
+
+  // No reading is given figures that were written longer than its dials.
+  claim if succeeds and instruction.amendment is some(amendment) {
+    max(amendment.lengths.day, amendment.lengths.night) <= result.reading().meter.digits
+  }
+
   at = if instruction.amendment is some(amendment) {
     find_to_amend(account.entries, instruction.date, amendment)
   } else {
@@ -80,6 +106,15 @@ pub fn Revision.recount(self, side: Side) -> Recount? {
 }
 
 fn Revision.recount_before(self) -> Recount? {
+  claim if @instruction.amendment is some(amendment) and accounts.ends_period(@entries, @at) {
+    result is some(recount)
+      and recount.last == @entries[@at - 1].reading
+      and recount.figures == amendment.figures
+      and identical(recount.answers, @answers_before)
+  } else {
+    result is none
+  }
+
   amendment = try @instruction.amendment
   if not accounts.ends_period(@entries, @at) { return none }
 
@@ -88,6 +123,17 @@ fn Revision.recount_before(self) -> Recount? {
 }
 
 fn Revision.recount_after(self) -> Recount? {
+  claim (result is not none) == accounts.ends_period(@entries, @at + 1)
+  claim if result is some(recount) {
+    recount.figures == @entries[@at + 1].reading.figures
+      and identical(recount.answers, @answers_after)
+      and if @instruction.amendment is some(amendment) {
+        recount.last.meter == @reading().meter and recount.last.figures == amendment.figures
+      } else {
+        recount.last == @entries[@at - 1].reading
+      }
+  }
+
   if not accounts.ends_period(@entries, @at + 1) { return none }
 
   next = @entries[@at + 1]
@@ -118,12 +164,30 @@ fn Revision.recount_from(
 
 pub fn Revision.recounts(self) -> List<Recount> { Side.all.filter_map(side => @recount(side)) }
 
-fn Revision.turns(self, side: Side) -> Turns { @recount(side)?.turns() else no_turns }
+fn Revision.turns(self, side: Side) -> Turns {
+  spec answers = if side is :before { @answers_before } else { @answers_after }
+  claim result.day == 0 or answers.get(:day_turns) == true
+  claim result.night == 0 or answers.get(:night_turns) == true
+
+  @recount(side)?.turns() else no_turns
+}
 
 pub fn Revision.is_usual(self) -> Bool { @recounts().all(recount => recount.is_usual()) }
 
 // The earlier period is settled first, since the later one's expected use goes by it.
 pub fn Revision.step(self) -> Step {
+  // Nothing is proposed while either period has a question left.
+  claim if result is :propose {
+    every side: Side {
+      if @recount(side) is some(recount) { recount.step() is :propose(_) }
+    }
+  }
+
+  claim if result is :propose {
+    (if @recount_before() is some(recount) { recount.has_agreed_rollovers() })
+      and (if @recount_after() is some(recount) { recount.has_agreed_rollovers() })
+  }
+
   for side in Side.all {
     recount = @recount(side) else continue
     match recount.step() {
@@ -137,6 +201,18 @@ pub fn Revision.step(self) -> Step {
 }
 
 pub fn Revision.answer(edit self, is_yes: Bool) {
+  // **What the householder said** is kept under the question and the period that were asked about,
+  // and nothing else changes.
+  claim match (old self).step() {
+    :ask(asked, :before) => succeeds
+      and adds_answer(old @answers_before, @answers_before, asked, is_yes)
+      and identical(self, Revision { ..old self, answers_before: @answers_before })
+    :ask(asked, :after) => succeeds
+      and adds_answer(old @answers_after, @answers_after, asked, is_yes)
+      and identical(self, Revision { ..old self, answers_after: @answers_after })
+    :propose | :unexplained => fails Refusal.no_question and identical(self, old self)
+  }
+
   :ask(question, side) = @step() else fail Refusal.no_question
   match side {
     :before => @answers_before[question] = is_yes
@@ -144,8 +220,51 @@ pub fn Revision.answer(edit self, is_yes: Bool) {
   }
 }
 
+spec fn adds_answer(was: Answers, now: Answers, asked: Question, is_yes: Bool) -> Bool {
+  now.get(asked) == is_yes
+    and every other: Question { other == asked or now.get(other) == was.get(other) }
+}
+
 // Makes the proposed change to the account.
 pub fn Revision.settle(self, edit account: Account, accepts_unusual: Bool) -> Change {
+  // A proposal is stored just if any unusual use is accepted, the account is as it was when the
+  // dialogue began, and its history has room.
+  claim succeeds
+    == (@step() is :propose
+      and (accepts_unusual or @is_usual())
+      and old account.entries == @entries
+      and (old account).history_size() == @history_size
+      and @history_size < accounts.max_history_size)
+  claim if fails { identical(account, old account) }
+
+  // Just the reading that was named is changed, as the clerk asked, and what it said is kept.
+  claim if succeeds {
+    result.reading == @reading()
+      and if @instruction.amendment is some(amendment) {
+        accounts.is_amended(@entries, account.entries, @at, amendment.figures)
+          and result.remedy == :amend(amendment.figures)
+      } else {
+        accounts.is_withdrawn(@entries, account.entries, @at) and result.remedy == :withdraw
+      }
+  }
+
+  // Each period is given the use that was proposed for it.
+  spec next = if @instruction.amendment is none { @at } else { @at + 1 }
+  claim if succeeds and @recount(:before) is some(recount) {
+    account.entries[@at].usage == recount.last.usage_until(recount.figures, @turns(:before))
+  }
+
+  claim if succeeds and @recount(:after) is some(recount) {
+    account.entries[next].usage == recount.last.usage_until(recount.figures, @turns(:after))
+  }
+
+  // **Only agreed rollovers and turns,** each by the answers about its own period.
+  claim if succeeds and @instruction.amendment is not none {
+    is_agreed_count(account.entries, @at, @answers_before)
+  }
+
+  claim if succeeds { is_agreed_count(account.entries, next, @answers_after) }
+
   if @step() is not :propose { fail Refusal.no_proposal }
   if not (accepts_unusual or @is_usual()) { fail Refusal.unusual }
 
@@ -157,4 +276,17 @@ pub fn Revision.settle(self, edit account: Account, accepts_unusual: Bool) -> Ch
   } else {
     account.withdraw(@at, @turns(:after))
   }
+}
+
+// Returns whether any period that ends here has a dial go lower, or count a whole turn or more,
+// only after a yes.
+spec fn is_agreed_count(entries: [Entry], end: Int, answers: Answers) -> Bool {
+  if not (0 < end < entries.size) or entries[end].event is :fitted { return true }
+
+  (last, entry) = (entries[end - 1].reading, entries[end])
+  turn = meters.full_turn(last.meter.digits)
+  (entry.reading.figures.day >= last.figures.day or answers.get(:day_rollover) == true)
+    and (entry.reading.figures.night >= last.figures.night or answers.get(:night_rollover) == true)
+    and (entry.usage.day < turn or answers.get(:day_turns) == true)
+    and (entry.usage.night < turn or answers.get(:night_turns) == true)
 }
