@@ -318,6 +318,13 @@ pub spec fn is_withdrawn(was: [Entry], now: [Entry], at: Int) -> Bool {
   }
 }
 
+// Returns whether the change keeps the entries that it took over, and is the one record added.
+pub spec fn ends_history(change: Change, was: Account, now: Account) -> Bool {
+  change.earlier == was.entries[was.archived..]
+    and now.archive_size == was.archive_size + was.entries.size - was.archived + 1
+    and now.archived == now.entries.size
+}
+
 // Gives a reading new figures, and recounts the periods before and after it with these turns.
 pub fn Account.amend(
   edit self,
@@ -347,6 +354,7 @@ pub fn Account.amend(
     result.reading == old @entries[at].reading and result.remedy == :amend(figures)
   }
 
+  claim if succeeds { ends_history(result, old self, self) }
   claim fails == ((old self).history_size() >= max_history_size)
   claim if fails { identical(self, old self) }
 
@@ -391,6 +399,7 @@ pub fn Account.withdraw(edit self, at: Size, turns: Turns) -> Change {
     result.reading == old @entries[at].reading and result.remedy == :withdraw
   }
 
+  claim if succeeds { ends_history(result, old self, self) }
   claim fails == ((old self).history_size() >= max_history_size)
   claim if fails { identical(self, old self) }
 
