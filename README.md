@@ -1,5 +1,5 @@
 # Doubtful Meter Reading Desk
-A TCP server for clerks who take meter readings by phone. It compares a household's day and night figures with its earlier readings, the season and any meter replacement. If a dial may have passed zero, or the figures may be swapped or have an extra decimal digit, it asks the householder yes-or-no questions until one explanation is left. It then asks about any whole turns that the dials can't show. When the clerk confirms the reading, it revises the months that had only been estimated.
+A TCP server for clerks who take meter readings by phone. It compares a household's day and night figures with its earlier readings, the season and any meter replacement. If a dial may have passed zero, or the figures may be swapped or have an extra decimal digit, it asks the householder yes-or-no questions until one explanation is left. It then asks about any whole turns that the dials can't show. When the clerk confirms the reading, it revises the months that had only been estimated. A reading that was stored wrong can be amended or withdrawn.
 
 ## Running it
 
@@ -41,11 +41,13 @@ A request is one line of words, in either case. Amounts are whole kWh, a date is
 | `ESTIMATE account month` | Estimates whatever is neither read nor estimated, to the end of that month |
 | `READ account date day night` | Begins the dialogue about a reading |
 | `REPLACE account date final-day final-night serial digits day night` | Does the same for the old meter's final reading. Confirming it also fits the new meter, at the last two figures |
+| `AMEND account date serial day night` | Begins the dialogue about giving a stored reading new figures |
+| `WITHDRAW account date` | Begins the dialogue about taking out what READ stored for that date |
 | `YES`, `NO` | Answers the question |
 | `CONFIRM`, `CONFIRM UNUSUAL` | Stores the proposal. Unusual use needs the second form |
 | `CANCEL` | Drops the dialogue |
 | `MONTHS account` | Lists each month's use as `actual`, `partial` (read up to some day in it) or `estimated` |
-| `HISTORY account` | Lists the readings, with their corrections, any whole turns (as in `turns day 1 night 0`) and the estimates that they revised |
+| `HISTORY account` | Lists the readings, with their corrections, any whole turns (as in `turns day 1 night 0`) and the estimates that they revised, and each amendment or withdrawal, in the order that they were stored |
 | `HELP`, `QUIT` | Lists the requests, or hangs up |
 
 A reply is any number of lines that begin with `- `, and then one of these:
@@ -70,18 +72,46 @@ YES counts those turns, and the dial's whole use is judged like any other. NO co
 
 **No other number of turns can be entered.** So use of a turn or more is only counted in full if it's within half a turn of what was expected. An earlier release can't open data that has a whole turn in it.
 
+## Putting a reading right
+Here 20600 was misheard as 21600, and confirmed:
+
+    > AMEND ANN 2026-03-01 M1 20600 07380
+    - 2026-01-01 to 2026-03-01 use day 600 night 380 was day 1600 night 380
+    PROPOSE usual ANN 2026-03-01 day 20600 night 07380
+    > CONFIRM
+    - 2026-01 day 321 night 205 was day 856 night 205
+    - 2026-02 day 279 night 175 was day 744 night 175
+    OK amended ANN 2026-03-01
+
+AMEND gives new figures to any stored reading, including a meter's first or final figures. They're taken as given, and one that's written longer than the dial gets `ERR too_many_digits`. They may be the same as before, which puts right a wrong answer about turns.
+
+**If several readings have that date and serial, only the last can be amended.** So a READ on the day that its meter was replaced can't be, though it can be withdrawn.
+
+WITHDRAW is for when nobody knows the true figures. A date that has only first or final figures gets `ERR meter_figures`. Either request gets `ERR no_reading` if nothing matches, and a withdrawn reading never does.
+
+A period runs between neighboring readings of one meter. AMEND recounts those on either side of the reading, and WITHDRAW recounts its two as one. Each is counted afresh, earliest first, and is expected to follow the readings before it as put right. Earlier rollovers and turns are forgotten. The desk asks `day_rollover` and `night_rollover` if that dial's later figure is lower, and NO ends in `UNRESOLVED unexplained`. It then asks about whole turns, as above. The proposal is unusual if any period's new use is.
+
+Confirming lists each month whose total changed, actual and estimated together, for rebilling. Estimates stay as they are, unless the latest reading is withdrawn. Then nothing is recounted, its period is estimated afresh, and its dates can be read again. HISTORY keeps every line that it had, and adds the change with its periods and months.
+
+When READ or REPLACE ends in `UNRESOLVED unexplained`, the line before may be `- suspect` and the latest reading's date. That means that it can be withdrawn, and that without it the new figures, with any agreed corrections, would be usual with no dial passing zero.
+
+Readings that an earlier release stored can be put right too. It can't open data that has a change in it.
+
 ## What's proved
 - **Months add up.** A reading's monthly amounts add up to exactly what the meter counted since the reading before, for day and for night, even through zero, and with any whole turns that were agreed to. None is negative.
-- **Whole turns are asked about, and count only after a yes.** If one or more would bring a dial nearest to its expected use, nothing is proposed until the householder has answered that question, or said that the dial hasn't passed zero. A confirmed reading has that many after a yes, unless the dial was said not to have passed zero, and otherwise none. The expected use, and that the question and the proposal give the amounts that are then counted, are only tested.
+- **Whole turns are asked about, and count only after a yes.** In READ or REPLACE, if one or more would bring a dial nearest to its expected use, nothing is proposed until the householder has answered that question, or said that the dial hasn't passed zero. A confirmed reading has that many after a yes, unless the dial was said not to have passed zero, and otherwise none. The expected use, and that the question and the proposal give the amounts that are then counted, are only tested.
 - **They're the right months.** A reading has one amount for each month since the reading before, and none for any other. Each is within 1 kWh of its share by the seasonal weights. The actual months that MONTHS works out come once each and in order, and each is the sum of the readings' amounts for it. The weights themselves are only tested.
 - **Estimates cover each day once.** They run on from the latest reading with no gap or overlap. A reading leaves those for later days as they were, and dividing one at its date loses none of it. How much is estimated, and how much falls on each side of that date, are only tested.
-- **Only confirmed readings are stored.** After OPEN, no request but CONFIRM adds a reading or a meter, and unusual use takes CONFIRM UNUSUAL. The desk carries out only requests that it parsed from the clerk's lines, and none twice. Confirming adds the date and figures that the proposal's last line shows, any new meter that was given, and no other reading.
-- **A proposal is never stale.** It's stored straight after the reading that it was compared with, on the same meter, and never once the history has grown. Otherwise the desk accepts it, unless the history is full or unusual use wasn't accepted. That it's then put in the store, and reaches the disk, is only tested.
-- **Only agreed corrections are proposed.** A dialogue begins with no answers, and each YES or NO is kept as it was sent, under the question that the last `ASK` named. A proposal has just the corrections that got a yes, and goes against no answer. It has a dial pass zero only if the householder said that it did, on the same meter. No question is asked twice. The words that follow a question's name are only tested.
-- **Red digits are asked about.** Nothing is proposed until the tenths question has been answered for each figure that was written longer than its dial, and for both figures after a yes for either. A first figure that was written longer than its dial is refused. That shorter ones are accepted is only tested.
+- **Only confirmed readings are stored.** After OPEN, no request but CONFIRM adds a reading or a meter, and unusual use takes CONFIRM UNUSUAL. The desk carries out only requests that it parsed from the clerk's lines, and none twice. Confirming a READ or a REPLACE adds the date and figures that the proposal's last line shows, any new meter that was given, and no other reading.
+- **A proposal is never stale.** A new reading is stored straight after the reading that it was compared with, on the same meter, and never once the history has grown. Otherwise the desk accepts it, unless the history is full or unusual use wasn't accepted. That it's then put in the store, and reaches the disk, is only tested.
+- **Only agreed corrections are proposed.** A READ's or a REPLACE's dialogue begins with no answers, and each YES or NO is kept as it was sent, under the question that the last `ASK` named. A proposal has just the corrections that got a yes, and goes against no answer. It has a dial pass zero only if the householder said that it did, on the same meter. No question is asked twice. The words that follow a question's name are only tested.
+- **Red digits are asked about.** In READ or REPLACE, nothing is proposed until the tenths question has been answered for each figure that was written longer than its dial, and for both figures after a yes for either. A first or an amended figure that was written longer than its dial is refused. That shorter ones are accepted is only tested.
 - **True answers lead to the true figures,** if the use was usual and under a whole turn, and the only mistakes were a swap or a digit too many. If it was under a turn but unusual, true answers still lead to a proposal, but it may be of wrong figures that look more usual. A well-formed report for an open account is refused only for its date, for fitting the meter that's already there, or for a figure that's too large even with a digit dropped. One with a first figure that's too long isn't well-formed. What counts as usual is only tested.
-- **A replacement neither creates nor loses consumption.** A meter is only fitted straight after the old one's reading of that day, and fitting it adds no use. The next reading counts from the new meter's first figures, which are taken as they were given. A removed meter's final figures are only proposed again if the householder says that they're from the present meter.
-- **History only grows.** No change to the store alters or removes a stored reading. Each save checks that at run time too. A READ has to be dated after the latest reading, and a REPLACE can't fit the meter that's already there, so repeating the latest one stores nothing more.
+- **A replacement neither creates nor loses consumption.** A meter is only fitted straight after the old one's reading of that day, and fitting it adds no use. The next reading counts from the new meter's first figures, as they were given or amended. READ and REPLACE only propose a removed meter's final figures again if the householder says that they're from the present meter.
+- **Only confirmed changes are made.** No request but CONFIRM amends or withdraws a reading, and unusual use takes CONFIRM UNUSUAL. An amendment gives the figures that the proposal's last line shows to the last reading with that date and serial. A withdrawal takes out one reading of that date. No other reading changes, and nor does any period that isn't next to it. A proposal is accepted just if the readings are as they were when its dialogue began, the history hasn't grown and isn't full, and any unusual use was accepted. Which requests are refused, which of a date's readings is withdrawn, and the periods and months that are listed are only tested.
+- **A change counts only agreed rollovers and turns.** Its dialogue begins with no answers, and each YES or NO is kept under the question and the period that were being asked about. A recounted period has a dial go lower, or count a whole turn or more, only after a yes for that period. Nothing is proposed while a period has a question left. The expected use, and the dates and amounts that a question gives, are only tested.
+- **It's as if only the right readings had been entered.** A period's use depends on nothing but its two readings and its whole turns, and a change shares it among the months just as a new reading does. Estimates stay as they were, except that withdrawing the latest reading adds some for the days that it frees. Their amounts, and that MONTHS has one estimated line for a month, are only tested.
+- **History only grows.** No save alters or removes a stored reading, unless it adds a change at the end of the history that keeps, as they stood, the readings that no earlier change has kept. No save alters or removes a change. Each save checks that at run time too. That HISTORY then lists them all is only tested. A READ has to be dated after the latest reading, and a REPLACE can't fit the meter that's already there, so repeating the latest one stores nothing more.
 
 The proofs assume that Stet's libraries work as they say, including the store. Most of them don't rule out a panic, which ends that clerk's connection and saves nothing of an unfinished change.
 
@@ -89,7 +119,8 @@ The proofs assume that Stet's libraries work as they say, including the store. M
 Besides what's named above:
 - Splitting a line into words, and reading its dates and figures.
 - Sending replies, and their wording and numbers, apart from a question's name and the end of a proposal.
+- When the latest reading is named as a suspect.
 - When a dialogue is dropped, other than by a CONFIRM that succeeds.
-- Clerks who work at the same time, and that a confirmed reading survives a crash or a power failure.
+- Clerks who work at the same time, and that a confirmed reading or change survives a crash or a power failure.
 
-src/main.tests compares the whole server with a plain model of two households, and test/largest.py runs it at its limits, which include a million accounts and `ERR busy`.
+src/main.tests compares the whole server with a plain model of two households, and compares changes with an account that's given only the right readings. test/largest.py runs it at its limits, which include a million accounts and `ERR busy`.
