@@ -1,7 +1,7 @@
 # Notes
 
 ## Open questions
-None.
+- **Does a point in one figure put the other in doubt?** Today it does, by rule 8: whoever says "2700 point 4" has said that a figure ends in a red digit. So `2700.4 453` asks `night_tenths` before any proposal, since 453 may be 45.3. That costs one question whenever just one figure has a point.
 
 ## Rules that must always hold
 1. My revised months add up to exactly what my meter counted between two actual readings, for day and for night, including any whole turns that I agreed to.
@@ -15,6 +15,8 @@ None.
 9. After any changes, my actual months are exactly what they'd be had only the right readings been entered, with the same whole turns.
 10. No reading of mine is amended or withdrawn unless the clerk confirms it, and my history always shows what it said before.
 11. A change counts no rollover or whole turn unless I said yes to it for that period.
+12. My use is counted from the whole kWh on my dials, and is never rounded up.
+13. A dialogue whose request has no point in it goes exactly as it did before points were accepted.
 
 ## Other rules
 - Two accounts may have the same serial, since a new tenant gets a new account on the old meter.
@@ -27,11 +29,12 @@ None.
 - Expected use comes from the latest year or so of actual readings, on any meter. The use declared at OPEN stands in for whatever part of a year they don't cover.
 - Use is usual if each register's is from a third to three times what's expected, give or take 20 kWh.
 - A dial has 4 to 8 digits.
-- A figure that isn't a whole number below a billion gets `ERR bad_figure`, before its length is looked at.
+- A figure in READ, or a final figure in REPLACE, may end in a point and one to three digits, which are dropped. No other digit is dropped from it, and its own tenths question is never asked.
+- Apart from that ending, a figure that isn't a whole number below a billion gets `ERR bad_figure`, before its length is looked at. So `1000000000.4` does too.
 - Explanations are weighed without whole turns, so a heavy user's mistake can look more usual than true figures that need a turn. If a turn more would be as close to what's expected, an explanation isn't usual.
 - If the figures as entered are the only usual explanation, neither is longer than its dial, no dial passed zero and they can't be a removed meter's final figures, they're proposed with no question. So a mistake that looks more usual than the truth can only be caught when the clerk reads it back.
 - The serial is asked about first if a rollover is likely, or if no explanation is usual, since an unrecorded replacement looks like either.
-- It's also asked about first if the figures could be the final ones of any meter that the account has had, even swapped or with a digit too many, since people read them off a label.
+- It's also asked about first if the figures could be the final ones of any meter that the account has had, even swapped or with a digit too many, since people read them off a label. A figure with a point has no digit too many.
 - A reading's use is shared among its months by their days and the season, whatever their estimates were. Each gets its exact share to within 1 kWh.
 - Estimates for the days after a reading stay as they were. One that spans the reading's date is divided by days.
 - A dialogue belongs to one connection. It's dropped by any new READ, REPLACE, AMEND or WITHDRAW, even one that's refused, and when the connection ends, as it does after 30 idle minutes.
