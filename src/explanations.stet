@@ -23,13 +23,24 @@ pub const all: List<Explanation> = List.filled_by(8, i => Explanation {
   has_night_slipped: i / 4 == 1,
 })
 
-// How many digits each figure was entered with, counting leading zeros.
+// How many digits each figure was entered with before any point, counting leading zeros.
 pub data Lengths { day: Size, night: Size }
+
+// Whether each figure was entered with a decimal point, which settles where its whole kWh end.
+pub data Points { day: Bool, night: Bool }
+
+pub const no_points = Points { day: false, night: false }
+
+// Returns whether the explanation drops no digit from a figure that had a point.
+pub fn Points.allow(self, explanation: Explanation) -> Bool {
+  not (@day and explanation.has_day_slipped) and not (@night and explanation.has_night_slipped)
+}
 
 pub data Evidence {
   last: Reading,
   entered: Figures,
   lengths: Lengths,
+  points: Points = no_points,
   expected: Usage,
   removed: List<Reading> = [],  // The final readings of the household's earlier meters.
 }
@@ -46,12 +57,14 @@ pub fn Evidence.figures(self, explanation: Explanation) -> Figures {
 }
 
 pub fn Evidence.is_possible(self, explanation: Explanation) -> Bool {
-  @last.meter.can_show(@figures(explanation))
+  @points.allow(explanation) and @last.meter.can_show(@figures(explanation))
 }
 
 // After a replacement, people often read the label that has the old meter's final figures.
 pub fn Evidence.may_be_from_label(self) -> Bool {
-  all.any(explanation => @removed.any(final => final.figures == @figures(explanation)))
+  all.any(explanation => {
+    @points.allow(explanation) and @removed.any(final => final.figures == @figures(explanation))
+  })
 }
 
 // Returns the whole turns that bring each dial's count nearest to its expected use.

@@ -39,6 +39,23 @@ test "history can leave two explanations, or none" {
   expect usual((20_000, 7_000), (19_999, 7_300)) == []
 }
 
+test "no explanation drops a digit from a figure that had a point, swapped or not" {
+  case = Evidence { ..evidence((0, 0), (7_004, 4_302)), points: Points { day: true, night: false } }
+  expect all.filter(it => case.is_possible(it)).map(it => case.figures(it)) == [
+    Figures { day: 7_004, night: 4_302 },
+    Figures { day: 4_302, night: 7_004 },
+    Figures { day: 7_004, night: 430 },
+    Figures { day: 430, night: 7_004 },
+  ]
+}
+
+test "figures may be from a label with a digit too many, unless that figure had a point" {
+  case = evidence((0, 0), (1_507, 700))
+  label = Reading { ..case.last, figures: Figures { day: 700, night: 150 } }
+  points = Points { day: each(false, true), night: each(false, true) }
+  expect Evidence { ..case, points, removed: [label] }.may_be_from_label() == not points.day
+}
+
 test "usual use is from a third to three times what's expected, give or take 20 kWh" {
   for (used, is_usual) in [(179, false), (180, true), (1_820, true), (1_821, false)] {
     expect is_usual_use(used, 600, 100_000) == is_usual

@@ -170,13 +170,20 @@ fn needs_answer(
   question: Question,
 ) -> Bool {
   digits = evidence.last.meter.digits
-  has_red_digits = answers.get(:day_tenths) == true or answers.get(:night_tenths) == true
+  points = evidence.points
+
+  // To read out a point is to say that the figure ends in a red digit.
+  has_red_digits = points.day
+    or points.night
+    or answers.get(:day_tenths) == true
+    or answers.get(:night_tenths) == true
   match question {
     :same_meter => false
     :swapped | :day_rollover | :night_rollover => answer_if(evidence, explanation, question)
-    :day_tenths => explanation.has_day_slipped or evidence.lengths.day > digits or has_red_digits
-    :night_tenths =>
-      explanation.has_night_slipped or evidence.lengths.night > digits or has_red_digits
+    :day_tenths => not points.day
+      and (explanation.has_day_slipped or evidence.lengths.day > digits or has_red_digits)
+    :night_tenths => not points.night
+      and (explanation.has_night_slipped or evidence.lengths.night > digits or has_red_digits)
     :day_turns => suggested_turns(evidence, explanation, answers).day > 0
     :night_turns => suggested_turns(evidence, explanation, answers).night > 0
   }
@@ -263,8 +270,8 @@ fn has_rollover(evidence: Evidence, explanation: Explanation) -> Bool {
     or answer_if(evidence, explanation, :night_rollover)
 }
 
-// Returns whether an explanation hasn't been ruled out, by the dials' size or by an answer. Whole
-// turns are counted on top of an explanation, so no answer about them rules one out.
+// Returns whether an explanation hasn't been ruled out, by a point, the dials' size or an answer.
+// Whole turns are counted on top of an explanation, so no answer about them rules one out.
 fn is_open(evidence: Evidence, explanation: Explanation, answers: Answers) -> Bool {
   evidence.is_possible(explanation) and answers.all((question, answer) => {
     question is :day_turns | :night_turns or answer_if(evidence, explanation, question) == answer

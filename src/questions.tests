@@ -1,4 +1,5 @@
 import time { Date }
+import ./explanations { Points, no_points }
 import ./meters { Meter, Reading, Usage }
 
 fn evidence_of(last: Figures, entered: Figures) -> Evidence {
@@ -24,11 +25,20 @@ fn interview(evidence: Evidence, yes_to: [Question]) -> (List<Question>, Step) {
   (answers.keys(), next_step(evidence, answers))
 }
 
-fn dialogue(last: (Int, Int), entered: (Int, Int), yes_to: [Question]) -> Text {
-  evidence = evidence_of(
-    Figures { day: last.0, night: last.1 },
-    Figures { day: entered.0, night: entered.1 },
-  )
+fn dialogue(
+  last: (Int, Int),
+  entered: (Int, Int),
+  yes_to: [Question],
+  points: Points = no_points,
+) -> Text {
+  evidence = Evidence {
+    ..evidence_of(
+      Figures { day: last.0, night: last.1 },
+      Figures { day: entered.0, night: entered.1 },
+    ),
+    points,
+  }
+
   (asked, end) = interview(evidence, yes_to)
   outcome: Text = match end {
     :propose(chosen) => "{evidence.figures(chosen).day} {evidence.figures(chosen).night}"
@@ -78,6 +88,16 @@ test "a dial that went backwards, or another meter, gets no proposal" {
   expect dialogue((5_000, 2_000), (4_990, 2_300), [:same_meter])
     .ends_with("day_rollover: unexplained")
   expect dialogue((9_800, 5_000), (400, 5_300), []) == "same_meter: other_meter"
+}
+
+test "a figure with a point isn't asked about, and puts one without a point in doubt" {
+  last = (5_000, 2_000)
+  entered = (5_600, 2_300)
+  expect dialogue(last, entered, [], Points { day: true, night: true }) == ": 5600 2300"
+  expect dialogue(last, entered, [], Points { day: true, night: false })
+    == "night_tenths: 5600 2300"
+  expect dialogue(last, (56_004, 2_300), [:day_tenths], Points { day: false, night: true })
+    == "day_tenths: 5600 2300"
 }
 
 test "whole turns aren't asked about for a dial that's said not to have passed zero" {
