@@ -1,7 +1,7 @@
 // The dialogue about one reading. It lives in the clerk's connection until it's confirmed.
 import time { Date }
 import ./accounts { Account, AccountId, Entry }
-import ./explanations { Evidence, Explanation, Lengths }
+import ./explanations { Evidence, Explanation, Lengths, Points, no_points }
 import ./forecasts
 import ./meters { Figures, Meter, Turns }
 import ./questions { Answers, Question, Step }
@@ -12,8 +12,9 @@ import ./seasons
 pub data Report {
   id: AccountId,
   date: Date,
-  entered: Figures,
+  entered: Figures,  // Nothing after a point is kept.
   lengths: Lengths,
+  points: Points = no_points,
   new_meter: NewMeter? = none,
 }
 
@@ -62,11 +63,18 @@ pub fn Inquiry.begin(report: Report, account: Account) -> Inquiry {
     fail Refusal.too_early
   }
 
+  // Leading zeros count, and no red digit can come before a point.
+  if (report.points.day and report.lengths.day > last.meter.digits)
+      or (report.points.night and report.lengths.night > last.meter.digits) {
+    fail Refusal.too_many_digits
+  }
+
   expected = seasons.part_of_year(forecasts.yearly_usage(account), last.date, report.date)
   evidence = Evidence {
     last,
     entered: report.entered,
     lengths: report.lengths,
+    points: report.points,
     expected,
     removed: account.final_readings(),
   }

@@ -1253,6 +1253,158 @@ test "a meter's first figures are never the suspect, and nor is a reading before
   })
 }
 
+// ## Decimal points
+
+test "figures are taken as they're said, and what follows the point is neither rounded nor kept" {
+  with_server(() => {
+    open_home("A")
+    expect send("READ A 2026-03-01 20600.4 07380.9") == """
+      - last 2026-01-01 M1 day 20000 night 07000
+      - expected use day 594 night 376
+      - use day 600 night 380
+      PROPOSE usual A 2026-03-01 day 20600 night 07380
+      """
+    expect send("CONFIRM").ends_with("OK stored A 2026-03-01 used day 600 night 380")
+    expect send("HISTORY A").contains("- 2026-03-01 read M1 day 20600 night 07380\n")
+    expect send("READ A 2026-06-01 21320.99 07730.125")
+      .ends_with("- use day 720 night 350\nPROPOSE usual A 2026-06-01 day 21320 night 07730")
+  })
+}
+
+test "figures with points can be swapped, and are shown by their whole kWh" {
+  with_server(() => {
+    open_home("B")
+    expect send("READ B 2026-03-01 07450.2 20700.3")
+      .ends_with("ASK swapped Is 7450 on the dial that's marked Night or Low?")
+    expect send("YES") == """
+      - correction: day and night are exchanged
+      - use day 700 night 450
+      PROPOSE usual B 2026-03-01 day 20700 night 07450
+      """
+    expect status(send("CONFIRM")) == "OK stored"
+    expect send("HISTORY B")
+      .contains("- 2026-03-01 read M1 day 20700 night 07450 entered as 7450 20700\n")
+  })
+}
+
+test "if one figure is run together, only that one is asked about" {
+  with_server(() => {
+    open_home("C")
+    expect status(send("READ C 2026-03-01 20600.4 073805")) == "ASK night_tenths"
+    expect send("YES") == """
+      - correction: the last digit of 73805 is dropped
+      - use day 600 night 380
+      PROPOSE usual C 2026-03-01 day 20600 night 07380
+      """
+  })
+}
+
+test "a point on one dial makes a red digit suspected on the other, however usual it looks" {
+  with_server(() => {
+    open_ann("02100 00000")
+    report = "READ ANN 2026-03-01 2700.4 453"
+    expect dialogue(report, ["night_tenths"])
+      .ends_with("PROPOSE unusual ANN 2026-03-01 day 02700 night 00045")
+
+    replies = dialogue(report)
+    expect asked(replies) == "night_tenths"
+    expect replies.ends_with("PROPOSE usual ANN 2026-03-01 day 02700 night 00453")
+  })
+}
+
+test "no digit before a point is dropped, even if that would make the use usual" {
+  with_server(() => {
+    expect send("OPEN D 2026-01-01 M1 5 00100 00050 3000 1500") == "OK opened D"
+    replies = dialogue("READ D 2026-03-01 7004.1 4302.5")
+    expect asked(replies) == "same_meter swapped"
+    expect replies.ends_with(
+      "- use day 6904 night 4252\nPROPOSE unusual D 2026-03-01 day 07004 night 04302"
+    )
+  })
+}
+
+test "figures with points can pass zero, or hide a whole turn" {
+  with_server(() => {
+    expect send("OPEN E 2026-01-01 M1 5 99800 07000 3000 1500") == "OK opened E"
+    replies = dialogue("READ E 2026-03-01 00400.7 07380.2", ["day_rollover"])
+    expect asked(replies) == "same_meter day_rollover"
+    expect replies.ends_with(
+      "- use day 600 night 380\nPROPOSE usual E 2026-03-01 day 00400 night 07380"
+    )
+
+    open_heavy_user()
+    expect carry_out("READ A 2022-01-01 3000.9 3500.9", ["day_turns"])
+      .ends_with("OK stored A 2022-01-01 used day 12000 night 1500")
+  })
+}
+
+test "a replacement's final figures may have points, and its first figures may not" {
+  with_server(() => {
+    open_home("F")
+    replacement = "REPLACE F 2026-03-01 20600.4 07380.9 M2 5"
+    for figures in ["12.4 3.1", "12.4 3", "12 3.1"] {
+      expect status(send("{replacement} {figures}")) == "ERR bad_figure"
+    }
+
+    expect send("{replacement} 00012 00003").ends_with("""
+      - use day 600 night 380
+      - then M2 is fitted at day 00012 night 00003
+      PROPOSE usual F 2026-03-01 day 20600 night 07380
+      """)
+  })
+}
+
+test "a removed meter's final figures are doubted when they're read out with their points" {
+  with_server(() => {
+    expect send("OPEN A 2025-11-01 M1 5 0 0 3000 1500") == "OK opened A"
+    store("REPLACE A 2026-01-01 00700.6 00150.2 M2 5 0 0")
+    expect status(send("READ A 2026-03-01 00700.6 00150.2")) == "ASK same_meter"
+    expect status(send("NO")) == "UNRESOLVED other_meter"
+  })
+}
+
+test "figures with points can cast suspicion on the last reading, but can't amend it" {
+  with_server(() => {
+    open_misheard("G")
+    report = "READ G 2026-06-01 21320.6 07730.1"
+    expect asked(dialogue(report)) == "same_meter swapped day_rollover"
+    expect suspect(report) == "2026-03-01"
+    expect status(send("AMEND G 2026-03-01 M1 20600.4 07380.9")) == "ERR bad_figure"
+  })
+}
+
+test "a figure is refused if it's too long before its point, or has any other point or a comma" {
+  with_server(() => {
+    open_home("H")
+    for (figure, reason) in [
+      ("206004.1", "too_many_digits"),
+      ("020600.4", "too_many_digits"),
+      ("20600.", "bad_figure"),
+      (".4", "bad_figure"),
+      (".", "bad_figure"),
+      ("20600,4", "bad_figure"),
+      ("20600.4567", "bad_figure"),
+      ("20600.0000", "bad_figure"),
+      ("20600.4.1", "bad_figure"),
+      ("20600.-4", "bad_figure"),
+      ("20600.+4", "bad_figure"),
+      ("20600.4E1", "bad_figure"),
+      ("-0.4", "bad_figure"),
+      ("1000000000.4", "bad_figure"),
+    ] {
+      for figures in ["{figure} 07380.9", "20600 {figure}"] {
+        expect status(send("READ H 2026-03-01 {figures}")) == "ERR {reason}"
+        expect status(send("REPLACE H 2026-03-01 {figures} M2 5 0 0")) == "ERR {reason}"
+      }
+    }
+
+    for numbers in ["20000.1 07000.2 3000 1500", "20000 07000 3000.5 1500"] {
+      expect send("OPEN J 2026-01-01 M1 5 {numbers}")
+        == "ERR bad_figure A figure is a whole number below a billion. Only those in READ, and the final ones in REPLACE, may end in a point and 1 to 3 digits."
+    }
+  })
+}
+
 // ## Failures
 
 test "a confirmation that can't be saved changes nothing, and can be sent again" {

@@ -1,13 +1,14 @@
 // Parses a clerk's line. Every number and date has its range checked here.
 import time { Date }
 import ./accounts { AccountId }
-import ./explanations { Lengths }
+import ./explanations { Lengths, Points }
 import ./inquiries { NewMeter, Report }
 import ./meters { Digits, Figure, Figures, Meter, Reading, Serial, Usage }
 import ./refusal { Refusal }
 import ./revisions { Amendment, Instruction }
 
 const earliest_year = 1970
+const max_decimal_places = 3
 
 pub table Verb | usage: Str {
   open         | "OPEN account date serial digits day night yearly-day yearly-night"
@@ -97,19 +98,12 @@ pub fn parse(line: Line, today: Date) -> Request {
       )
     }
     (:estimate, [id, month]) => :estimate(parse_id(id), parse_end_of_month(month, today))
-    (:read, [id, date, day, night]) => :report(Report {
-      id: parse_id(id),
-      date: parse_date(date, today),
-      entered: parse_figures(day, night),
-      lengths: Lengths { day: day.size, night: night.size },
-    })
-    (:replace, [id, date, final_day, final_night, serial, digits, day, night]) => :report(Report {
-      id: parse_id(id),
-      date: parse_date(date, today),
-      entered: parse_figures(final_day, final_night),
-      lengths: Lengths { day: final_day.size, night: final_night.size },
-      new_meter: parse_new_meter(serial, digits, day, night),
-    })
+    (:read, [id, date, day, night]) =>
+      :report(parse_report(parse_id(id), parse_date(date, today), day, night))
+    (:replace, [id, date, final_day, final_night, serial, digits, day, night]) => {
+      final = parse_report(parse_id(id), parse_date(date, today), final_day, final_night)
+      :report(Report { ..final, new_meter: parse_new_meter(serial, digits, day, night) })
+    }
     (:amend, [id, date, serial, day, night]) => :revise(Instruction {
       id: parse_id(id),
       date: parse_date(date, today),
@@ -150,6 +144,28 @@ fn parse_end_of_month(word: Str, today: Date) -> Date {
   first_day = (time.YearMonth.parse(word) else fail Refusal.bad_month).first_day()
   if first_day > today { fail Refusal.future }
   first_day.plus_months(1) else panic("today is before the calendar's last month")
+}
+
+// These are the only figures that may have a point.
+fn parse_report(id: AccountId, date: Date, day: Str, night: Str) -> Report {
+  (whole_day, whole_night) = (drop_fraction(day), drop_fraction(night))
+  Report {
+    id,
+    date,
+    entered: parse_figures(whole_day, whole_night),
+    lengths: Lengths { day: whole_day.size, night: whole_night.size },
+    points: Points { day: day.has('.'), night: night.has('.') },
+  }
+}
+
+fn drop_fraction(word: Str) -> Str {
+  (whole, after_point) = word.cut('.')
+  fraction = after_point else return whole
+  if fraction.size > max_decimal_places or fraction.parse_digits(10) is none {
+    fail Refusal.bad_figure
+  }
+
+  whole
 }
 
 fn parse_new_meter(serial: Str, digits: Str, day: Str, night: Str) -> NewMeter {

@@ -6,7 +6,7 @@ pub table Refusal | message: Str {
   bad_date        | "A date is written YYYY-MM-DD, from 1970 on."
   bad_month       | "A month is written YYYY-MM."
   bad_digits      | "A dial has 4 to 8 digits."
-  bad_figure      | "A figure is a whole number of up to 9 digits."
+  bad_figure      | "A figure is a whole number below a billion. Only those in READ, and the final ones in REPLACE, may end in a point and 1 to 3 digits."
   future          | "That date hasn't come yet."
   too_many_digits | "The meter's dials can't show those figures."
   exists          | "That account is already open."
