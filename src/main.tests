@@ -1405,6 +1405,37 @@ test "a figure is refused if it's too long before its point, or has any other po
   })
 }
 
+type Places = Int where 1 <= it <= 3
+type Thousandths = Int where 0 <= it <= 999
+data DecimalDial { last: Position, shown: Position, fraction: Thousandths, places: Places }
+
+test "whoever reads out both points is charged for the whole kWh on the dials, whatever was used" (
+  digits: meters.Digits,
+  dials: [DecimalDial; 2],
+  replaces: Bool,
+) {
+  turn = 10.pow(digits)
+  last = dials.map(it => it.last * (turn / 10_000))
+  shown = dials.map(it => it.shown * (turn / 10_000))
+  used = [0, 1].map(i => (shown[i] - last[i]).floor_mod(turn))
+  words = [0, 1].map(i => "{shown[i]}.{dials[i].fraction.zero_pad(3)[..dials[i].places]}")
+
+  var yes_to = List<Str>()
+  for i, question in ["day_rollover", "night_rollover"] {
+    if shown[i] < last[i] { yes_to.push(question) }
+  }
+
+  with_server(() => {
+    expect send("OPEN A 2026-01-01 M1 {digits} {last[0]} {last[1]} 3000 1500") == "OK opened A"
+    said = "A 2026-03-01 {words.join(" ")}"
+    replies = dialogue(if replaces { "REPLACE {said} M2 5 0 0" } else { "READ {said}" }, yes_to)
+    expect not replies.contains("_tenths") and not replies.contains("correction")
+    expect send("CONFIRM UNUSUAL").ends_with("used day {used[0]} night {used[1]}")
+    expect send("HISTORY A")
+      .contains(" read M1 day {shown[0].zero_pad(digits)} night {shown[1].zero_pad(digits)}\n")
+  })
+}
+
 // ## Failures
 
 test "a confirmation that can't be saved changes nothing, and can be sent again" {
@@ -1514,7 +1545,14 @@ test "whatever fails, a change is stored whole or not at all, and never twice" {
 type Clerk = first | second
 type Home = ann | bob
 type Days = Int where 0 <= it <= 70
-data Slips { swaps: Bool, day_tenths: Bool, night_tenths: Bool, has_leading_zeros: Bool }
+
+table Ending   | text: Str {
+  whole        | ""
+  run_together | "7"
+  point        | ".96"
+}
+
+data Slips { swaps: Bool, day: Ending, night: Ending, has_leading_zeros: Bool }
 
 // A call ends with a proposal, which is confirmed at once unless the clerk hesitates.
 data Call { clerk: Clerk, home: Home, after: Days, slips: Slips, replaces: Bool, hesitates: Bool }
@@ -1555,8 +1593,8 @@ fn make_call(call: Call, before: Household) -> Proposal? {
   (day, night) = ((before.day + 8 * call.after) % 10_000, (before.night + 4 * call.after) % 10_000)
   (first, second) = if slips.swaps { (night, day) } else { (day, night) }
   width = if slips.has_leading_zeros { 4 } else { 1 }
-  said_day = first.zero_pad(width) + if slips.day_tenths { "7" } else { "" }
-  said_night = second.zero_pad(width) + if slips.night_tenths { "2" } else { "" }
+  said_day = first.zero_pad(width) + slips.day.text
+  said_night = second.zero_pad(width) + slips.night.text
   said = "{home.name} {date} {said_day} {said_night}"
   var reply = send_as(
     clerk.name,
@@ -1570,8 +1608,8 @@ fn make_call(call: Call, before: Household) -> Proposal? {
   truths = [
     ("same_meter", true),
     ("swapped", slips.swaps),
-    ("day_tenths", slips.day_tenths),
-    ("night_tenths", slips.night_tenths),
+    ("day_tenths", slips.day is :run_together),
+    ("night_tenths", slips.night is :run_together),
     ("day_rollover", day < before.day),
     ("night_rollover", night < before.night),
   ]
@@ -1583,8 +1621,9 @@ fn make_call(call: Call, before: Household) -> Proposal? {
     reply = send_as(clerk.name, if is_yes { "YES" } else { "NO" })
   }
 
-  if said_day.size > 4 or said_night.size > 4 {
-    expect answered.has("day_tenths") and answered.has("night_tenths")
+  if [said_day, said_night].any(word => word.size > 4 or word.has('.')) {
+    expect answered.has("day_tenths") == (slips.day is not :point)
+    expect answered.has("night_tenths") == (slips.night is not :point)
   }
 
   expect reply.ends_with(

@@ -56,6 +56,9 @@ def longest_gap():
     clerk.expect_months("GAP", MOST - 50_000_000, MOST)
     assert len(clerk.report("WITHDRAW GAP 2026-01-01")) == 56 * 12 + 1
     assert len(clerk.say("MONTHS GAP", "OK actual day 0 night 0 ")) == 56 * 12 + 1
+    clerk.say(f"READ GAP 2026-01-01 {'0' * 980}.999 0.999", "ERR too_many_digits")
+    assert len(clerk.report(f"REPLACE GAP 2026-01-01 {MOST}.999 0.999 N 8 0 0")) == 56 * 12 + 1
+    clerk.expect_months("GAP", MOST - 50_000_000, MOST)
 
 
 def fullest_history():
