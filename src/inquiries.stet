@@ -28,6 +28,7 @@ pub type Inquiry {
   pub readonly answers: Answers = Answers(),
 }
   claim @evidence.entered == @report.entered and @evidence.lengths == @report.lengths
+  claim @evidence.points == @report.points
 
   // Only a replacement may have the same date as the last reading, so no day is read twice.
   claim @evidence.last.date < @report.date
@@ -45,14 +46,14 @@ pub fn Inquiry.begin(report: Report, account: Account) -> Inquiry {
   claim if succeeds { result.evidence.removed == account.final_readings() }
 
   // A report is refused only for its date, for fitting the meter that's there, or for a figure that
-  // the dials can't show even with a digit dropped.
+  // the dials can't show: as it stands if it had a point, and otherwise even with a digit dropped.
   spec latest = account.latest()
   claim fails
     == (report.date < latest.date
       or (report.date == latest.date and report.new_meter is none)
       or (report.new_meter is some(fitted) and fitted.meter.serial == latest.meter.serial)
-      or max(report.entered.day, report.entered.night) / 10
-        >= meters.full_turn(latest.meter.digits))
+      or is_too_long(report.entered.day, report.lengths.day, report.points.day, latest.meter)
+      or is_too_long(report.entered.night, report.lengths.night, report.points.night, latest.meter))
 
   last = account.latest()
   if report.new_meter is some(new) {
@@ -86,6 +87,11 @@ pub fn Inquiry.begin(report: Report, account: Account) -> Inquiry {
     without_latest: evidence_without_latest(evidence, account, report.date),
     history_size: account.history_size(),
   }
+}
+
+spec fn is_too_long(figure: Int, length: Size, has_point: Bool, meter: Meter) -> Bool {
+  turn = meters.full_turn(meter.digits)
+  if has_point { length > meter.digits or figure >= turn } else { figure / 10 >= turn }
 }
 
 fn evidence_without_latest(evidence: Evidence, account: Account, date: Date) -> Evidence? {
@@ -139,6 +145,15 @@ pub fn Inquiry.settle(self, edit account: Account, accepts_unusual: Bool) -> Ent
   // It has just the corrections and rollovers that this householder agreed to.
   claim if succeeds {
     questions.is_agreed(@evidence, result.reading.figures, @answers)
+  }
+
+  // **Whole kWh.** A figure that had a point is stored just as it stood before the point.
+  claim if succeeds {
+    Figures { day, night } = result.reading.figures
+    is_swapped = @answers.get(:swapped) == true
+    (not @report.points.day or @report.entered.day == (if is_swapped { night } else { day }))
+      and (not @report.points.night
+        or @report.entered.night == (if is_swapped { day } else { night }))
   }
 
   // **Only agreed turns.** A dial is charged for a whole turn or more only after a yes, and never

@@ -60,14 +60,15 @@ pub fn parse(line: Line, today: Date) -> Request {
       and (result is not :confirm(true) or line.arguments is ["UNUSUAL"])
   }
 
-  // A report says how long its figures were as they were written, leading zeros and all.
+  // **Never rounded.** A report has just the digits before any point. It says how many were
+  // written, leading zeros and all, and whether there was a point.
   claim if succeeds and result is :report(report) {
     line.arguments is [_, _, day, night, ..]
-      and report.lengths.day == day.size
-      and report.lengths.night == night.size
+      and is_written_as(day, report.entered.day, report.lengths.day, report.points.day)
+      and is_written_as(night, report.entered.night, report.lengths.night, report.points.night)
   }
 
-  // So does an amendment, and only WITHDRAW asks for a withdrawal.
+  // An amendment says how long its figures were too, and only WITHDRAW asks for a withdrawal.
   claim if succeeds and result is :revise(instruction) {
     if instruction.amendment is some(amendment) {
       line.arguments is [_, _, _, day, night]
@@ -126,6 +127,12 @@ pub fn parse(line: Line, today: Date) -> Request {
     (:quit, []) => :quit
     else => fail Refusal.arguments
   }
+}
+
+spec fn is_written_as(word: Str, figure: Int, length: Size, has_point: Bool) -> Bool {
+  length == (word.bytes.find('.') else word.size)
+    and word.bytes[..length].parse_digits(10) == figure
+    and has_point == (length < word.size)
 }
 
 fn parse_id(word: Str) -> AccountId { AccountId.of(word) else fail Refusal.bad_label }

@@ -52,17 +52,28 @@ pub fn next_step(evidence: Evidence, answers: Answers) -> Step {
       and (answers.get(:night_rollover) != true or figures.night < evidence.last.figures.night)
   }
 
-  // **Red digits aren't overlooked.** A figure that's longer than its dial is asked about before
-  // any proposal, however usual it looks.
+  // **A point settles where its figure ends.** It's never asked about, and loses no other digit.
+  spec points = evidence.points
+  claim if points.day { result is not :ask(:day_tenths, _) }
+  claim if points.night { result is not :ask(:night_tenths, _) }
+  claim if result is :propose(chosen) { keeps_whole_kwh(evidence, chosen) }
+
+  // **Red digits aren't overlooked.** A figure that's longer than its dial and has no point is
+  // asked about before any proposal, however usual it looks.
+  spec is_day_settled = points.day or answers.has(:day_tenths)
+  spec is_night_settled = points.night or answers.has(:night_tenths)
   claim if result is :propose(_) {
-    (evidence.lengths.day <= evidence.last.meter.digits or answers.has(:day_tenths))
-      and (evidence.lengths.night <= evidence.last.meter.digits or answers.has(:night_tenths))
+    (evidence.lengths.day <= evidence.last.meter.digits or is_day_settled)
+      and (evidence.lengths.night <= evidence.last.meter.digits or is_night_settled)
   }
 
   // Once one figure is known to end in a red digit, neither is taken on trust.
   claim if result is :propose(_)
-      and (answers.get(:day_tenths) == true or answers.get(:night_tenths) == true) {
-    answers.has(:day_tenths) and answers.has(:night_tenths)
+      and (points.day
+        or points.night
+        or answers.get(:day_tenths) == true
+        or answers.get(:night_tenths) == true) {
+    is_day_settled and is_night_settled
   }
 
   // **Whole turns aren't overlooked.** They're asked about before any proposal, unless the dial
@@ -89,7 +100,9 @@ pub fn next_step(evidence: Evidence, answers: Answers) -> Step {
   // proposal until the householder has said that they're from the present meter.
   claim if result is :propose(_) and answers.get(:same_meter) != true {
     every final in evidence.removed {
-      every mistakes: Explanation { evidence.figures(mistakes) != final.figures }
+      every mistakes: Explanation {
+        if keeps_whole_kwh(evidence, mistakes) { evidence.figures(mistakes) != final.figures }
+      }
     }
   }
 
@@ -117,12 +130,12 @@ pub fn next_step(evidence: Evidence, answers: Answers) -> Step {
   }
 
   if likely.any(it => evidence.figures(it) != evidence.figures(first)) {
-    prove not (answers.has(:swapped) and answers.has(:day_tenths) and answers.has(:night_tenths))
+    prove any question in about_mistakes { not is_settled(evidence, answers, question) }
     return :ask(best_separator(evidence, likely, answers), first)
   }
 
   unchecked = Question.all.first_where(question => {
-    needs_answer(evidence, first, answers, question) and not answers.has(question)
+    needs_answer(evidence, first, answers, question) and not is_settled(evidence, answers, question)
   })
 
   if unchecked is some(question) { :ask(question, first) } else { :propose(first) }
@@ -162,7 +175,14 @@ pub fn next_recount_step(evidence: Evidence, answers: Answers) -> Step {
   if unchecked is some(question) { :ask(question, no_mistakes) } else { :propose(no_mistakes) }
 }
 
-// Returns whether a question has to be answered before this explanation is proposed.
+// Returns whether a question has been answered, or is about a figure that had a point.
+fn is_settled(evidence: Evidence, answers: Answers, question: Question) -> Bool {
+  answers.has(question)
+    or (question is :day_tenths and evidence.points.day)
+    or (question is :night_tenths and evidence.points.night)
+}
+
+// Returns whether a question has to be settled before this explanation is proposed.
 fn needs_answer(
   evidence: Evidence,
   explanation: Explanation,
@@ -170,20 +190,18 @@ fn needs_answer(
   question: Question,
 ) -> Bool {
   digits = evidence.last.meter.digits
-  points = evidence.points
 
   // To read out a point is to say that the figure ends in a red digit.
-  has_red_digits = points.day
-    or points.night
+  has_red_digits = evidence.points.day
+    or evidence.points.night
     or answers.get(:day_tenths) == true
     or answers.get(:night_tenths) == true
   match question {
     :same_meter => false
     :swapped | :day_rollover | :night_rollover => answer_if(evidence, explanation, question)
-    :day_tenths => not points.day
-      and (explanation.has_day_slipped or evidence.lengths.day > digits or has_red_digits)
-    :night_tenths => not points.night
-      and (explanation.has_night_slipped or evidence.lengths.night > digits or has_red_digits)
+    :day_tenths => explanation.has_day_slipped or evidence.lengths.day > digits or has_red_digits
+    :night_tenths =>
+      explanation.has_night_slipped or evidence.lengths.night > digits or has_red_digits
     :day_turns => suggested_turns(evidence, explanation, answers).day > 0
     :night_turns => suggested_turns(evidence, explanation, answers).night > 0
   }
@@ -238,12 +256,19 @@ spec fn with_agreed_corrections(entered: Figures, answers: Answers) -> Figures {
   }
 }
 
+// Returns whether every digit that came before a point is still there.
+spec fn keeps_whole_kwh(evidence: Evidence, explanation: Explanation) -> Bool {
+  (not evidence.points.day or not explanation.has_day_slipped)
+    and (not evidence.points.night or not explanation.has_night_slipped)
+}
+
 // Returns whether these are true answers, from someone who read this meter with just these
 // mistakes.
 spec fn is_truthful(evidence: Evidence, truth: Explanation, answers: Answers) -> Bool {
   shown = evidence.figures(truth)
   last = evidence.last.figures
   evidence.last.meter.can_show(shown)
+    and keeps_whole_kwh(evidence, truth)
     and answers.get(:same_meter) != false
     and answers.get(:swapped) != some(not truth.is_swapped)
     and answers.get(:day_tenths) != some(not truth.has_day_slipped)
@@ -282,13 +307,13 @@ fn is_open(evidence: Evidence, explanation: Explanation, answers: Answers) -> Bo
 fn best_separator(evidence: Evidence, rivals: [Explanation], answers: Answers) -> Question {
   // If any question that's left would separate the rivals, this one does.
   claim every question in about_mistakes {
-    if not answers.has(question) and separates(evidence, rivals, question) {
+    if not is_settled(evidence, answers, question) and separates(evidence, rivals, question) {
       separates(evidence, rivals, result)
     }
   }
 
   about_mistakes
-      .filter(question => not answers.has(question))
+      .filter(question => not is_settled(evidence, answers, question))
       .min_by(
         question => (2 * rivals.count(it => answer_if(evidence, it, question)) - rivals.size).abs()
       )
