@@ -33,7 +33,7 @@ It listens on 127.0.0.1, and has no sign-in. Connect with any line-based client,
     OK stored ANN 2026-03-01 used day 700 night 450
 
 ## The protocol
-A request is one line of words, in either case. Amounts are whole kWh, a date is YYYY-MM-DD and a month is YYYY-MM.
+A request is one line of words, in either case. Amounts are whole kWh, though a reading's figures may have a [decimal point](#decimal-points). A date is YYYY-MM-DD and a month is YYYY-MM.
 
 | Request | What it does |
 |-|-|
@@ -60,8 +60,21 @@ A reply is any number of lines that begin with `- `, and then one of these:
 | `UNRESOLVED reason …` | The figures are from another meter, or nothing fits the answers. They can't be confirmed |
 | `ERR reason …` | Nothing was stored, unless the reason is `uncertain`. An unknown command, or a line of over 1,024 bytes, also closes the connection |
 
+## Decimal points
+Each figure in READ, and each final figure in REPLACE, may end in a point and one to three digits. So the clerk can type what's said:
+
+    > READ ANN 2026-03-01 20600.4 07380.9
+    - last 2026-01-01 M1 day 20000 night 07000
+    - expected use day 594 night 376
+    - use day 600 night 380
+    PROPOSE usual ANN 2026-03-01 day 20600 night 07380
+
+The digits after the point are dropped, and never rounded. That isn't a correction, and questions and HISTORY show only the whole kWh. The point settles where its figure ends, so that figure's tenths question isn't asked, and it loses no other digit. If it has more digits before the point than the dial has, counting leading zeros, the request gets `ERR too_many_digits`. The other questions are asked as usual.
+
+Any other point, or a comma, in a figure gets `ERR bad_figure`. That includes OPEN, AMEND and a new meter's first figures.
+
 ## Red digits
-If a figure in READ, or a final figure in REPLACE, is written with more digits than the dial has, counting leading zeros, its tenths question has to be answered before any proposal. After NO, the figure stands, if the dial can show it. After YES to either tenths question, the other has to be answered too.
+If a figure in READ, or a final figure in REPLACE, has no point and is written with more digits than the dial has, counting leading zeros, its tenths question has to be answered before any proposal. After NO, the figure stands, if the dial can show it. After YES to either tenths question, or if either figure has a point, the other figure's has to be answered too, unless it has a point itself. So `2700.4 453` asks whether 453 is really 45.3.
 
 OPEN and REPLACE refuse a meter's first figure with `ERR too_many_digits` if it's written with more digits than the dial has, counting leading zeros. **Other first figures are taken as given,** since there's no history to compare them with. So the desk doesn't notice if they're swapped, or if 12.4 is entered as `124`.
 
@@ -105,8 +118,9 @@ Readings that an earlier release stored can be put right too. It can't open data
 - **Only confirmed readings are stored.** After OPEN, no request but CONFIRM adds a reading or a meter, and unusual use takes CONFIRM UNUSUAL. The desk carries out only requests that it parsed from the clerk's lines, and none twice. Confirming a READ or a REPLACE adds the date and figures that the proposal's last line shows, any new meter that was given, and no other reading.
 - **A proposal is never stale.** A new reading is stored straight after the reading that it was compared with, on the same meter, and never once the history has grown. Otherwise the desk accepts it, unless the history is full or unusual use wasn't accepted. That it's then put in the store, and reaches the disk, is only tested.
 - **Only agreed corrections are proposed.** A READ's or a REPLACE's dialogue begins with no answers, and each YES or NO is kept as it was sent, under the question that the last `ASK` named. A proposal has just the corrections that got a yes, and goes against no answer. It has a dial pass zero only if the householder said that it did, on the same meter. No question is asked twice. The words that follow a question's name are only tested.
-- **Red digits are asked about.** In READ or REPLACE, nothing is proposed until the tenths question has been answered for each figure that was written longer than its dial, and for both figures after a yes for either. A first or an amended figure that was written longer than its dial is refused. That shorter ones are accepted is only tested.
-- **True answers lead to the true figures,** if the use was usual and under a whole turn, and the only mistakes were a swap or a digit too many. If it was under a turn but unusual, true answers still lead to a proposal, but it may be of wrong figures that look more usual. A well-formed report for an open account is refused only for its date, for fitting the meter that's already there, or for a figure that's too large even with a digit dropped. One with a first figure that's too long isn't well-formed. What counts as usual is only tested.
+- **A figure with a point is never rounded.** What's stored for it is exactly the number before the point, on the other dial if a swap was agreed to. Its tenths question is never asked, and it's refused if that number was written longer than the dial. Which uses of a point are accepted, and that a request with none goes as it did before, are only tested.
+- **Red digits are asked about.** In READ or REPLACE, nothing is proposed until the tenths question has been answered for each figure with no point that was written longer than its dial. After a yes or a point for either figure, that goes for each figure with no point. A first or an amended figure that was written longer than its dial is refused. That shorter ones are accepted is only tested.
+- **True answers lead to the true figures,** if the use was usual and under a whole turn, and the only mistakes were a swap, or a digit too many on a figure with no point. If it was under a turn but unusual, true answers still lead to a proposal, but it may be of wrong figures that look more usual. A well-formed report for an open account is refused only for its date, for fitting the meter that's already there, for a figure that's too long before its point, or for one that's too large even with a digit dropped. One with a first figure that's too long isn't well-formed. What counts as usual is only tested.
 - **A replacement neither creates nor loses consumption.** A meter is only fitted straight after the old one's reading of that day, and fitting it adds no use. The next reading counts from the new meter's first figures, as they were given or amended. READ and REPLACE only propose a removed meter's final figures again if the householder says that they're from the present meter.
 - **Only confirmed changes are made.** No request but CONFIRM amends or withdraws a reading, and unusual use takes CONFIRM UNUSUAL. An amendment gives the figures that the proposal's last line shows to the last reading with that date and serial. A withdrawal takes out one reading of that date. No other reading changes, and nor does any period that isn't next to it. A proposal is accepted just if the readings are as they were when its dialogue began, the history hasn't grown and isn't full, and any unusual use was accepted. Which requests are refused, which of a date's readings is withdrawn, and the periods and months that are listed are only tested.
 - **A change counts only agreed rollovers and turns.** Its dialogue begins with no answers, and each YES or NO is kept under the question and the period that were being asked about. A recounted period has a dial go lower, or count a whole turn or more, only after a yes for that period. Nothing is proposed while a period has a question left. The expected use, and the dates and amounts that a question gives, are only tested.
@@ -117,7 +131,7 @@ The proofs assume that Stet's libraries work as they say, including the store. M
 
 ## What's only tested
 Besides what's named above:
-- Splitting a line into words, and reading its dates and figures.
+- Splitting a line into words, and reading its dates and figures, apart from the values of a READ's figures and a REPLACE's final ones.
 - Sending replies, and their wording and numbers, apart from a question's name and the end of a proposal.
 - When the latest reading is named as a suspect.
 - When a dialogue is dropped, other than by a CONFIRM that succeeds.
