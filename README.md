@@ -111,30 +111,46 @@ When READ or REPLACE ends in `UNRESOLVED unexplained`, the line before may be `-
 Readings that an earlier release stored can be put right too. It can't open data that has a change in it.
 
 ## What's proved
-- **Months add up.** A reading's monthly amounts add up to exactly what the meter counted since the reading before, for day and for night, even through zero, and with any whole turns that were agreed to. None is negative.
-- **Whole turns are asked about, and count only after a yes.** In READ or REPLACE, if one or more would bring a dial nearest to its expected use, nothing is proposed until the householder has answered that question, or said that the dial hasn't passed zero. A confirmed reading has that many after a yes, unless the dial was said not to have passed zero, and otherwise none. The expected use, and that the question and the proposal give the amounts that are then counted, are only tested.
-- **They're the right months.** A reading has one amount for each month since the reading before, and none for any other. Each is within 1 kWh of its share by the seasonal weights. The actual months that MONTHS works out come once each and in order, and each is the sum of the readings' amounts for it. The weights themselves are only tested.
-- **Estimates cover each day once.** They run on from the latest reading with no gap or overlap. A reading leaves those for later days as they were, and dividing one at its date loses none of it. How much is estimated, and how much falls on each side of that date, are only tested.
-- **Only confirmed readings are stored.** After OPEN, no request but CONFIRM adds a reading or a meter, and unusual use takes CONFIRM UNUSUAL. The desk carries out only requests that it parsed from the clerk's lines, and none twice. Confirming a READ or a REPLACE adds the date and figures that the proposal's last line shows, any new meter that was given, and no other reading.
-- **A proposal is never stale.** A new reading is stored straight after the reading that it was compared with, on the same meter, and never once the history has grown. Otherwise the desk accepts it, unless the history is full or unusual use wasn't accepted. That it's then put in the store, and reaches the disk, is only tested.
-- **Only agreed corrections are proposed.** A READ's or a REPLACE's dialogue begins with no answers, and each YES or NO is kept as it was sent, under the question that the last `ASK` named. A proposal has just the corrections that got a yes, and goes against no answer. It has a dial pass zero only if the householder said that it did, on the same meter. No question is asked twice. The words that follow a question's name are only tested.
-- **A figure with a point is never rounded.** What's stored for it is exactly the number before the point, on the other dial if a swap was agreed to. Its tenths question is never asked, and it's refused if that number was written longer than the dial. Which uses of a point are accepted, and that a request with none goes as it did before, are only tested.
-- **Red digits are asked about.** In READ or REPLACE, nothing is proposed until the tenths question has been answered for each figure with no point that was written longer than its dial. After a yes or a point for either figure, that goes for each figure with no point. A first or an amended figure that was written longer than its dial is refused. That shorter ones are accepted is only tested.
-- **True answers lead to the true figures,** if the use was usual and under a whole turn, and the only mistakes were a swap, or a digit too many on a figure with no point. If it was under a turn but unusual, true answers still lead to a proposal, but it may be of wrong figures that look more usual. A well-formed report for an open account is refused only for its date, for fitting the meter that's already there, for a figure that's too long before its point, or for one that's too large even with a digit dropped. One with a first figure that's too long isn't well-formed. What counts as usual is only tested.
-- **A replacement neither creates nor loses consumption.** A meter is only fitted straight after the old one's reading of that day, and fitting it adds no use. The next reading counts from the new meter's first figures, as they were given or amended. READ and REPLACE only propose a removed meter's final figures again if the householder says that they're from the present meter.
-- **Only confirmed changes are made.** No request but CONFIRM amends or withdraws a reading, and unusual use takes CONFIRM UNUSUAL. An amendment gives the figures that the proposal's last line shows to the last reading with that date and serial. A withdrawal takes out one reading of that date. No other reading changes, and nor does any period that isn't next to it. A proposal is accepted just if the readings are as they were when its dialogue began, the history hasn't grown and isn't full, and any unusual use was accepted. Which requests are refused, which of a date's readings is withdrawn, and the periods and months that are listed are only tested.
-- **A change counts only agreed rollovers and turns.** Its dialogue begins with no answers, and each YES or NO is kept under the question and the period that were being asked about. A recounted period has a dial go lower, or count a whole turn or more, only after a yes for that period. Nothing is proposed while a period has a question left. The expected use, and the dates and amounts that a question gives, are only tested.
-- **It's as if only the right readings had been entered.** A period's use depends on nothing but its two readings and its whole turns, and a change shares it among the months just as a new reading does. Estimates stay as they were, except that withdrawing the latest reading adds some for the days that it frees. Their amounts, and that MONTHS has one estimated line for a month, are only tested.
-- **History only grows.** No save alters or removes a stored reading, unless it adds a change at the end of the history that keeps, as they stood, the readings that no earlier change has kept. No save alters or removes a change. Each save checks that at run time too. That HISTORY then lists them all is only tested. A READ has to be dated after the latest reading, and a REPLACE can't fit the meter that's already there, so repeating the latest one stores nothing more.
+The proofs are about the figures and answers that the clerk enters. They can't tell whether those match the meter. So a mistake that looks usual, a wrong first figure or a whole turn that isn't asked about can still give the wrong use. REVIEWS.md has examples.
+
+### Months and estimates
+- **Months add up.** A reading's months add up to exactly the use between its figures and those of the reading before, for day and for night. That holds through zero, and includes any whole turns that were counted. No month is negative.
+- **They're the right months.** A reading has one amount for each month since the reading before, and none for any other. Each is within 1 kWh of its share by the seasonal weights. MONTHS works out each actual month once and in order, as the sum of the readings' amounts for it.
+- **Estimates cover each day once.** They run on from the latest reading with no gap or overlap. A reading leaves those for later days as they were, and dividing one at its date loses none of it. How much is estimated, how much falls on each side of that date, and that MONTHS has one estimated line for a month are only tested.
+
+### READ and REPLACE
+- **Only confirmed readings are stored.** After OPEN, no request but CONFIRM adds a reading or a meter, and unusual use takes CONFIRM UNUSUAL. Confirming adds the date and figures that the proposal's last line shows, any new meter that was given, and no other reading. The desk carries out only requests that the clerk sent, and none twice.
+- **A proposal is never stale.** A new reading is stored straight after the reading that it was compared with, on the same meter, and never once the history has grown. Otherwise CONFIRM is accepted, unless the history is full or it needed CONFIRM UNUSUAL.
+- **Repeating the latest request stores nothing more.** A READ has to be dated after the latest reading, and a REPLACE can't fit the meter that's already there.
+- **Only agreed corrections are proposed.** A dialogue begins with no answers, and each YES or NO is kept under the question that was just asked. A proposal has just the corrections that got a yes, and goes against no answer. A dial only goes lower if the householder said that it passed zero, on the same meter. No question is asked twice.
+- **A figure with a point is never rounded.** Exactly the number before the point is stored, on the other dial if a swap was agreed to. Its tenths question is never asked, and it's refused if that number was written longer than the dial. Which uses of a point are accepted, and that a request with none goes as it did before, are only tested.
+- **Red digits are asked about.** If a figure with no point is written longer than its dial, nothing is proposed until its tenths question is answered. Once either figure has a point or gets a yes, the same goes for any figure with no point. A yes drops just one digit, so a second red digit can stay in the figure: `0012345`, for 00123.45, becomes 1234.
+- **Whole turns are asked about, and count only after a yes.** If one or more turns would bring a dial nearest to its expected use, nothing is proposed until the householder has answered that question. A yes counts that many, and otherwise none are counted. A dial that's said not to have passed zero isn't asked about, and gets none.
+- **True answers lead to the true figures,** if the use was usual and under a whole turn. The mistakes that this covers are a swap, and one digit too many on a figure with no point. If the use was under a turn but unusual, true answers still lead to a proposal, but it may be of wrong figures that look more usual.
+- **A reading isn't refused without a reason.** Once a request has been parsed and its account found, it's refused only for an early date, for fitting the meter that's already there, or for a figure that the dial can't show. That's one that's too long before its point, or has no point and is too large even with a digit dropped.
+- **A replacement neither creates nor loses consumption.** A meter is only fitted straight after the old one's reading of that day, and fitting it adds no use. The next reading counts from the new meter's first figures, as they were given or amended. A removed meter's final figures, as they were stored or amended, are only proposed again if the householder says that they're from the present meter.
+
+### AMEND and WITHDRAW
+- **Only confirmed changes are made.** No request but CONFIRM amends or withdraws a reading, and unusual use takes CONFIRM UNUSUAL. Apart from that, a proposal is accepted just if the history isn't full, and hasn't changed since the dialogue began.
+- **Just one reading changes.** An amendment gives the figures that the proposal's last line shows to the last reading with that date and serial. A withdrawal takes out one reading of that date. Only the periods next to it are recounted. Which requests are refused, and which of a date's readings is withdrawn, are only tested.
+- **A change counts no rollover or turn without a yes** for that period. Its dialogue begins with no answers, and each YES or NO is kept under the question and the period that were being asked about. Nothing is proposed while a period has a question left. That a yes to a question about turns then adds the right number is only tested.
+- **Actual months are as if only the right readings had been entered, with the same whole turns.** A period's use depends on nothing but its two readings and its turns, and a change shares it among the months just as a new reading does. The turns may not be the same, though: a change forgets them, and asks again only if the expected use suggests them. So it can drop a turn that was real.
+- **Estimates stay as they were,** even if they were worked out from the wrong reading. Withdrawing the latest reading adds some for the days that it frees.
+
+### Every account
+- **No first or amended figure is longer than its dial.** One that's written longer is refused. That shorter ones are accepted is only tested.
+- **History only grows.** A stored reading is only altered or removed along with a new record of the change, and the history keeps the reading as it was first stored. Those records are never altered or removed. Each save checks that at run time too. That HISTORY then lists them all is only tested.
 
 The proofs assume that Stet's libraries work as they say, including the store. Most of them don't rule out a panic, which ends that clerk's connection and saves nothing of an unfinished change.
 
 ## What's only tested
 Besides what's named above:
-- Splitting a line into words, and reading its dates and figures, apart from the values of a READ's figures and a REPLACE's final ones.
-- Sending replies, and their wording and numbers, apart from a question's name and the end of a proposal.
+- The seasonal weights, the expected use and what counts as usual, which several of the rules above depend on.
+- Splitting a line into words, and reading its account, serial, dates and figures, apart from the values of a READ's figures and a REPLACE's final ones.
+- Sending replies, and their wording and numbers, apart from a question's name and the account, date and figures that end a proposal. That includes the use, the periods and the months that they list.
 - When the latest reading is named as a suspect.
 - When a dialogue is dropped, other than by a CONFIRM that succeeds.
-- Clerks who work at the same time, and that a confirmed reading or change survives a crash or a power failure.
+- That an accepted reading or change is put in the store, and survives a crash or a power failure.
+- Clerks who work at the same time.
 
 src/main.tests compares the whole server with a plain model of two households, and compares changes with an account that's given only the right readings. test/largest.py runs it at its limits, which include a million accounts and `ERR busy`.
