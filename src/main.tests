@@ -1071,7 +1071,8 @@ test "a withdrawn reading's two periods are counted as one, and it never matches
   with_server(() => {
     open_false_rollover("C")
     history = send("HISTORY C").trim_suffix("OK")
-    expect send("WITHDRAW C 2026-03-01") == """
+    expect dialogue("WITHDRAW C 2026-03-01") == """
+      ASK day_turns From 2026-01-01 to 2026-06-01 did the day dial go all the way round, so that it counted 101320 kWh and not 1320 kWh?
       - 2026-01-01 to 2026-06-01 use day 1320 night 730 was day 101320 night 730
       PROPOSE usual C 2026-03-01 withdrawn
       """
@@ -1099,6 +1100,40 @@ test "a withdrawal asks again about a rollover, naming the dates on either side"
       == "ASK night_rollover From 2026-01-01 to 2026-06-01 the night dial went from 99800 to 00530. Did it pass 99999 and begin again from zero?"
     expect send("YES")
       .starts_with("- 2026-01-01 to 2026-06-01 use day 1320 night 730 was day 1320 night 730\n")
+  })
+}
+
+test "two periods that add up to a whole turn keep it after a yes, and so does an amendment" {
+  with_server(() => {
+    expect send("OPEN A 2024-01-01 M1 4 1000 2000 3000 1500") == "OK opened A"
+    _ = carry_out("READ A 2025-01-01 7000 3500")
+    _ = carry_out("READ A 2026-01-01 3000 5000", ["day_rollover"])
+    expect dialogue("WITHDRAW A 2025-01-01", ["day_turns"]) == """
+      ASK day_turns From 2024-01-01 to 2026-01-01 did the day dial go all the way round, so that it counted 12000 kWh and not 2000 kWh?
+      - 2024-01-01 to 2026-01-01 use day 12000 night 3000 was day 12000 night 3000
+      PROPOSE usual A 2025-01-01 withdrawn
+      """
+    expect status(send("CONFIRM")) == "OK withdrawn"
+    expect send("MONTHS A").ends_with("OK actual day 12000 night 3000 estimated day 0 night 0")
+
+    replies = dialogue("AMEND A 2026-01-01 M1 3100 5000")
+    expect asked(replies) == "day_turns"
+    expect replies.contains("counted 12100 kWh and not 2100 kWh?")
+  })
+}
+
+test "the turns that were stored are asked about in place of those that are expected" {
+  with_server(() => {
+    expect send("OPEN B 2021-01-01 M1 4 1000 2000 9000 1500") == "OK opened B"
+    _ = carry_out("READ B 2022-01-01 7000 3500")
+    _ = carry_out("READ B 2023-01-01 3000 5000", ["day_rollover"])
+
+    // A turn more would be nearer to the 18,000 kWh that's expected.
+    expect dialogue("WITHDRAW B 2022-01-01", ["day_turns"]) == """
+      ASK day_turns From 2021-01-01 to 2023-01-01 did the day dial go all the way round, so that it counted 12000 kWh and not 2000 kWh?
+      - 2021-01-01 to 2023-01-01 use day 12000 night 3000 was day 12000 night 3000
+      PROPOSE unusual B 2022-01-01 withdrawn
+      """
   })
 }
 
@@ -1522,7 +1557,7 @@ test "whatever fails, a change is stored whole or not at all, and never twice" {
       ("WITHDRAW B 2026-03-01", "- 2026-03-01 withdrawn "),
     )
     (history, months) = (send("HISTORY B"), send("MONTHS B"))
-    _ = send(request)
+    expect status(dialogue(request)) == "PROPOSE usual"
     reply = simulate(() => send("CONFIRM"))
 
     scenarios.wait(30s)
