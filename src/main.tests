@@ -1848,7 +1848,13 @@ fn store_row(edit rows: List<Row>, after: Days, dials: Dials, new_meter: Dials?)
 
 // Answers the questions that are due about the period that ends at this row, and gives the row its
 // turns. Returns whether its use is usual, or none if a rollover was denied.
-fn recount_row(edit rows: List<Row>, at: Int, admits: Admissions, edit reply: Text) -> Bool? {
+fn recount_row(
+  edit rows: List<Row>,
+  at: Int,
+  was: Usage,
+  admits: Admissions,
+  edit reply: Text,
+) -> Bool? {
   (last, reading) = (rows[at - 1].reading, rows[at].reading)
   dates = "From {last.date} to {reading.date} "
   moved = [reading.figures.day - last.figures.day, reading.figures.night - last.figures.night]
@@ -1865,14 +1871,17 @@ fn recount_row(edit rows: List<Row>, at: Int, admits: Admissions, edit reply: Te
     expected = [forecast.day, forecast.night][i]
     var nearest = used[i]
     while (nearest + 10_000 - expected).abs() <= (nearest - expected).abs() { nearest += 10_000 }
-    if nearest > used[i] {
+    stored_turns = [was.day, was.night][i] / 10_000
+    offered = if stored_turns > 0 { used[i] + stored_turns * 10_000 } else { nearest }
+    if offered > used[i] {
       expect reply.starts_with("ASK {dial}_turns {dates}")
-      expect reply.ends_with("counted {nearest} kWh and not {used[i]} kWh?")
+      expect reply.ends_with("counted {offered} kWh and not {used[i]} kWh?")
       is_yes = [admits.day_turns, admits.night_turns][i]
       reply = send(if is_yes { "YES" } else { "NO" })
-      if is_yes { used[i] = nearest } else { is_usual = false }
+      if is_yes { used[i] = offered }
     }
 
+    if used[i] < nearest { is_usual = false }
     if not (expected / 3 - 20 <= used[i] <= expected * 3 + 20) { is_usual = false }
   }
 
@@ -1902,7 +1911,7 @@ fn change_row(edit rows: List<Row>, at: Int, dials: Dials?, admissions: [Admissi
 
   var lines = "", is_usual = true
   for i, (end, old_use) in periods {
-    verdict = recount_row(edit right, end, admissions[i], edit reply) else {
+    verdict = recount_row(edit right, end, old_use, admissions[i], edit reply) else {
       expect reply.starts_with("UNRESOLVED unexplained")
       expect send("MONTHS A") == months and send("HISTORY A") == history
       return

@@ -267,6 +267,17 @@ pub fn Revision.settle(self, edit account: Account, accepts_unusual: Bool) -> Ch
 
   claim if succeeds { is_agreed_count(account.entries, next, @answers_after) }
 
+  // **No turn is dropped unasked.** A withdrawal's period had the use of both that it joins.
+  claim if succeeds and @instruction.amendment is not none and accounts.ends_period(@entries, @at) {
+    keeps_turns(@entries[@at].usage, account.entries[@at], @answers_before)
+  }
+
+  claim if succeeds and accounts.ends_period(@entries, @at + 1) {
+    later = @entries[@at + 1].usage
+    was = if @instruction.amendment is none { @entries[@at].usage.plus(later) } else { later }
+    keeps_turns(was, account.entries[next], @answers_after)
+  }
+
   if @step() is not :propose { fail Refusal.no_proposal }
   if not (accepts_unusual or @is_usual()) { fail Refusal.unusual }
 
@@ -291,4 +302,13 @@ spec fn is_agreed_count(entries: [Entry], end: Int, answers: Answers) -> Bool {
     and (entry.reading.figures.night >= last.figures.night or answers.get(:night_rollover) == true)
     and (entry.usage.day < turn or answers.get(:day_turns) == true)
     and (entry.usage.night < turn or answers.get(:night_turns) == true)
+}
+
+// Returns whether each dial still has any whole turns that its old use had, unless they got a no.
+spec fn keeps_turns(was: Usage, entry: Entry, answers: Answers) -> Bool {
+  turn = meters.full_turn(entry.reading.meter.digits)
+  (was.day < turn or entry.usage.day / turn == was.day / turn or answers.get(:day_turns) == false)
+    and (was.night < turn
+      or entry.usage.night / turn == was.night / turn
+      or answers.get(:night_turns) == false)
 }
