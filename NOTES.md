@@ -2,6 +2,7 @@
 
 ## Open questions
 - **Does a point in one figure put the other in doubt?** Today it does, by rule 8: whoever says "2700 point 4" has said that a figure ends in a red digit. So `2700.4 453` asks `night_tenths` before any proposal, since 453 may be 45.3. That costs one question whenever just one figure has a point.
+- **Should withdrawing the latest reading ask about its turns?** Today it doesn't, since no period is recounted: all of that reading's use goes, and its days are estimated. If the date is read again, only the turns that are expected are offered.
 
 ## Rules that must always hold
 1. My revised months add up to exactly what my meter counted between two actual readings, for day and for night, including any whole turns that I agreed to.
@@ -14,7 +15,7 @@
 8. If I read out more digits than my dial has, or say that one figure ends in a red digit, nothing is proposed until I've been asked about each figure in doubt.
 9. After any changes, my actual months are exactly what they'd be had only the right readings been entered, with the same whole turns.
 10. No reading of mine is amended or withdrawn unless the clerk confirms it, and my history always shows what it said before.
-11. A change counts no rollover or whole turn unless I said yes to it for that period.
+11. A change never drops a whole turn from a period's stored use without asking me, and counts no rollover or whole turn unless I said yes to it for that period.
 12. My use is counted from the whole kWh on my dials, and is never rounded up.
 13. A dialogue whose request has no point in it goes exactly as it did before points were accepted.
 

@@ -83,7 +83,7 @@ A four-digit dial looks the same after 2,000 kWh as after 12,000. So once the fi
 
 YES counts those turns, and the dial's whole use is judged like any other. NO counts none, and the proposal is unusual. This goes for REPLACE's final figures too.
 
-**No other number of turns can be entered.** So use of a turn or more is only counted in full if it's within half a turn of what was expected. An earlier release can't open data that has a whole turn in it.
+**No other number of turns can be entered.** So a new reading's use of a turn or more is only counted in full if it's within half a turn of what was expected. An earlier release can't open data that has a whole turn in it.
 
 ## Putting a reading right
 Here 20600 was misheard as 21600, and confirmed:
@@ -102,7 +102,11 @@ AMEND gives new figures to any stored reading, including a meter's first or fina
 
 WITHDRAW is for when nobody knows the true figures. A date that has only first or final figures gets `ERR meter_figures`. Either request gets `ERR no_reading` if nothing matches, and a withdrawn reading never does.
 
-A period runs between neighboring readings of one meter. AMEND recounts those on either side of the reading, and WITHDRAW recounts its two as one. Each is counted afresh, earliest first, and is expected to follow the readings before it as put right. Earlier rollovers and turns are forgotten. The desk asks `day_rollover` and `night_rollover` if that dial's later figure is lower, and NO ends in `UNRESOLVED unexplained`. It then asks about whole turns, as above. The proposal is unusual if any period's new use is.
+A period runs between neighboring readings of one meter. AMEND recounts those on either side of the reading, and WITHDRAW recounts its two as one. Each is counted afresh, earliest first, and is expected to follow the readings before it as put right. Earlier answers are forgotten. The desk asks `day_rollover` and `night_rollover` if that dial's later figure is lower, and NO ends in `UNRESOLVED unexplained`.
+
+It then asks about whole turns. If the period's old use, shown after `was`, holds one or more turns of a dial, it asks about that many. Otherwise it goes by the expected use, as above. YES counts them and NO counts none, and the resulting use is judged like any other. The proposal is unusual if any period's new use is.
+
+**No other number of turns is offered.** So one change can keep a period's turns or drop them all, but can't alter how many there are.
 
 Confirming lists each month whose total changed, actual and estimated together, for rebilling. Estimates stay as they are, unless the latest reading is withdrawn. Then nothing is recounted, its period is estimated afresh, and its dates can be read again. HISTORY keeps every line that it had, and adds the change with its periods and months.
 
@@ -133,8 +137,9 @@ The proofs are about the figures and answers that the clerk enters. They can't t
 ### AMEND and WITHDRAW
 - **Only confirmed changes are made.** No request but CONFIRM amends or withdraws a reading, and unusual use takes CONFIRM UNUSUAL. Apart from that, a proposal is accepted just if the history isn't full, and hasn't changed since the dialogue began.
 - **Just one reading changes.** An amendment gives the figures that the proposal's last line shows to the last reading with that date and serial. A withdrawal takes out one reading of that date. Only the periods next to it are recounted. Which requests are refused, and which of a date's readings is withdrawn, are only tested.
-- **A change counts no rollover or turn without a yes** for that period. Its dialogue begins with no answers, and each YES or NO is kept under the question and the period that were being asked about. Nothing is proposed while a period has a question left. That a yes to a question about turns then adds the right number is only tested.
-- **Actual months are as if only the right readings had been entered, with the same whole turns.** A period's use depends on nothing but its two readings and its turns, and a change shares it among the months just as a new reading does. The turns may not be the same, though: a change forgets them, and asks again only if the expected use suggests them. So it can drop a turn that was real.
+- **A change counts no rollover or turn without a yes** for that period. Its dialogue begins with no answers, and each YES or NO is kept under the question and the period that were being asked about. Nothing is proposed while a period has a question left. If the period's old use had no turns, that a yes adds the right number is only tested.
+- **A change drops no turn without a no.** If a recounted period's old use held whole turns of a dial, its new use holds just as many, unless the householder said no to them for that period. The old use of a withdrawal's period is that of the two that it joins. Withdrawing the latest reading recounts nothing, so its turns go with the rest of its use.
+- **Actual months are as if only the right readings had been entered, with the same whole turns.** A period's use depends on nothing but its two readings and its turns, and a change shares it among the months just as a new reading does. The turns may not be the same, though. If an amendment takes a period's use past a whole turn, that turn is only asked about if the expected use suggests it.
 - **Estimates stay as they were,** even if they were worked out from the wrong reading. Withdrawing the latest reading adds some for the days that it frees.
 
 ### Every account

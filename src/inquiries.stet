@@ -111,7 +111,7 @@ pub fn Inquiry.suspects_latest(self) -> Bool {
 pub fn Inquiry.step(self) -> Step { questions.next_step(@evidence, @answers) }
 
 pub fn Inquiry.turns(self, chosen: Explanation) -> Turns {
-  questions.agreed_turns(@evidence, chosen, @answers)
+  questions.agreed_turns(questions.suggested_turns(@evidence, chosen, @answers), @answers)
 }
 
 pub fn Inquiry.answer(edit self, is_yes: Bool) {

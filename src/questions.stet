@@ -142,12 +142,11 @@ pub fn next_step(evidence: Evidence, answers: Answers) -> Step {
 }
 
 // The same for a period whose figures are taken as given, so that only its count is in doubt.
-pub fn next_recount_step(evidence: Evidence, answers: Answers) -> Step {
+pub fn next_recount_step(evidence: Evidence, suggested: Turns, answers: Answers) -> Step {
   require evidence.last.meter.can_show(evidence.entered)
 
   // It asks just what's due, in this order, and proposes once nothing is. A denied rollover ends
   // it.
-  spec nearest = evidence.nearest_turns(no_mistakes)
   claim result
     == if answers.get(:day_rollover) == false or answers.get(:night_rollover) == false {
       :unexplained
@@ -156,9 +155,9 @@ pub fn next_recount_step(evidence: Evidence, answers: Answers) -> Step {
     } else if evidence.entered.night < evidence.last.figures.night
         and not answers.has(:night_rollover) {
           :ask(:night_rollover, no_mistakes)
-        } else if nearest.day > 0 and not answers.has(:day_turns) {
+        } else if suggested.day > 0 and not answers.has(:day_turns) {
           :ask(:day_turns, no_mistakes)
-        } else if nearest.night > 0 and not answers.has(:night_turns) {
+        } else if suggested.night > 0 and not answers.has(:night_turns) {
           :ask(:night_turns, no_mistakes)
         } else {
           :propose(no_mistakes)
@@ -169,7 +168,13 @@ pub fn next_recount_step(evidence: Evidence, answers: Answers) -> Step {
   }
 
   unchecked = about_counting.first_where(question => {
-    needs_answer(evidence, no_mistakes, answers, question) and not answers.has(question)
+    is_due = match question {
+      :day_turns => suggested.day > 0
+      :night_turns => suggested.night > 0
+      else => answer_if(evidence, no_mistakes, question)
+    }
+
+    is_due and not answers.has(question)
   })
 
   if unchecked is some(question) { :ask(question, no_mistakes) } else { :propose(no_mistakes) }
@@ -208,7 +213,7 @@ fn needs_answer(
 }
 
 // Returns the whole turns to ask about. A dial that hasn't passed zero can't have made any.
-fn suggested_turns(evidence: Evidence, explanation: Explanation, answers: Answers) -> Turns {
+pub fn suggested_turns(evidence: Evidence, explanation: Explanation, answers: Answers) -> Turns {
   nearest = evidence.nearest_turns(explanation)
   Turns {
     day: if answers.get(:day_rollover) == false { 0 } else { nearest.day },
@@ -217,8 +222,7 @@ fn suggested_turns(evidence: Evidence, explanation: Explanation, answers: Answer
 }
 
 // Returns the whole turns that count, which are those that got a yes.
-pub fn agreed_turns(evidence: Evidence, explanation: Explanation, answers: Answers) -> Turns {
-  suggested = suggested_turns(evidence, explanation, answers)
+pub fn agreed_turns(suggested: Turns, answers: Answers) -> Turns {
   Turns {
     day: if answers.get(:day_turns) == true { suggested.day } else { 0 },
     night: if answers.get(:night_turns) == true { suggested.night } else { 0 },

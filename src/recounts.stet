@@ -15,15 +15,27 @@ pub data Recount {
 } where last.meter.can_show(figures)
 
 // The figures are taken as given, so they're like a report that's known to have no mistakes.
-pub fn Recount.evidence(self) -> Evidence {
+fn Recount.evidence(self) -> Evidence {
   lengths = Lengths { day: @last.meter.digits, night: @last.meter.digits }
   Evidence { last: @last, entered: @figures, lengths, expected: @expected }
 }
 
-pub fn Recount.step(self) -> Step {
-  claim if result is :propose(_) { @has_agreed_rollovers() }
+// Returns the whole turns to ask about. Any that a dial's old use had come before a guess.
+pub fn Recount.suggested_turns(self) -> Turns {
+  stored = @last.meter.turns_in(@was)
+  nearest = @evidence().nearest_turns(no_mistakes)
+  Turns {
+    day: if stored.day > 0 { stored.day } else { nearest.day },
+    night: if stored.night > 0 { stored.night } else { nearest.night },
+  }
+}
 
-  questions.next_recount_step(@evidence(), @answers)
+pub fn Recount.step(self) -> Step {
+  claim if result is :propose(_) {
+    @has_agreed_rollovers() and @has_answers_about_stored_turns()
+  }
+
+  questions.next_recount_step(@evidence(), @suggested_turns(), @answers)
 }
 
 pub spec fn Recount.has_agreed_rollovers(self) -> Bool {
@@ -31,11 +43,21 @@ pub spec fn Recount.has_agreed_rollovers(self) -> Bool {
     and (@figures.night >= @last.figures.night or @answers.get(:night_rollover) == true)
 }
 
+pub spec fn Recount.has_answers_about_stored_turns(self) -> Bool {
+  turn = meters.full_turn(@last.meter.digits)
+  (@was.day < turn or @answers.has(:day_turns))
+    and (@was.night < turn or @answers.has(:night_turns))
+}
+
 pub fn Recount.turns(self) -> Turns {
   claim result.day == 0 or @answers.get(:day_turns) == true
   claim result.night == 0 or @answers.get(:night_turns) == true
 
-  questions.agreed_turns(@evidence(), no_mistakes, @answers)
+  spec stored = @last.meter.turns_in(@was)
+  claim if stored.day > 0 and @answers.get(:day_turns) == true { result.day == stored.day }
+  claim if stored.night > 0 and @answers.get(:night_turns) == true { result.night == stored.night }
+
+  questions.agreed_turns(@suggested_turns(), @answers)
 }
 
 pub fn Recount.is_usual(self) -> Bool { @evidence().is_usual(no_mistakes, @turns()) }

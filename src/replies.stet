@@ -3,7 +3,7 @@
 import time { Date }
 import ./accounts { Account, AccountId, Entry }
 import ./changes { Change, MonthChange, Period }
-import ./explanations { Evidence, Explanation, no_mistakes }
+import ./explanations { Evidence, Explanation }
 import ./inquiries { Inquiry }
 import ./meters { Digits, Figure, Figures, Kwh, Meter, Reading, TurnCount, Usage, no_turns }
 import ./protocol { Verb }
@@ -284,7 +284,7 @@ pub fn next_revision_step(revision: Revision) -> Text {
 fn recount_question(recount: Recount, question: Question) -> Text {
   Recount { last, date, figures, .. } = recount
   count = last.usage_until(figures, no_turns)
-  with_turns = last.usage_until(figures, recount.evidence().nearest_turns(no_mistakes))
+  with_turns = last.usage_until(figures, recount.suggested_turns())
   words = match question {
     :day_rollover => past_rollover_question("day", last.meter, last.figures.day, figures.day)
     :night_rollover =>

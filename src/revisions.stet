@@ -110,6 +110,7 @@ fn Revision.recount_before(self) -> Recount? {
     result is some(recount)
       and recount.last == @entries[@at - 1].reading
       and recount.figures == amendment.figures
+      and recount.was == @entries[@at].usage
       and identical(recount.answers, @answers_before)
   } else {
     result is none
@@ -128,9 +129,12 @@ fn Revision.recount_after(self) -> Recount? {
     recount.figures == @entries[@at + 1].reading.figures
       and identical(recount.answers, @answers_after)
       and if @instruction.amendment is some(amendment) {
-        recount.last.meter == @reading().meter and recount.last.figures == amendment.figures
+        recount.last.meter == @reading().meter
+          and recount.last.figures == amendment.figures
+          and recount.was == @entries[@at + 1].usage
       } else {
         recount.last == @entries[@at - 1].reading
+          and recount.was == @entries[@at].usage.plus(@entries[@at + 1].usage)
       }
   }
 
@@ -184,8 +188,12 @@ pub fn Revision.step(self) -> Step {
   }
 
   claim if result is :propose {
-    (if @recount_before() is some(recount) { recount.has_agreed_rollovers() })
-      and (if @recount_after() is some(recount) { recount.has_agreed_rollovers() })
+    (if @recount_before() is some(recount) {
+      recount.has_agreed_rollovers() and recount.has_answers_about_stored_turns()
+    })
+      and (if @recount_after() is some(recount) {
+        recount.has_agreed_rollovers() and recount.has_answers_about_stored_turns()
+      })
   }
 
   for side in Side.all {
