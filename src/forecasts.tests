@@ -29,10 +29,12 @@ test "the declared use counts until readings replace it" {
   expect yearly_after([("2022-01-01", 5_000)]) == 5_000
 }
 
-test "only the latest year or so counts" {
+test "only the latest 365 days count" {
   expect yearly_after([("2022-01-01", 9_000), ("2022-07-01", 10_000), ("2023-01-01", 11_000)])
     == 2_000
-  expect yearly_after([("2022-12-01", 7_700), ("2023-01-01", 8_000)]) == 4_000
+
+  // The first period weighs 69,113, and 32,588 of that is in 2022.
+  expect yearly_after([("2022-12-01", 7_700), ("2023-01-01", 8_000)]) == 3_630 + 300
 }
 
 test "a winter's use isn't taken for the whole year's pace" {
@@ -40,8 +42,8 @@ test "a winter's use isn't taken for the whole year's pace" {
   expect yearly_after([("2021-03-01", 594)]) == 2_999
 }
 
-test "364 days are too few to go by" {
-  expect yearly_after([("2022-01-02", 7_000), ("2023-01-01", 8_000)]) == 4_000
+test "364 days are made up with one day of the period before" {
+  expect yearly_after([("2022-01-02", 7_000), ("2023-01-01", 8_000)]) == 23 + 1_000
 }
 
 test "night use is scaled by the night's own seasons" {

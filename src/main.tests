@@ -272,6 +272,32 @@ test "once a year has been read, estimates and doubts go by that and not by the 
   })
 }
 
+test "four empty years don't outweigh the latest one, so its whole turn is expected again" {
+  with_server(() => {
+    expect send("OPEN D 2021-01-01 M1 4 1000 2000 3000 1500") == "OK opened D"
+    _ = carry_out("READ D 2025-01-02 1000 2000")
+    _ = carry_out("READ D 2025-07-01 7000 2750")
+    _ = carry_out("READ D 2026-01-01 3000 3500", ["day_rollover"])
+    expect send("ESTIMATE D 2026-01") == "- 2026-01 day 1273 night 203\nOK estimated D"
+
+    replies = dialogue("READ D 2027-01-01 5000 4300", ["day_turns"])
+    expect replies.contains("- expected use day 12000 night 1500\n")
+    expect asked(replies).ends_with("day_turns")
+    expect replies.ends_with(
+      "- use day 12000 night 800\nPROPOSE usual D 2027-01-01 day 5000 night 4300"
+    )
+  })
+}
+
+test "a period with one day in the latest year counts for just that day's share" {
+  with_server(() => {
+    expect send("OPEN E 2021-01-01 M1 5 00000 00000 3000 1500") == "OK opened E"
+    _ = carry_out("READ E 2022-01-02 07000 03500")
+    _ = carry_out("READ E 2023-01-01 08000 04000")
+    expect send("READ E 2024-01-01 09000 04500").contains("- expected use day 1023 night 515\n")
+  })
+}
+
 test "a reading revises the months that were only estimated" {
   with_server(() => {
     open_ann("20000 7000")
