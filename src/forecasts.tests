@@ -50,3 +50,67 @@ test "night use is scaled by the night's own seasons" {
   // By night, January and February weigh 9,160 of 36,498, so the other months add 1,123 kWh.
   expect forecast_after([("2021-03-01", 594)]).night == 297 + 1_123
 }
+
+// ## Against a model that goes day by day
+
+// A period of no days ends in a replacement, as any other may.
+type Days = Int where 0 <= it <= 1_500
+type Amount = Int where 0 <= it <= 99_999
+data Stretch { days: Days, day: Amount, night: Amount, replaces: Bool }
+type Stretches = List<Stretch> where it.size <= 6
+
+fn nth_day(number: Int) -> Date { date("2019-01-01").plus_days(number) else panic("in range") }
+
+// Returns the day's and the night's weight for the days with these numbers.
+fn weigh(from: Int, until: Int) -> [Int; 2] {
+  var weights = [0, 0]
+  for number in from..until {
+    one = seasons.Span { from: nth_day(number), until: nth_day(number + 1) }.weights()
+    weights = [weights[0] + one.day, weights[1] + one.night]
+  }
+
+  weights
+}
+
+fn modeled_yearly(stretches: [Stretch], dial: Int, declared: Int) -> Int {
+  end = stretches.sum(stretch => stretch.days)
+  if end == 0 { return declared }
+
+  start = end - 365
+  var used = 0, from = 0
+  for stretch in stretches {
+    (amount, until) = ([stretch.day, stretch.night][dial], from + stretch.days)
+    if until > start {
+      used += if from >= start {
+        amount
+      } else {
+        amount * weigh(start, until)[dial] / weigh(from, until)[dial]
+      }
+    }
+
+    from = until
+  }
+
+  (covered, year) = (weigh(max(start, 0), end)[dial], weigh(0, 365)[dial])
+  if covered >= year { used * year / covered } else { used + declared * (year - covered) / year }
+}
+
+test "a period counts only for its part of the latest 365 days, on any meter" (
+  stretches: Stretches,
+) {
+  meter = Meter { serial: "M1", digits: 8 }
+  zero = Figures { day: 0, night: 0 }
+  opening = Reading { date: nth_day(0), meter, figures: zero }
+  var account = Account.open(opening, Usage { day: 3_000, night: 1_500 }), days = 0
+  for at, stretch in stretches {
+    days += stretch.days
+    last = account.latest().figures
+    figures = Figures { day: last.day + stretch.day, night: last.night + stretch.night }
+    account.record_reading(nth_day(days), figures, figures, meters.no_turns)
+    if stretch.replaces or stretch.days == 0 { account.fit_meter(meter, zero) }
+
+    yearly = yearly_usage(account)
+    expect yearly.day == modeled_yearly(stretches[..at + 1], 0, 3_000)
+    expect yearly.night == modeled_yearly(stretches[..at + 1], 1, 1_500)
+  }
+}
