@@ -18,6 +18,7 @@
 11. A change never drops a whole turn from a period's stored use without asking me, and counts no rollover or whole turn unless I said yes to it for that period.
 12. My use is counted from the whole kWh on my dials, and is never rounded up.
 13. A dialogue whose request has no point in it goes exactly as it did before points were accepted.
+14. Once I have a year's readings, no period that ended before my latest 365 days affects my expected use, and one that's partly in them counts only for that part.
 
 ## Other rules
 - Two accounts may have the same serial, since a new tenant gets a new account on the old meter.
@@ -27,7 +28,8 @@
 - A reading is taken at the start of its date, so one on the 1st completes the month before.
 - A reading has to be later than the last. A replacement may be on the same date, and any use between the two goes to that date.
 - A date is from 1970 on, and has to have begun somewhere on Earth. So does a month that's estimated.
-- Expected use comes from the latest year or so of actual readings, on any meter. The use declared at OPEN stands in for whatever part of a year they don't cover.
+- Expected use comes from the actual use in the 365 days before the latest reading, on any meter. A period that began before those days counts for its share in them, by the seasonal weights, rounded down. That's scaled to a year, and the use declared at OPEN stands in for whatever part of one the readings don't cover.
+- Those 365 days begin at the last reading of their first date. So the use between two readings on that date isn't counted in them, and the use between two on the latest date is.
 - Use is usual if each register's is from a third to three times what's expected, give or take 20 kWh.
 - A dial has 4 to 8 digits.
 - A figure in READ, or a final figure in REPLACE, may end in a point and one to three digits, which are dropped. No other digit is dropped from it, and its own tenths question is never asked.

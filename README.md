@@ -150,7 +150,7 @@ The proofs assume that Stet's libraries work as they say, including the store. M
 
 ## What's only tested
 Besides what's named above:
-- The seasonal weights, the expected use and what counts as usual, which several of the rules above depend on.
+- The seasonal weights, the expected use and what counts as usual, which several of the rules above depend on. Expected use goes by just the 365 days before the latest reading, and src/forecasts.tests compares it with a model that goes day by day.
 - Splitting a line into words, and reading its account, serial, dates and figures, apart from the values of a READ's figures and a REPLACE's final ones.
 - Sending replies, and their wording and numbers, apart from a question's name and the account, date and figures that end a proposal. That includes the use, the periods and the months that they list.
 - When the latest reading is named as a suspect.

@@ -1,24 +1,29 @@
 // What a household is likely to use, going by its actual readings. Estimates are never evidence.
-import time
 import ./accounts { Account, Entry }
 import ./meters { Kwh, Usage }
 import ./seasons
+
+const days_to_go_by = 365
 
 pub fn yearly_usage(account: Account) -> Usage {
   yearly_usage_after(account.entries, account.declared_yearly)
 }
 
-// Goes by the fewest latest readings that cover a year, whichever meters they came from.
+// Goes by the year before the latest reading, whichever meters counted it.
 pub fn yearly_usage_after(entries: [Entry], declared: Usage) -> Usage {
   require not entries.is_empty()
 
   latest = entries[entries.size - 1].reading.date
-  first =
-    entries.find_last_where(entry => time.days_between(entry.reading.date, latest) >= 365) else 0
-  since = entries[first].reading.date
+  year_ago = latest.plus_days(-days_to_go_by) else panic("a reading is from 1970 on")
+  first = entries.find_last_where(entry => entry.reading.date <= year_ago) else 0
+  began = entries[first].reading.date
+  since = max(began, year_ago)
   if since == latest { return declared }
 
-  used = meters.total(entries[first + 1..].map(entry => entry.usage))
+  // Only the oldest period may have begun before the year did.
+  oldest = entries[first + 1]
+  used = seasons.part_since(oldest.usage, began, since, oldest.reading.date)
+    .plus(meters.total(entries[first + 2..].map(entry => entry.usage)))
   covered = seasons.weights_between(since, latest)
   Usage {
     day: scale_to_year(used.day, covered.day, seasons.year.day, declared.day),

@@ -82,6 +82,14 @@ pub fn part_of_year(yearly: Usage, from: Date, until: Date) -> Usage {
   }
 }
 
+// Returns how much of what was used between two dates falls on the days from `since`, rounded down.
+pub fn part_since(usage: Usage, from: Date, since: Date, until: Date) -> Usage {
+  require from <= since <= until
+
+  (part, whole) = (weights_between(since, until), weights_between(from, until))
+  Usage { day: usage.day * part.day / whole.day, night: usage.night * part.night / whole.night }
+}
+
 // Divides a share into the days before a date, and the rest.
 pub fn Share.cut_at(self, date: Date) -> (Share, Share) {
   require @span.from < date < @span.until
