@@ -813,6 +813,28 @@ test "a figure with too many leading zeros stands after a no, and a short one is
   })
 }
 
+test "a figure with two digits too many is refused, even if they're leading zeros" {
+  with_server(() => {
+    expect send("OPEN F 2026-01-01 M1 5 00000 00000 3000 1500") == "OK opened F"
+    for request in [
+      "READ F 2026-03-01 0012345 0004567",
+      "READ F 2026-03-01 00123.4 0004567",
+      "READ F 2026-03-01 0000600 00380",
+      "REPLACE F 2026-03-01 0012345 0004567 M2 5 00000 00000",
+    ] {
+      expect status(send(request)) == "ERR too_many_digits"
+    }
+
+    expect status(send("READ F 2026-03-01 1000000000 00380")) == "ERR bad_figure"
+    expect dialogue("READ F 2026-03-01 00123.45 00045.67")
+      .ends_with("PROPOSE unusual F 2026-03-01 day 00123 night 00045")
+
+    replies = dialogue("READ F 2026-03-01 000600 00380")
+    expect asked(replies).contains("day_tenths")
+    expect replies.ends_with("PROPOSE usual F 2026-03-01 day 00600 night 00380")
+  })
+}
+
 test "a red digit on one dial is suspected on the other" {
   with_server(() => {
     open_ann("02100 00000")
