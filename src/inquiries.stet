@@ -30,6 +30,9 @@ pub type Inquiry {
   claim @evidence.entered == @report.entered and @evidence.lengths == @report.lengths
   claim @evidence.points == @report.points
 
+  // **No second red digit.** A yes drops one digit, and what's left is no longer than the dial.
+  claim max(@report.lengths.day, @report.lengths.night) - 1 <= @evidence.last.meter.digits
+
   // Only a replacement may have the same date as the last reading, so no day is read twice.
   claim @evidence.last.date < @report.date
     or (@evidence.last.date == @report.date and @report.new_meter is not none)

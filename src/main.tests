@@ -865,29 +865,40 @@ test "a meter's first figures are refused if they're longer than its dials" {
 
 type Tenths = Int where 0 <= it <= 9
 type Padding = Int where 0 <= it <= 2
-data ReadOut { shown: Position, red_digit: Tenths?, extra_zeros: Padding }
+type RedDigits = List<Tenths> where it.size <= 3
+data ReadOut { shown: Position, red_digits: RedDigits, extra_zeros: Padding }
 
 test "whoever reads out every digit of the dials is offered the true figures, whatever was used" (
   digits: meters.Digits,
   dials: [ReadOut; 2],
   replaces: Bool,
 ) {
-  var words = List<Text>(), yes_to = List<Str>(), in_doubt = List<Str>()
+  var first_try = List<Text>(), words = List<Text>(), yes_to = List<Str>(), in_doubt = List<Str>()
   for i, question in ["day_tenths", "night_tenths"] {
-    var word = dials[i].shown.zero_pad(digits + dials[i].extra_zeros)
-    if dials[i].red_digit is some(digit) {
-      word += "{digit}"
-      yes_to.push(question)
+    red = dials[i].red_digits.map(digit => "{digit}").join("")
+    var word = dials[i].shown.zero_pad(digits + dials[i].extra_zeros) + red
+    first_try.push(word)
+    if word.size >= digits + 2 {
+      // That's refused, so the clerk enters it again as the dial shows it.
+      word = dials[i].shown.zero_pad(digits)
+      if not red.is_empty() { word += ".{red}" }
+    } else if word.size > digits {
+      in_doubt.push(question)
     }
 
-    if word.size > digits { in_doubt.push(question) }
+    if not red.is_empty() { yes_to.push(question) }
     words.push(word)
   }
 
+  (verb, new_meter) = if replaces { ("REPLACE", " M2 5 0 0") } else { ("READ", "") }
   with_server(() => {
     expect send("OPEN A 2026-01-01 M1 {digits} 0 0 3000 1500") == "OK opened A"
-    said = "A 2026-03-01 {words.join(" ")}"
-    replies = dialogue(if replaces { "REPLACE {said} M2 5 0 0" } else { "READ {said}" }, yes_to)
+    if first_try != words {
+      expect status(send("{verb} A 2026-03-01 {first_try.join(" ")}{new_meter}"))
+        == "ERR too_many_digits"
+    }
+
+    replies = dialogue("{verb} A 2026-03-01 {words.join(" ")}{new_meter}", yes_to)
     for question in in_doubt { expect asked(replies).contains(question) }
     expect replies.ends_with(
       "usual A 2026-03-01 day {dials[0].shown.zero_pad(digits)} night {dials[1].shown.zero_pad(digits)}"
