@@ -1,7 +1,6 @@
 # Notes
 
 ## Open questions
-- **Does a point in one figure put the other in doubt?** Today it does, by rule 8: whoever says "2700 point 4" has said that a figure ends in a red digit. So `2700.4 453` asks `night_tenths` before any proposal, since 453 may be 45.3. That costs one question whenever just one figure has a point.
 - **Should withdrawing the latest reading ask about its turns?** Today it doesn't, since no period is recounted: all of that reading's use goes, and its days are estimated. If the date is read again, only the turns that are expected are offered.
 
 ## Rules that must always hold
@@ -12,13 +11,12 @@
 5. The desk never corrects my figures in a way that I haven't agreed to, or that goes against one of my answers.
 6. A confirmed reading is never lost or counted twice, and never changes except by AMEND or WITHDRAW.
 7. No whole turn is counted unless I said yes to it and the clerk confirmed it.
-8. If I read out more digits than my dial has, or say that one figure ends in a red digit, nothing is proposed until I've been asked about each figure in doubt.
+8. If I read out more digits than my dial has, or say that one figure has a point or ends in a red digit, nothing is proposed until I've been asked about each figure in doubt. A figure with two or more digits too many, counting leading zeros, is refused.
 9. After any changes, my actual months are exactly what they'd be had only the right readings been entered, with the same whole turns.
 10. No reading of mine is amended or withdrawn unless the clerk confirms it, and my history always shows what it said before.
 11. A change never drops a whole turn from a period's stored use without asking me, and counts no rollover or whole turn unless I said yes to it for that period.
 12. My use is counted from the whole kWh on my dials, and is never rounded up.
-13. A dialogue whose request has no point in it goes exactly as it did before points were accepted.
-14. Once I have a year's readings, no period that ended before my latest 365 days affects my expected use, and one that's partly in them counts only for that part.
+13. Once I have a year's readings, no period that ended before my latest 365 days affects my expected use, and one that's partly in them counts only for that part.
 
 ## Other rules
 - Two accounts may have the same serial, since a new tenant gets a new account on the old meter.
@@ -33,7 +31,6 @@
 - Use is usual if each register's is from a third to three times what's expected, give or take 20 kWh.
 - A dial has 4 to 8 digits.
 - A figure in READ, or a final figure in REPLACE, may end in a point and one to three digits, which are dropped. No other digit is dropped from it, and its own tenths question is never asked.
-- Apart from that ending, a figure that isn't a whole number below a billion gets `ERR bad_figure`, before its length is looked at. So `1000000000.4` does too.
 - Explanations are weighed without whole turns, so a heavy user's mistake can look more usual than true figures that need a turn. If a turn more would be as close to what's expected, an explanation isn't usual.
 - If the figures as entered are the only usual explanation, neither is longer than its dial, no dial passed zero and they can't be a removed meter's final figures, they're proposed with no question. So a mistake that looks more usual than the truth can only be caught when the clerk reads it back.
 - The serial is asked about first if a rollover is likely, or if no explanation is usual, since an unrecorded replacement looks like either.

@@ -71,10 +71,12 @@ Each figure in READ, and each final figure in REPLACE, may end in a point and on
 
 The digits after the point are dropped, and never rounded. That isn't a correction, and questions and HISTORY show only the whole kWh. The point settles where its figure ends, so that figure's tenths question isn't asked, and it loses no other digit. If it has more digits before the point than the dial has, counting leading zeros, the request gets `ERR too_many_digits`. The other questions are asked as usual.
 
-Any other point, or a comma, in a figure gets `ERR bad_figure`. That includes OPEN, AMEND and a new meter's first figures.
+Any other point, or a comma, in a figure gets `ERR bad_figure`. That includes OPEN, AMEND and a new meter's first figures. So does a figure of a billion or more, such as `1000000000.4`, before its length is looked at.
 
 ## Red digits
-If a figure in READ, or a final figure in REPLACE, has no point and is written with more digits than the dial has, counting leading zeros, its tenths question has to be answered before any proposal. After NO, the figure stands, if the dial can show it. After YES to either tenths question, or if either figure has a point, the other figure's has to be answered too, unless it has a point itself. So `2700.4 453` asks whether 453 is really 45.3.
+If a figure in READ, or a final figure in REPLACE, has no point and is written with one digit more than the dial has, counting leading zeros, its tenths question has to be answered before any proposal. After NO, the figure stands, if the dial can show it. After YES to either tenths question, or if either figure has a point, the other figure's has to be answered too, unless it has a point itself. So `2700.4 453` asks whether 453 is really 45.3.
+
+A figure with two or more digits too many gets `ERR too_many_digits`, since a YES drops only one. So `0012345` from a five-digit dial has to be entered again with its point, as `00123.45`.
 
 OPEN and REPLACE refuse a meter's first figure with `ERR too_many_digits` if it's written with more digits than the dial has, counting leading zeros. **Other first figures are taken as given,** since there's no history to compare them with. So the desk doesn't notice if they're swapped, or if 12.4 is entered as `124`.
 
@@ -127,11 +129,11 @@ The proofs are about the figures and answers that the clerk enters. They can't t
 - **A proposal is never stale.** A new reading is stored straight after the reading that it was compared with, on the same meter, and never once the history has grown. Otherwise CONFIRM is accepted, unless the history is full or it needed CONFIRM UNUSUAL.
 - **Repeating the latest request stores nothing more.** A READ has to be dated after the latest reading, and a REPLACE can't fit the meter that's already there.
 - **Only agreed corrections are proposed.** A dialogue begins with no answers, and each YES or NO is kept under the question that was just asked. A proposal has just the corrections that got a yes, and goes against no answer. A dial only goes lower if the householder said that it passed zero, on the same meter. No question is asked twice.
-- **A figure with a point is never rounded.** Exactly the number before the point is stored, on the other dial if a swap was agreed to. Its tenths question is never asked, and it's refused if that number was written longer than the dial. Which uses of a point are accepted, and that a request with none goes as it did before, are only tested.
-- **Red digits are asked about.** If a figure with no point is written longer than its dial, nothing is proposed until its tenths question is answered. Once either figure has a point or gets a yes, the same goes for any figure with no point. A yes drops just one digit, so a second red digit can stay in the figure: `0012345`, for 00123.45, becomes 1234.
+- **A figure with a point is never rounded.** Exactly the number before the point is stored, on the other dial if a swap was agreed to. Its tenths question is never asked, and it's refused if that number was written longer than the dial. Which uses of a point are accepted is only tested.
+- **Red digits are asked about.** If a figure with no point is written longer than its dial, nothing is proposed until its tenths question is answered. Once either figure has a point or gets a yes, the same goes for any figure with no point. A yes drops just one digit, and a figure that would still be longer than its dial is refused. But a second red digit can stay in a figure whose leading zeros were left out: `12345`, for 00123.45, becomes 1234.
 - **Whole turns are asked about, and count only after a yes.** If one or more turns would bring a dial nearest to its expected use, nothing is proposed until the householder has answered that question. A yes counts that many, and otherwise none are counted. A dial that's said not to have passed zero isn't asked about, and gets none.
 - **True answers lead to the true figures,** if the use was usual and under a whole turn. The mistakes that this covers are a swap, and one digit too many on a figure with no point. If the use was under a turn but unusual, true answers still lead to a proposal, but it may be of wrong figures that look more usual.
-- **A reading isn't refused without a reason.** Once a request has been parsed and its account found, it's refused only for an early date, for fitting the meter that's already there, or for a figure that the dial can't show. That's one that's too long before its point, or has no point and is too large even with a digit dropped.
+- **A reading isn't refused without a reason.** Once a request has been parsed and its account found, it's refused only for an early date, for fitting the meter that's already there, or for a figure that's written too long. That's one with more digits before its point than the dial has, or with no point and two or more digits too many.
 - **A replacement neither creates nor loses consumption.** A meter is only fitted straight after the old one's reading of that day, and fitting it adds no use. The next reading counts from the new meter's first figures, as they were given or amended. A removed meter's final figures, as they were stored or amended, are only proposed again if the householder says that they're from the present meter.
 
 ### AMEND and WITHDRAW

@@ -49,14 +49,14 @@ pub fn Inquiry.begin(report: Report, account: Account) -> Inquiry {
   claim if succeeds { result.evidence.removed == account.final_readings() }
 
   // A report is refused only for its date, for fitting the meter that's there, or for a figure that
-  // the dials can't show: as it stands if it had a point, and otherwise even with a digit dropped.
+  // the dials can't show: as it's written if it had a point, and otherwise with a digit dropped.
   spec latest = account.latest()
   claim fails
     == (report.date < latest.date
       or (report.date == latest.date and report.new_meter is none)
       or (report.new_meter is some(fitted) and fitted.meter.serial == latest.meter.serial)
-      or is_too_long(report.entered.day, report.lengths.day, report.points.day, latest.meter)
-      or is_too_long(report.entered.night, report.lengths.night, report.points.night, latest.meter))
+      or is_too_long(report.lengths.day, report.points.day, latest.meter)
+      or is_too_long(report.lengths.night, report.points.night, latest.meter))
 
   last = account.latest()
   if report.new_meter is some(new) {
@@ -67,9 +67,8 @@ pub fn Inquiry.begin(report: Report, account: Account) -> Inquiry {
     fail Refusal.too_early
   }
 
-  // Leading zeros count, and no red digit can come before a point.
-  if (report.points.day and report.lengths.day > last.meter.digits)
-      or (report.points.night and report.lengths.night > last.meter.digits) {
+  if report.lengths.day > max_length(last.meter, report.points.day)
+      or report.lengths.night > max_length(last.meter, report.points.night) {
     fail Refusal.too_many_digits
   }
 
@@ -83,7 +82,6 @@ pub fn Inquiry.begin(report: Report, account: Account) -> Inquiry {
     removed: account.final_readings(),
   }
 
-  if not explanations.all.any(it => evidence.is_possible(it)) { fail Refusal.too_many_digits }
   Inquiry {
     report,
     evidence,
@@ -92,9 +90,13 @@ pub fn Inquiry.begin(report: Report, account: Account) -> Inquiry {
   }
 }
 
-spec fn is_too_long(figure: Int, length: Size, has_point: Bool, meter: Meter) -> Bool {
-  turn = meters.full_turn(meter.digits)
-  if has_point { length > meter.digits or figure >= turn } else { figure / 10 >= turn }
+spec fn is_too_long(length: Size, has_point: Bool, meter: Meter) -> Bool {
+  length >= meter.digits + 2 or (has_point and length > meter.digits)
+}
+
+// Leading zeros count. There's room for one red digit, but none can come before a point.
+fn max_length(meter: Meter, has_point: Bool) -> Size {
+  if has_point { meter.digits } else { meter.digits + 1 }
 }
 
 fn evidence_without_latest(evidence: Evidence, account: Account, date: Date) -> Evidence? {
