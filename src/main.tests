@@ -1205,19 +1205,20 @@ test "the latest reading's period is estimated afresh, and its dates can be read
     expect send("WITHDRAW D 2026-02-15") == "PROPOSE usual D 2026-02-15 withdrawn"
     expect send("CONFIRM") == """
       - 2026-01 day 318 night 203 was day 837 night 203
-      - 2026-02 day 310 night 173 was day 535 night 173
+      - 2026-02 day 276 night 172 was day 535 night 173
+      - 2026-03 day 275 night 160 was day 343 night 159
       OK withdrawn D 2026-02-15
       """
     expect send("MONTHS D") == """
       - 2026-01 day 318 night 203 estimated
-      - 2026-02 day 310 night 173 estimated
-      - 2026-03 day 343 night 159 estimated
-      OK actual day 0 night 0 estimated day 971 night 535
+      - 2026-02 day 276 night 172 estimated
+      - 2026-03 day 275 night 160 estimated
+      OK actual day 0 night 0 estimated day 869 night 535
       """
 
     expect status(send("READ D 2026-02-15 20450 07290")) == "PROPOSE usual"
     expect status(send("CONFIRM")) == "OK stored"
-    expect send("MONTHS D").contains("- 2026-02 day 172 night 86 estimated\n")
+    expect send("MONTHS D").contains("- 2026-02 day 138 night 86 estimated\n")
   })
 }
 
@@ -1287,9 +1288,49 @@ test "a change's proposal is dropped by another request for a dialogue, and outl
     }
 
     _ = send("WITHDRAW A 2026-03-01")
-    estimate = send("ESTIMATE A 2026-03").lines()[0]
+    expect status(send("ESTIMATE A 2026-03")) == "OK estimated"
     expect status(send("CONFIRM")) == "OK withdrawn"
-    expect send("MONTHS A").contains("{estimate} estimated\n")
+    expect send("MONTHS A").contains("- 2026-03 day 275 night 160 estimated\n")
+  })
+}
+
+// ## Estimates after a change
+
+test "an amendment that alters expected use estimates afresh, and lists those months too" {
+  with_server(() => {
+    open_misheard("G")
+    _ = send("ESTIMATE G 2026-05")
+    months = carry_out("AMEND G 2026-03-01 M1 20600 07380").lines().map(line => copy line)
+    expect months.size == 6 and months[2] == "- 2026-03 day 275 night 159 was day 366 night 159"
+    expect send("HISTORY G").contains("-   2026-03 day 275 night 159 was day 366 night 159\n")
+    expect send("MONTHS G").ends_with("OK actual day 600 night 380 estimated day 729 night 366")
+  })
+}
+
+test "a change that leaves expected use as it was leaves the estimates too, unlike one to a dial" {
+  with_server(() => {
+    open_home("H")
+    _ = send("ESTIMATE H 2026-05")
+    _ = carry_out("READ H 2026-03-01 21600 07380")
+    months = send("MONTHS H")
+    expect carry_out("AMEND H 2026-03-01 M1 21600 07380") == "OK amended H 2026-03-01"
+    expect send("MONTHS H") == months
+
+    // Only the night's expected use is altered, but the day's estimates now go by the reading too.
+    _ = carry_out("AMEND H 2026-03-01 M1 21600 07381")
+    expect send("MONTHS H").contains(" estimated day 971 night ")
+  })
+}
+
+test "withdrawing the latest reading estimates its days and the later ones as one" {
+  with_server(() => {
+    open_misheard("J")
+    _ = send("ESTIMATE J 2026-05")
+    _ = carry_out("WITHDRAW J 2026-03-01")
+    months = send("MONTHS J")
+    expect months.count(" estimated\n") == 5
+    expect months.lines()[2] == "- 2026-03 day 275 night 159 estimated"
+    expect months.ends_with("OK actual day 0 night 0 estimated day 1322 night 742")
   })
 }
 
