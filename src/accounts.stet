@@ -239,6 +239,7 @@ pub fn Account.estimate_until(edit self, until: Date, yearly: Usage) -> List<Sha
   claim fails == (until <= end_of(old @estimates, @latest().date))
   claim if succeeds {
     @estimates == old @estimates + result
+      and result == estimates_between(end_of(old @estimates, @latest().date), until, yearly)
       and seasons.are_months_between(result, end_of(old @estimates, @latest().date), until)
   }
 
@@ -323,6 +324,20 @@ pub spec fn ends_history(change: Change, was: Account, now: Account) -> Bool {
   change.earlier == was.entries[was.archived..]
     and now.archive_size == was.archive_size + was.entries.size - was.archived + 1
     and now.archived == now.entries.size
+}
+
+// Returns whether the same days are estimated, with any that were freed. Their amounts are those
+// of one ESTIMATE from the new readings, unless no day was freed and expected use is the same.
+pub spec fn estimates_follow(was: Account, now: Account) -> Bool {
+  (from, until) = (now.latest().date, end_of(was.estimates, was.latest().date))
+  yearly = forecasts.yearly_usage(now)
+  if from == was.latest().date and yearly == forecasts.yearly_usage(was) {
+    now.estimates == was.estimates
+  } else if from < until {
+    now.estimates == estimates_between(from, until, yearly)
+  } else {
+    now.estimates.is_empty()
+  }
 }
 
 // Gives a reading new figures, and recounts the periods before and after it with these turns.

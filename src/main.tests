@@ -1989,8 +1989,15 @@ fn recount_row(
   is_usual
 }
 
-// Amends or withdraws the row at this position, and checks each reply.
-fn change_row(edit rows: List<Row>, at: Int, dials: Dials?, admissions: [Admissions; 2]) {
+// Amends or withdraws the row at this position, and checks each reply. `billed_until` is the first
+// day that has never been read or estimated.
+fn change_row(
+  edit rows: List<Row>,
+  at: Int,
+  dials: Dials?,
+  admissions: [Admissions; 2],
+  billed_until: Date,
+) {
   Reading { date, meter, .. } = rows[at].reading
   (months, history) = (send("MONTHS A"), send("HISTORY A"))
   was = entered_afresh(rows).entries.map(entry => entry.usage)
@@ -2033,12 +2040,11 @@ fn change_row(edit rows: List<Row>, at: Int, dials: Dials?, admissions: [Admissi
   expect send("HISTORY A").starts_with("{history.trim_suffix("OK")}- {date} ")
   expect send("HISTORY A").ends_with((lines + changed).replace("- ", "-   ") + "OK")
 
-  var estimates = totals(months, ["estimated"])
-  if at == right.size {
-    for share in seasons.spread(expected_after(right, date), right[at - 1].reading.date, date) {
-      month = "{share.span.from.year_month()}"
-      estimates[month] = share.usage.plus(estimates.get(month) else Usage { day: 0, night: 0 })
-    }
+  var estimates = totals(months, ["estimated"]), afresh = entered_afresh(right)
+  yearly = forecasts.yearly_usage(afresh)
+  if at == right.size or yearly != forecasts.yearly_usage(entered_afresh(rows)) {
+    if billed_until > afresh.latest().date { _ = afresh.estimate_until(billed_until, yearly) }
+    estimates = totals(wording.months(afresh), ["estimated"])
   }
 
   expect totals(new_months, ["estimated"]) == estimates
@@ -2078,7 +2084,9 @@ test "after any changes, the actual months are those of the right readings alone
       store_row(edit rows, 40, Dials { day: 3_000 * i, night: 9_000 - 2_000 * i }, none)
     }
 
+    var billed_until = date_opened
     for episode in episodes {
+      billed_until = max(billed_until, rows[rows.size - 1].reading.date)
       match episode {
         :read(after, dials, new_meter) => store_row(edit rows, after, dials, new_meter)
         :amend(pick, dials, admissions) => {
@@ -2086,7 +2094,7 @@ test "after any changes, the actual months are those of the right readings alone
           at = rows.find_last_where(
             row => row.reading.date == named.date and row.reading.meter == named.meter
           )
-          change_row(edit rows, at else panic("it's there"), dials, admissions)
+          change_row(edit rows, at else panic("it's there"), dials, admissions, billed_until)
         }
         :withdraw(pick, admissions) => {
           date = rows[pick % rows.size].reading.date
@@ -2097,13 +2105,16 @@ test "after any changes, the actual months are those of the right readings alone
           })
 
           if from_read is some(at) {
-            change_row(edit rows, at, none, admissions)
+            change_row(edit rows, at, none, admissions, billed_until)
           } else {
             expect status(send("WITHDRAW A {date}")) == "ERR meter_figures"
           }
         }
-        :estimate(days) =>
-          _ = send("ESTIMATE A {days_after(rows[rows.size - 1].reading.date, days).year_month()}")
+        :estimate(days) => {
+          month = days_after(rows[rows.size - 1].reading.date, days).year_month()
+          _ = send("ESTIMATE A {month}")
+          billed_until = max(billed_until, days_after(month.last_day(), 1))
+        }
       }
 
       months = send("MONTHS A")

@@ -258,6 +258,9 @@ pub fn Revision.settle(self, edit account: Account, accepts_unusual: Bool) -> Ch
 
   claim if succeeds { accounts.ends_history(result, old account, account) }
 
+  // **No stale estimates.** If expected use is altered, none still goes by the old readings.
+  claim if succeeds { accounts.estimates_follow(old account, account) }
+
   // Each period is given the use that was proposed for it.
   spec next = if @instruction.amendment is none { @at } else { @at + 1 }
   claim if succeeds and @recount(:before) is some(recount) {
