@@ -17,6 +17,7 @@
 11. A change never drops a whole turn from a period's stored use without asking me, and counts no rollover or whole turn unless I said yes to it for that period.
 12. My use is counted from the whole kWh on my dials, and is never rounded up.
 13. Once I have a year's readings, no period that ended before my latest 365 days affects my expected use, and one that's partly in them counts only for that part.
+14. After a change alters my expected use, none of my estimates still goes by the old readings.
 
 ## Other rules
 - Two accounts may have the same serial, since a new tenant gets a new account on the old meter.
@@ -42,7 +43,6 @@
 - There's room for a million accounts. An account takes no more readings or changes once its history has 2,000 readings, fittings and changes. A withdrawn reading still counts.
 - AMEND gives new figures to the last stored reading with that date and serial, and takes them as given. WITHDRAW takes out only what READ stored.
 - A change counts the periods next to its reading afresh, earliest first, each by the readings before it as put right. It asks only about rollovers and whole turns. Other periods keep their use.
-- A change leaves the estimates alone, unless it withdraws the latest reading. That reading's period is then estimated afresh, and its dates can be read again.
-- A month that was estimated in several parts is shown as their sum. Each part keeps its own amount, so reading a freed date again leaves the later days' estimates as they were.
+- A month that was estimated in several parts is shown as their sum. Each part keeps its own amount, until it's read or estimated afresh.
 - Confirming a change lists each month whose total changed, actual and estimated together. A month that no longer has any days is listed with no use.
 - When READ or REPLACE is unexplained, the latest reading is named as a suspect if it can be withdrawn, and the figures with any agreed corrections would be usual without it, with no dial passing zero.

@@ -110,7 +110,9 @@ It then asks about whole turns. If the period's old use, shown after `was`, hold
 
 **No other number of turns is offered.** So one change can keep a period's turns or drop them all, but can't alter how many there are.
 
-Confirming lists each month whose total changed, actual and estimated together, for rebilling. Estimates stay as they are, unless the latest reading is withdrawn. Then nothing is recounted, its period is estimated afresh, and its dates can be read again. HISTORY keeps every line that it had, and adds the change with its periods and months.
+If the latest reading is withdrawn, nothing is recounted. Its days are freed, and can be read again. Confirming that, or a change that alters either dial's expected yearly use, estimates afresh every day that's estimated or freed, as one ESTIMATE would from the readings as put right. Any other change leaves the estimates alone.
+
+Confirming lists each month whose total changed, actual and estimated together, for rebilling. HISTORY keeps every line that it had, and adds the change with its periods and months.
 
 When READ or REPLACE ends in `UNRESOLVED unexplained`, the line before may be `- suspect` and the latest reading's date. That means that it can be withdrawn, and that without it the new figures, with any agreed corrections, would be usual with no dial passing zero.
 
@@ -142,7 +144,7 @@ The proofs are about the figures and answers that the clerk enters. They can't t
 - **A change counts no rollover or turn without a yes** for that period. Its dialogue begins with no answers, and each YES or NO is kept under the question and the period that were being asked about. Nothing is proposed while a period has a question left. If the period's old use had no turns, that a yes adds the right number is only tested.
 - **A change drops no turn without a no.** If a recounted period's old use held whole turns of a dial, its new use holds just as many, unless the householder said no to them for that period. The old use of a withdrawal's period is that of the two that it joins. Withdrawing the latest reading recounts nothing, so its turns go with the rest of its use.
 - **Actual months are as if only the right readings had been entered, with the same whole turns.** A period's use depends on nothing but its two readings and its turns, and a change shares it among the months just as a new reading does. The turns may not be the same, though. If an amendment takes a period's use past a whole turn, that turn is only asked about if the expected use suggests it.
-- **Estimates stay as they were,** even if they were worked out from the wrong reading. Withdrawing the latest reading adds some for the days that it frees.
+- **Estimates follow a change.** If it alters either dial's expected yearly use, or withdraws the latest reading, just the days that were estimated or are freed are estimated afresh, from the readings as put right. Otherwise the estimates stay as they were. The amounts come from the calculation that ESTIMATE uses, which is only tested.
 
 ### Every account
 - **No first or amended figure is longer than its dial.** One that's written longer is refused. That shorter ones are accepted is only tested.

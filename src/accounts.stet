@@ -94,6 +94,9 @@ pub fn Account.open(opening: Reading, declared_yearly: Usage) -> Account {
 
 pub fn Account.latest(self) -> Reading { @entries[@entries.size - 1].reading }
 
+// Returns the first day that's neither read nor estimated.
+fn Account.covered_until(self) -> Date { @estimates.last()?.span.until else @latest().date }
+
 // Returns the history since the latest change. These entries are still as they were stored.
 pub fn Account.recent_entries(self) -> [Entry] { @entries[@archived..] }
 
@@ -245,7 +248,7 @@ pub fn Account.estimate_until(edit self, until: Date, yearly: Usage) -> List<Sha
 
   claim if fails { identical(self, old self) }
 
-  from = @estimates.last()?.span.until else @latest().date
+  from = @covered_until()
   if until <= from { fail Refusal.covered }
 
   added = estimates_between(from, until, yearly)
@@ -350,9 +353,8 @@ pub fn Account.amend(
 ) -> Change {
   require at < @entries.size and @entries[at].reading.meter.can_show(figures)
 
-  claim if succeeds {
-    is_amended(old @entries, @entries, at, figures) and @estimates == old @estimates
-  }
+  claim if succeeds { is_amended(old @entries, @entries, at, figures) }
+  claim if succeeds { estimates_follow(old self, self) }
 
   // The periods on either side have just these turns, and are shared out as a new reading's are.
   claim every (end, turns) in [(at, turns_before), (at + 1, turns_after)] {
@@ -381,7 +383,7 @@ pub fn Account.amend(
     periods.push(period_ending(entries, at + 1, @entries[at + 1].usage))
   }
 
-  revised = Account { declared_yearly: @declared_yearly, entries, estimates: @estimates }
+  revised = Account { declared_yearly: @declared_yearly, entries }
   @record_change(revised, @entries[at].reading, :amend(figures), periods)
 }
 
@@ -391,6 +393,7 @@ pub fn Account.withdraw(edit self, at: Size, turns: Turns) -> Change {
   require can_withdraw(@entries, at)
 
   claim if succeeds { is_withdrawn(old @entries, @entries, at) }
+  claim if succeeds { estimates_follow(old self, self) }
 
   // The joined period has just these turns, and is shared out as a new reading's is.
   claim if succeeds and at < @entries.size {
@@ -399,15 +402,6 @@ pub fn Account.withdraw(edit self, at: Size, turns: Turns) -> Change {
       and entry.usage == @entries[at - 1].reading.usage_until(entry.reading.figures, turns)
       and entry.shares
         == seasons.spread(entry.usage, @entries[at - 1].reading.date, entry.reading.date)
-      and @estimates == old @estimates
-  }
-
-  // The days that the latest reading covered are estimated, and later estimates stay as they were.
-  claim if succeeds and at == @entries.size {
-    freed = @estimates.size - old @estimates.size
-    freed > 0
-      and @estimates[freed..] == old @estimates
-      and @estimates[freed - 1].span.until == (old self).latest().date
   }
 
   claim if succeeds {
@@ -418,19 +412,15 @@ pub fn Account.withdraw(edit self, at: Size, turns: Turns) -> Change {
   claim fails == ((old self).history_size() >= max_history_size)
   claim if fails { identical(self, old self) }
 
-  last = @entries[at - 1].reading
   withdrawn = @entries[at]
-  var entries = copy @entries, estimates = copy @estimates, periods = List<Period>()
+  var entries = copy @entries, periods = List<Period>()
   _ = entries.remove(at)
   if @entries.get(at + 1) is some(next) {
-    entries[at] = next.counted_from(last, turns)
+    entries[at] = next.counted_from(@entries[at - 1].reading, turns)
     periods.push(period_ending(entries, at, withdrawn.usage.plus(next.usage)))
-  } else {
-    yearly = forecasts.yearly_usage_after(entries, @declared_yearly)
-    estimates = estimates_between(last.date, withdrawn.reading.date, yearly) + @estimates
   }
 
-  revised = Account { declared_yearly: @declared_yearly, entries, estimates }
+  revised = Account { declared_yearly: @declared_yearly, entries }
   @record_change(revised, withdrawn.reading, :withdraw, periods)
 }
 
@@ -446,7 +436,8 @@ pub proof fn only_the_readings_matter(a: Account, i: Size, b: Account, j: Size) 
   claim a.entries[i].usage == b.entries[j].usage
 }
 
-// Takes on the revised account's entries and estimates, and returns what the history has to keep.
+// Takes on the revised account's entries, makes the estimates follow them, and returns what the
+// history has to keep.
 fn Account.record_change(
   edit self,
   take revised: Account,
@@ -455,6 +446,14 @@ fn Account.record_change(
   take periods: List<Period>,
 ) -> Change {
   if @history_size() >= max_history_size { fail Refusal.full }
+
+  (from, until) = (revised.latest().date, @covered_until())
+  yearly = forecasts.yearly_usage(revised)
+  if from == @latest().date and yearly == forecasts.yearly_usage(self) {
+    revised.estimates = @estimates
+  } else if from < until {
+    revised.estimates = estimates_between(from, until, yearly)
+  }
 
   months = statements.changed_months(self, revised)
   change = Change { earlier: copy @recent_entries(), reading, remedy, periods, months }

@@ -172,6 +172,11 @@ fn Revision.turns(self, side: Side) -> Turns {
   spec answers = if side is :before { @answers_before } else { @answers_after }
   claim result.day == 0 or answers.get(:day_turns) == true
   claim result.night == 0 or answers.get(:night_turns) == true
+  claim if @recount(side) is some(recount) and recount.has_answers_about_stored_turns() {
+    stored = recount.last.meter.turns_in(recount.was)
+    (stored.day == 0 or result.day == stored.day or answers.get(:day_turns) == false)
+      and (stored.night == 0 or result.night == stored.night or answers.get(:night_turns) == false)
+  }
 
   @recount(side)?.turns() else no_turns
 }

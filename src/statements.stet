@@ -35,7 +35,7 @@ pub fn actual_months(account: Account) -> List<MonthTotal> {
   totals
 }
 
-// Returns each month's sum of some estimates, since a withdrawal can leave a month with several.
+// Returns each month's sum of some estimates, since a month may be estimated in several parts.
 pub fn estimated_months(estimates: [Share]) -> List<MonthTotal> {
   estimates.chunks_by(estimate => estimate.span.from.year_month()).map(parts => MonthTotal {
     month: parts[0].span.from.year_month(),
