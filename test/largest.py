@@ -71,10 +71,39 @@ def fullest_history():
         assert outcome.startswith("OK stored" if days < 2_000 else "ERR full"), outcome
     clerk.say("ESTIMATE FULL 2025-12", "OK")
     clerk.say("READ FULL 2026-01-01 999999999 999999999", "ASK")
-    assert clerk.report("WITHDRAW FULL 1972-01-01")[-1].startswith("ERR full")
-    assert clerk.report("AMEND FULL 1972-01-01 M 0 0")[-1].startswith("ERR full")
     assert len(clerk.say("HISTORY FULL", "OK")) == 2 * 2_000
     clerk.expect_months("FULL", 1_999 * MOST, 1_999 * MOST)
+
+    # Each withdrawal joins one more day to a period, which keeps all its turns.
+    for days in range(1_800, 1_901):
+        date = datetime.date(1970, 1, 1) + datetime.timedelta(days)
+        outcome = clerk.report(f"WITHDRAW FULL {date}", ("rollover", "turns"))[-1]
+        assert outcome.startswith("OK withdrawn" if days < 1_900 else "ERR full"), outcome
+    assert clerk.report("AMEND FULL 1972-01-01 M 0 0")[-1].startswith("ERR full")
+    clerk.expect_months("FULL", 1_999 * MOST, 1_999 * MOST)
+
+
+def amend_last_entry():
+    """The 2,000th entry is misheard, and is put right."""
+    clerk = Clerk()
+    clerk.say("OPEN K 2015-01-01 M1 5 20000 07000 3000 1500", "OK")
+    for days in range(1, 1_999):
+        date = datetime.date(2015, 1, 1) + datetime.timedelta(days)
+        clerk.report(f"READ K {date} {20_000 + 8 * days} {7_000 + 4 * days}")
+    assert clerk.report("READ K 2020-06-22 36092 14996")[-1].startswith("OK stored")
+    assert clerk.report("AMEND K 2020-06-22 M1 35992 14996")[-1] == "OK amended K 2020-06-22\n"
+
+
+def amend_until_full():
+    """After a restart, the same account takes 99 more changes, and no more readings."""
+    clerk = Clerk()
+    clerk.say("MONTHS K", "OK actual day 15992 night 7996 estimated day 0 night 0\n")
+    assert clerk.report("READ K 2020-06-23 36000 15000")[-1].startswith("ERR full")
+    assert clerk.report("REPLACE K 2020-06-23 36000 15000 M2 5 0 0")[-1].startswith("ERR full")
+    for _ in range(99):
+        assert clerk.report("AMEND K 2020-06-22 M1 35992 14996") == ["OK amended K 2020-06-22\n"]
+    for request in ("AMEND K 2020-06-22 M1 35992 14996", "WITHDRAW K 2020-06-22"):
+        assert clerk.report(request)[-1].startswith("ERR full")
 
 
 def most_turns():
@@ -112,10 +141,12 @@ def most_changes():
         date = opened + datetime.timedelta(weeks=week)
         assert clerk.report(f"AMEND CHANGES {date} M {70 * week + 9} {70 * week}")[-1][:2] == "OK"
         assert clerk.report(f"WITHDRAW CHANGES {date}")[-1][:2] == "OK"
-    for request in ("READ CHANGES 2026-01-01 200000 200000", "AMEND CHANGES 1970-01-01 M 0 0"):
-        assert clerk.report(request)[-1].startswith("ERR full")
+    assert clerk.report("READ CHANGES 2026-01-01 200000 200000")[-1].startswith("ERR full")
+    for size in range(2_000, 2_101):
+        outcome = clerk.report("AMEND CHANGES 1970-01-01 M 0 0")[-1]
+        assert outcome.startswith("OK amended" if size < 2_100 else "ERR full"), outcome
     history = clerk.say("HISTORY CHANGES", "OK")[:-1]
-    assert sum(not line.startswith("-  ") for line in history) == 2_000
+    assert sum(not line.startswith("-  ") for line in history) == 2_100
     clerk.expect_months("CHANGES", 70 * 998, 70 * 998)
 
 
@@ -128,8 +159,11 @@ def longest_changes():
         assert len(clerk.report(reading)) == 56 * 12 + 1
         assert len(clerk.report("WITHDRAW LONG 2026-01-01")) == 56 * 12 + 1
     assert clerk.report(reading)[-1].startswith("OK stored")
-    assert clerk.report("WITHDRAW LONG 2026-01-01")[-1].startswith("ERR full")
     assert len(clerk.say("HISTORY LONG", "OK")) == 1_999 * (56 * 12 + 1) + 2
+    for day in range(100):
+        assert len(clerk.report(f"AMEND LONG 2026-01-01 M {day * 100_000} 0")) == 56 * 12 + 1
+    assert clerk.report("WITHDRAW LONG 2026-01-01")[-1].startswith("ERR full")
+    assert len(clerk.say("HISTORY LONG", "OK")) == 2_099 * (56 * 12 + 1) + 100 + 2
 
 
 def many_clerks():
@@ -203,6 +237,10 @@ with serving("data"):
     most_changes()
     longest_changes()
     many_clerks()
+with serving("full"):
+    amend_last_entry()
+with serving("full"):
+    amend_until_full()
 with serving("million"):
     most_accounts()
 with serving("busy", max_files=256):
