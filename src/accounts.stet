@@ -102,6 +102,8 @@ pub fn Account.recent_entries(self) -> [Entry] { @entries[@archived..] }
 
 pub fn Account.history_size(self) -> Size { @archive_size + @entries.size - @archived }
 
+pub fn Account.has_room_for_change(self) -> Bool { @history_size() < max_history_size }
+
 pub fn Account.record_reading(
   edit self,
   date: Date,
@@ -372,7 +374,7 @@ pub fn Account.amend(
   }
 
   claim if succeeds { ends_history(result, old self, self) }
-  claim fails == ((old self).history_size() >= max_history_size)
+  claim succeeds == (old self).has_room_for_change()
   claim if fails { identical(self, old self) }
 
   var entries = copy @entries, periods = List<Period>()
@@ -409,7 +411,7 @@ pub fn Account.withdraw(edit self, at: Size, turns: Turns) -> Change {
   }
 
   claim if succeeds { ends_history(result, old self, self) }
-  claim fails == ((old self).history_size() >= max_history_size)
+  claim succeeds == (old self).has_room_for_change()
   claim if fails { identical(self, old self) }
 
   withdrawn = @entries[at]
@@ -445,7 +447,7 @@ fn Account.record_change(
   remedy: Remedy,
   take periods: List<Period>,
 ) -> Change {
-  if @history_size() >= max_history_size { fail Refusal.full }
+  if not @has_room_for_change() { fail Refusal.full }
 
   (from, until) = (revised.latest().date, @covered_until())
   yearly = forecasts.yearly_usage(revised)

@@ -193,6 +193,9 @@ pub fn Inquiry.settle(self, edit account: Account, accepts_unusual: Bool) -> Ent
       and result.event == :read(@report.entered)
   }
 
+  // **It can be put right.** Neither a reading nor a replacement takes the last place in a history.
+  claim if succeeds { account.has_room_for_change() }
+
   // A proposal isn't refused without a reason.
   claim if @step() is :propose(chosen)
       and (accepts_unusual or @evidence.is_usual(chosen, @turns(chosen)))

@@ -247,7 +247,7 @@ pub fn Revision.settle(self, edit account: Account, accepts_unusual: Bool) -> Ch
       and (accepts_unusual or @is_usual())
       and old account.entries == @entries
       and (old account).history_size() == @history_size
-      and @history_size < accounts.max_history_size)
+      and (old account).has_room_for_change())
   claim if fails { identical(account, old account) }
 
   // Just the reading that was named is changed, as the clerk asked, and what it said is kept.
