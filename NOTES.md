@@ -40,7 +40,7 @@
 - Estimates for the days after a reading stay as they were. One that spans the reading's date is divided by days.
 - A dialogue belongs to one connection. It's dropped by any new READ, REPLACE, AMEND or WITHDRAW, even one that's refused, and when the connection ends, as it does after 30 idle minutes.
 - If a reading or a change of the account is stored during a dialogue, CONFIRM gets `ERR stale`. So it's safe to confirm again after `ERR uncertain`.
-- There's room for a million accounts. An account takes no more readings or changes once its history has 2,000 readings, fittings and changes. A withdrawn reading still counts.
+- There's room for a million accounts. An account takes no more readings or replacements once its history has 2,000 readings, fittings and changes, and no more changes once it has 2,100. A withdrawn reading still counts.
 - AMEND gives new figures to the last stored reading with that date and serial, and takes them as given. WITHDRAW takes out only what READ stored.
 - A change counts the periods next to its reading afresh, earliest first, each by the readings before it as put right. It asks only about rollovers and whole turns. Other periods keep their use.
 - A month that was estimated in several parts is shown as their sum. Each part keeps its own amount, until it's read or estimated afresh.

@@ -116,6 +116,8 @@ Confirming lists each month whose total changed, actual and estimated together, 
 
 When READ or REPLACE ends in `UNRESOLVED unexplained`, the line before may be `- suspect` and the latest reading's date. That means that it can be withdrawn, and that without it the new figures, with any agreed corrections, would be usual with no dial passing zero.
 
+Confirming READ or REPLACE gets `ERR full` once the history has 2,000 entries. AMEND and WITHDRAW are accepted until it has 2,100.
+
 Readings that an earlier release stored can be put right too. It can't open data that has a change in it.
 
 ## What's proved
@@ -128,7 +130,7 @@ The proofs are about the figures and answers that the clerk enters. They can't t
 
 ### READ and REPLACE
 - **Only confirmed readings are stored.** After OPEN, no request but CONFIRM adds a reading or a meter, and unusual use takes CONFIRM UNUSUAL. Confirming adds the date and figures that the proposal's last line shows, any new meter that was given, and no other reading. The desk carries out only requests that the clerk sent, and none twice.
-- **A proposal is never stale.** A new reading is stored straight after the reading that it was compared with, on the same meter, and never once the history has grown. Otherwise CONFIRM is accepted, unless the history is full or it needed CONFIRM UNUSUAL.
+- **A proposal is never stale.** A new reading is stored straight after the reading that it was compared with, on the same meter, and never once the history has grown. Otherwise CONFIRM is accepted, unless the history has no room for readings or it needed CONFIRM UNUSUAL.
 - **Repeating the latest request stores nothing more.** A READ has to be dated after the latest reading, and a REPLACE can't fit the meter that's already there.
 - **Only agreed corrections are proposed.** A dialogue begins with no answers, and each YES or NO is kept under the question that was just asked. A proposal has just the corrections that got a yes, and goes against no answer. A dial only goes lower if the householder said that it passed zero, on the same meter. No question is asked twice.
 - **A figure with a point is never rounded.** Exactly the number before the point is stored, on the other dial if a swap was agreed to. Its tenths question is never asked, and it's refused if that number was written longer than the dial. Which uses of a point are accepted is only tested.
@@ -139,7 +141,8 @@ The proofs are about the figures and answers that the clerk enters. They can't t
 - **A replacement neither creates nor loses consumption.** A meter is only fitted straight after the old one's reading of that day, and fitting it adds no use. The next reading counts from the new meter's first figures, as they were given or amended. A removed meter's final figures, as they were stored or amended, are only proposed again if the householder says that they're from the present meter.
 
 ### AMEND and WITHDRAW
-- **Only confirmed changes are made.** No request but CONFIRM amends or withdraws a reading, and unusual use takes CONFIRM UNUSUAL. Apart from that, a proposal is accepted just if the history isn't full, and hasn't changed since the dialogue began.
+- **Only confirmed changes are made.** No request but CONFIRM amends or withdraws a reading, and unusual use takes CONFIRM UNUSUAL. Apart from that, a proposal is accepted just if the history has room for a change, and hasn't changed since the dialogue began.
+- **There's room for a change** straight after any reading or replacement is stored. The limits of 2,000 and 2,100 entries are only tested.
 - **Just one reading changes.** An amendment gives the figures that the proposal's last line shows to the last reading with that date and serial. A withdrawal takes out one reading of that date. Only the periods next to it are recounted. Which requests are refused, and which of a date's readings is withdrawn, are only tested.
 - **A change counts no rollover or turn without a yes** for that period. Its dialogue begins with no answers, and each YES or NO is kept under the question and the period that were being asked about. Nothing is proposed while a period has a question left. If the period's old use had no turns, that a yes adds the right number is only tested.
 - **A change drops no turn without a no.** If a recounted period's old use held whole turns of a dial, its new use holds just as many, unless the householder said no to them for that period. The old use of a withdrawal's period is that of the two that it joins. Withdrawing the latest reading recounts nothing, so its turns go with the rest of its use.

@@ -9,7 +9,8 @@ import ./refusal { Refusal }
 import ./seasons { Share }
 import ./statements
 
-pub const max_history_size = 2_000  // That's a reading each week for 38 years.
+pub const max_history_size = 2_000   // That's a reading each week for 38 years.
+const max_size_with_changes = 2_100  // Only changes may take a history beyond the size above.
 
 pub type AccountId = Text where meters.is_label(it)
 
@@ -102,7 +103,7 @@ pub fn Account.recent_entries(self) -> [Entry] { @entries[@archived..] }
 
 pub fn Account.history_size(self) -> Size { @archive_size + @entries.size - @archived }
 
-pub fn Account.has_room_for_change(self) -> Bool { @history_size() < max_history_size }
+pub fn Account.has_room_for_change(self) -> Bool { @history_size() < max_size_with_changes }
 
 pub fn Account.record_reading(
   edit self,
