@@ -1,6 +1,7 @@
 # Notes
 
 ## Open questions
+- **Should an amendment ask about a turn that its two periods only make together?** Today it goes by each period's own old use. On a four-digit dial that read 1000, 7000 and 3000 a year apart, amending the 7000 to 2000 turns 12,000 kWh into 2,000 with no question, unless a turn is expected. The proposal does show the old use, and this is also how a false rollover is taken out.
 - **Should withdrawing the latest reading ask about its turns?** Today it doesn't, since no period is recounted: all of that reading's use goes, and its days are estimated. If the date is read again, only the turns that are expected are offered.
 
 ## Rules that must always hold

@@ -108,13 +108,15 @@ A period runs between neighboring readings of one meter. AMEND recounts those on
 
 It then asks about whole turns. If the period's old use, shown after `was`, holds one or more turns of a dial, it asks about that many. Otherwise it goes by the expected use, as above. YES counts them and NO counts none, and the resulting use is judged like any other. The proposal is unusual if any period's new use is.
 
-**No other number of turns is offered.** So one change can keep a period's turns or drop them all, but can't alter how many there are.
+**No other number of turns is offered.** So if a period had turns, a change can only keep them all or drop them all.
 
 If the latest reading is withdrawn, nothing is recounted. Its days are freed, and can be read again. Confirming that, or a change that alters either dial's expected yearly use, estimates afresh every day that's estimated or freed, as one ESTIMATE would from the readings as put right. Any other change leaves the estimates alone.
 
 Confirming lists each month whose total changed, actual and estimated together, for rebilling. HISTORY keeps every line that it had, and adds the change with its periods and months.
 
 When READ or REPLACE ends in `UNRESOLVED unexplained`, the line before may be `- suspect` and the latest reading's date. That means that it can be withdrawn, and that without it the new figures, with any agreed corrections, would be usual with no dial passing zero.
+
+**Some things can't be put right.** A replacement can't be undone, an opening date or declared use can't be changed, and a reading can't be entered before a later one.
 
 Confirming READ or REPLACE gets `ERR full` once the history has 2,000 entries. AMEND and WITHDRAW are accepted until it has 2,100.
 
