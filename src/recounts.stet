@@ -35,6 +35,13 @@ pub fn Recount.step(self) -> Step {
     @has_agreed_rollovers() and @has_answers_about_stored_turns()
   }
 
+  // Turns that are only expected aren't overlooked either.
+  claim if result is :propose(_) {
+    nearest = @evidence().nearest_turns(no_mistakes)
+    (nearest.day == 0 or @answers.has(:day_turns))
+      and (nearest.night == 0 or @answers.has(:night_turns))
+  }
+
   questions.next_recount_step(@evidence(), @suggested_turns(), @answers)
 }
 
