@@ -123,7 +123,7 @@ Confirming READ or REPLACE gets `ERR full` once the history has 2,000 entries. A
 Readings that an earlier release stored can be put right too. It can't open data that has a change in it.
 
 ## What's proved
-The proofs are about the figures and answers that the clerk enters. They can't tell whether those match the meter. So a mistake that looks usual, a wrong first figure or a whole turn that isn't asked about can still give the wrong use. REVIEWS.md has examples.
+The proofs are about the figures and answers that the clerk enters. They can't tell whether those match the meter. So a mistake that looks usual, a wrong first figure or a whole turn that isn't asked about can still give the wrong use.
 
 ### Months and estimates
 - **Months add up.** A reading's months add up to exactly the use between its figures and those of the reading before, for day and for night. That holds through zero, and includes any whole turns that were counted. No month is negative.
