@@ -1,22 +1,8 @@
-import time { Date }
-import ./meters { Meter }
-
-fn evidence(last: (Int, Int), entered: (Int, Int)) -> Evidence {
-  Evidence {
-    last: Reading {
-      date: Date { year: 2026, month: 1, day: 1 },
-      meter: Meter { serial: "M1", digits: 5 },
-      figures: Figures { day: last.0, night: last.1 },
-    },
-    entered: Figures { day: entered.0, night: entered.1 },
-    lengths: Lengths { day: "{entered.0}".size, night: "{entered.1}".size },
-    expected: Usage { day: 600, night: 300 },
-  }
-}
+import ./samples { evidence_for }
 
 // Returns the figures under each usual explanation.
 fn usual(last: (Int, Int), entered: (Int, Int)) -> List<(Int, Int)> {
-  case = evidence(last, entered)
+  case = evidence_for(5, last, entered)
   all
     .filter(it => case.is_usual(it))
     .map(it => (Int(case.figures(it).day), Int(case.figures(it).night)))
@@ -40,7 +26,11 @@ test "history can leave two explanations, or none" {
 }
 
 test "no explanation drops a digit from a figure that had a point, swapped or not" {
-  case = Evidence { ..evidence((0, 0), (7_004, 4_302)), points: Points { day: true, night: false } }
+  case = Evidence {
+    ..evidence_for(5, (0, 0), (7_004, 4_302)),
+    points: Points { day: true, night: false },
+  }
+
   expect all.filter(it => case.is_possible(it)).map(it => case.figures(it)) == [
     Figures { day: 7_004, night: 4_302 },
     Figures { day: 4_302, night: 7_004 },
@@ -50,7 +40,7 @@ test "no explanation drops a digit from a figure that had a point, swapped or no
 }
 
 test "figures may be from a label with a digit too many, unless that figure had a point" {
-  case = evidence((0, 0), (1_507, 700))
+  case = evidence_for(5, (0, 0), (1_507, 700))
   label = Reading { ..case.last, figures: Figures { day: 700, night: 150 } }
   points = Points { day: each(false, true), night: each(false, true) }
   expect Evidence { ..case, points, removed: [label] }.may_be_from_label() == not points.day
@@ -72,7 +62,7 @@ test "use isn't usual if the dial may have gone all the way round" {
 test "either dial may be the one that went all the way round" {
   for (day, night) in [(120_000, 600), (600, 120_000)] {
     case = Evidence {
-      ..evidence((0, 0), (min(day, 70_000), min(night, 70_000))),
+      ..evidence_for(5, (0, 0), (min(day, 70_000), min(night, 70_000))),
       expected: Usage { day, night },
     }
 

@@ -1,23 +1,14 @@
 import time { Date }
-import ./meters { Figures, Meter, Reading }
-
-fn date(text: Str) -> Date { Date.parse(text) else panic("not a date") }
+import ./meters { Figures }
+import ./samples { account_opened, add_reading, date, days_after }
 
 fn yearly_after(readings: [(Str, Int)]) -> Kwh { forecast_after(readings).day }
 
-// The household declared 3,000 kWh a year by day and 1,500 by night, and its night dial stays at
-// half its day dial.
+// The household's night dial stays at half its day dial.
 fn forecast_after(readings: [(Str, Int)]) -> Usage {
-  opening = Reading {
-    date: date("2021-01-01"),
-    meter: Meter { serial: "M1", digits: 5 },
-    figures: Figures { day: 0, night: 0 },
-  }
-
-  var account = Account.open(opening, Usage { day: 3_000, night: 1_500 })
+  var account = account_opened(date("2021-01-01"))
   for (on, day) in readings {
-    figures = Figures { day, night: day / 2 }
-    account.record_reading(date(on), figures, figures, meters.no_turns)
+    add_reading(edit account, date(on), Figures { day, night: day / 2 })
   }
 
   yearly_usage(account)
@@ -59,7 +50,7 @@ type Amount = Int where 0 <= it <= 99_999
 data Stretch { days: Days, day: Amount, night: Amount, replaces: Bool }
 type Stretches = List<Stretch> where it.size <= 6
 
-fn nth_day(number: Int) -> Date { date("2019-01-01").plus_days(number) else panic("in range") }
+fn nth_day(number: Int) -> Date { days_after(date("2019-01-01"), number) }
 
 // Returns the day's and the night's weight for the days with these numbers.
 fn weigh(from: Int, until: Int) -> [Int; 2] {
@@ -98,16 +89,14 @@ fn modeled_yearly(stretches: [Stretch], dial: Int, declared: Int) -> Int {
 test "a period counts only for its part of the latest 365 days, on any meter" (
   stretches: Stretches,
 ) {
-  meter = Meter { serial: "M1", digits: 8 }
-  zero = Figures { day: 0, night: 0 }
-  opening = Reading { date: nth_day(0), meter, figures: zero }
-  var account = Account.open(opening, Usage { day: 3_000, night: 1_500 }), days = 0
+  var account = account_opened(nth_day(0), digits: 8), days = 0
+  opening = account.latest()
   for at, stretch in stretches {
     days += stretch.days
     last = account.latest().figures
     figures = Figures { day: last.day + stretch.day, night: last.night + stretch.night }
-    account.record_reading(nth_day(days), figures, figures, meters.no_turns)
-    if stretch.replaces or stretch.days == 0 { account.fit_meter(meter, zero) }
+    add_reading(edit account, nth_day(days), figures)
+    if stretch.replaces or stretch.days == 0 { account.fit_meter(opening.meter, opening.figures) }
 
     yearly = yearly_usage(account)
     expect yearly.day == modeled_yearly(stretches[..at + 1], 0, 3_000)

@@ -1,9 +1,9 @@
 // Follows a household through years of calls, and compares its account with what it really used.
 import ./meters { Reading, Usage }
+import ./samples { Dial, days_after }
 import ./statements
 
 type Days = Int where 1 <= it <= 200
-type Dial = Int where 0 <= it <= 9_999
 data Slips { swaps: Bool, day_tenths: Bool, night_tenths: Bool }
 
 type Happening =
@@ -20,7 +20,7 @@ type Household {
 }
 
 fn Household.live(edit self, days: Days) {
-  @today = @today.plus_days(days) else panic("in range")
+  @today = days_after(@today, days)
   @dials = Figures {
     day: (@dials.day + 8 * days) % 10_000,
     night: (@dials.night + 4 * days) % 10_000,
@@ -87,7 +87,7 @@ test "a household is charged for just what it used, through slips, rollovers and
   for number, happening in happenings {
     match happening {
       :estimate(days_ahead) => {
-        until = (home.today.plus_days(days_ahead) else panic("in range")).with_day(1)
+        until = days_after(home.today, days_ahead).with_day(1)
         _ = account.estimate_until(until, forecasts.yearly_usage(account)) catch :covered {
           continue
         }
@@ -137,7 +137,7 @@ test "no figures from a removed meter's label are proposed, whatever mistakes ar
 
     for label in labels {
       var mistaken = Household { ..home, dials: label, is_reading_own_meter: false }
-      mistaken.today = home.today.plus_days(later) else panic("in range")
+      mistaken.today = days_after(home.today, later)
       expect mistaken.call(account, slips, none).step() == :other_meter
     }
   }

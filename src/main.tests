@@ -5,6 +5,7 @@ import server/scenarios { checkpoint, power_loss, send_sigterm, set_disk_fault, 
 import ./forecasts
 import ./meters { Figures, Meter, Reading, Turns, Usage }
 import ./replies as wording
+import ./samples { Dial, Tenths, days_after }
 import ./seasons
 
 with scenarios
@@ -743,8 +744,10 @@ test "the whole turns of a meter that's being replaced count too" {
   })
 }
 
-// These are in ten-thousandths of a turn. The real use is within half a turn of what's expected.
+// How far round its dial is, in ten-thousandths of a turn, whatever its number of digits.
 type Position = Int where 0 <= it <= 9_999
+
+// These are in ten-thousandths of a turn. The real use is within half a turn of what's expected.
 type Forecast = Int where 0 <= it <= 40_000
 type Surprise = Int where -4_999 <= it <= 5_000
 data Register { start: Position, expected: Forecast, surprise: Surprise, admits_turns: Bool }
@@ -863,10 +866,9 @@ test "a meter's first figures are refused if they're longer than its dials" {
   })
 }
 
-type Tenths = Int where 0 <= it <= 9
 type Padding = Int where 0 <= it <= 2
 type RedDigits = List<Tenths> where it.size <= 3
-data ReadOut { shown: Position, red_digits: RedDigits, extra_zeros: Padding }
+data ReadOut { shown: Dial, red_digits: RedDigits, extra_zeros: Padding }
 
 test "whoever reads out every digit of the dials is offered the true figures, whatever was used" (
   digits: meters.Digits,
@@ -1708,8 +1710,6 @@ data Proposal { home: Home, before: Household, after: Household }
 
 const opened_on = Date { year: 2022, month: 1, day: 15 }
 
-fn days_after(date: Date, days: Int) -> Date { date.plus_days(days) else panic("in range") }
-
 // Returns the months that have a day in this time.
 fn months_between(from: Date, until: Date) -> List<Text> {
   var months = List<Text>(), date = from
@@ -1863,7 +1863,7 @@ test "two clerks and two households agree with a plain model" (actions: Actions)
 data Row { reading: Reading, is_first: Bool, turns: Turns = meters.no_turns }
 
 type Pick = Int where 0 <= it <= 20
-data Dials { day: Position, night: Position }
+data Dials { day: Dial, night: Dial }
 data Admissions { rollovers: Bool, day_turns: Bool, night_turns: Bool }
 
 type Episode =

@@ -1,19 +1,6 @@
-import time { Date }
 import ./explanations { Points, no_points }
-import ./meters { Meter, Reading, Usage }
-
-fn evidence_of(last: Figures, entered: Figures) -> Evidence {
-  Evidence {
-    last: Reading {
-      date: Date { year: 2026, month: 1, day: 1 },
-      meter: Meter { serial: "M1", digits: 4 },
-      figures: last,
-    },
-    entered,
-    lengths: explanations.Lengths { day: "{entered.day}".size, night: "{entered.night}".size },
-    expected: Usage { day: 600, night: 300 },
-  }
-}
+import ./meters { Usage }
+import ./samples { Dial, Tenths, evidence_for }
 
 // Returns the questions that are asked of a householder who says yes to just these, and the end.
 fn interview(evidence: Evidence, yes_to: [Question]) -> (List<Question>, Step) {
@@ -31,14 +18,7 @@ fn dialogue(
   yes_to: [Question],
   points: Points = no_points,
 ) -> Text {
-  evidence = Evidence {
-    ..evidence_of(
-      Figures { day: last.0, night: last.1 },
-      Figures { day: entered.0, night: entered.1 },
-    ),
-    points,
-  }
-
+  evidence = Evidence { ..evidence_for(4, last, entered), points }
   (asked, end) = interview(evidence, yes_to)
   outcome: Text = match end {
     :propose(chosen) => "{evidence.figures(chosen).day} {evidence.figures(chosen).night}"
@@ -52,7 +32,7 @@ test "a usual reading raises no question, even with a dial that has never moved"
   expect dialogue((5_000, 2_000), (5_600, 2_300), []) == ": 5600 2300"
 
   unused_night = Evidence {
-    ..evidence_of(Figures { day: 5_000, night: 0 }, Figures { day: 5_600, night: 0 }),
+    ..evidence_for(4, (5_000, 0), (5_600, 0)),
     expected: Usage { day: 600, night: 0 },
   }
 
@@ -102,7 +82,7 @@ test "a figure with a point isn't asked about, and puts one without a point in d
 
 test "whole turns aren't asked about for a dial that's said not to have passed zero" {
   evidence = Evidence {
-    ..evidence_of(Figures { day: 9_000, night: 1_000 }, Figures { day: 8_000, night: 9_500 }),
+    ..evidence_for(4, (9_000, 1_000), (8_000, 9_500)),
     expected: Usage { day: 12_000, night: 20_000 },
   }
 
@@ -120,8 +100,6 @@ test "whole turns aren't asked about for a dial that's said not to have passed z
   expect next_step(evidence, answers) is :propose(_)
 }
 
-type Dial = Int where 0 <= it <= 9_999
-type Tenths = Int where 0 <= it <= 9
 type DayUse = Int where 180 <= it <= 1_820
 type NightUse = Int where 80 <= it <= 920
 
@@ -151,8 +129,7 @@ test "after usual use, true answers lead to the true figures whatever mistakes w
     yes_to.push(:night_tenths)
   }
 
-  evidence =
-    evidence_of(Figures { day: last.0, night: last.1 }, Figures { day: said[0], night: said[1] })
+  evidence = evidence_for(4, last, (said[0], said[1]))
   expect interview(evidence, yes_to).1 is :propose(chosen) and evidence.figures(chosen) == shown
 }
 
@@ -161,10 +138,7 @@ test "whoever is caught reading out both red digits gets the true figures, whate
   shown: (Dial, Dial),
   tenths: (Tenths, Tenths),
 ) {
-  evidence = evidence_of(
-    Figures { day: last.0, night: last.1 },
-    Figures { day: shown.0 * 10 + tenths.0, night: shown.1 * 10 + tenths.1 },
-  )
+  evidence = evidence_for(4, last, (shown.0 * 10 + tenths.0, shown.1 * 10 + tenths.1))
 
   var yes_to: List<Question> = [:same_meter, :day_tenths, :night_tenths]
   if shown.0 < last.0 { yes_to.push(:day_rollover) }
@@ -182,10 +156,7 @@ test "any figures and any answers bring the dialogue to an end" (
   entered: (u16, u16),
   yes_to: List<Question>,
 ) {
-  evidence = evidence_of(
-    Figures { day: last.0, night: last.1 },
-    Figures { day: entered.0, night: entered.1 },
-  )
+  evidence = evidence_for(4, last, entered)
   expect interview(evidence, yes_to).0.size <= 6
 }
 
@@ -198,10 +169,7 @@ test "an answer about whole turns never reopens the figures that it was about" (
   replies: [Bool; 8],
 ) {
   evidence = Evidence {
-    ..evidence_of(
-      Figures { day: last.0, night: last.1 },
-      Figures { day: entered.0, night: entered.1 },
-    ),
+    ..evidence_for(4, last, entered),
     expected: Usage { day: expected.0, night: expected.1 },
   }
 

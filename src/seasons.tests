@@ -1,4 +1,4 @@
-fn date(text: Str) -> Date { Date.parse(text) else panic("not a date") }
+import ./samples { date, days_after }
 
 fn spread_as_text(day: Kwh, night: Kwh, from: Str, until: Str) -> List<Text> {
   spread(Usage { day, night }, date(from), date(until))
@@ -35,15 +35,12 @@ test "the calendar's last month has no next one" {
 type Days = Int where 1 <= it <= 800
 
 test "each span is all of one month's days between the dates" (offset: Days, length: Days) {
-  from = date("2023-01-01").plus_days(offset) else panic("in range")
-  until = from.plus_days(length) else panic("in range")
+  from = days_after(date("2023-01-01"), offset)
+  until = days_after(from, length)
   days = from.through(until)
   var expected = List<Span>()
   for month in days[..length].chunks_by(day => day.month) {
-    expected.push(Span {
-      from: month[0],
-      until: month[0].plus_days(month.size) else panic("in range"),
-    })
+    expected.push(Span { from: month[0], until: days_after(month[0], month.size) })
   }
 
   expect spans(from, until) == expected

@@ -1,33 +1,11 @@
 // These tests break the rule in `State.rules` on purpose, which the commands never do.
-import time { Date }
-import ./meters { Figures, Meter, Reading, Usage }
-
-// Returns an account that has a reading of each of these day figures, a month apart.
-fn account_with(days: [Int]) -> Account {
-  opening = Reading {
-    date: Date { year: 2026, month: 1, day: 1 },
-    meter: Meter { serial: "M1", digits: 5 },
-    figures: Figures { day: 0, night: 0 },
-  }
-
-  var account = Account.open(opening, Usage { day: 0, night: 0 })
-  for i, day in days {
-    figures = Figures { day, night: 0 }
-    account.record_reading(
-      Date { year: 2026, month: i + 2, day: 1 },
-      figures,
-      figures,
-      meters.no_turns,
-    )
-  }
-
-  account
-}
+import ./meters { Figures }
+import ./samples { account_read_at }
 
 // ANN has one reading, of 100.
 fn first_state() -> State {
   var state = State {}
-  state.add_account("ANN", account_with([100]))
+  state.add_account("ANN", account_read_at([100]))
   state
 }
 
@@ -51,9 +29,9 @@ fn may_become(account: Account?) -> Bool {
 }
 
 test "history can grow, but can't be changed, shortened or removed" {
-  expect may_become(account_with([100, 200]))
-  expect not may_become(account_with([101, 200]))
-  expect not may_become(account_with([]))
+  expect may_become(account_read_at([100, 200]))
+  expect not may_become(account_read_at([101, 200]))
+  expect not may_become(account_read_at([]))
   expect not may_become(none)
 }
 
@@ -68,7 +46,7 @@ fn revise(edit state: State, day: Int) {
 test "a reading can be amended, but only if the history keeps what it said before" {
   expect allows(first_state(), (edit after) => revise(edit after, 150))
 
-  var unrecorded = account_with([100]), other = account_with([101])
+  var unrecorded = account_read_at([100]), other = account_read_at([101])
   _ = amend_to(edit unrecorded, 150)
   expect not may_become(unrecorded)
 
@@ -91,5 +69,5 @@ test "a change can't be altered, removed, undone or put earlier in the history" 
 
   expect not allows(amended, (edit after) => after.changes.remove(("ANN", 2)))
   expect not allows(amended, (edit after) => after.changes.insert(("ANN", 1), change))
-  expect not allows(amended, (edit after) => after.accounts.put("ANN", account_with([100])))
+  expect not allows(amended, (edit after) => after.accounts.put("ANN", account_read_at([100])))
 }
