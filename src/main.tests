@@ -6,32 +6,19 @@ import ./forecasts
 import ./meters { Figures, Meter, Reading, Turns, Usage }
 import ./replies as wording
 import ./samples { Dial, Tenths, days_after }
+import ./scenes/clerks { asked, dialogue, send, send_as, status, store }
+import ./scenes/homes {
+  only_the_opening, open_false_rollover, open_heavy_user, open_home, open_misheard, open_replaced,
+}
 import ./seasons
 
 with scenarios
 
 fn with_server(scenario: fn()) { scenarios.run(main, settings: ["--port", "8090"], scenario) }
 
-// Sends a line on the named connection, which stays open. The reply is empty if there wasn't one.
-fn send_as(clerk: Str, line: Str) -> Text {
-  write_bytes(clerk, "{line}\n", 10s).bytes().utf8_lossy().trim_end()
-}
-
-fn send(line: Str) -> Text { send_as("clerk", line) }
-
-// Returns the first two words of a reply's last line, such as "ERR exists".
-fn status(reply: Str) -> Text {
-  (reply.lines().last() else "").words().list().first_items(2).join(" ")
-}
-
-// Opens ANN on 1 January 2026, with a five-digit meter that shows these figures.
-fn open_ann(figures: Str) {
-  expect send("OPEN ANN 2026-01-01 M1 5 {figures} 3000 1500") == "OK opened ANN"
-}
-
 test "an account is opened once, whatever its case, and survives a power failure" {
   with_server(() => {
-    open_ann("20000 7000")
+    open_home("ANN")
     power_loss()
     start([])
     expect status(send_as("next", "open ann 2026-01-01 m2 5 0 0 1 1")) == "ERR exists"
@@ -96,7 +83,7 @@ test "QUIT, an unknown command and a long line each close the connection" {
 
 test "a shutdown doesn't wait for an idle clerk" {
   with_server(() => {
-    open_ann("20000 7000")
+    open_home("ANN")
     since = checkpoint()
     send_sigterm()
     expect since.exit_codes() == [0]
@@ -108,7 +95,7 @@ test "a shutdown doesn't wait for an idle clerk" {
 
 test "a confirmed reading is shared among the months since the last one" {
   with_server(() => {
-    open_ann("20000 7000")
+    open_home("ANN")
     expect send("READ ANN 2026-03-01 20700 7450") == """
       - last 2026-01-01 M1 day 20000 night 07000
       - expected use day 594 night 376
@@ -128,7 +115,7 @@ test "a confirmed reading is shared among the months since the last one" {
 
 test "a proposal is dropped by CANCEL, and by another reading even if that's refused" {
   with_server(() => {
-    open_ann("20000 7000")
+    open_home("ANN")
     for (line, reply) in [
       ("CANCEL", "OK canceled"),
       ("READ BOB 2026-03-01 1 1", "ERR missing"),
@@ -147,7 +134,7 @@ test "a proposal is dropped by CANCEL, and by another reading even if that's ref
 
 test "a proposal outlasts other requests, and only a well-formed CONFIRM stores it" {
   with_server(() => {
-    open_ann("20000 7000")
+    open_home("ANN")
     expect status(send("YES")) == "ERR no_question"
     expect status(send("READ ANN 2026-03-01 20700 7450")) == "PROPOSE usual"
     for line in [
@@ -169,7 +156,7 @@ test "a proposal outlasts other requests, and only a well-formed CONFIRM stores 
 
 test "a dialogue is dropped after 30 idle minutes, and not before" {
   with_server(() => {
-    open_ann("20000 7000")
+    open_home("ANN")
     expect status(send("READ ANN 2026-03-01 7450 20700")) == "ASK swapped"
     scenarios.wait(29m, jumps: 10)
     expect status(send("YES")) == "PROPOSE usual"
@@ -181,7 +168,7 @@ test "a dialogue is dropped after 30 idle minutes, and not before" {
 
 test "one clerk can't confirm another's proposal" {
   with_server(() => {
-    open_ann("20000 7000")
+    open_home("ANN")
     expect status(send("READ ANN 2026-03-01 20700 7450")).starts_with("PROPOSE")
     expect status(send_as("other", "CONFIRM")) == "ERR no_proposal"
   })
@@ -189,7 +176,7 @@ test "one clerk can't confirm another's proposal" {
 
 test "when three clerks confirm readings of one meter at once, only one is stored" {
   with_server(() => {
-    open_ann("20000 7000")
+    open_home("ANN")
     for i in 0..3 {
       _ = send_as("clerk-{i}", "READ ANN 2026-03-0{i + 1} 20700 7450")
     }
@@ -202,15 +189,9 @@ test "when three clerks confirm readings of one meter at once, only one is store
 
 // ## Looking back
 
-// Sends a reading that raises no question, and confirms it.
-fn store(line: Str) {
-  expect status(send(line)).starts_with("PROPOSE")
-  expect status(send("CONFIRM")) == "OK stored"
-}
-
 test "a month with a reading in the middle has a share from each side of it" {
   with_server(() => {
-    open_ann("20000 7000")
+    open_home("ANN")
     expect send("MONTHS ANN") == "OK actual day 0 night 0 estimated day 0 night 0"
 
     store("READ ANN 2026-02-11 20500 7300")
@@ -241,7 +222,8 @@ test "history shows what was entered, even if only a ninth digit of one figure w
     expect send("OPEN ANN 2026-01-01 M1 8 20000 98700000 3000 1500") == "OK opened ANN"
     expect status(send("READ ANN 2026-03-01 20700 987004503")) == "ASK night_tenths"
     expect status(send("YES")) == "ASK day_tenths"
-    store("NO")
+    expect status(send("NO")) == "PROPOSE usual"
+    expect status(send("CONFIRM")) == "OK stored"
     expect send("HISTORY ANN").contains("day 00020700 night 98700450 entered as 20700 987004503\n")
   })
 }
@@ -266,7 +248,7 @@ test "a gap of years lists every month, each beside its own estimate" {
 
 test "once a year has been read, estimates and doubts go by that and not by the declared use" {
   with_server(() => {
-    open_ann("20000 7000")
+    open_home("ANN")
     store("READ ANN 2027-01-01 26000 10000")  // That's twice what was declared.
     expect send("ESTIMATE ANN 2027-01") == "- 2027-01 day 636 night 407\nOK estimated ANN"
     expect send("READ ANN 2027-02-01 26600 10400").contains("- expected use day 636 night 407\n")
@@ -276,9 +258,9 @@ test "once a year has been read, estimates and doubts go by that and not by the 
 test "four empty years don't outweigh the latest one, so its whole turn is expected again" {
   with_server(() => {
     expect send("OPEN D 2021-01-01 M1 4 1000 2000 3000 1500") == "OK opened D"
-    _ = carry_out("READ D 2025-01-02 1000 2000")
-    _ = carry_out("READ D 2025-07-01 7000 2750")
-    _ = carry_out("READ D 2026-01-01 3000 3500", ["day_rollover"])
+    store("READ D 2025-01-02 1000 2000", is_doubted: true)
+    store("READ D 2025-07-01 7000 2750", is_doubted: true)
+    store("READ D 2026-01-01 3000 3500", ["day_rollover"])
     expect send("ESTIMATE D 2026-01") == "- 2026-01 day 1273 night 203\nOK estimated D"
 
     replies = dialogue("READ D 2027-01-01 5000 4300", ["day_turns"])
@@ -293,15 +275,15 @@ test "four empty years don't outweigh the latest one, so its whole turn is expec
 test "a period with one day in the latest year counts for just that day's share" {
   with_server(() => {
     expect send("OPEN E 2021-01-01 M1 5 00000 00000 3000 1500") == "OK opened E"
-    _ = carry_out("READ E 2022-01-02 07000 03500")
-    _ = carry_out("READ E 2023-01-01 08000 04000")
+    store("READ E 2022-01-02 07000 03500", is_doubted: true)
+    store("READ E 2023-01-01 08000 04000", is_doubted: true)
     expect send("READ E 2024-01-01 09000 04500").contains("- expected use day 1023 night 515\n")
   })
 }
 
 test "a reading revises the months that were only estimated" {
   with_server(() => {
-    open_ann("20000 7000")
+    open_home("ANN")
     expect send("ESTIMATE ANN 2026-02") == """
       - 2026-01 day 318 night 203
       - 2026-02 day 276 night 173
@@ -323,7 +305,7 @@ test "a reading revises the months that were only estimated" {
 
 test "a reading that's reported late leaves the estimates for the days after it" {
   with_server(() => {
-    open_ann("20000 7000")
+    open_home("ANN")
     _ = send("ESTIMATE ANN 2026-03")
     store("READ ANN 2026-02-08 20400 7250")
     expect send("HISTORY ANN").ends_with("2026-02 day 72 night 44 was day 69 night 43\nOK")
@@ -339,7 +321,7 @@ test "a reading that's reported late leaves the estimates for the days after it"
 
 test "an estimate that's made during a dialogue is revised by its reading" {
   with_server(() => {
-    open_ann("20000 7000")
+    open_home("ANN")
     _ = send("READ ANN 2026-02-01 20400 7250")
     expect status(send_as("other", "ESTIMATE ANN 2026-01")) == "OK estimated"
     expect send("CONFIRM").starts_with("- 2026-01 day 400 night 250 was day 318 night 203\n")
@@ -348,7 +330,7 @@ test "an estimate that's made during a dialogue is revised by its reading" {
 
 test "a month is estimated only once, and only when it has begun" {
   with_server(() => {
-    open_ann("20000 7000")
+    open_home("ANN")
     expect status(send("ESTIMATE BOB 2026-01")) == "ERR missing"
     expect status(send("ESTIMATE ANN 2025-12")) == "ERR covered"
     expect status(send("ESTIMATE ANN 2027-04")) == "ERR future"
@@ -363,11 +345,9 @@ test "a month is estimated only once, and only when it has begun" {
 
 // ## Doubtful readings
 
-const only_the_opening = "- 2026-01-01 fitted M1 day 20000 night 07000\nOK"
-
 test "swapped figures with a slipped digit are corrected, but stored only when they're confirmed" {
   with_server(() => {
-    open_ann("20000 7000")
+    open_home("ANN")
     expect send("READ ANN 2026-03-01 7450 207003")
       .ends_with("ASK swapped Is 7450 on the dial that's marked Night or Low?")
     expect status(send("CONFIRM UNUSUAL")) == "ERR no_proposal"
@@ -390,7 +370,7 @@ test "swapped figures with a slipped digit are corrected, but stored only when t
 
 test "a dial that passed zero is counted through zero" {
   with_server(() => {
-    open_ann("99950 7000")
+    open_home("ANN", "99950 7000")
     expect send("READ ANN 2026-03-01 00650 7450")
       .ends_with("ASK same_meter Are these figures from the meter with the serial M1?")
     expect send("YES")
@@ -402,7 +382,7 @@ test "a dial that passed zero is counted through zero" {
 
 test "each question and each finding names its own dial, with that dial's figure" {
   with_server(() => {
-    open_ann("99950 99800")
+    open_home("ANN", "99950 99800")
     expect status(send("READ ANN 2026-03-01 002508 006503")) == "ASK same_meter"
     for question in [
       "swapped Is 2508 on the dial that's marked Night or Low?",
@@ -442,36 +422,29 @@ test "a rollover of the night dial alone is asked about and reported as the nigh
 
 test "a household that was away can have its unusual use confirmed as such" {
   with_server(() => {
-    open_ann("20000 7000")
-    expect [
-      "READ ANN 2026-03-01 20010 7000",
-      "YES",
-      "NO",
-      "NO",
-      "NO",
-      "CONFIRM",
-      "CONFIRM UNUSUAL",
-    ].map(line => status(send(line)))
-      == [
-        "ASK same_meter",
-        "ASK swapped",
-        "ASK day_tenths",
-        "ASK night_tenths",
-        "PROPOSE unusual",
-        "ERR unusual",
-        "OK stored",
-      ]
+    open_home("ANN")
+    replies = dialogue("READ ANN 2026-03-01 20010 7000")
+    expect asked(replies) == "same_meter swapped day_tenths night_tenths"
+    expect status(replies) == "PROPOSE unusual"
+    expect status(send("CONFIRM")) == "ERR unusual"
+    expect status(send("CONFIRM UNUSUAL")) == "OK stored"
   })
 }
 
 test "figures that nothing explains can't be confirmed" {
   with_server(() => {
-    open_ann("20000 7000")
-    for (answers, end) in [("NO", "other_meter"), ("YES NO NO NO NO", "unexplained")] {
-      var reply = send("READ ANN 2026-03-01 19990 7450")
-      for answer in answers.words() { reply = send(answer) }
+    open_home("ANN")
+    report = "READ ANN 2026-03-01 19990 7450"
+    for is_same_meter in [false, true] {
+      if is_same_meter {
+        replies = dialogue(report)
+        expect asked(replies) == "same_meter swapped day_tenths night_tenths day_rollover"
+        expect status(replies) == "UNRESOLVED unexplained"
+      } else {
+        expect status(send(report)) == "ASK same_meter"
+        expect status(send("NO")) == "UNRESOLVED other_meter"
+      }
 
-      expect status(reply) == "UNRESOLVED {end}"
       expect status(send("YES")) == "ERR no_question"
       expect status(send("CONFIRM UNUSUAL")) == "ERR no_proposal"
     }
@@ -482,22 +455,21 @@ test "figures that nothing explains can't be confirmed" {
 
 test "a dial that's lower is only taken to have passed zero if the householder says that it did" {
   with_server(() => {
-    open_ann("20000 7000")
+    open_home("ANN")
     for (figures, question) in [("19990 7450", "day_rollover"), ("20700 6990", "night_rollover")] {
-      for (answer, end) in [("NO", "UNRESOLVED unexplained"), ("YES", "PROPOSE unusual")] {
-        var reply = send("READ ANN 2026-03-01 {figures}")
-        for earlier in ["YES", "NO", "NO", "NO"] { reply = send(earlier) }
-
-        expect status(reply) == "ASK {question}"
-        expect status(send(answer)) == end
-      }
+      report = "READ ANN 2026-03-01 {figures}"
+      (denied, agreed) = (dialogue(report), dialogue(report, [question]))
+      expect asked(denied) == "same_meter swapped day_tenths night_tenths {question}"
+      expect asked(agreed) == asked(denied)
+      expect status(denied) == "UNRESOLVED unexplained"
+      expect status(agreed) == "PROPOSE unusual"
     }
   })
 }
 
 test "a correction is forgotten if the clerk hangs up before confirming it" {
   with_server(() => {
-    open_ann("20000 7000")
+    open_home("ANN")
     expect status(send("READ ANN 2026-03-01 7450 20700")) == "ASK swapped"
     expect status(send("YES")) == "PROPOSE usual"
     scenarios.close("clerk")
@@ -508,7 +480,7 @@ test "a correction is forgotten if the clerk hangs up before confirming it" {
 
 test "QUIT doesn't confirm a proposal" {
   with_server(() => {
-    open_ann("20000 7000")
+    open_home("ANN")
     expect status(send("READ ANN 2026-03-01 7450 20700")) == "ASK swapped"
     expect status(send("YES")) == "PROPOSE usual"
     expect send("QUIT") == "OK goodbye"
@@ -518,7 +490,7 @@ test "QUIT doesn't confirm a proposal" {
 
 test "the same figures are usual after winter months, and doubtful after summer's" {
   with_server(() => {
-    open_ann("20000 7000")
+    open_home("ANN")
     expect status(send("READ ANN 2026-03-01 20700 7800")) == "PROPOSE usual"
     expect send("OPEN BOB 2026-07-01 M2 5 20000 7000 3000 1500") == "OK opened BOB"
     expect status(send("READ BOB 2026-09-01 20700 7800")) == "ASK same_meter"
@@ -529,7 +501,7 @@ test "the same figures are usual after winter months, and doubtful after summer'
 
 test "use across a replacement is what the old meter counted plus what the new one did" {
   with_server(() => {
-    open_ann("20000 7000")
+    open_home("ANN")
     _ = send("ESTIMATE ANN 2026-03")
     expect send("REPLACE ANN 2026-02-11 20500 7300 M2 6 480000 130000").ends_with("""
       - use day 500 night 300
@@ -549,7 +521,7 @@ test "use across a replacement is what the old meter counted plus what the new o
 
 test "the old meter's final figures are doubted like any others, and nothing is fitted till then" {
   with_server(() => {
-    open_ann("20000 7000")
+    open_home("ANN")
     expect status(send("REPLACE ANN 2026-03-01 7450 20700 M2 5 0 0")) == "ASK swapped"
     expect status(send("YES")) == "PROPOSE usual"
     expect send("HISTORY ANN") == only_the_opening
@@ -560,7 +532,7 @@ test "the old meter's final figures are doubted like any others, and nothing is 
 
 test "a meter can be replaced on the day of a reading, and the hours between them count" {
   with_server(() => {
-    open_ann("20000 7000")
+    open_home("ANN")
     store("READ ANN 2026-03-01 20700 7450")
     store("REPLACE ANN 2026-03-01 20704 7450 M2 5 0 0")
     expect send("MONTHS ANN").ends_with("OK actual day 704 night 450 estimated day 0 night 0")
@@ -574,7 +546,7 @@ test "a meter can be replaced on the day of a reading, and the hours between the
 
 test "a proposal is stale once another clerk replaces the meter, even on the last reading's date" {
   with_server(() => {
-    open_ann("20000 7000")
+    open_home("ANN")
     expect status(send_as("first", "READ ANN 2026-03-01 20700 07450")) == "PROPOSE usual"
     store("REPLACE ANN 2026-01-01 20000 07000 M2 5 0 0")
     expect status(send_as("first", "CONFIRM")) == "ERR stale"
@@ -584,7 +556,7 @@ test "a proposal is stale once another clerk replaces the meter, even on the las
 
 test "a replacement isn't stored twice, even if the old meter has been put back as it was" {
   with_server(() => {
-    open_ann("20000 7000")
+    open_home("ANN")
     replacement = "REPLACE ANN 2026-01-01 20004 07000 M2 5 0 0"
     expect status(send_as("first", replacement)) == "PROPOSE usual"
     store(replacement)
@@ -596,7 +568,7 @@ test "a replacement isn't stored twice, even if the old meter has been put back 
 
 test "figures from a meter that has been taken out raise a question about the replacement" {
   with_server(() => {
-    open_ann("20000 7000")
+    open_home("ANN")
     store("REPLACE ANN 2026-03-01 20700 7450 M2 5 0 0")
     expect send("READ ANN 2026-04-01 20700 7450").ends_with(
       "ASK same_meter M2 replaced M1 on 2026-03-01. Are these figures from M2's own dials?"
@@ -616,14 +588,15 @@ test "a removed meter's final figures are doubted even if they'd be usual for th
     // The label is still there after the new meter has been read, which may come to show the same.
     store("READ ANN 2026-02-01 00350 00075")
     expect send("READ ANN 2026-03-01 00700 00150").ends_with(question)
-    store("YES")
+    expect status(send("YES")) == "PROPOSE usual"
+    expect status(send("CONFIRM")) == "OK stored"
     expect send("MONTHS ANN").ends_with("OK actual day 1400 night 300 estimated day 0 night 0")
   })
 }
 
 test "the question about a replacement names the latest one, until the new meter has been read" {
   with_server(() => {
-    open_ann("20000 7000")
+    open_home("ANN")
     store("REPLACE ANN 2026-02-01 20400 7250 M2 5 0 0")
     expect send("REPLACE ANN 2026-03-01 600 60 M3 6 10 20")
       .contains("M3 is fitted at day 000010 night 000020\n")
@@ -637,11 +610,10 @@ test "the question about a replacement names the latest one, until the new meter
 
 test "unusual final figures need CONFIRM UNUSUAL too" {
   with_server(() => {
-    open_ann("20000 7000")
-    var reply = send("REPLACE ANN 2026-03-01 20010 7000 M2 5 0 0")
-    for answer in ["YES", "NO", "NO", "NO"] { reply = send(answer) }
-
-    expect status(reply) == "PROPOSE unusual"
+    open_home("ANN")
+    replies = dialogue("REPLACE ANN 2026-03-01 20010 7000 M2 5 0 0")
+    expect asked(replies) == "same_meter swapped day_tenths night_tenths"
+    expect status(replies) == "PROPOSE unusual"
     expect status(send("CONFIRM")) == "ERR unusual"
     expect send("HISTORY ANN") == only_the_opening
   })
@@ -649,31 +621,9 @@ test "unusual final figures need CONFIRM UNUSUAL too" {
 
 // ## Whole turns
 
-// Sends a report, says yes to `same_meter` and to these questions, and no to the rest. Returns all
-// the replies.
-fn dialogue(report: Str, yes_to: [Str] = []) -> Text {
-  var replies = send(report)
-  while status(replies).strip_prefix("ASK ") is some(question) {
-    answer = if question == "same_meter" or yes_to.has(question) { "YES" } else { "NO" }
-    replies += "\n{send(answer)}"
-  }
-
-  replies
-}
-
-// Returns the names of the questions in some replies, in order.
-fn asked(replies: Str) -> Text {
-  replies.lines().filter_map(line => status(line).strip_prefix("ASK ").map(it => copy it)).join(" ")
-}
-
-// Opens A, which is expected to use more than a turn of its day dial each year.
-fn open_heavy_user() {
-  expect send("OPEN A 2021-01-01 M1 4 1000 2000 12000 1500") == "OK opened A"
-}
-
 test "a whole turn that's agreed to counts in the months, the history and the next forecast" {
   with_server(() => {
-    open_heavy_user()
+    open_heavy_user("A")
     expect dialogue("READ A 2022-01-01 3000 3500", ["day_turns"]).ends_with("""
       ASK day_turns Has the day dial gone all the way round, so that it counted 12000 kWh and not 2000 kWh?
       - the day use includes 1 whole turn of the dial
@@ -699,7 +649,7 @@ test "a whole turn that's agreed to counts in the months, the history and the ne
 
 test "a tie is asked about, and a turn that's denied isn't counted and leaves the use unusual" {
   with_server(() => {
-    open_heavy_user()
+    open_heavy_user("A")
     nearer = dialogue("READ A 2022-01-01 8001 3500")
     expect not asked(nearer).contains("turns")
     expect nearer.ends_with(
@@ -737,7 +687,7 @@ test "one dial may only have passed zero while the other made two whole turns" {
 
 test "the whole turns of a meter that's being replaced count too" {
   with_server(() => {
-    open_heavy_user()
+    open_heavy_user("A")
     _ = dialogue("REPLACE A 2022-01-01 3000 3500 M2 5 00000 00000", ["day_turns"])
     expect status(send("CONFIRM")) == "OK stored"
     expect send("MONTHS A").ends_with("OK actual day 12000 night 1500 estimated day 0 night 0")
@@ -798,7 +748,7 @@ test "a household is charged for all that its dials counted, less only the turns
 
 test "leading zeros don't hide a red digit" {
   with_server(() => {
-    open_ann("00000 00000")
+    open_home("ANN", "00000 00000")
     replies = dialogue("READ ANN 2026-03-01 001204 00380", ["day_tenths"])
     expect asked(replies) == "swapped day_tenths same_meter night_tenths"
     expect replies.ends_with("PROPOSE unusual ANN 2026-03-01 day 00120 night 00380")
@@ -807,7 +757,7 @@ test "leading zeros don't hide a red digit" {
 
 test "a figure with too many leading zeros stands after a no, and a short one isn't doubted" {
   with_server(() => {
-    open_ann("20000 07000")
+    open_home("ANN")
     for (figures, questions) in [("020600 007380", "day_tenths night_tenths"), ("20600 7380", "")] {
       replies = dialogue("READ ANN 2026-03-01 {figures}")
       expect asked(replies) == questions
@@ -818,7 +768,7 @@ test "a figure with too many leading zeros stands after a no, and a short one is
 
 test "a figure with two digits too many is refused, even if they're leading zeros" {
   with_server(() => {
-    expect send("OPEN F 2026-01-01 M1 5 00000 00000 3000 1500") == "OK opened F"
+    open_home("F", "00000 00000")
     for request in [
       "READ F 2026-03-01 0012345 0004567",
       "READ F 2026-03-01 00123.4 0004567",
@@ -840,7 +790,7 @@ test "a figure with two digits too many is refused, even if they're leading zero
 
 test "a red digit on one dial is suspected on the other" {
   with_server(() => {
-    open_ann("02100 00000")
+    open_home("ANN", "02100 00000")
     report = "READ ANN 2026-03-01 27004 453"
     expect dialogue(report, ["day_tenths", "night_tenths"])
       .ends_with("PROPOSE unusual ANN 2026-03-01 day 02700 night 00045")
@@ -854,7 +804,7 @@ test "a red digit on one dial is suspected on the other" {
 test "a meter's first figures are refused if they're longer than its dials" {
   with_server(() => {
     expect status(send("OPEN ANN 2026-01-01 M1 5 020000 07000 3000 1500")) == "ERR too_many_digits"
-    open_ann("20000 07000")
+    open_home("ANN")
 
     replacement = "REPLACE ANN 2026-03-01 20600 07380 M2 5"
     for figures in ["000124 000031", "000124 3", "00012 000031"] {
@@ -909,30 +859,6 @@ test "whoever reads out every digit of the dials is offered the true figures, wh
 }
 
 // ## Amending a reading
-
-fn open_home(id: Str) {
-  expect send("OPEN {id} 2026-01-01 M1 5 20000 07000 3000 1500") == "OK opened {id}"
-}
-
-// Goes through a dialogue as `dialogue` does, and returns the reply to confirming it.
-fn carry_out(request: Str, yes_to: [Str] = []) -> Text {
-  is_usual = status(dialogue(request, yes_to)) == "PROPOSE usual"
-  reply = send(if is_usual { "CONFIRM" } else { "CONFIRM UNUSUAL" })
-  expect status(reply).starts_with("OK")
-  reply
-}
-
-// In March, 20600 was misheard as 21600.
-fn open_misheard(id: Str) {
-  open_home(id)
-  _ = carry_out("READ {id} 2026-03-01 21600 07380")
-}
-
-// June's true figures were then taken to have passed zero.
-fn open_false_rollover(id: Str) {
-  open_misheard(id)
-  _ = carry_out("READ {id} 2026-06-01 21320 07730", ["day_rollover"])
-}
 
 test "the latest reading is amended, the next one goes by it, and the history shows both" {
   with_server(() => {
@@ -995,16 +921,9 @@ test "an amendment forgets a false rollover, and leaves the months that the true
   })
 }
 
-// E's meter is replaced in March, and the new one's first figures have their red digits.
-fn open_replaced() {
-  open_home("E")
-  _ = carry_out("REPLACE E 2026-03-01 20600 07380 M2 5 124 31")
-  _ = carry_out("READ E 2026-06-01 00732 00353")
-}
-
 test "a meter's first and final figures each have one period" {
   with_server(() => {
-    open_replaced()
+    open_replaced("E")
     expect send("AMEND E 2026-03-01 M2 00012 00003") == """
       - 2026-03-01 to 2026-06-01 use day 720 night 350 was day 608 night 322
       PROPOSE usual E 2026-03-01 day 00012 night 00003
@@ -1024,7 +943,7 @@ test "a meter's first and final figures each have one period" {
 
 test "an amendment has to name a stored reading, and fit its dials" {
   with_server(() => {
-    open_replaced()
+    open_replaced("E")
     for (arguments, reason) in [
       ("E 2026-06-01 M1 00732 00353", "no_reading"),
       ("E 2026-05-01 M2 00732 00353", "no_reading"),
@@ -1058,15 +977,15 @@ test "of several readings with one date and serial, the last is amended" {
     open_home("A")
     store("READ A 2026-03-01 20600 07380")
     store("REPLACE A 2026-03-01 20604 07380 M2 5 0 0")
-    expect carry_out("AMEND A 2026-03-01 M1 20607 07380")
+    expect store("AMEND A 2026-03-01 M1 20607 07380")
       == "- 2026-03 day 7 night 0 was day 4 night 0\nOK amended A 2026-03-01"
   })
 }
 
 test "a wrong answer about turns is put right with the same figures" {
   with_server(() => {
-    expect send("OPEN F 2021-01-01 M1 4 1000 2000 12000 1500") == "OK opened F"
-    _ = carry_out("READ F 2022-01-01 3000 3500")
+    open_heavy_user("F")
+    store("READ F 2022-01-01 3000 3500", is_doubted: true)
     expect dialogue("AMEND F 2022-01-01 M1 3000 3500", ["day_turns"]) == """
       ASK day_turns From 2021-01-01 to 2022-01-01 did the day dial go all the way round, so that it counted 12000 kWh and not 2000 kWh?
       - 2021-01-01 to 2022-01-01 use day 12000 night 1500 was day 2000 night 1500
@@ -1084,9 +1003,9 @@ test "a wrong answer about turns is put right with the same figures" {
 
 test "the later period's turns go by what was just said about the earlier one" {
   with_server(() => {
-    open_heavy_user()
-    _ = carry_out("READ A 2022-01-01 3000 3500")
-    _ = carry_out("READ A 2023-01-01 5000 5000")
+    open_heavy_user("A")
+    store("READ A 2022-01-01 3000 3500", is_doubted: true)
+    store("READ A 2023-01-01 5000 5000")
     amendment = "AMEND A 2022-01-01 M1 3000 3500"
     expect asked(dialogue(amendment)) == "day_turns"
 
@@ -1103,7 +1022,7 @@ test "the later period's turns go by what was just said about the earlier one" {
 test "an amendment above the next reading needs a rollover, and stores nothing until it's confirmed" {
   with_server(() => {
     open_misheard("A")
-    _ = carry_out("AMEND A 2026-03-01 M1 20600 07380")
+    store("AMEND A 2026-03-01 M1 20600 07380")
     store("READ A 2026-06-01 21320 07730")
     before = [send("MONTHS A"), send("HISTORY A")]
 
@@ -1154,8 +1073,8 @@ test "a withdrawn reading's two periods are counted as one, and it never matches
 
 test "a withdrawal asks again about a rollover, naming the dates on either side" {
   with_server(() => {
-    open_ann("20000 99800")
-    _ = carry_out("READ ANN 2026-03-01 20600 00180", ["night_rollover"])
+    open_home("ANN", "20000 99800")
+    store("READ ANN 2026-03-01 20600 00180", ["night_rollover"])
     store("READ ANN 2026-06-01 21320 00530")
     expect send("WITHDRAW ANN 2026-03-01")
       == "ASK night_rollover From 2026-01-01 to 2026-06-01 the night dial went from 99800 to 00530. Did it pass 99999 and begin again from zero?"
@@ -1167,8 +1086,8 @@ test "a withdrawal asks again about a rollover, naming the dates on either side"
 test "two periods that add up to a whole turn keep it after a yes, and so does an amendment" {
   with_server(() => {
     expect send("OPEN A 2024-01-01 M1 4 1000 2000 3000 1500") == "OK opened A"
-    _ = carry_out("READ A 2025-01-01 7000 3500")
-    _ = carry_out("READ A 2026-01-01 3000 5000", ["day_rollover"])
+    store("READ A 2025-01-01 7000 3500")
+    store("READ A 2026-01-01 3000 5000", ["day_rollover"])
     expect dialogue("WITHDRAW A 2025-01-01", ["day_turns"]) == """
       ASK day_turns From 2024-01-01 to 2026-01-01 did the day dial go all the way round, so that it counted 12000 kWh and not 2000 kWh?
       - 2024-01-01 to 2026-01-01 use day 12000 night 3000 was day 12000 night 3000
@@ -1186,8 +1105,8 @@ test "two periods that add up to a whole turn keep it after a yes, and so does a
 test "the turns that were stored are asked about in place of those that are expected" {
   with_server(() => {
     expect send("OPEN B 2021-01-01 M1 4 1000 2000 9000 1500") == "OK opened B"
-    _ = carry_out("READ B 2022-01-01 7000 3500")
-    _ = carry_out("READ B 2023-01-01 3000 5000", ["day_rollover"])
+    store("READ B 2022-01-01 7000 3500", is_doubted: true)
+    store("READ B 2023-01-01 3000 5000", ["day_rollover"])
 
     // A turn more would be nearer to the 18,000 kWh that's expected.
     expect dialogue("WITHDRAW B 2022-01-01", ["day_turns"]) == """
@@ -1202,7 +1121,7 @@ test "the latest reading's period is estimated afresh, and its dates can be read
   with_server(() => {
     open_home("D")
     _ = send("ESTIMATE D 2026-01")
-    _ = carry_out("READ D 2026-02-15 21200 07290")
+    store("READ D 2026-02-15 21200 07290")
     _ = send("ESTIMATE D 2026-03")
     expect send("WITHDRAW D 2026-02-15") == "PROPOSE usual D 2026-02-15 withdrawn"
     expect send("CONFIRM") == """
@@ -1227,24 +1146,24 @@ test "the latest reading's period is estimated afresh, and its dates can be read
 test "the rest of a freed month can be estimated, and a reading revises the month as one" {
   with_server(() => {
     open_home("D")
-    _ = carry_out("READ D 2026-02-15 21200 07290")
-    _ = carry_out("WITHDRAW D 2026-02-15")
+    store("READ D 2026-02-15 21200 07290")
+    store("WITHDRAW D 2026-02-15")
     expect status(send("ESTIMATE D 2026-01")) == "ERR covered"
     expect send("ESTIMATE D 2026-02") == "- 2026-02 day 137 night 86\nOK estimated D"
     expect send("MONTHS D").contains("estimated\n- 2026-02 day 275 night 173 estimated\nOK")
-    expect carry_out("READ D 2026-03-01 20600 07380")
+    expect store("READ D 2026-03-01 20600 07380")
       .contains("- 2026-02 day 279 night 175 was day 275 night 173\n")
   })
 }
 
 test "first and final figures can't be withdrawn, but a reading on the same date can" {
   with_server(() => {
-    open_replaced()
+    open_replaced("E")
     expect status(send("WITHDRAW E 2026-03-01")) == "ERR meter_figures"
     expect status(send("WITHDRAW E 2026-01-01")) == "ERR meter_figures"
 
     store("REPLACE E 2026-06-01 00736 00353 M3 5 0 0")
-    expect carry_out("WITHDRAW E 2026-06-01")
+    expect store("WITHDRAW E 2026-06-01")
       .ends_with("- 2026-06 day 0 night 0 was day 4 night 0\nOK withdrawn E 2026-06-01")
     expect status(send("WITHDRAW E 2026-06-01")) == "ERR meter_figures"
     expect send("MONTHS E").ends_with("OK actual day 1212 night 702 estimated day 0 night 0")
@@ -1256,7 +1175,7 @@ test "a change makes the account's other dialogues stale" {
     open_misheard("G")
     expect status(send_as("first", "WITHDRAW G 2026-03-01")) == "PROPOSE usual"
     expect status(send_as("second", "READ G 2026-06-01 22320 07730")) == "PROPOSE usual"
-    _ = carry_out("AMEND G 2026-03-01 M1 20600 07380")
+    store("AMEND G 2026-03-01 M1 20600 07380")
     for clerk in ["first", "second"] { expect status(send_as(clerk, "CONFIRM")) == "ERR stale" }
   })
 }
@@ -1302,7 +1221,7 @@ test "an amendment that alters expected use estimates afresh, and lists those mo
   with_server(() => {
     open_misheard("G")
     _ = send("ESTIMATE G 2026-05")
-    months = carry_out("AMEND G 2026-03-01 M1 20600 07380").lines().map(line => copy line)
+    months = store("AMEND G 2026-03-01 M1 20600 07380").lines().map(line => copy line)
     expect months.size == 6 and months[2] == "- 2026-03 day 275 night 159 was day 366 night 159"
     expect send("HISTORY G").contains("-   2026-03 day 275 night 159 was day 366 night 159\n")
     expect send("MONTHS G").ends_with("OK actual day 600 night 380 estimated day 729 night 366")
@@ -1313,13 +1232,13 @@ test "a change that leaves expected use as it was leaves the estimates too, unli
   with_server(() => {
     open_home("H")
     _ = send("ESTIMATE H 2026-05")
-    _ = carry_out("READ H 2026-03-01 21600 07380")
+    store("READ H 2026-03-01 21600 07380")
     months = send("MONTHS H")
-    expect carry_out("AMEND H 2026-03-01 M1 21600 07380") == "OK amended H 2026-03-01"
+    expect store("AMEND H 2026-03-01 M1 21600 07380") == "OK amended H 2026-03-01"
     expect send("MONTHS H") == months
 
     // Only the night's expected use is altered, but the day's estimates now go by the reading too.
-    _ = carry_out("AMEND H 2026-03-01 M1 21600 07381")
+    store("AMEND H 2026-03-01 M1 21600 07381")
     expect send("MONTHS H").contains(" estimated day 971 night ")
   })
 }
@@ -1328,7 +1247,7 @@ test "withdrawing the latest reading estimates its days and the later ones as on
   with_server(() => {
     open_misheard("J")
     _ = send("ESTIMATE J 2026-05")
-    _ = carry_out("WITHDRAW J 2026-03-01")
+    store("WITHDRAW J 2026-03-01")
     months = send("MONTHS J")
     expect months.count(" estimated\n") == 5
     expect months.lines()[2] == "- 2026-03 day 275 night 159 estimated"
@@ -1358,7 +1277,7 @@ test "the latest reading is suspected if the new figures would be usual without 
     expect suspect("READ A 2026-06-01 07730 21320") is none
     expect suspect("READ A 2026-06-01 213204 07730") is none
 
-    _ = carry_out("AMEND A 2026-03-01 M1 20600 07380")
+    store("AMEND A 2026-03-01 M1 20600 07380")
     expect suspect("READ A 2026-06-01 20320 07730") is none
   })
 }
@@ -1366,7 +1285,7 @@ test "the latest reading is suspected if the new figures would be usual without 
 test "a suspect's own use has no part in what would be expected without it" {
   with_server(() => {
     open_home("A")
-    _ = carry_out("READ A 2026-03-01 90600 07380")
+    store("READ A 2026-03-01 90600 07380", is_doubted: true)
 
     // 1,321 kWh is expected by day from January to June, so the least that's usual is 420.
     expect suspect("READ A 2026-06-01 20420 07730") == "2026-03-01"
@@ -1376,8 +1295,8 @@ test "a suspect's own use has no part in what would be expected without it" {
 
 test "there's no suspect if a dial would have to pass zero without it" {
   with_server(() => {
-    open_ann("99500 07000")
-    _ = carry_out("READ ANN 2026-03-01 01100 07380", ["day_rollover"])
+    open_home("ANN", "99500 07000")
+    store("READ ANN 2026-03-01 01100 07380", ["day_rollover"])
     expect suspect("READ ANN 2026-06-01 00820 07730") is none
   })
 }
@@ -1438,7 +1357,7 @@ test "if one figure is run together, only that one is asked about" {
 
 test "a point on one dial makes a red digit suspected on the other, however usual it looks" {
   with_server(() => {
-    open_ann("02100 00000")
+    open_home("ANN", "02100 00000")
     report = "READ ANN 2026-03-01 2700.4 453"
     expect dialogue(report, ["night_tenths"])
       .ends_with("PROPOSE unusual ANN 2026-03-01 day 02700 night 00045")
@@ -1451,7 +1370,7 @@ test "a point on one dial makes a red digit suspected on the other, however usua
 
 test "no digit before a point is dropped, even if that would make the use usual" {
   with_server(() => {
-    expect send("OPEN D 2026-01-01 M1 5 00100 00050 3000 1500") == "OK opened D"
+    open_home("D", "00100 00050")
     replies = dialogue("READ D 2026-03-01 7004.1 4302.5")
     expect asked(replies) == "same_meter swapped"
     expect replies.ends_with(
@@ -1462,15 +1381,15 @@ test "no digit before a point is dropped, even if that would make the use usual"
 
 test "figures with points can pass zero, or hide a whole turn" {
   with_server(() => {
-    expect send("OPEN E 2026-01-01 M1 5 99800 07000 3000 1500") == "OK opened E"
+    open_home("E", "99800 07000")
     replies = dialogue("READ E 2026-03-01 00400.7 07380.2", ["day_rollover"])
     expect asked(replies) == "same_meter day_rollover"
     expect replies.ends_with(
       "- use day 600 night 380\nPROPOSE usual E 2026-03-01 day 00400 night 07380"
     )
 
-    open_heavy_user()
-    expect carry_out("READ A 2022-01-01 3000.9 3500.9", ["day_turns"])
+    open_heavy_user("A")
+    expect store("READ A 2022-01-01 3000.9 3500.9", ["day_turns"])
       .ends_with("OK stored A 2022-01-01 used day 12000 night 1500")
   })
 }
@@ -1577,7 +1496,7 @@ test "whoever reads out both points is charged for the whole kWh on the dials, w
 
 test "a confirmation that can't be saved changes nothing, and can be sent again" {
   with_server(() => {
-    open_ann("20000 7000")
+    open_home("ANN")
     _ = send("READ ANN 2026-03-01 20700 7450")
     set_disk_fault(:full)
     expect status(send("CONFIRM")) == "ERR not_saved"
@@ -1590,7 +1509,7 @@ test "a confirmation that can't be saved changes nothing, and can be sent again"
 
 test "a confirmation that may have been saved is counted once when it's sent again" {
   with_server(() => {
-    open_ann("20000 7000")
+    open_home("ANN")
     _ = send("READ ANN 2026-03-01 20700 7450")
     set_disk_fault(:error)
     expect status(send("CONFIRM")) == "ERR uncertain"
@@ -1607,7 +1526,7 @@ test "a confirmation that may have been saved is counted once when it's sent aga
 
 test "a confirmation whose clerk is cut off during a slow save is shown once it's on disk" {
   with_server(() => {
-    open_ann("20000 7000")
+    open_home("ANN")
     _ = send("READ ANN 2026-03-01 20700 7450")
     set_disk_fault(:slow(2s))
     expect write_bytes("clerk", "CONFIRM\n", 200ms).bytes().is_empty()
@@ -1624,7 +1543,7 @@ test "a confirmation whose clerk is cut off during a slow save is shown once it'
 // This runs many times, with a crash, a power loss or a bad disk at each step of the save.
 test "whatever fails, a replacement is stored whole or not at all, and a confirmed one is kept" {
   with_server(() => {
-    open_ann("20000 7000")
+    open_home("ANN")
     _ = send("ESTIMATE ANN 2026-01")
     _ = send("REPLACE ANN 2026-02-01 20400 7250 M2 5 10 20")
     reply = simulate(() => send("CONFIRM"))
@@ -1918,7 +1837,7 @@ fn store_row(edit rows: List<Row>, after: Days, dials: Dials, new_meter: Dials?)
   date = days_after(last.date, if new_meter is none { 3 * after + 1 } else { after / 10 * 10 })
   serial: Text = if last.meter.serial == "M1" { "M2" } else { "M1" }
   said = "A {date} {dials.day} {dials.night}"
-  reply = carry_out(
+  reply = store(
     if new_meter is some(new) {
       "REPLACE {said} {serial} 4 {new.day} {new.night}"
     } else {
