@@ -6,63 +6,15 @@ import ./forecasts
 import ./meters { Figures, Meter, Reading, Turns, Usage }
 import ./replies as wording
 import ./samples { Dial, Tenths, days_after }
+import ./seasons
 import ./scenes/clerks { asked, dialogue, send, send_as, status, store }
 import ./scenes/homes {
   only_the_opening, open_false_rollover, open_heavy_user, open_home, open_misheard, open_replaced,
 }
-import ./seasons
 
 with scenarios
 
-fn with_server(scenario: fn()) { scenarios.run(main, settings: ["--port", "8090"], scenario) }
-
-test "an account is opened once, whatever its case, and survives a power failure" {
-  with_server(() => {
-    open_home("ANN")
-    power_loss()
-    start([])
-    expect status(send_as("next", "open ann 2026-01-01 m2 5 0 0 1 1")) == "ERR exists"
-  })
-}
-
-test "a malformed line is told what's wrong with it" {
-  with_server(() => {
-    for (line, reason) in [
-      ("OPEN ANN", "arguments"),
-      ("OPEN A/B 2026-01-01 M1 5 0 0 1 1", "bad_label"),
-      ("OPEN ABCDEFGHIJKLMNOPQRSTUVWXYZ-123456 2026-01-01 M1 5 0 0 1 1", "bad_label"),
-      ("OPEN ANN 2026-01-01 M1 five 0 0 1 1", "bad_digits"),
-      ("OPEN ANN 2026-01-01 é 5 0 0 1 1", "bad_label"),
-      ("OPEN ANN 2026-02-30 M1 5 0 0 1 1", "bad_date"),
-      ("OPEN ANN 1969-12-31 M1 5 0 0 1 1", "bad_date"),
-      ("OPEN ANN 2027-03-02 M1 5 0 0 1 1", "future"),
-      ("OPEN ANN 2026-01-01 M1 3 0 0 1 1", "bad_digits"),
-      ("OPEN ANN 2026-01-01 M1 9 0 0 1 1", "bad_digits"),
-      ("OPEN ANN 2026-01-01 M1 5 -1 0 1 1", "bad_figure"),
-      ("OPEN ANN 2026-01-01 M1 5 0 12.5 1 1", "bad_figure"),
-      ("OPEN ANN 2026-01-01 M1 5 0 0 1000000000 1", "bad_figure"),
-      ("OPEN ANN 2026-01-01 M1 5 0 99999999999999999999 1 1", "bad_figure"),
-      ("OPEN ANN 2026-01-01 M1 5 0 100000 1 1", "too_many_digits"),
-    ] {
-      expect status(send(line)) == "ERR {reason}"
-    }
-
-    expect status(send("OPEN ABCDEFGHIJKLMNOPQRSTUVWXYZ-12345 1970-01-01 M1 4 0 0 1 1"))
-      == "OK opened"
-    expect send("\n  OPEN  ANN 2027-03-01 M1 5 99999 00000 0 0\r") == "OK opened ANN"
-  })
-}
-
-test "a date can be used once it has begun 14 hours ahead of UTC" {
-  with_server(() => {
-    scenarios.move_clock(55m)  // It's now just after 09:55 UTC.
-    expect status(send("OPEN ANN 2027-03-02 M1 5 0 0 1 1")) == "ERR future"
-    scenarios.move_clock(5m)
-    expect status(send("OPEN ANN 2027-03-02 M1 5 0 0 1 1")) == "OK opened"
-    expect status(send("READ ANN 2027-03-03 1 1")) == "ERR future"
-    expect status(send("REPLACE ANN 2027-03-03 1 1 M2 5 0 0")) == "ERR future"
-  })
-}
+pub fn with_server(scenario: fn()) { scenarios.run(main, settings: ["--port", "8090"], scenario) }
 
 test "QUIT, an unknown command and a long line each close the connection" {
   with_server(() => {
@@ -88,143 +40,6 @@ test "a shutdown doesn't wait for an idle clerk" {
     send_sigterm()
     expect since.exit_codes() == [0]
     expect checkpoint().at - since.at < 1000
-  })
-}
-
-// ## Confirming a reading
-
-test "a confirmed reading is shared among the months since the last one" {
-  with_server(() => {
-    open_home("ANN")
-    expect send("READ ANN 2026-03-01 20700 7450") == """
-      - last 2026-01-01 M1 day 20000 night 07000
-      - expected use day 594 night 376
-      - use day 700 night 450
-      PROPOSE usual ANN 2026-03-01 day 20700 night 07450
-      """
-    expect send("CONFIRM") == """
-      - 2026-01 day 374 night 243
-      - 2026-02 day 326 night 207
-      OK stored ANN 2026-03-01 used day 700 night 450
-      """
-    expect status(send("CONFIRM")) == "ERR no_proposal"
-    expect status(send("READ ANN 2026-03-01 20700 7450")) == "ERR too_early"
-    expect status(send("READ ANN 2026-02-01 20300 7200")) == "ERR too_early"
-  })
-}
-
-test "a proposal is dropped by CANCEL, and by another reading even if that's refused" {
-  with_server(() => {
-    open_home("ANN")
-    for (line, reply) in [
-      ("CANCEL", "OK canceled"),
-      ("READ BOB 2026-03-01 1 1", "ERR missing"),
-      ("READ ANN 2026-03-01 20700", "ERR arguments"),
-      ("REPLACE ANN", "ERR arguments"),
-      ("AMEND ANN", "ERR arguments"),
-      ("WITHDRAW ANN 2026-02-01", "ERR no_reading"),
-      ("READ ANN 2026-03-01 20700 123456789", "ERR too_many_digits"),
-    ] {
-      expect status(send("READ ANN 2026-03-01 20700 7450")).starts_with("PROPOSE")
-      expect status(send(line)) == reply
-      expect status(send("CONFIRM")) == "ERR no_proposal"
-    }
-  })
-}
-
-test "a proposal outlasts other requests, and only a well-formed CONFIRM stores it" {
-  with_server(() => {
-    open_home("ANN")
-    expect status(send("YES")) == "ERR no_question"
-    expect status(send("READ ANN 2026-03-01 20700 7450")) == "PROPOSE usual"
-    for line in [
-      "YES",
-      "NO",
-      "CONFIRM NO",
-      "HELP",
-      "MONTHS ANN",
-      "ESTIMATE ANN 2026-01",
-      "OPEN BOB 2026-01-01 M2 5 0 0 1 1",
-    ] {
-      _ = send(line)
-      expect send("HISTORY ANN") == only_the_opening
-    }
-
-    expect send("CONFIRM").ends_with("OK stored ANN 2026-03-01 used day 700 night 450")
-  })
-}
-
-test "a dialogue is dropped after 30 idle minutes, and not before" {
-  with_server(() => {
-    open_home("ANN")
-    expect status(send("READ ANN 2026-03-01 7450 20700")) == "ASK swapped"
-    scenarios.wait(29m, jumps: 10)
-    expect status(send("YES")) == "PROPOSE usual"
-    scenarios.wait(31m, jumps: 10)
-    expect write_bytes("clerk", "CONFIRM\n", 5s).is_closed()
-    expect send_as("other", "HISTORY ANN") == only_the_opening
-  })
-}
-
-test "one clerk can't confirm another's proposal" {
-  with_server(() => {
-    open_home("ANN")
-    expect status(send("READ ANN 2026-03-01 20700 7450")).starts_with("PROPOSE")
-    expect status(send_as("other", "CONFIRM")) == "ERR no_proposal"
-  })
-}
-
-test "when three clerks confirm readings of one meter at once, only one is stored" {
-  with_server(() => {
-    open_home("ANN")
-    for i in 0..3 {
-      _ = send_as("clerk-{i}", "READ ANN 2026-03-0{i + 1} 20700 7450")
-    }
-
-    outcomes =
-      simulate(only: [], () => tasks.map_index(3, i => status(send_as("clerk-{i}", "CONFIRM"))))
-    expect outcomes.sorted() == ["ERR stale", "ERR stale", "OK stored"]
-  })
-}
-
-// ## Looking back
-
-test "a month with a reading in the middle has a share from each side of it" {
-  with_server(() => {
-    open_home("ANN")
-    expect send("MONTHS ANN") == "OK actual day 0 night 0 estimated day 0 night 0"
-
-    store("READ ANN 2026-02-11 20500 7300")
-    store("READ ANN 2026-03-11 20800 7480")
-    expect send("HISTORY ANN") == """
-      - 2026-01-01 fitted M1 day 20000 night 07000
-      - 2026-02-11 read M1 day 20500 night 07300
-      -   2026-01 day 381 night 230
-      -   2026-02 day 119 night 70
-      - 2026-03-11 read M1 day 20800 night 07480
-      -   2026-02 day 200 night 123
-      -   2026-03 day 100 night 57
-      OK
-      """
-    expect send("MONTHS ANN") == """
-      - 2026-01 day 381 night 230 actual
-      - 2026-02 day 319 night 193 actual
-      - 2026-03 day 100 night 57 partial
-      OK actual day 800 night 480 estimated day 0 night 0
-      """
-    expect status(send("MONTHS BOB")) == "ERR missing"
-    expect status(send("HISTORY BOB")) == "ERR missing"
-  })
-}
-
-test "history shows what was entered, even if only a ninth digit of one figure was dropped" {
-  with_server(() => {
-    expect send("OPEN ANN 2026-01-01 M1 8 20000 98700000 3000 1500") == "OK opened ANN"
-    expect status(send("READ ANN 2026-03-01 20700 987004503")) == "ASK night_tenths"
-    expect status(send("YES")) == "ASK day_tenths"
-    expect status(send("NO")) == "PROPOSE usual"
-    expect status(send("CONFIRM")) == "OK stored"
-    expect send("HISTORY ANN").contains("day 00020700 night 98700450 entered as 20700 987004503\n")
   })
 }
 
@@ -464,27 +279,6 @@ test "a dial that's lower is only taken to have passed zero if the householder s
       expect status(denied) == "UNRESOLVED unexplained"
       expect status(agreed) == "PROPOSE unusual"
     }
-  })
-}
-
-test "a correction is forgotten if the clerk hangs up before confirming it" {
-  with_server(() => {
-    open_home("ANN")
-    expect status(send("READ ANN 2026-03-01 7450 20700")) == "ASK swapped"
-    expect status(send("YES")) == "PROPOSE usual"
-    scenarios.close("clerk")
-    expect status(send("CONFIRM")) == "ERR no_proposal"
-    expect send("HISTORY ANN") == only_the_opening
-  })
-}
-
-test "QUIT doesn't confirm a proposal" {
-  with_server(() => {
-    open_home("ANN")
-    expect status(send("READ ANN 2026-03-01 7450 20700")) == "ASK swapped"
-    expect status(send("YES")) == "PROPOSE usual"
-    expect send("QUIT") == "OK goodbye"
-    expect send_as("other", "HISTORY ANN") == only_the_opening
   })
 }
 
