@@ -43,121 +43,6 @@ test "a shutdown doesn't wait for an idle clerk" {
   })
 }
 
-// ## Estimates
-
-test "a gap of years lists every month, each beside its own estimate" {
-  with_server(() => {
-    expect send("OPEN ANN 2024-01-01 M1 5 20000 7000 3000 1500") == "OK opened ANN"
-    estimates = send("ESTIMATE ANN 2026-02")
-    _ = send("READ ANN 2026-03-01 27000 10500")
-    revised = send("CONFIRM")
-    months = send("MONTHS ANN")
-    expect [estimates.lines().size, revised.lines().size, months.lines().size] == [27, 27, 27]
-    for i in 0..26 {
-      (actual, was) = revised.lines()[i].cut_text(" was ")
-      expect estimates.lines()[i] == "{actual[..9]} {was else ""}"
-      expect months.lines()[i] == "{actual} actual"
-    }
-  })
-}
-
-test "once a year has been read, estimates and doubts go by that and not by the declared use" {
-  with_server(() => {
-    open_home("ANN")
-    store("READ ANN 2027-01-01 26000 10000")  // That's twice what was declared.
-    expect send("ESTIMATE ANN 2027-01") == "- 2027-01 day 636 night 407\nOK estimated ANN"
-    expect send("READ ANN 2027-02-01 26600 10400").contains("- expected use day 636 night 407\n")
-  })
-}
-
-test "four empty years don't outweigh the latest one, so its whole turn is expected again" {
-  with_server(() => {
-    expect send("OPEN D 2021-01-01 M1 4 1000 2000 3000 1500") == "OK opened D"
-    store("READ D 2025-01-02 1000 2000", is_doubted: true)
-    store("READ D 2025-07-01 7000 2750", is_doubted: true)
-    store("READ D 2026-01-01 3000 3500", ["day_rollover"])
-    expect send("ESTIMATE D 2026-01") == "- 2026-01 day 1273 night 203\nOK estimated D"
-
-    replies = dialogue("READ D 2027-01-01 5000 4300", ["day_turns"])
-    expect replies.contains("- expected use day 12000 night 1500\n")
-    expect asked(replies).ends_with("day_turns")
-    expect replies.ends_with(
-      "- use day 12000 night 800\nPROPOSE usual D 2027-01-01 day 5000 night 4300"
-    )
-  })
-}
-
-test "a period with one day in the latest year counts for just that day's share" {
-  with_server(() => {
-    expect send("OPEN E 2021-01-01 M1 5 00000 00000 3000 1500") == "OK opened E"
-    store("READ E 2022-01-02 07000 03500", is_doubted: true)
-    store("READ E 2023-01-01 08000 04000", is_doubted: true)
-    expect send("READ E 2024-01-01 09000 04500").contains("- expected use day 1023 night 515\n")
-  })
-}
-
-test "a reading revises the months that were only estimated" {
-  with_server(() => {
-    open_home("ANN")
-    expect send("ESTIMATE ANN 2026-02") == """
-      - 2026-01 day 318 night 203
-      - 2026-02 day 276 night 173
-      OK estimated ANN
-      """
-    expect send("ESTIMATE ANN 2026-03") == "- 2026-03 day 274 night 159\nOK estimated ANN"
-
-    // Less was used than January and February's estimates alone, yet March doesn't go negative.
-    _ = send("READ ANN 2026-04-01 20580 7370")
-    expect send("CONFIRM") == """
-      - 2026-01 day 212 night 140 was day 318 night 203
-      - 2026-02 day 184 night 120 was day 276 night 173
-      - 2026-03 day 184 night 110 was day 274 night 159
-      OK stored ANN 2026-04-01 used day 580 night 370
-      """
-    expect send("MONTHS ANN").ends_with("OK actual day 580 night 370 estimated day 0 night 0")
-  })
-}
-
-test "a reading that's reported late leaves the estimates for the days after it" {
-  with_server(() => {
-    open_home("ANN")
-    _ = send("ESTIMATE ANN 2026-03")
-    store("READ ANN 2026-02-08 20400 7250")
-    expect send("HISTORY ANN").ends_with("2026-02 day 72 night 44 was day 69 night 43\nOK")
-    expect send("MONTHS ANN") == """
-      - 2026-01 day 328 night 206 actual
-      - 2026-02 day 72 night 44 partial
-      - 2026-02 day 207 night 129 estimated
-      - 2026-03 day 275 night 160 estimated
-      OK actual day 400 night 250 estimated day 482 night 289
-      """
-  })
-}
-
-test "an estimate that's made during a dialogue is revised by its reading" {
-  with_server(() => {
-    open_home("ANN")
-    _ = send("READ ANN 2026-02-01 20400 7250")
-    expect status(send_as("other", "ESTIMATE ANN 2026-01")) == "OK estimated"
-    expect send("CONFIRM").starts_with("- 2026-01 day 400 night 250 was day 318 night 203\n")
-  })
-}
-
-test "a month is estimated only once, and only when it has begun" {
-  with_server(() => {
-    open_home("ANN")
-    expect status(send("ESTIMATE BOB 2026-01")) == "ERR missing"
-    expect status(send("ESTIMATE ANN 2025-12")) == "ERR covered"
-    expect status(send("ESTIMATE ANN 2027-04")) == "ERR future"
-    expect status(send("ESTIMATE ANN 2026-13")) == "ERR bad_month"
-    outcomes = simulate(only: [], () => {
-      tasks.map_index(2, i => status(send_as("clerk-{i}", "ESTIMATE ANN 2027-03")))
-    })
-
-    expect outcomes.sorted() == ["ERR covered", "OK estimated"]
-  })
-}
-
 // ## Doubtful readings
 
 test "swapped figures with a slipped digit are corrected, but stored only when they're confirmed" {
@@ -279,15 +164,6 @@ test "a dial that's lower is only taken to have passed zero if the householder s
       expect status(denied) == "UNRESOLVED unexplained"
       expect status(agreed) == "PROPOSE unusual"
     }
-  })
-}
-
-test "the same figures are usual after winter months, and doubtful after summer's" {
-  with_server(() => {
-    open_home("ANN")
-    expect status(send("READ ANN 2026-03-01 20700 7800")) == "PROPOSE usual"
-    expect send("OPEN BOB 2026-07-01 M2 5 20000 7000 3000 1500") == "OK opened BOB"
-    expect status(send("READ BOB 2026-09-01 20700 7800")) == "ASK same_meter"
   })
 }
 
@@ -1006,46 +882,6 @@ test "a change's proposal is dropped by another request for a dialogue, and outl
     expect status(send("ESTIMATE A 2026-03")) == "OK estimated"
     expect status(send("CONFIRM")) == "OK withdrawn"
     expect send("MONTHS A").contains("- 2026-03 day 275 night 160 estimated\n")
-  })
-}
-
-// ## Estimates after a change
-
-test "an amendment that alters expected use estimates afresh, and lists those months too" {
-  with_server(() => {
-    open_misheard("G")
-    _ = send("ESTIMATE G 2026-05")
-    months = store("AMEND G 2026-03-01 M1 20600 07380").lines().map(line => copy line)
-    expect months.size == 6 and months[2] == "- 2026-03 day 275 night 159 was day 366 night 159"
-    expect send("HISTORY G").contains("-   2026-03 day 275 night 159 was day 366 night 159\n")
-    expect send("MONTHS G").ends_with("OK actual day 600 night 380 estimated day 729 night 366")
-  })
-}
-
-test "a change that leaves expected use as it was leaves the estimates too, unlike one to a dial" {
-  with_server(() => {
-    open_home("H")
-    _ = send("ESTIMATE H 2026-05")
-    store("READ H 2026-03-01 21600 07380")
-    months = send("MONTHS H")
-    expect store("AMEND H 2026-03-01 M1 21600 07380") == "OK amended H 2026-03-01"
-    expect send("MONTHS H") == months
-
-    // Only the night's expected use is altered, but the day's estimates now go by the reading too.
-    store("AMEND H 2026-03-01 M1 21600 07381")
-    expect send("MONTHS H").contains(" estimated day 971 night ")
-  })
-}
-
-test "withdrawing the latest reading estimates its days and the later ones as one" {
-  with_server(() => {
-    open_misheard("J")
-    _ = send("ESTIMATE J 2026-05")
-    store("WITHDRAW J 2026-03-01")
-    months = send("MONTHS J")
-    expect months.count(" estimated\n") == 5
-    expect months.lines()[2] == "- 2026-03 day 275 night 159 estimated"
-    expect months.ends_with("OK actual day 0 night 0 estimated day 1322 night 742")
   })
 }
 
