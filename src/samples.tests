@@ -8,6 +8,9 @@ import ./meters { Digits, Figures, Meter, Reading, Usage }
 pub type Dial = Int where 0 <= it <= 9_999
 pub type Tenths = Int where 0 <= it <= 9
 
+// How far round its dial is, in ten-thousandths of a turn, whatever its number of digits.
+pub type Position = Int where 0 <= it <= 9_999
+
 pub fn date(text: Str) -> Date { Date.parse(text) else panic("not a date") }
 
 pub fn days_after(from: Date, days: Int) -> Date { from.plus_days(days) else panic("in range") }

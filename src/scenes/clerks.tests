@@ -30,6 +30,14 @@ pub fn asked(replies: Str) -> Text {
   replies.lines().filter_map(line => status(line).strip_prefix("ASK ").map(it => copy it)).join(" ")
 }
 
+// Returns the suspect that's named just before a dialogue ends unexplained, if any.
+pub fn suspect(request: Str, yes_to: [Str] = []) -> Text? {
+  replies = dialogue(request, yes_to)
+  expect status(replies) == "UNRESOLVED unexplained"
+  lines = replies.lines()
+  lines[lines.size - 2].strip_prefix("- suspect ").map(date => copy date)
+}
+
 // Goes through a dialogue, and returns the reply to confirming it. Unless the caller foresees a
 // doubt, by either of the last two arguments, the request has to be usual and raise no question.
 pub fn store(request: Str, yes_to: [Str] = [], is_doubted: Bool = false) -> ignorable Text {
