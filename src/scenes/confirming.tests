@@ -2,8 +2,8 @@
 import tasks
 import server/scenarios { write_bytes }
 import ../main { with_server }
-import ./clerks { send, send_as, status }
-import ./homes { only_the_opening, open_home }
+import ./clerks { send, send_as, status, store }
+import ./homes { only_the_opening, open_home, open_misheard }
 
 with scenarios
 
@@ -119,5 +119,52 @@ test "QUIT doesn't confirm a proposal" {
     expect status(send("YES")) == "PROPOSE usual"
     expect send("QUIT") == "OK goodbye"
     expect send_as("other", "HISTORY ANN") == only_the_opening
+  })
+}
+
+// ## Confirming a change
+
+test "a change makes the account's other dialogues stale" {
+  with_server(() => {
+    open_misheard("G")
+    expect status(send_as("first", "WITHDRAW G 2026-03-01")) == "PROPOSE usual"
+    expect status(send_as("second", "READ G 2026-06-01 22320 07730")) == "PROPOSE usual"
+    store("AMEND G 2026-03-01 M1 20600 07380")
+    for clerk in ["first", "second"] { expect status(send_as(clerk, "CONFIRM")) == "ERR stale" }
+  })
+}
+
+test "when four clerks confirm at once, one is stored, even if it leaves the figures as they were" {
+  with_server(() => {
+    open_misheard("G")
+    requests = [
+      "AMEND G 2026-03-01 M1 21600 07380",
+      "AMEND G 2026-01-01 M1 20000 07000",
+      "WITHDRAW G 2026-03-01",
+      "READ G 2026-06-01 22320 07730",
+    ]
+
+    for i, request in requests { _ = send_as("clerk-{i}", request) }
+
+    outcomes =
+      simulate(only: [], () => tasks.map_index(4, i => status(send_as("clerk-{i}", "CONFIRM"))))
+    expect outcomes.count(it => it == "ERR stale") == 3
+    expect outcomes.count(it => it.starts_with("OK")) == 1
+  })
+}
+
+test "a change's proposal is dropped by another request for a dialogue, and outlasts an estimate" {
+  with_server(() => {
+    open_misheard("A")
+    for line in ["READ A", "REPLACE A", "AMEND A 2026-03-01 M2 0 0", "WITHDRAW A 2026-01-01"] {
+      expect status(send("WITHDRAW A 2026-03-01")) == "PROPOSE usual"
+      expect status(send(line)).starts_with("ERR")
+      expect status(send("CONFIRM")) == "ERR no_proposal"
+    }
+
+    _ = send("WITHDRAW A 2026-03-01")
+    expect status(send("ESTIMATE A 2026-03")) == "OK estimated"
+    expect status(send("CONFIRM")) == "OK withdrawn"
+    expect send("MONTHS A").contains("- 2026-03 day 275 night 160 estimated\n")
   })
 }
