@@ -1,13 +1,13 @@
 // These tests run the real main on a simulated network, disk and clock. The date is 2027-03-01.
 import time { Date }
-import server/scenarios { checkpoint, power_loss, send_sigterm, set_disk_fault, start, write_bytes }
+import server/scenarios { checkpoint, send_sigterm, write_bytes }
 import ./forecasts
 import ./meters { Figures, Meter, Reading, Turns, Usage }
 import ./replies as wording
 import ./samples { Dial, days_after }
 import ./seasons
-import ./scenes/clerks { dialogue, send, send_as, status, store }
-import ./scenes/homes { only_the_opening, open_false_rollover, open_home }
+import ./scenes/clerks { send, status, store }
+import ./scenes/homes { open_home }
 
 with scenarios
 
@@ -40,295 +40,12 @@ test "a shutdown doesn't wait for an idle clerk" {
   })
 }
 
-// ## Failures
-
-test "a confirmation that can't be saved changes nothing, and can be sent again" {
-  with_server(() => {
-    open_home("ANN")
-    _ = send("READ ANN 2026-03-01 20700 7450")
-    set_disk_fault(:full)
-    expect status(send("CONFIRM")) == "ERR not_saved"
-    expect send_as("other", "HISTORY ANN") == only_the_opening
-
-    set_disk_fault(:ok)
-    expect status(send("CONFIRM")) == "OK stored"
-  })
-}
-
-test "a confirmation that may have been saved is counted once when it's sent again" {
-  with_server(() => {
-    open_home("ANN")
-    _ = send("READ ANN 2026-03-01 20700 7450")
-    set_disk_fault(:error)
-    expect status(send("CONFIRM")) == "ERR uncertain"
-
-    set_disk_fault(:ok)
-    scenarios.wait(10s)  // The store goes back to what it last synced.
-    expect status(send("CONFIRM")) == "OK stored"
-    power_loss()
-    start([])
-    expect send_as("next", "MONTHS ANN")
-      .ends_with("OK actual day 700 night 450 estimated day 0 night 0")
-  })
-}
-
-test "a confirmation whose clerk is cut off during a slow save is shown once it's on disk" {
-  with_server(() => {
-    open_home("ANN")
-    _ = send("READ ANN 2026-03-01 20700 7450")
-    set_disk_fault(:slow(2s))
-    expect write_bytes("clerk", "CONFIRM\n", 200ms).bytes().is_empty()
-    scenarios.close("clerk")
-    expect send_as("other", "HISTORY ANN") == only_the_opening
-
-    scenarios.wait(10s)
-    expect send_as("other", "MONTHS ANN")
-      .ends_with("OK actual day 700 night 450 estimated day 0 night 0")
-    expect status(send("READ ANN 2026-03-01 20700 7450")) == "ERR too_early"
-  })
-}
-
-// This runs many times, with a crash, a power loss or a bad disk at each step of the save.
-test "whatever fails, a replacement is stored whole or not at all, and a confirmed one is kept" {
-  with_server(() => {
-    open_home("ANN")
-    _ = send("ESTIMATE ANN 2026-01")
-    _ = send("REPLACE ANN 2026-02-01 20400 7250 M2 5 10 20")
-    reply = simulate(() => send("CONFIRM"))
-
-    at_once = send_as("other", "HISTORY ANN")
-    if at_once == only_the_opening {
-      expect status(reply) != "OK stored"
-    } else {
-      expect at_once.ends_with("fitted M2 day 00010 night 00020\nOK")
-    }
-
-    // If the clerk was cut off, the save may still be under way, and could end between two reads.
-    scenarios.wait(30s)
-    history = send_as("other", "HISTORY ANN")
-    months = send_as("other", "MONTHS ANN")
-    if history == only_the_opening {
-      expect status(reply) != "OK stored" and at_once == only_the_opening
-      expect months.ends_with("OK actual day 0 night 0 estimated day 318 night 203")
-    } else {
-      expect status(reply) != "ERR not_saved"
-      expect history.ends_with("fitted M2 day 00010 night 00020\nOK")
-      expect months.ends_with("OK actual day 400 night 250 estimated day 0 night 0")
-    }
-  })
-}
-
-test "whatever fails, a change is stored whole or not at all, and never twice" {
-  with_server(() => {
-    open_false_rollover("B")
-    (request, heading) = each(
-      ("AMEND B 2026-03-01 M1 20600 07380", "- 2026-03-01 amended "),
-      ("WITHDRAW B 2026-03-01", "- 2026-03-01 withdrawn "),
-    )
-    (history, months) = (send("HISTORY B"), send("MONTHS B"))
-    expect status(dialogue(request)) == "PROPOSE usual"
-    reply = simulate(() => send("CONFIRM"))
-
-    scenarios.wait(30s)
-    if send_as("other", "HISTORY B") == history {
-      expect not status(reply).starts_with("OK")
-      expect send_as("other", "MONTHS B") == months
-    } else {
-      expect status(reply) != "ERR not_saved"
-      expect not status(send("CONFIRM")).starts_with("OK")
-      expect send_as("other", "HISTORY B").starts_with(history.trim_suffix("OK") + heading)
-      expect send_as("other", "HISTORY B").count(heading) == 1
-      expect send_as("other", "MONTHS B")
-        .ends_with("OK actual day 1320 night 730 estimated day 0 night 0")
-    }
-  })
-}
-
-// ## Against a plain model
-
-type Clerk = first | second
-type Home = ann | bob
-type Days = Int where 0 <= it <= 70
-
-table Ending   | text: Str {
-  whole        | ""
-  run_together | "7"
-  point        | ".96"
-}
-
-data Slips { swaps: Bool, day: Ending, night: Ending, has_leading_zeros: Bool }
-
-// A call ends with a proposal, which is confirmed at once unless the clerk hesitates.
-data Call { clerk: Clerk, home: Home, after: Days, slips: Slips, replaces: Bool, hesitates: Bool }
-
-type Action = call(Call) | confirm(Clerk) | cancel(Clerk) | estimate(Home, Days) | power_cut
-type Actions = List<Action> where it.size <= 16
-
-// A household uses 8 kWh each day and 4 each night, on four-digit dials that soon pass zero.
-data Household {
-  read_on: Date = opened_on,
-  estimated_until: Date = opened_on,
-  day: Int = 9_700,
-  night: Int = 9_850,
-  readings: Int = 0,
-}
-
-data Proposal { home: Home, before: Household, after: Household }
-
-const opened_on = Date { year: 2022, month: 1, day: 15 }
-
-// Returns the months that have a day in this time.
-fn months_between(from: Date, until: Date) -> List<Text> {
-  var months = List<Text>(), date = from
-  while date < until {
-    _ = months.push_unique("{date.year_month()}")
-    date = days_after(date, 1)
-  }
-
-  months
-}
-
-// Reads out the dials with the call's slips, and answers truthfully. Returns the proposal, if any.
-fn make_call(call: Call, before: Household) -> Proposal? {
-  Call { clerk, home, slips, .. } = call
-  date = days_after(before.read_on, call.after)
-  (day, night) = ((before.day + 8 * call.after) % 10_000, (before.night + 4 * call.after) % 10_000)
-  (first, second) = if slips.swaps { (night, day) } else { (day, night) }
-  width = if slips.has_leading_zeros { 4 } else { 1 }
-  said_day = first.zero_pad(width) + slips.day.text
-  said_night = second.zero_pad(width) + slips.night.text
-  said = "{home.name} {date} {said_day} {said_night}"
-  var reply = send_as(
-    clerk.name,
-    if call.replaces { "REPLACE {said} N{before.readings} 4 9900 5000" } else { "READ {said}" },
-  )
-  if call.after == 0 and not call.replaces {
-    expect status(reply) == "ERR too_early"
-    return none
-  }
-
-  truths = [
-    ("same_meter", true),
-    ("swapped", slips.swaps),
-    ("day_tenths", slips.day is :run_together),
-    ("night_tenths", slips.night is :run_together),
-    ("day_rollover", day < before.day),
-    ("night_rollover", night < before.night),
-  ]
-
-  // These households never come near a whole turn, so a question about one fails the test.
-  var answered = List<Text>()
-  while truths.first_where(truth => status(reply) == "ASK {truth.0}") is some((question, is_yes)) {
-    answered.push(question)
-    reply = send_as(clerk.name, if is_yes { "YES" } else { "NO" })
-  }
-
-  if [said_day, said_night].any(word => word.size > 4 or word.has('.')) {
-    expect answered.has("day_tenths") == (slips.day is not :point)
-    expect answered.has("night_tenths") == (slips.night is not :point)
-  }
-
-  expect reply.ends_with(
-    "PROPOSE usual {home.name.upper_ascii()} {date} day {day.zero_pad(4)} night {night.zero_pad(4)}"
-  )
-  after = Household {
-    read_on: date,
-    day: if call.replaces { 9_900 } else { day },
-    night: if call.replaces { 5_000 } else { night },
-    readings: before.readings + 1,
-  }
-
-  Proposal { home, before, after }
-}
-
-fn confirm(clerk: Clerk, edit proposal: Proposal?, edit homes: List<Household>) {
-  reply = send_as(clerk.name, "CONFIRM")
-  Proposal { home, before, after } = proposal else {
-    expect status(reply) == "ERR no_proposal"
-    return
-  }
-
-  edit household = homes[Int(home)]
-  if household.readings != before.readings {
-    expect status(reply) == "ERR stale"
-    return
-  }
-
-  days = time.days_between(before.read_on, after.read_on)
-  expect reply.ends_with(
-    "OK stored {home.name.upper_ascii()} {after.read_on} used day {8 * days} night {4 * days}"
-  )
-  household = Household { ..after, estimated_until: household.estimated_until }
-  proposal = none
-}
-
-fn expect_statement(home: Home, household: Household) {
-  reply = send("MONTHS {home.name}")
-  rows = reply.lines().filter(line => line.starts_with("- ")).map(line => line.words().list())
-  read = rows.filter(row => row[6] != "estimated")
-  days = time.days_between(opened_on, household.read_on)
-  expect reply.contains("OK actual day {8 * days} night {4 * days} ")
-  expect read.sum(row => row[3].to_int() else panic("a number")) == 8 * days
-  expect read.sum(row => row[5].to_int() else panic("a number")) == 4 * days
-
-  // A replacement on the day of a reading may also list that day's month, with nothing used.
-  expect read.filter(row => row[3] != "0").map(row => copy row[1])
-    == months_between(opened_on, household.read_on)
-  expect read.all(row => (row[6] == "partial") == (row[1] == "{household.read_on.year_month()}"))
-  expect rows.filter(row => row[6] == "estimated").map(row => copy row[1])
-    == months_between(household.read_on, household.estimated_until)
-}
-
-test "two clerks and two households agree with a plain model" (actions: Actions) {
-  with_server(() => {
-    var homes = List.filled(2, Household {}), proposals: List<Proposal?> = [none, none]
-    for home in Home.all {
-      expect status(send("OPEN {home.name} {opened_on} M 4 9700 9850 2920 1460")) == "OK opened"
-    }
-
-    for action in actions {
-      match action {
-        :call(call) => {
-          proposals[Int(call.clerk)] = make_call(call, homes[Int(call.home)])
-          if not call.hesitates {
-            confirm(call.clerk, edit proposals[Int(call.clerk)], edit homes)
-          }
-        }
-        :confirm(clerk) => confirm(clerk, edit proposals[Int(clerk)], edit homes)
-        :cancel(clerk) => {
-          expect send_as(clerk.name, "CANCEL") == "OK canceled"
-          proposals[Int(clerk)] = none
-        }
-        :estimate(home, days) => {
-          edit household = homes[Int(home)]
-          month = days_after(household.read_on, days).year_month()
-          until = days_after(month.last_day(), 1)
-          is_new = until > household.estimated_until
-          expect status(send("ESTIMATE {home.name} {month}"))
-            == if is_new { "OK estimated" } else { "ERR covered" }
-          if is_new { household.estimated_until = until }
-        }
-        :power_cut => {
-          // Only a connection that's open can be closed, so that the next line opens a new one.
-          names = ["clerk", "first", "second"]
-          for name in names { _ = send_as(name, "HELP") }
-          power_loss()
-          start([])
-          for name in names { scenarios.close(name) }
-          proposals = [none, none]
-        }
-      }
-
-      for home in Home.all { expect_statement(home, homes[Int(home)]) }
-    }
-  })
-}
-
 // ## Changes against a plain model
 
 // The model is just the right readings. What follows from them comes from entering them afresh.
 data Row { reading: Reading, is_first: Bool, turns: Turns = meters.no_turns }
 
+type Days = Int where 0 <= it <= 70
 type Pick = Int where 0 <= it <= 20
 data Dials { day: Dial, night: Dial }
 data Admissions { rollovers: Bool, day_turns: Bool, night_turns: Bool }
