@@ -167,4 +167,4 @@ Besides what's named above:
 - That an accepted reading or change is put in the store, and survives a crash or a power failure.
 - Clerks who work at the same time.
 
-src/main.tests compares the whole server with a plain model of two households, and compares changes with an account that's given only the right readings. test/largest.py runs it at its limits, which include a million accounts and `ERR busy`.
+src/scenes compares the whole server with a plain model of two households, and compares changes with an account that's given only the right readings. test/largest.py runs it at its limits, which include a million accounts and `ERR busy`.
