@@ -193,6 +193,41 @@ test "an amendment above the next reading needs a rollover, and stores nothing u
   })
 }
 
+test "an amendment goes by each period's own old use, so a turn that two only make together goes" {
+  with_server(() => {
+    expect send("OPEN A 2024-01-01 M1 4 1000 2000 3000 1500") == "OK opened A"
+    store("READ A 2025-01-01 7000 3500")
+    store("READ A 2026-01-01 3000 5000", ["day_rollover"])
+    expect send("AMEND A 2025-01-01 M1 2000 3500") == """
+      - 2024-01-01 to 2025-01-01 use day 1000 night 1500 was day 6000 night 1500
+      - 2025-01-01 to 2026-01-01 use day 1000 night 1500 was day 6000 night 1500
+      PROPOSE usual A 2025-01-01 day 2000 night 3500
+      """
+  })
+}
+
+test "a stored turn is asked about beside an expected one, and after any rollovers" {
+  with_server(() => {
+    expect send("OPEN C 2021-01-01 M1 4 1000 2000 12000 12000") == "OK opened C"
+    store("READ C 2022-01-01 3000 4000", ["day_turns"])
+    expect dialogue("AMEND C 2022-01-01 M1 3100 4100", ["day_turns", "night_turns"]) == """
+      ASK day_turns From 2021-01-01 to 2022-01-01 did the day dial go all the way round, so that it counted 12100 kWh and not 2100 kWh?
+      ASK night_turns From 2021-01-01 to 2022-01-01 did the night dial go all the way round, so that it counted 12100 kWh and not 2100 kWh?
+      - 2021-01-01 to 2022-01-01 use day 12100 night 12100 was day 12000 night 2000
+      PROPOSE usual C 2022-01-01 day 3100 night 4100
+      """
+    expect send("CANCEL") == "OK canceled"
+
+    replies =
+      dialogue("AMEND C 2022-01-01 M1 0500 1500", ["day_rollover", "night_rollover", "day_turns"])
+    expect asked(replies) == "day_rollover night_rollover day_turns"
+    expect replies.ends_with("""
+      - 2021-01-01 to 2022-01-01 use day 19500 night 9500 was day 12000 night 2000
+      PROPOSE usual C 2022-01-01 day 0500 night 1500
+      """)
+  })
+}
+
 // ## Withdrawing a reading
 
 test "a withdrawn reading's two periods are counted as one, and it never matches again" {
@@ -288,6 +323,17 @@ test "the latest reading's period is estimated afresh, and its dates can be read
     expect status(send("READ D 2026-02-15 20450 07290")) == "PROPOSE usual"
     expect status(send("CONFIRM")) == "OK stored"
     expect send("MONTHS D").contains("- 2026-02 day 138 night 86 estimated\n")
+  })
+}
+
+test "the latest reading goes with its turn, and nothing is asked" {
+  with_server(() => {
+    open_heavy_user("B")
+    expect store("READ B 2022-01-01 3400 3500", ["day_turns"])
+      .ends_with("used day 12400 night 1500")
+    expect send("WITHDRAW B 2022-01-01") == "PROPOSE usual B 2022-01-01 withdrawn"
+    expect status(send("CONFIRM")) == "OK withdrawn"
+    expect send("MONTHS B").ends_with("OK actual day 0 night 0 estimated day 12000 night 1500")
   })
 }
 

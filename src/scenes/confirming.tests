@@ -2,7 +2,7 @@
 import tasks
 import server/scenarios { write_bytes }
 import ../main { with_server }
-import ./clerks { send, send_as, status, store }
+import ./clerks { dialogue, send, send_as, status, store }
 import ./homes { only_the_opening, open_home, open_misheard }
 
 with scenarios
@@ -166,5 +166,27 @@ test "a change's proposal is dropped by another request for a dialogue, and outl
     expect status(send("ESTIMATE A 2026-03")) == "OK estimated"
     expect status(send("CONFIRM")) == "OK withdrawn"
     expect send("MONTHS A").contains("- 2026-03 day 275 night 160 estimated\n")
+  })
+}
+
+test "a dialogue that's stale or unresolved says what the clerk should do" {
+  with_server(() => {
+    open_home("F")
+    store("READ F 2026-03-01 20600 07380")
+    expect status(send_as("first", "WITHDRAW F 2026-03-01")) == "PROPOSE usual"
+    store("AMEND F 2026-03-01 M1 20610 07380")
+    for _ in 0..2 {
+      expect send_as("first", "CONFIRM")
+        == "ERR stale The account has had a reading stored since. Enter this one again."
+    }
+
+    report = "READ F 2026-06-01 20320 07730"
+    replies = dialogue(report)
+    expect replies.ends_with(
+      "?\nUNRESOLVED unexplained Nothing fits those answers. Have the meter read again."
+    )
+    expect status(send(report)) == "ASK same_meter"
+    expect send("NO")
+      == "UNRESOLVED other_meter Check the account, or record the replacement first."
   })
 }

@@ -49,3 +49,17 @@ test "a period with one day in the latest year counts for just that day's share"
     expect send("READ E 2024-01-01 09000 04500").contains("- expected use day 1023 night 515\n")
   })
 }
+
+test "use between two readings on one date counts on the last of the 365 days, but not the first" {
+  with_server(() => {
+    expect send("OPEN E 2021-01-01 M1 5 00000 00000 3000 1500") == "OK opened E"
+    store("READ E 2022-01-01 03000 01500", is_doubted: true)
+    store("REPLACE E 2022-01-01 03010 01505 M2 5 00000 00000")
+    store("READ E 2023-01-01 02000 01000", is_doubted: true)
+    expect send("READ E 2024-01-01 04000 02000").contains("- expected use day 2000 night 1000\n")
+    expect send("CANCEL") == "OK canceled"
+
+    store("REPLACE E 2023-01-01 02007 01003 M3 5 00000 00000")
+    expect send("READ E 2024-01-01 02000 01000").contains("- expected use day 2007 night 1003\n")
+  })
+}

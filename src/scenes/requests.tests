@@ -1,7 +1,7 @@
 // What a request has to look like, and what it's told if it doesn't.
 import server/scenarios { power_loss, start }
 import ../main { with_server }
-import ./clerks { send, send_as, status }
+import ./clerks { send, send_as, status, store }
 import ./homes { open_home }
 
 with scenarios
@@ -51,5 +51,33 @@ test "a date can be used once it has begun 14 hours ahead of UTC" {
     expect status(send("OPEN ANN 2027-03-02 M1 5 0 0 1 1")) == "OK opened"
     expect status(send("READ ANN 2027-03-03 1 1")) == "ERR future"
     expect status(send("REPLACE ANN 2027-03-03 1 1 M2 5 0 0")) == "ERR future"
+  })
+}
+
+test "a request with two things wrong is refused for the one that's checked first" {
+  with_server(() => {
+    open_home("D")
+    store("READ D 2026-03-01 20600 07380")
+    for (line, reason) in [
+      ("READ X 2026-03-01 20600,4 07380", "bad_figure"),
+      ("READ X 2026-03-01 0020600 07380", "missing"),
+      ("READ D 2026-03-01 0020600 07380", "too_early"),
+      ("REPLACE D 2026-02-01 20300 07200 M1 5 0 0", "too_early"),
+      ("REPLACE D 2026-04-01 0020900 07500 M1 5 0 0", "same_serial"),
+      ("REPLACE X 2026-04-01 20900 07500 M2 5 000000 0", "too_many_digits"),
+      ("OPEN D 2026-01-01 M1 5 020000 07000 3000 1500", "too_many_digits"),
+      ("AMEND D 2026-03-01 M2 020600 07380", "no_reading"),
+    ] {
+      expect status(send(line)) == "ERR {reason}"
+    }
+  })
+}
+
+test "a line may have 1,024 bytes, and no more" {
+  with_server(() => {
+    open_home("F")
+    store("READ F 2026-03-01 20600 07380")
+    expect send("MONTHS F".pad_end(1_024)) == send("MONTHS F")
+    expect send("MONTHS F".pad_end(1_025)) == "ERR too_long That line is too long."
   })
 }
