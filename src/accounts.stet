@@ -3,6 +3,7 @@
 import time { Date }
 import server/store
 import ./changes { Change, Period, Remedy }
+import ./estimates
 import ./forecasts
 import ./meters { Figures, Meter, Reading, Turns, Usage }
 import ./refusal { Refusal }
@@ -129,13 +130,14 @@ pub fn Account.record_reading(
 
   // The days after it that were estimated still are, and no others.
   claim if succeeds {
-    end_of(@estimates, date) == later_of(date, end_of(old @estimates, date))
+    estimates.end_of(@estimates, date)
+      == estimates.later_of(date, estimates.end_of(old @estimates, date))
   }
 
   // Later estimates stay as they were, and what's taken off the rest is kept as what was revised.
   claim every estimate in old @estimates { estimate.span.from < date or @estimates.has(estimate) }
   claim if succeeds {
-    add_up_to(@entries[@entries.size - 1].replaced, @estimates, old @estimates)
+    estimates.add_up_to(@entries[@entries.size - 1].replaced, @estimates, old @estimates)
   }
 
   claim fails
@@ -150,7 +152,7 @@ pub fn Account.record_reading(
   if @history_size() >= max_history_size { fail Refusal.full }
 
   usage = last.usage_until(figures, turns)
-  (replaced, remaining) = divide_estimates(@estimates, date)
+  (replaced, remaining) = estimates.divide_at(@estimates, date)
   @estimates = remaining
   @entries.push(Entry {
     event: :read(entered),
@@ -188,65 +190,19 @@ pub fn Account.final_readings(self) -> List<Reading> {
   finals
 }
 
-// Returns the first day that isn't estimated, given the date of the latest reading.
-spec fn end_of(estimates: [Share], read: Date) -> Date {
-  if estimates.is_empty() { read } else { estimates[estimates.size - 1].span.until }
-}
-
-spec fn later_of(a: Date, b: Date) -> Date {
-  if a < b { b } else { a }
-}
-
-spec fn add_up_to(part: [Share], rest: [Share], whole: [Share]) -> Bool {
-  part.sum(it => it.usage.day) + rest.sum(it => it.usage.day) == whole.sum(it => it.usage.day)
-    and part.sum(it => it.usage.night) + rest.sum(it => it.usage.night)
-      == whole.sum(it => it.usage.night)
-}
-
-// Returns the estimates for the days before a date, and those for the rest.
-fn divide_estimates(estimates: [Share], date: Date) -> (List<Share>, List<Share>) {
-  proved require if estimates.first() is some(first) {
-    first.span.from <= date and seasons.runs_from(estimates, first.span.from)
-  }
-
-  proved require every estimate in estimates { estimate.span.from < estimate.span.until }
-
-  claim every estimate in result.1 { date <= estimate.span.from < estimate.span.until }
-  claim seasons.runs_from(result.1, date)
-  claim end_of(result.1, date) == later_of(date, end_of(estimates, date))
-  claim every estimate in estimates { estimate.span.from < date or result.1.has(estimate) }
-  claim add_up_to(result.0, result.1, estimates)
-
-  var earlier = List<Share>(), later = List<Share>()
-  for at, estimate in estimates {
-    invariant seasons.runs_from(later, date)
-    invariant every kept in later { date <= kept.span.from < kept.span.until }
-    invariant end_of(later, date) == later_of(date, end_of(estimates[..at], date))
-    invariant later.is_empty() or (at > 0 and estimates[at - 1].span.until > date)
-    invariant add_up_to(earlier, later, estimates[..at])
-
-    if estimate.span.from >= date {
-      later.push(estimate)
-    } else if estimate.span.until <= date {
-      earlier.push(estimate)
-    } else {
-      (before, rest) = estimate.cut_at(date)
-      earlier.push(before)
-      later.push(rest)
-    }
-  }
-
-  (earlier, later)
-}
-
 // Estimates the days before `until` that are neither read nor estimated, and returns their months.
 pub fn Account.estimate_until(edit self, until: Date, yearly: Usage) -> List<Share> {
   claim @entries == old @entries
-  claim fails == (until <= end_of(old @estimates, @latest().date))
+  claim fails == (until <= estimates.end_of(old @estimates, @latest().date))
   claim if succeeds {
     @estimates == old @estimates + result
-      and result == estimates_between(end_of(old @estimates, @latest().date), until, yearly)
-      and seasons.are_months_between(result, end_of(old @estimates, @latest().date), until)
+      and result
+        == estimates.between(estimates.end_of(old @estimates, @latest().date), until, yearly)
+      and seasons.are_months_between(
+        result,
+        estimates.end_of(old @estimates, @latest().date),
+        until,
+      )
   }
 
   claim if fails { identical(self, old self) }
@@ -254,13 +210,9 @@ pub fn Account.estimate_until(edit self, until: Date, yearly: Usage) -> List<Sha
   from = @covered_until()
   if until <= from { fail Refusal.covered }
 
-  added = estimates_between(from, until, yearly)
+  added = estimates.between(from, until, yearly)
   @estimates.extend(added)
   added
-}
-
-fn estimates_between(from: Date, until: Date, yearly: Usage) -> List<Share> {
-  seasons.spread(seasons.part_of_year(yearly, from, until), from, until)
 }
 
 // ## Putting a reading right
@@ -335,12 +287,12 @@ pub spec fn ends_history(change: Change, was: Account, now: Account) -> Bool {
 // Returns whether the same days are estimated, with any that were freed. Their amounts are those
 // of one ESTIMATE from the new readings, unless no day was freed and expected use is the same.
 pub spec fn estimates_follow(was: Account, now: Account) -> Bool {
-  (from, until) = (now.latest().date, end_of(was.estimates, was.latest().date))
+  (from, until) = (now.latest().date, estimates.end_of(was.estimates, was.latest().date))
   yearly = forecasts.yearly_usage(now)
   if from == was.latest().date and yearly == forecasts.yearly_usage(was) {
     now.estimates == was.estimates
   } else if from < until {
-    now.estimates == estimates_between(from, until, yearly)
+    now.estimates == estimates.between(from, until, yearly)
   } else {
     now.estimates.is_empty()
   }
@@ -455,7 +407,7 @@ fn Account.record_change(
   if from == @latest().date and yearly == forecasts.yearly_usage(self) {
     revised.estimates = @estimates
   } else if from < until {
-    revised.estimates = estimates_between(from, until, yearly)
+    revised.estimates = estimates.between(from, until, yearly)
   }
 
   months = statements.changed_months(self, revised)
