@@ -10,8 +10,12 @@ import ./refusal { Refusal }
 import ./seasons { Share }
 import ./statements
 
-pub const max_history_size = 2_000   // That's a reading each week for 38 years.
-const max_size_with_changes = 2_100  // Only changes may take a history beyond the size above.
+// A history takes no more readings or replacements once it's this long. That's a reading each week
+// for 38 years.
+pub const history_limit_for_readings = 2_000
+
+// It takes changes for longer, so that its last readings can be put right.
+const history_limit_for_changes = 2_100
 
 pub type AccountId = Text where meters.is_label(it)
 
@@ -36,13 +40,16 @@ pub type Account {
   pub readonly entries: List<Entry>,    // The readings that count, as they've been put right.
   pub readonly estimates: List<Share> = [],
 
-  // The history up to the latest change is kept with the changes. These are its size, and how many
-  // entries that change left.
-  pub readonly archive_size: Size = 0,
-  pub readonly archived: Size = 0,
+  // The history up to the latest change is kept with the changes. This is its size, which counts
+  // every reading and fitting that was stored, even if it was withdrawn, and every change.
+  pub readonly history_size_at_change: Size = 0,
+
+  // How many entries that change left, so those from here on have been stored since. It's less than
+  // the size above, since changes and withdrawn readings aren't entries.
+  pub readonly first_recent_entry: Size = 0,
 }
   claim @entries.size >= 1
-  claim @archived <= @entries.size
+  claim @first_recent_entry <= @entries.size
 
   // What the first meter already showed isn't counted.
   claim @entries[0].event is :fitted and is_unused(@entries[0])
@@ -58,7 +65,12 @@ pub type Account {
   claim every estimate in @estimates { estimate.span.from < estimate.span.until }
 
 pub Entry is store.Row
-pub Account is store.Row
+
+// These fields are saved under the names that they first had.
+pub Account is store.Row {
+  history_size_at_change as "archive_size"
+  first_recent_entry as "archived"
+}
 
 spec fn follows(last: Entry, entry: Entry) -> Bool {
   match entry.event {
@@ -100,11 +112,15 @@ pub fn Account.latest(self) -> Reading { @entries[@entries.size - 1].reading }
 fn Account.covered_until(self) -> Date { @estimates.last()?.span.until else @latest().date }
 
 // Returns the history since the latest change. These entries are still as they were stored.
-pub fn Account.recent_entries(self) -> [Entry] { @entries[@archived..] }
+pub fn Account.recent_entries(self) -> [Entry] { @entries[@first_recent_entry..] }
 
-pub fn Account.history_size(self) -> Size { @archive_size + @entries.size - @archived }
+pub fn Account.history_size(self) -> Size {
+  @history_size_at_change + @entries.size - @first_recent_entry
+}
 
-pub fn Account.has_room_for_change(self) -> Bool { @history_size() < max_size_with_changes }
+fn Account.has_room_for_reading(self) -> Bool { @history_size() < history_limit_for_readings }
+
+pub fn Account.has_room_for_change(self) -> Bool { @history_size() < history_limit_for_changes }
 
 pub fn Account.record_reading(
   edit self,
@@ -143,13 +159,13 @@ pub fn Account.record_reading(
   claim fails
     == (date < (old self).latest().date
       or not (old self).latest().meter.can_show(figures)
-      or (old self).history_size() >= max_history_size)
+      or (old self).history_size() >= history_limit_for_readings)
   claim if fails { identical(self, old self) }
 
   last = @latest()
   if date < last.date { fail Refusal.too_early }
   if not last.meter.can_show(figures) { fail Refusal.too_many_digits }
-  if @history_size() >= max_history_size { fail Refusal.full }
+  if not @has_room_for_reading() { fail Refusal.full }
 
   usage = last.usage_until(figures, turns)
   (replaced, remaining) = estimates.divide_at(@estimates, date)
@@ -279,9 +295,10 @@ pub spec fn is_withdrawn(was: [Entry], now: [Entry], at: Int) -> Bool {
 
 // Returns whether the change keeps the entries that it took over, and is the one record added.
 pub spec fn ends_history(change: Change, was: Account, now: Account) -> Bool {
-  change.earlier == was.entries[was.archived..]
-    and now.archive_size == was.archive_size + was.entries.size - was.archived + 1
-    and now.archived == now.entries.size
+  change.earlier == was.entries[was.first_recent_entry..]
+    and now.history_size_at_change
+      == was.history_size_at_change + was.entries.size - was.first_recent_entry + 1
+    and now.first_recent_entry == now.entries.size
 }
 
 // Returns whether the same days are estimated, with any that were freed. Their amounts are those
@@ -412,6 +429,11 @@ fn Account.record_change(
 
   months = statements.changed_months(self, revised)
   change = Change { earlier: copy @recent_entries(), reading, remedy, periods, months }
-  self = Account { ..revised, archive_size: @history_size() + 1, archived: revised.entries.size }
+  self = Account {
+    ..revised,
+    history_size_at_change: @history_size() + 1,
+    first_recent_entry: revised.entries.size,
+  }
+
   change
 }

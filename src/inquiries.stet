@@ -201,7 +201,7 @@ pub fn Inquiry.settle(self, edit account: Account, accepts_unusual: Bool) -> Ent
       and (accepts_unusual or @evidence.is_usual(chosen, @turns(chosen)))
       and (old account).latest() == @evidence.last
       and (old account).history_size() == @history_size
-      and @history_size < accounts.max_history_size {
+      and @history_size < accounts.history_limit_for_readings {
     succeeds
   }
 

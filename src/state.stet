@@ -42,15 +42,15 @@ pub State is saved_state.Stored {
 }
 
 fn only_adds_entries(was: Account, now: Account) -> Bool {
-  now.archive_size == was.archive_size
-    and now.archived == was.archived
+  now.history_size_at_change == was.history_size_at_change
+    and now.first_recent_entry == was.first_recent_entry
     and now.entries.first_items(was.entries.size) == was.entries
 }
 
 // Returns whether the change keeps the entries that no other has kept, and now ends the history.
 fn records(change: Change, was: Account, now: Account) -> Bool {
   change.earlier == was.recent_entries()
-    and now.archive_size == was.history_size() + 1
+    and now.history_size_at_change == was.history_size() + 1
     and now.recent_entries().is_empty()
 }
 
