@@ -355,8 +355,7 @@ pub fn Account.amend(
     periods.push(period_ending(entries, at + 1, @entries[at + 1].usage))
   }
 
-  revised = Account { declared_yearly: @declared_yearly, entries }
-  @record_change(revised, @entries[at].reading, :amend(figures), periods)
+  @record_change(entries, @entries[at].reading, :amend(figures), periods)
 }
 
 // Takes a reading out, and recounts its two periods as one with these turns. The latest reading has
@@ -392,8 +391,7 @@ pub fn Account.withdraw(edit self, at: Size, turns: Turns) -> Change {
     periods.push(period_ending(entries, at, withdrawn.usage.plus(next.usage)))
   }
 
-  revised = Account { declared_yearly: @declared_yearly, entries }
-  @record_change(revised, withdrawn.reading, :withdraw, periods)
+  @record_change(entries, withdrawn.reading, :withdraw, periods)
 }
 
 // **As if only the right readings had been entered.** A period's use depends on its two readings
@@ -408,32 +406,39 @@ pub proof fn only_the_readings_matter(a: Account, i: Size, b: Account, j: Size) 
   claim a.entries[i].usage == b.entries[j].usage
 }
 
-// Takes on the revised account's entries, makes the estimates follow them, and returns what the
-// history has to keep.
+// Takes on the entries as they've been put right, makes the estimates follow them, and returns what
+// the history has to keep.
 fn Account.record_change(
   edit self,
-  take revised: Account,
+  take entries: List<Entry>,
   take reading: Reading,
   remedy: Remedy,
   take periods: List<Period>,
 ) -> Change {
+  // This is what Account claims of its entries.
+  proved require entries.size >= 1 and entries[0].event is :fitted and is_unused(entries[0])
+  proved require every i in 1..entries.size { follows(entries[i - 1], entries[i]) }
+
   if not @has_room_for_change() { fail Refusal.full }
 
-  (from, until) = (revised.latest().date, @covered_until())
-  yearly = forecasts.yearly_usage(revised)
-  if from == @latest().date and yearly == forecasts.yearly_usage(self) {
-    revised.estimates = @estimates
-  } else if from < until {
-    revised.estimates = estimates.between(from, until, yearly)
-  }
-
-  months = statements.changed_months(self, revised)
-  change = Change { earlier: copy @recent_entries(), reading, remedy, periods, months }
-  self = Account {
-    ..revised,
+  changed = Account {
+    declared_yearly: @declared_yearly,
+    estimates: @estimates_after(entries),
     history_size_at_change: @history_size() + 1,
-    first_recent_entry: revised.entries.size,
+    first_recent_entry: entries.size,
+    entries,
   }
 
+  months = statements.changed_months(self, changed)
+  change = Change { earlier: copy @recent_entries(), reading, remedy, periods, months }
+  self = changed
   change
+}
+
+// Returns the estimates that the account is to have, once a change has left it these entries.
+fn Account.estimates_after(self, entries: [Entry]) -> List<Share> {
+  (from, until) = (entries[entries.size - 1].reading.date, @covered_until())
+  yearly = forecasts.yearly_usage_after(entries, @declared_yearly)
+  if from == @latest().date and yearly == forecasts.yearly_usage(self) { return @estimates }
+  if from < until { estimates.between(from, until, yearly) } else { [] }
 }
