@@ -207,18 +207,14 @@ pub fn Account.final_readings(self) -> List<Reading> {
 }
 
 // Estimates the days before `until` that are neither read nor estimated, and returns their months.
-pub fn Account.estimate_until(edit self, until: Date, yearly: Usage) -> List<Share> {
+pub fn Account.estimate_until(edit self, until: Date) -> List<Share> {
   claim @entries == old @entries
   claim fails == (until <= estimates.end_of(old @estimates, @latest().date))
   claim if succeeds {
+    start = estimates.end_of(old @estimates, @latest().date)
     @estimates == old @estimates + result
-      and result
-        == estimates.between(estimates.end_of(old @estimates, @latest().date), until, yearly)
-      and seasons.are_months_between(
-        result,
-        estimates.end_of(old @estimates, @latest().date),
-        until,
-      )
+      and result == estimates.between(start, until, forecasts.yearly_usage(old self))
+      and seasons.are_months_between(result, start, until)
   }
 
   claim if fails { identical(self, old self) }
@@ -226,7 +222,7 @@ pub fn Account.estimate_until(edit self, until: Date, yearly: Usage) -> List<Sha
   from = @covered_until()
   if until <= from { fail Refusal.covered }
 
-  added = estimates.between(from, until, yearly)
+  added = estimates.between(from, until, forecasts.yearly_usage(self))
   @estimates.extend(added)
   added
 }

@@ -2,7 +2,6 @@
 import time { Date }
 import server/rules
 import ./accounts { Account, AccountId }
-import ./forecasts
 import ./inquiries { Inquiry, Report }
 import ./meters { Reading, Usage }
 import ./protocol { Request }
@@ -81,10 +80,7 @@ fn open_account(id: AccountId, opening: Reading, yearly: Usage) -> Text {
 
 fn estimate(id: AccountId, until: Date) -> Text {
   added = database.change(rules.no_caller(), (state, _) => {
-    state.edit_account(id, (edit account) => {
-      yearly = forecasts.yearly_usage(account)
-      account.estimate_until(until, yearly)
-    })
+    state.edit_account(id, (edit account) => account.estimate_until(until))
   })
 
   replies.estimated(id, added)

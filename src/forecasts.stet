@@ -1,9 +1,17 @@
 // What a household is likely to use, going by its actual readings. Estimates are never evidence.
+import time { Date }
 import ./accounts { Account, Entry }
 import ./meters { Kwh, Usage }
 import ./seasons
 
 const days_to_go_by = 365
+
+// Returns the use to expect from the last of these entries until a date. It goes by just those
+// entries, and by the yearly use that the household declared.
+pub fn expected_usage(entries: [Entry], declared: Usage, until: Date) -> Usage {
+  from = entries[entries.size - 1].reading.date
+  seasons.part_of_year(yearly_usage_after(entries, declared), from, until)
+}
 
 pub fn yearly_usage(account: Account) -> Usage {
   yearly_usage_after(account.entries, account.declared_yearly)

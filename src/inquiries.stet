@@ -6,7 +6,6 @@ import ./forecasts
 import ./meters { Figures, Meter, Turns }
 import ./questions { Answers, Question, Step }
 import ./refusal { Refusal }
-import ./seasons
 
 // What the clerk has been told. If there's a new meter, `entered` is the old one's final figures.
 pub data Report {
@@ -72,7 +71,7 @@ pub fn Inquiry.begin(report: Report, account: Account) -> Inquiry {
     fail Refusal.too_many_digits
   }
 
-  expected = seasons.part_of_year(forecasts.yearly_usage(account), last.date, report.date)
+  expected = forecasts.expected_usage(account.entries, account.declared_yearly, report.date)
   evidence = Evidence {
     last,
     entered: report.entered,
@@ -103,9 +102,8 @@ fn evidence_without_latest(evidence: Evidence, account: Account, date: Date) -> 
   latest = account.entries.size - 1
   if not accounts.can_withdraw(account.entries, latest) { return none }
 
-  last = account.entries[latest - 1].reading
-  yearly = forecasts.yearly_usage_after(account.entries[..latest], account.declared_yearly)
-  Evidence { ..evidence, last, expected: seasons.part_of_year(yearly, last.date, date) }
+  expected = forecasts.expected_usage(account.entries[..latest], account.declared_yearly, date)
+  Evidence { ..evidence, last: account.entries[latest - 1].reading, expected }
 }
 
 // Returns whether withdrawing the latest reading would leave nothing to explain.

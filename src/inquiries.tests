@@ -88,9 +88,7 @@ test "a household is charged for just what it used, through slips, rollovers and
     match happening {
       :estimate(days_ahead) => {
         until = days_after(home.today, days_ahead).with_day(1)
-        _ = account.estimate_until(until, forecasts.yearly_usage(account)) catch :covered {
-          continue
-        }
+        _ = account.estimate_until(until) catch :covered { continue }
       }
       :call(days, slips) => {
         home.live(days)

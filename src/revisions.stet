@@ -9,7 +9,6 @@ import ./meters { Figures, Reading, Serial, Turns, Usage, no_turns }
 import ./questions { Answers, Question }
 import ./recounts { Recount }
 import ./refusal { Refusal }
-import ./seasons
 
 // What the clerk has asked for. With no amendment, the reading is to be withdrawn.
 pub data Instruction { id: AccountId, date: Date, amendment: Amendment? = none }
@@ -161,8 +160,7 @@ fn Revision.recount_from(
   answers: Answers,
 ) -> Recount {
   last = earlier[earlier.size - 1].reading
-  yearly = forecasts.yearly_usage_after(earlier, @declared_yearly)
-  expected = seasons.part_of_year(yearly, last.date, reading.date)
+  expected = forecasts.expected_usage(earlier, @declared_yearly, reading.date)
   Recount { last, date: reading.date, figures: reading.figures, expected, was, answers }
 }
 

@@ -32,7 +32,7 @@ pub fn add_reading(edit account: Account, on: Date, figures: Figures) {
 // these day figures, on the 1st of each month from February.
 pub fn account_read_at(days: [Int]) -> Account {
   var account = account_opened(date("2026-01-15"))
-  _ = account.estimate_until(date("2026-04-01"), account.declared_yearly)
+  _ = account.estimate_until(date("2026-04-01"))
   for i, day in days {
     add_reading(edit account, date("2026-0{i + 2}-01"), Figures { day, night: 0 })
   }

@@ -197,7 +197,7 @@ fn change_row(
   var estimates = totals(months, ["estimated"]), afresh = entered_afresh(right)
   yearly = forecasts.yearly_usage(afresh)
   if at == right.size or yearly != forecasts.yearly_usage(entered_afresh(rows)) {
-    if billed_until > afresh.latest().date { _ = afresh.estimate_until(billed_until, yearly) }
+    if billed_until > afresh.latest().date { _ = afresh.estimate_until(billed_until) }
     estimates = totals(wording.months(afresh), ["estimated"])
   }
 
