@@ -1,10 +1,6 @@
 // The ways in which some figures could have come from a meter, and which of them look usual.
-import ./meters { Digits, Figures, Kwh, Reading, TurnCount, Turns, Usage, no_turns }
-
-// Use is usual if it's within this factor of what was expected, give or take the margin. The
-// margin is for short periods, where one load of washing would outweigh any factor.
-const usual_factor = 3
-const usual_margin = 20
+import ./counts
+import ./meters { Figures, Reading, Turns, Usage, no_turns }
 
 // The mistakes that were made, if any. A slipped figure has the dial's tenths digit on its end.
 // `day` and `night` are the figures as they were entered, whichever dials they came from.
@@ -72,41 +68,13 @@ pub fn Evidence.nearest_turns(self, explanation: Explanation) -> Turns {
   require @is_possible(explanation)
 
   spec shown = @last.usage_until(@figures(explanation), no_turns)
-  claim is_nearest(result.day, shown.day, @expected.day, @last.meter.digits)
-  claim is_nearest(result.night, shown.night, @expected.night, @last.meter.digits)
+  claim counts.is_nearest(result.day, shown.day, @expected.day, @last.meter.digits)
+  claim counts.is_nearest(result.night, shown.night, @expected.night, @last.meter.digits)
 
-  count = @last.usage_until(@figures(explanation), no_turns)
-  turn = meters.full_turn(@last.meter.digits)
-  Turns {
-    day: turns_to_reach(count.day, @expected.day, turn),
-    night: turns_to_reach(count.night, @expected.night, turn),
-  }
-}
-
-// Returns whether a turn more would be further from the mark, and a turn less no nearer.
-spec fn is_nearest(turns: Int, count: Int, expected: Int, digits: Digits) -> Bool {
-  turn = meters.full_turn(digits)
-  miss = count + turns * turn - expected
-  (miss + turn).abs() > miss.abs() and (turns == 0 or (miss - turn).abs() >= miss.abs())
-}
-
-// A tie goes to more turns.
-fn turns_to_reach(count: Kwh, expected: Kwh, turn: Kwh) -> TurnCount {
-  shortfall = expected - count
-  if shortfall < turn / 2 { 0 } else { (shortfall - turn / 2) / turn + 1 }
+  counts.nearest_turns(@last, @figures(explanation), @expected)
 }
 
 // Explanations are weighed without whole turns, which only come up once the figures are settled.
 pub fn Evidence.is_usual(self, explanation: Explanation, turns: Turns = no_turns) -> Bool {
-  if not @is_possible(explanation) { return false }
-
-  usage = @last.usage_until(@figures(explanation), turns)
-  turn = meters.full_turn(@last.meter.digits)
-  is_usual_use(usage.day, @expected.day, turn) and is_usual_use(usage.night, @expected.night, turn)
-}
-
-// A dial can't show whole turns, so use isn't usual if a turn more would be as near the mark.
-fn is_usual_use(used: Kwh, expected: Kwh, turn: Kwh) -> Bool {
-  expected / usual_factor - usual_margin <= used <= expected * usual_factor + usual_margin
-    and expected - used < turn / 2
+  @is_possible(explanation) and counts.is_usual(@last, @figures(explanation), turns, @expected)
 }

@@ -1,6 +1,7 @@
 // The dialogue about one reading. It lives in the clerk's connection until it's confirmed.
 import time { Date }
 import ./accounts { Account, AccountId, Entry }
+import ./counts
 import ./explanations { Evidence, Explanation, Lengths, Points, no_points }
 import ./forecasts
 import ./meters { Figures, Meter, Turns }
@@ -114,7 +115,8 @@ pub fn Inquiry.suspects_latest(self) -> Bool {
 pub fn Inquiry.step(self) -> Step { questions.next_step(@evidence, @answers) }
 
 pub fn Inquiry.turns(self, chosen: Explanation) -> Turns {
-  questions.agreed_turns(questions.suggested_turns(@evidence, chosen, @answers), @answers)
+  suggested = questions.suggested_turns(@evidence, chosen, @answers)
+  counts.agreed_turns(suggested, @answers.get(:day_turns), @answers.get(:night_turns))
 }
 
 pub fn Inquiry.answer(edit self, is_yes: Bool) {

@@ -221,14 +221,6 @@ pub fn suggested_turns(evidence: Evidence, explanation: Explanation, answers: An
   }
 }
 
-// Returns the whole turns that count, which are those that got a yes.
-pub fn agreed_turns(suggested: Turns, answers: Answers) -> Turns {
-  Turns {
-    day: if answers.get(:day_turns) == true { suggested.day } else { 0 },
-    night: if answers.get(:night_turns) == true { suggested.night } else { 0 },
-  }
-}
-
 // Returns whether the figures, with any agreed corrections, are usual with no dial passing zero.
 pub fn is_plainly_usual(evidence: Evidence, answers: Answers) -> Bool {
   agreed = Explanation {

@@ -1,7 +1,8 @@
 // One period that a change counts afresh, and what the householder has said about it.
 import time { Date }
 import ./changes { Period }
-import ./explanations { Evidence, Lengths, no_mistakes }
+import ./counts
+import ./explanations { Evidence, Lengths }
 import ./meters { Figures, Reading, Turns, Usage }
 import ./questions { Answers, Step }
 
@@ -23,7 +24,7 @@ fn Recount.evidence(self) -> Evidence {
 // Returns the whole turns to ask about. Any that a dial's old use had come before a guess.
 pub fn Recount.suggested_turns(self) -> Turns {
   stored = @last.meter.turns_in(@was)
-  nearest = @evidence().nearest_turns(no_mistakes)
+  nearest = counts.nearest_turns(@last, @figures, @expected)
   Turns {
     day: if stored.day > 0 { stored.day } else { nearest.day },
     night: if stored.night > 0 { stored.night } else { nearest.night },
@@ -37,7 +38,7 @@ pub fn Recount.step(self) -> Step {
 
   // Turns that are only expected aren't overlooked either.
   claim if result is :propose(_) {
-    nearest = @evidence().nearest_turns(no_mistakes)
+    nearest = counts.nearest_turns(@last, @figures, @expected)
     (nearest.day == 0 or @answers.has(:day_turns))
       and (nearest.night == 0 or @answers.has(:night_turns))
   }
@@ -64,10 +65,10 @@ pub fn Recount.turns(self) -> Turns {
   claim if stored.day > 0 and @answers.get(:day_turns) == true { result.day == stored.day }
   claim if stored.night > 0 and @answers.get(:night_turns) == true { result.night == stored.night }
 
-  questions.agreed_turns(@suggested_turns(), @answers)
+  counts.agreed_turns(@suggested_turns(), @answers.get(:day_turns), @answers.get(:night_turns))
 }
 
-pub fn Recount.is_usual(self) -> Bool { @evidence().is_usual(no_mistakes, @turns()) }
+pub fn Recount.is_usual(self) -> Bool { counts.is_usual(@last, @figures, @turns(), @expected) }
 
 pub fn Recount.period(self) -> Period {
   Period { from: @last.date, until: @date, usage: @last.usage_until(@figures, @turns()), was: @was }
