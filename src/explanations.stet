@@ -6,12 +6,6 @@ import ./meters { Figures, Reading, Turns, Usage, no_turns }
 // `day` and `night` are the figures as they were entered, whichever dials they came from.
 pub data Explanation { is_swapped: Bool, has_day_slipped: Bool, has_night_slipped: Bool }
 
-pub const no_mistakes = Explanation {
-  is_swapped: false,
-  has_day_slipped: false,
-  has_night_slipped: false,
-}
-
 // The one with no mistakes is first.
 pub const all: List<Explanation> = List.filled_by(8, i => Explanation {
   is_swapped: i % 2 == 1,

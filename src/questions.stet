@@ -1,5 +1,5 @@
 // Decides what to ask the householder next, and when there's a reading to propose.
-import ./explanations { Evidence, Explanation, no_mistakes }
+import ./explanations { Evidence, Explanation }
 import ./meters { Figures, Turns }
 
 // Each has a yes or no answer. Those that an explanation still needs are asked in this order.
@@ -23,8 +23,6 @@ pub type Step =
 
 // These tell any two explanations apart, and are easier to answer than whether a dial passed zero.
 const about_mistakes: List<Question> = [:swapped, :day_tenths, :night_tenths]
-
-const about_counting: List<Question> = [:day_rollover, :night_rollover, :day_turns, :night_turns]
 
 pub fn next_step(evidence: Evidence, answers: Answers) -> Step {
   claim never panics
@@ -139,45 +137,6 @@ pub fn next_step(evidence: Evidence, answers: Answers) -> Step {
   })
 
   if unchecked is some(question) { :ask(question, first) } else { :propose(first) }
-}
-
-// The same for a period whose figures are taken as given, so that only its count is in doubt.
-pub fn next_recount_step(evidence: Evidence, suggested: Turns, answers: Answers) -> Step {
-  require evidence.last.meter.can_show(evidence.entered)
-
-  // It asks just what's due, in this order, and proposes once nothing is. A denied rollover ends
-  // it.
-  claim result
-    == if answers.get(:day_rollover) == false or answers.get(:night_rollover) == false {
-      :unexplained
-    } else if evidence.entered.day < evidence.last.figures.day and not answers.has(:day_rollover) {
-      :ask(:day_rollover, no_mistakes)
-    } else if evidence.entered.night < evidence.last.figures.night
-        and not answers.has(:night_rollover) {
-          :ask(:night_rollover, no_mistakes)
-        } else if suggested.day > 0 and not answers.has(:day_turns) {
-          :ask(:day_turns, no_mistakes)
-        } else if suggested.night > 0 and not answers.has(:night_turns) {
-          :ask(:night_turns, no_mistakes)
-        } else {
-          :propose(no_mistakes)
-        }
-
-  if answers.get(:day_rollover) == false or answers.get(:night_rollover) == false {
-    return :unexplained
-  }
-
-  unchecked = about_counting.first_where(question => {
-    is_due = match question {
-      :day_turns => suggested.day > 0
-      :night_turns => suggested.night > 0
-      else => answer_if(evidence, no_mistakes, question)
-    }
-
-    is_due and not answers.has(question)
-  })
-
-  if unchecked is some(question) { :ask(question, no_mistakes) } else { :propose(no_mistakes) }
 }
 
 // Returns whether a question has been answered, or is about a figure that had a point.

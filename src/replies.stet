@@ -8,7 +8,7 @@ import ./inquiries { Inquiry }
 import ./meters { Digits, Figure, Figures, Kwh, Meter, Reading, TurnCount, Usage, no_turns }
 import ./protocol { Verb }
 import ./questions { Question }
-import ./recounts { Recount }
+import ./recounts { Recount, RecountQuestion }
 import ./refusal { Refusal }
 import ./revisions { Revision }
 import ./seasons { Share }
@@ -281,17 +281,16 @@ pub fn next_revision_step(revision: Revision) -> Text {
   }
 }
 
-fn recount_question(recount: Recount, question: Question) -> Text {
+fn recount_question(recount: Recount, question: RecountQuestion) -> Text {
   Recount { last, date, figures, .. } = recount
   count = last.usage_until(figures, no_turns)
-  with_turns = last.usage_until(figures, recount.suggested_turns())
+  with_turns = last.usage_until(figures, recount.stored_or_nearest_turns())
   words = match question {
     :day_rollover => past_rollover_question("day", last.meter, last.figures.day, figures.day)
     :night_rollover =>
       past_rollover_question("night", last.meter, last.figures.night, figures.night)
     :day_turns => past_turns_question("day", with_turns.day, count.day)
     :night_turns => past_turns_question("night", with_turns.night, count.night)
-    :same_meter | :swapped | :day_tenths | :night_tenths => panic("the figures are taken as given")
   }
 
   "From {last.date} to {date} {words}"

@@ -6,8 +6,7 @@ import ./changes { Change }
 import ./explanations { Lengths }
 import ./forecasts
 import ./meters { Figures, Reading, Serial, Turns, Usage, no_turns }
-import ./questions { Answers, Question }
-import ./recounts { Recount }
+import ./recounts { Recount, RecountAnswers, RecountQuestion }
 import ./refusal { Refusal }
 
 // What the clerk has asked for. With no amendment, the reading is to be withdrawn.
@@ -19,7 +18,7 @@ pub data Amendment { serial: Serial, figures: Figures, lengths: Lengths }
 // second, which then runs from the reading before.
 pub type Side = before | after
 
-pub type Step = ask(Question, Side) | propose | unexplained
+pub type Step = ask(RecountQuestion, Side) | propose | unexplained
 
 pub type Revision {
   pub readonly instruction: Instruction,
@@ -30,8 +29,8 @@ pub type Revision {
   history_size: Size,
   at: Size,
 
-  pub readonly answers_before: Answers = Answers(),
-  pub readonly answers_after: Answers = Answers(),
+  pub readonly answers_before: RecountAnswers = RecountAnswers(),
+  pub readonly answers_after: RecountAnswers = RecountAnswers(),
 }
   claim @at < @entries.size and @entries[@at].reading.date == @instruction.date
   claim if @instruction.amendment is some(amendment) {
@@ -157,7 +156,7 @@ fn Revision.recount_from(
   earlier: [Entry],
   reading: Reading,
   was: Usage,
-  answers: Answers,
+  answers: RecountAnswers,
 ) -> Recount {
   last = earlier[earlier.size - 1].reading
   expected = forecasts.expected_usage(earlier, @declared_yearly, reading.date)
@@ -186,7 +185,7 @@ pub fn Revision.step(self) -> Step {
   // Nothing is proposed while either period has a question left.
   claim if result is :propose {
     every side: Side {
-      if @recount(side) is some(recount) { recount.step() is :propose(_) }
+      if @recount(side) is some(recount) { recount.step() is :counted }
     }
   }
 
@@ -202,9 +201,9 @@ pub fn Revision.step(self) -> Step {
   for side in Side.all {
     recount = @recount(side) else continue
     match recount.step() {
-      :ask(question, _) => return :ask(question, side)
-      :propose(_) => {}
-      :other_meter | :unexplained => return :unexplained
+      :ask(question) => return :ask(question, side)
+      :counted => {}
+      :unexplained => return :unexplained
     }
   }
 
@@ -231,9 +230,14 @@ pub fn Revision.answer(edit self, is_yes: Bool) {
   }
 }
 
-spec fn adds_answer(was: Answers, now: Answers, asked: Question, is_yes: Bool) -> Bool {
+spec fn adds_answer(
+  was: RecountAnswers,
+  now: RecountAnswers,
+  asked: RecountQuestion,
+  is_yes: Bool,
+) -> Bool {
   now.get(asked) == is_yes
-    and every other: Question { other == asked or now.get(other) == was.get(other) }
+    and every other: RecountQuestion { other == asked or now.get(other) == was.get(other) }
 }
 
 // Makes the proposed change to the account.
@@ -307,7 +311,7 @@ pub fn Revision.settle(self, edit account: Account, accepts_unusual: Bool) -> Ch
 
 // Returns whether any period that ends here has a dial go lower, or count a whole turn or more,
 // only after a yes.
-spec fn is_agreed_count(entries: [Entry], end: Int, answers: Answers) -> Bool {
+spec fn is_agreed_count(entries: [Entry], end: Int, answers: RecountAnswers) -> Bool {
   if not (0 < end < entries.size) or entries[end].event is :fitted { return true }
 
   (last, entry) = (entries[end - 1].reading, entries[end])
@@ -319,7 +323,7 @@ spec fn is_agreed_count(entries: [Entry], end: Int, answers: Answers) -> Bool {
 }
 
 // Returns whether each dial still has any whole turns that its old use had, unless they got a no.
-spec fn keeps_turns(was: Usage, entry: Entry, answers: Answers) -> Bool {
+spec fn keeps_turns(was: Usage, entry: Entry, answers: RecountAnswers) -> Bool {
   turn = meters.full_turn(entry.reading.meter.digits)
   (was.day < turn or entry.usage.day / turn == was.day / turn or answers.get(:day_turns) == false)
     and (was.night < turn
