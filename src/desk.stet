@@ -94,7 +94,7 @@ fn history(id: AccountId) -> Text {
 fn Desk.begin_inquiry(edit self, report: Report) -> Text {
   claim if succeeds {
     @dialogue is :inquiry(begun)
-      and begun.report == report
+      and begun.is_about(report)
       and begun.answers.is_empty()
       and result.ends_with(replies.next_step(begun))
   }
@@ -146,7 +146,7 @@ fn Desk.answer(edit self, is_yes: Bool) -> Text {
 fn Desk.confirm(edit self, accepts_unusual: Bool) -> Text {
   // No account is edited but the one that the dialogue is about.
   claim before State.edit_account(_, id, _) {
-    (old @dialogue is :inquiry(open) and open.report.id == id)
+    (old @dialogue is :inquiry(open) and open.id == id)
       or (old @dialogue is :revision(open) and open.instruction.id == id)
   }
 
@@ -156,7 +156,7 @@ fn Desk.confirm(edit self, accepts_unusual: Bool) -> Text {
   reply = match @dialogue {
     :idle => fail Refusal.no_proposal
     :inquiry(inquiry) => {
-      id = inquiry.report.id
+      id = inquiry.id
       entry = database.change(rules.no_caller(), (state, _) => {
         state.edit_account(id, (edit account) => inquiry.settle(edit account, accepts_unusual))
       })

@@ -1,6 +1,7 @@
 // The ways in which some figures could have come from a meter, and which of them look usual.
 import ./counts
 import ./meters { Figures, Reading, Turns, Usage, no_turns }
+import ./written { WrittenFigures }
 
 // The mistakes that were made, if any. A slipped figure has the dial's tenths digit on its end.
 // `day` and `night` are the figures as they were entered, whichever dials they came from.
@@ -13,32 +14,18 @@ pub const all: List<Explanation> = List.filled_by(8, i => Explanation {
   has_night_slipped: i / 4 == 1,
 })
 
-// How many digits each figure was entered with before any point, counting leading zeros.
-pub data Lengths { day: Size, night: Size }
-
-// Whether each figure was entered with a decimal point, which settles where its whole kWh end.
-pub data Points { day: Bool, night: Bool }
-
-pub const no_points = Points { day: false, night: false }
-
-// Returns whether the explanation drops no digit from a figure that had a point.
-pub fn Points.allow(self, explanation: Explanation) -> Bool {
-  not (@day and explanation.has_day_slipped) and not (@night and explanation.has_night_slipped)
-}
-
 pub data Evidence {
   last: Reading,
-  entered: Figures,
-  lengths: Lengths,
-  points: Points = no_points,
+  written: WrittenFigures,
   expected: Usage,
   removed: List<Reading> = [],  // The final readings of the household's earlier meters.
 }
 
 // Returns what the dials really show, if this explanation is the right one.
 pub fn Evidence.figures(self, explanation: Explanation) -> Figures {
-  first = if explanation.has_day_slipped { @entered.day / 10 } else { @entered.day }
-  second = if explanation.has_night_slipped { @entered.night / 10 } else { @entered.night }
+  entered = @written.figures()
+  first = if explanation.has_day_slipped { entered.day / 10 } else { entered.day }
+  second = if explanation.has_night_slipped { entered.night / 10 } else { entered.night }
   if explanation.is_swapped {
     Figures { day: second, night: first }
   } else {
@@ -46,14 +33,20 @@ pub fn Evidence.figures(self, explanation: Explanation) -> Figures {
   }
 }
 
+// Returns whether the explanation drops no digit from a figure that had a point.
+fn Evidence.respects_points(self, explanation: Explanation) -> Bool {
+  not (@written.day.has_point and explanation.has_day_slipped)
+    and not (@written.night.has_point and explanation.has_night_slipped)
+}
+
 pub fn Evidence.is_possible(self, explanation: Explanation) -> Bool {
-  @points.allow(explanation) and @last.meter.can_show(@figures(explanation))
+  @respects_points(explanation) and @last.meter.can_show(@figures(explanation))
 }
 
 // After a replacement, people often read the label that has the old meter's final figures.
 pub fn Evidence.may_be_from_label(self) -> Bool {
   all.any(explanation => {
-    @points.allow(explanation) and @removed.any(final => final.figures == @figures(explanation))
+    @respects_points(explanation) and @removed.any(final => final.figures == @figures(explanation))
   })
 }
 

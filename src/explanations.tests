@@ -1,4 +1,4 @@
-import ./samples { evidence_for }
+import ./samples { Points, evidence_for }
 
 // Returns the figures under each usual explanation.
 fn usual(last: (Int, Int), entered: (Int, Int)) -> List<(Int, Int)> {
@@ -26,11 +26,7 @@ test "history can leave two explanations, or none" {
 }
 
 test "no explanation drops a digit from a figure that had a point, swapped or not" {
-  case = Evidence {
-    ..evidence_for(5, (0, 0), (7_004, 4_302)),
-    points: Points { day: true, night: false },
-  }
-
+  case = evidence_for(5, (0, 0), (7_004, 4_302), Points { day: true, night: false })
   expect all.filter(it => case.is_possible(it)).map(it => case.figures(it)) == [
     Figures { day: 7_004, night: 4_302 },
     Figures { day: 4_302, night: 7_004 },
@@ -40,10 +36,10 @@ test "no explanation drops a digit from a figure that had a point, swapped or no
 }
 
 test "figures may be from a label with a digit too many, unless that figure had a point" {
-  case = evidence_for(5, (0, 0), (1_507, 700))
-  label = Reading { ..case.last, figures: Figures { day: 700, night: 150 } }
   points = Points { day: each(false, true), night: each(false, true) }
-  expect Evidence { ..case, points, removed: [label] }.may_be_from_label() == not points.day
+  case = evidence_for(5, (0, 0), (1_507, 700), points)
+  label = Reading { ..case.last, figures: Figures { day: 700, night: 150 } }
+  expect Evidence { ..case, removed: [label] }.may_be_from_label() == not points.day
 }
 
 test "either dial may be the one that went all the way round" {

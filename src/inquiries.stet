@@ -2,45 +2,42 @@
 import time { Date }
 import ./accounts { Account, AccountId, Entry }
 import ./counts
-import ./explanations { Evidence, Explanation, Lengths, Points, no_points }
+import ./explanations { Evidence, Explanation }
 import ./forecasts
 import ./meters { Figures, Meter, Turns }
 import ./questions { Answers, Question, Step }
 import ./refusal { Refusal }
+import ./written { WrittenFigure, WrittenFigures }
 
-// What the clerk has been told. If there's a new meter, `entered` is the old one's final figures.
-pub data Report {
-  id: AccountId,
-  date: Date,
-  entered: Figures,  // Nothing after a point is kept.
-  lengths: Lengths,
-  points: Points = no_points,
-  new_meter: NewMeter? = none,
-}
+// What the clerk has been told. If there's a new meter, `written` is the old one's final figures.
+pub data Report { id: AccountId, date: Date, written: WrittenFigures, new_meter: NewMeter? = none }
 
 pub data NewMeter { meter: Meter, figures: Figures } where meter.can_show(figures)
 
 pub type Inquiry {
-  pub readonly report: Report,
+  pub readonly id: AccountId,
+  pub readonly date: Date,
+  pub readonly new_meter: NewMeter?,
   pub readonly evidence: Evidence,
   without_latest: Evidence?,  // This is none if the latest reading can't be withdrawn.
   history_size: Size,
   pub readonly answers: Answers = Answers(),
 }
-  claim @evidence.entered == @report.entered and @evidence.lengths == @report.lengths
-  claim @evidence.points == @report.points
-
   // **No second red digit.** A yes drops one digit, and what's left is no longer than the dial.
-  claim max(@report.lengths.day, @report.lengths.night) - 1 <= @evidence.last.meter.digits
+  claim max(@evidence.written.day.length, @evidence.written.night.length) - 1
+    <= @evidence.last.meter.digits
 
   // Only a replacement may have the same date as the last reading, so no day is read twice.
-  claim @evidence.last.date < @report.date
-    or (@evidence.last.date == @report.date and @report.new_meter is not none)
-  claim if @report.new_meter is some(new) { new.meter.serial != @evidence.last.meter.serial }
+  claim @evidence.last.date < @date or (@evidence.last.date == @date and @new_meter is not none)
+  claim if @new_meter is some(new) { new.meter.serial != @evidence.last.meter.serial }
+
+pub spec fn Inquiry.is_about(self, report: Report) -> Bool {
+  report == Report { id: @id, date: @date, written: @evidence.written, new_meter: @new_meter }
+}
 
 pub fn Inquiry.begin(report: Report, account: Account) -> Inquiry {
   // The report is taken as it was given, and nothing has been agreed yet.
-  claim if succeeds { result.report == report and result.answers.is_empty() }
+  claim if succeeds { result.is_about(report) and result.answers.is_empty() }
   claim if succeeds {
     result.evidence.last == account.latest() and result.history_size == account.history_size()
   }
@@ -55,8 +52,8 @@ pub fn Inquiry.begin(report: Report, account: Account) -> Inquiry {
     == (report.date < latest.date
       or (report.date == latest.date and report.new_meter is none)
       or (report.new_meter is some(fitted) and fitted.meter.serial == latest.meter.serial)
-      or is_too_long(report.lengths.day, report.points.day, latest.meter)
-      or is_too_long(report.lengths.night, report.points.night, latest.meter))
+      or is_too_long(report.written.day, latest.meter)
+      or is_too_long(report.written.night, latest.meter))
 
   last = account.latest()
   if report.new_meter is some(new) {
@@ -67,36 +64,24 @@ pub fn Inquiry.begin(report: Report, account: Account) -> Inquiry {
     fail Refusal.too_early
   }
 
-  if report.lengths.day > max_length(last.meter, report.points.day)
-      or report.lengths.night > max_length(last.meter, report.points.night) {
+  if report.written.either(figure => figure.is_too_long_to_correct(last.meter)) {
     fail Refusal.too_many_digits
   }
 
   expected = forecasts.expected_usage(account.entries, account.declared_yearly, report.date)
-  evidence = Evidence {
-    last,
-    entered: report.entered,
-    lengths: report.lengths,
-    points: report.points,
-    expected,
-    removed: account.final_readings(),
-  }
-
+  evidence = Evidence { last, written: report.written, expected, removed: account.final_readings() }
   Inquiry {
-    report,
+    id: report.id,
+    date: report.date,
+    new_meter: report.new_meter,
     evidence,
     without_latest: evidence_without_latest(evidence, account, report.date),
     history_size: account.history_size(),
   }
 }
 
-spec fn is_too_long(length: Size, has_point: Bool, meter: Meter) -> Bool {
-  length >= meter.digits + 2 or (has_point and length > meter.digits)
-}
-
-// Leading zeros count. There's room for one red digit, but none can come before a point.
-fn max_length(meter: Meter, has_point: Bool) -> Size {
-  if has_point { meter.digits } else { meter.digits + 1 }
+spec fn is_too_long(figure: WrittenFigure, meter: Meter) -> Bool {
+  figure.length >= meter.digits + 2 or (figure.has_point and figure.length > meter.digits)
 }
 
 fn evidence_without_latest(evidence: Evidence, account: Account, date: Date) -> Evidence? {
@@ -143,7 +128,7 @@ pub fn Inquiry.settle(self, edit account: Account, accepts_unusual: Bool) -> Ent
     @step() is :propose(chosen)
       and result.reading.figures == @evidence.figures(chosen)
       and result.turns() == @turns(chosen)
-      and result.reading.date == @report.date
+      and result.reading.date == @date
       and (accepts_unusual or @evidence.is_usual(chosen, @turns(chosen)))
   }
 
@@ -156,9 +141,10 @@ pub fn Inquiry.settle(self, edit account: Account, accepts_unusual: Bool) -> Ent
   claim if succeeds {
     Figures { day, night } = result.reading.figures
     is_swapped = @answers.get(:swapped) == true
-    (not @report.points.day or @report.entered.day == (if is_swapped { night } else { day }))
-      and (not @report.points.night
-        or @report.entered.night == (if is_swapped { day } else { night }))
+    written = @evidence.written
+    (not written.day.has_point or written.day.whole == (if is_swapped { night } else { day }))
+      and (not written.night.has_point
+        or written.night.whole == (if is_swapped { day } else { night }))
   }
 
   // **Only agreed turns.** A dial is charged for a whole turn or more only after a yes, and never
@@ -174,7 +160,7 @@ pub fn Inquiry.settle(self, edit account: Account, accepts_unusual: Bool) -> Ent
 
   // Nothing else is stored but the new meter, with the figures that were given for it.
   claim if succeeds {
-    if @report.new_meter is some(new) {
+    if @new_meter is some(new) {
       account.entries[..account.entries.size - 1] == old account.entries + [result]
         and account.latest().meter == new.meter
         and account.latest().figures == new.figures
@@ -190,7 +176,7 @@ pub fn Inquiry.settle(self, edit account: Account, accepts_unusual: Bool) -> Ent
       and (old account).history_size() == @history_size
       and result.reading.meter == @evidence.last.meter
       and result.usage == @evidence.last.usage_until(result.reading.figures, result.turns())
-      and result.event == :read(@report.entered)
+      and result.event == :read(@evidence.written.figures())
   }
 
   // **It can be put right.** Neither a reading nor a replacement takes the last place in a history.
@@ -215,8 +201,9 @@ pub fn Inquiry.settle(self, edit account: Account, accepts_unusual: Bool) -> Ent
     fail Refusal.stale
   }
 
-  account.record_reading(@report.date, @report.entered, @evidence.figures(chosen), @turns(chosen))
+  entered = @evidence.written.figures()
+  account.record_reading(@date, entered, @evidence.figures(chosen), @turns(chosen))
   entry = account.entries[account.entries.size - 1]
-  if @report.new_meter is some(new) { account.fit_meter(new.meter, new.figures) }
+  if @new_meter is some(new) { account.fit_meter(new.meter, new.figures) }
   entry
 }

@@ -1,6 +1,6 @@
 // Follows a household through years of calls, and compares its account with what it really used.
 import ./meters { Reading, Usage }
-import ./samples { Dial, days_after }
+import ./samples { Dial, days_after, written_as }
 import ./statements
 
 type Days = Int where 1 <= it <= 200
@@ -37,14 +37,14 @@ fn Household.call(self, account: Account, slips: Slips, new_meter: NewMeter?) ->
     (@dials.day, @dials.night)
   }
 
-  entered = Figures {
-    day: if slips.day_tenths { first * 10 + 7 } else { first },
-    night: if slips.night_tenths { second * 10 + 2 } else { second },
-  }
+  written = written_as(
+    (
+      if slips.day_tenths { first * 10 + 7 } else { first },
+      if slips.night_tenths { second * 10 + 2 } else { second },
+    )
+  )
 
-  lengths = Lengths { day: "{entered.day}".size, night: "{entered.night}".size }
-  var inquiry =
-    Inquiry.begin(Report { id: "ANN", date: @today, entered, lengths, new_meter }, account)
+  var inquiry = Inquiry.begin(Report { id: "ANN", date: @today, written, new_meter }, account)
   while inquiry.step() is :ask(question, _) {
     inquiry.answer(match question {
       :same_meter => @is_reading_own_meter

@@ -1,11 +1,11 @@
 // Parses a clerk's line. Every number and date has its range checked here.
 import time { Date }
 import ./accounts { AccountId }
-import ./explanations { Lengths, Points }
 import ./inquiries { NewMeter, Report }
-import ./meters { Digits, Figure, Figures, Meter, Reading, Serial, Usage }
+import ./meters { Digits, Figure, Meter, Reading, Serial, Usage }
 import ./refusal { Refusal }
 import ./revisions { Amendment, Instruction }
+import ./written { WrittenFigure, WrittenFigures }
 
 const earliest_year = 1970
 const max_decimal_places = 3
@@ -64,16 +64,16 @@ pub fn parse(line: Line, today: Date) -> Request {
   // written, leading zeros and all, and whether there was a point.
   claim if succeeds and result is :report(report) {
     line.arguments is [_, _, day, night, ..]
-      and is_written_as(day, report.entered.day, report.lengths.day, report.points.day)
-      and is_written_as(night, report.entered.night, report.lengths.night, report.points.night)
+      and is_written_as(day, report.written.day)
+      and is_written_as(night, report.written.night)
   }
 
   // An amendment says how long its figures were too, and only WITHDRAW asks for a withdrawal.
   claim if succeeds and result is :revise(instruction) {
     if instruction.amendment is some(amendment) {
       line.arguments is [_, _, _, day, night]
-        and amendment.lengths.day == day.size
-        and amendment.lengths.night == night.size
+        and amendment.written.day.length == day.size
+        and amendment.written.night.length == night.size
     } else {
       line.verb is :withdraw
     }
@@ -108,11 +108,7 @@ pub fn parse(line: Line, today: Date) -> Request {
     (:amend, [id, date, serial, day, night]) => :revise(Instruction {
       id: parse_id(id),
       date: parse_date(date, today),
-      amendment: Amendment {
-        serial: parse_serial(serial),
-        figures: parse_figures(day, night),
-        lengths: Lengths { day: day.size, night: night.size },
-      },
+      amendment: Amendment { serial: parse_serial(serial), written: parse_wholes(day, night) },
     })
     (:withdraw, [id, date]) =>
       :revise(Instruction { id: parse_id(id), date: parse_date(date, today) })
@@ -129,10 +125,10 @@ pub fn parse(line: Line, today: Date) -> Request {
   }
 }
 
-spec fn is_written_as(word: Str, figure: Int, length: Size, has_point: Bool) -> Bool {
-  length == (word.bytes.find('.') else word.size)
-    and word.bytes[..length].parse_digits(10) == figure
-    and has_point == (length < word.size)
+spec fn is_written_as(word: Str, figure: WrittenFigure) -> Bool {
+  figure.length == (word.bytes.find('.') else word.size)
+    and word.bytes[..figure.length].parse_digits(10) == figure.whole
+    and figure.has_point == (figure.length < word.size)
 }
 
 fn parse_id(word: Str) -> AccountId { AccountId.of(word) else fail Refusal.bad_label }
@@ -155,24 +151,18 @@ fn parse_end_of_month(word: Str, today: Date) -> Date {
 
 // These are the only figures that may have a point.
 fn parse_report(id: AccountId, date: Date, day: Str, night: Str) -> Report {
-  (whole_day, whole_night) = (drop_fraction(day), drop_fraction(night))
-  Report {
-    id,
-    date,
-    entered: parse_figures(whole_day, whole_night),
-    lengths: Lengths { day: whole_day.size, night: whole_night.size },
-    points: Points { day: day.has('.'), night: night.has('.') },
-  }
+  written = WrittenFigures { day: parse_decimal(day), night: parse_decimal(night) }
+  Report { id, date, written }
 }
 
-fn drop_fraction(word: Str) -> Str {
+fn parse_decimal(word: Str) -> WrittenFigure {
   (whole, after_point) = word.cut('.')
-  fraction = after_point else return whole
-  if fraction.size > max_decimal_places or fraction.parse_digits(10) is none {
+  if after_point is some(fraction)
+      and (fraction.size > max_decimal_places or fraction.parse_digits(10) is none) {
     fail Refusal.bad_figure
   }
 
-  whole
+  WrittenFigure { ..parse_whole(whole), has_point: after_point is not none }
 }
 
 fn parse_new_meter(serial: Str, digits: Str, day: Str, night: Str) -> NewMeter {
@@ -182,15 +172,17 @@ fn parse_new_meter(serial: Str, digits: Str, day: Str, night: Str) -> NewMeter {
     digits: Digits.of(count) else fail Refusal.bad_digits,
   }
 
-  figures = parse_figures(day, night)
-
-  // Leading zeros count, since 000124 from a five-digit dial may be 12.4.
-  if max(day.size, night.size) > meter.digits { fail Refusal.too_many_digits }
-  NewMeter { meter, figures }
+  written = parse_wholes(day, night)
+  if written.either(figure => figure.is_longer_than_dial(meter)) { fail Refusal.too_many_digits }
+  NewMeter { meter, figures: written.figures() }
 }
 
-fn parse_figures(day: Str, night: Str) -> Figures {
-  Figures { day: parse_figure(day), night: parse_figure(night) }
+fn parse_wholes(day: Str, night: Str) -> WrittenFigures {
+  WrittenFigures { day: parse_whole(day), night: parse_whole(night) }
+}
+
+fn parse_whole(word: Str) -> WrittenFigure {
+  WrittenFigure { whole: parse_figure(word), length: word.size, has_point: false }
 }
 
 fn parse_figure(word: Str) -> Figure {

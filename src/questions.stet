@@ -1,6 +1,7 @@
 // Decides what to ask the householder next, and when there's a reading to propose.
 import ./explanations { Evidence, Explanation }
 import ./meters { Figures, Turns }
+import ./written { WrittenFigure }
 
 // Each has a yes or no answer. Those that an explanation still needs are asked in this order.
 pub type Question =
@@ -51,24 +52,25 @@ pub fn next_step(evidence: Evidence, answers: Answers) -> Step {
   }
 
   // **A point settles where its figure ends.** It's never asked about, and loses no other digit.
-  spec points = evidence.points
-  claim if points.day { result is not :ask(:day_tenths, _) }
-  claim if points.night { result is not :ask(:night_tenths, _) }
+  spec day = evidence.written.day
+  spec night = evidence.written.night
+  claim if day.has_point { result is not :ask(:day_tenths, _) }
+  claim if night.has_point { result is not :ask(:night_tenths, _) }
   claim if result is :propose(chosen) { keeps_whole_kwh(evidence, chosen) }
 
   // **Red digits aren't overlooked.** A figure that's longer than its dial and has no point is
   // asked about before any proposal, however usual it looks.
-  spec is_day_settled = points.day or answers.has(:day_tenths)
-  spec is_night_settled = points.night or answers.has(:night_tenths)
+  spec is_day_settled = day.has_point or answers.has(:day_tenths)
+  spec is_night_settled = night.has_point or answers.has(:night_tenths)
   claim if result is :propose(_) {
-    (evidence.lengths.day <= evidence.last.meter.digits or is_day_settled)
-      and (evidence.lengths.night <= evidence.last.meter.digits or is_night_settled)
+    (day.length <= evidence.last.meter.digits or is_day_settled)
+      and (night.length <= evidence.last.meter.digits or is_night_settled)
   }
 
   // Once one figure is known to end in a red digit, neither is taken on trust.
   claim if result is :propose(_)
-      and (points.day
-        or points.night
+      and (day.has_point
+        or night.has_point
         or answers.get(:day_tenths) == true
         or answers.get(:night_tenths) == true) {
     is_day_settled and is_night_settled
@@ -139,11 +141,19 @@ pub fn next_step(evidence: Evidence, answers: Answers) -> Step {
   if unchecked is some(question) { :ask(question, first) } else { :propose(first) }
 }
 
+// Returns the figure whose last digit a question is about, if it's about one.
+fn figure_in_doubt(evidence: Evidence, question: Question) -> WrittenFigure? {
+  match question {
+    :day_tenths => evidence.written.day
+    :night_tenths => evidence.written.night
+    else => none
+  }
+}
+
 // Returns whether a question has been answered, or is about a figure that had a point.
 fn is_settled(evidence: Evidence, answers: Answers, question: Question) -> Bool {
   answers.has(question)
-    or (question is :day_tenths and evidence.points.day)
-    or (question is :night_tenths and evidence.points.night)
+    or (figure_in_doubt(evidence, question) is some(figure) and figure.has_point)
 }
 
 // Returns whether a question has to be settled before this explanation is proposed.
@@ -153,22 +163,25 @@ fn needs_answer(
   answers: Answers,
   question: Question,
 ) -> Bool {
-  digits = evidence.last.meter.digits
+  if figure_in_doubt(evidence, question) is some(figure)
+      and (figure.is_longer_than_dial(evidence.last.meter) or has_red_digits(evidence, answers)) {
+    return true
+  }
 
-  // To read out a point is to say that the figure ends in a red digit.
-  has_red_digits = evidence.points.day
-    or evidence.points.night
-    or answers.get(:day_tenths) == true
-    or answers.get(:night_tenths) == true
   match question {
     :same_meter => false
-    :swapped | :day_rollover | :night_rollover => answer_if(evidence, explanation, question)
-    :day_tenths => explanation.has_day_slipped or evidence.lengths.day > digits or has_red_digits
-    :night_tenths =>
-      explanation.has_night_slipped or evidence.lengths.night > digits or has_red_digits
+    :swapped | :day_tenths | :night_tenths | :day_rollover | :night_rollover =>
+      answer_if(evidence, explanation, question)
     :day_turns => suggested_turns(evidence, explanation, answers).day > 0
     :night_turns => suggested_turns(evidence, explanation, answers).night > 0
   }
+}
+
+// Returns whether either figure is known to end in a red digit. To read out a point is to say so.
+fn has_red_digits(evidence: Evidence, answers: Answers) -> Bool {
+  evidence.written.either(figure => figure.has_point)
+    or answers.get(:day_tenths) == true
+    or answers.get(:night_tenths) == true
 }
 
 // Returns the whole turns to ask about. A dial that hasn't passed zero can't have made any.
@@ -194,7 +207,7 @@ pub fn is_plainly_usual(evidence: Evidence, answers: Answers) -> Bool {
 // Returns whether the figures have just the corrections that got a yes, and a dial is only lower
 // than last time if the householder said that it passed zero on this meter.
 pub spec fn is_agreed(evidence: Evidence, figures: Figures, answers: Answers) -> Bool {
-  figures == with_agreed_corrections(evidence.entered, answers)
+  figures == with_agreed_corrections(evidence.written.figures(), answers)
     and (figures.day >= evidence.last.figures.day
       or (answers.get(:day_rollover) == true and answers.get(:same_meter) == true))
     and (figures.night >= evidence.last.figures.night
@@ -213,8 +226,8 @@ spec fn with_agreed_corrections(entered: Figures, answers: Answers) -> Figures {
 
 // Returns whether every digit that came before a point is still there.
 spec fn keeps_whole_kwh(evidence: Evidence, explanation: Explanation) -> Bool {
-  (not evidence.points.day or not explanation.has_day_slipped)
-    and (not evidence.points.night or not explanation.has_night_slipped)
+  (not evidence.written.day.has_point or not explanation.has_day_slipped)
+    and (not evidence.written.night.has_point or not explanation.has_night_slipped)
 }
 
 // Returns whether these are true answers, from someone who read this meter with just these

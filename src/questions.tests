@@ -1,6 +1,5 @@
-import ./explanations { Points, no_points }
 import ./meters { Usage }
-import ./samples { Dial, Tenths, evidence_for }
+import ./samples { Dial, Points, Tenths, evidence_for }
 
 // Returns the questions that are asked of a householder who says yes to just these, and the end.
 fn interview(evidence: Evidence, yes_to: [Question]) -> (List<Question>, Step) {
@@ -16,9 +15,9 @@ fn dialogue(
   last: (Int, Int),
   entered: (Int, Int),
   yes_to: [Question],
-  points: Points = no_points,
+  points: Points = Points {},
 ) -> Text {
-  evidence = Evidence { ..evidence_for(4, last, entered), points }
+  evidence = evidence_for(4, last, entered, points)
   (asked, end) = interview(evidence, yes_to)
   outcome: Text = match end {
     :propose(chosen) => "{evidence.figures(chosen).day} {evidence.figures(chosen).night}"

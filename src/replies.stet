@@ -155,8 +155,8 @@ pub fn next_step(inquiry: Inquiry) -> Text {
   claim if inquiry.step() is :propose(chosen) {
     result.ends_with(
       read_back(
-        inquiry.report.id,
-        inquiry.report.date,
+        inquiry.id,
+        inquiry.date,
         inquiry.evidence.last.meter.digits,
         inquiry.evidence.figures(chosen),
       )
@@ -178,7 +178,8 @@ spec fn read_back(id: AccountId, date: Date, digits: Digits, figures: Figures) -
 }
 
 fn question_text(inquiry: Inquiry, question: Question, likeliest: Explanation) -> Text {
-  Evidence { last, entered, .. } = inquiry.evidence
+  last = inquiry.evidence.last
+  entered = inquiry.evidence.written.figures()
   figures = inquiry.evidence.figures(likeliest)
   count = last.usage_until(figures, no_turns)
   with_turns = last.usage_until(figures, inquiry.evidence.nearest_turns(likeliest))
@@ -224,18 +225,18 @@ fn proposal(inquiry: Inquiry, chosen: Explanation) -> Text {
   figures = evidence.figures(chosen)
   var details = Question.all
     .filter(question => questions.answer_if(evidence, chosen, question))
-    .filter_map(question => finding(evidence.entered, question))
+    .filter_map(question => finding(evidence.written.figures(), question))
   turns = inquiry.turns(chosen)
   if turns.day > 0 { details.push(turns_finding("day", turns.day)) }
   if turns.night > 0 { details.push(turns_finding("night", turns.night)) }
   details.push("use {usage_text(evidence.last.usage_until(figures, turns))}")
-  if inquiry.report.new_meter is some(new) {
+  if inquiry.new_meter is some(new) {
     details.push("then {new.meter.serial} is fitted at {dials_text(new.meter, new.figures)}")
   }
 
   verdict = if evidence.is_usual(chosen, turns) { "usual" } else { "unusual" }
   shown = dials_text(evidence.last.meter, figures)
-  listing(details, "PROPOSE {verdict} {inquiry.report.id} {inquiry.report.date} {shown}")
+  listing(details, "PROPOSE {verdict} {inquiry.id} {inquiry.date} {shown}")
 }
 
 // Returns what a proposal has to point out, if its explanation answers this question with yes.
@@ -264,7 +265,12 @@ pub fn next_revision_step(revision: Revision) -> Text {
   claim if revision.step() is :propose {
     if named.amendment is some(amendment) {
       result.ends_with(
-        read_back(named.id, named.date, revision.reading().meter.digits, amendment.figures)
+        read_back(
+          named.id,
+          named.date,
+          revision.reading().meter.digits,
+          amendment.written.figures(),
+        )
       )
     } else {
       result.ends_with(" {named.id} {named.date} withdrawn")
@@ -309,7 +315,7 @@ fn revision_proposal(revision: Revision) -> Text {
   instruction = revision.instruction
   verdict = if revision.is_usual() { "usual" } else { "unusual" }
   outcome: Text = if instruction.amendment is some(amendment) {
-    dials_text(revision.reading().meter, amendment.figures)
+    dials_text(revision.reading().meter, amendment.written.figures())
   } else {
     "withdrawn"
   }

@@ -3,16 +3,16 @@
 import time { Date }
 import ./accounts { Account, AccountId, Entry }
 import ./changes { Change }
-import ./explanations { Lengths }
 import ./forecasts
-import ./meters { Figures, Reading, Serial, Turns, Usage, no_turns }
+import ./meters { Reading, Serial, Turns, Usage, no_turns }
 import ./recounts { Recount, RecountAnswers, RecountQuestion }
 import ./refusal { Refusal }
+import ./written { WrittenFigures }
 
 // What the clerk has asked for. With no amendment, the reading is to be withdrawn.
 pub data Instruction { id: AccountId, date: Date, amendment: Amendment? = none }
 
-pub data Amendment { serial: Serial, figures: Figures, lengths: Lengths }
+pub data Amendment { serial: Serial, written: WrittenFigures }
 
 // The period that ends at the reading, or the one that ends at the next. A withdrawal has only the
 // second, which then runs from the reading before.
@@ -57,7 +57,8 @@ pub fn Revision.begin(instruction: Instruction, account: Account) -> Revision {
 
   // No reading is given figures that were written longer than its dials.
   claim if succeeds and instruction.amendment is some(amendment) {
-    max(amendment.lengths.day, amendment.lengths.night) <= result.reading().meter.digits
+    max(amendment.written.day.length, amendment.written.night.length)
+      <= result.reading().meter.digits
   }
 
   at = if instruction.amendment is some(amendment) {
@@ -79,7 +80,7 @@ fn find_to_amend(entries: [Entry], date: Date, amendment: Amendment) -> Size {
   at = entries.find_last_where(
     entry => entry.reading.date == date and entry.reading.meter.serial == amendment.serial
   ) else fail Refusal.no_reading
-  if max(amendment.lengths.day, amendment.lengths.night) > entries[at].reading.meter.digits {
+  if amendment.written.either(figure => figure.is_longer_than_dial(entries[at].reading.meter)) {
     fail Refusal.too_many_digits
   }
 
@@ -107,7 +108,7 @@ fn Revision.recount_before(self) -> Recount? {
   claim if @instruction.amendment is some(amendment) and accounts.ends_period(@entries, @at) {
     result is some(recount)
       and recount.last == @entries[@at - 1].reading
-      and recount.figures == amendment.figures
+      and recount.figures == amendment.written.figures()
       and recount.was == @entries[@at].usage
       and identical(recount.answers, @answers_before)
   } else {
@@ -117,7 +118,7 @@ fn Revision.recount_before(self) -> Recount? {
   amendment = try @instruction.amendment
   if not accounts.ends_period(@entries, @at) { return none }
 
-  reading = Reading { ..@reading(), figures: amendment.figures }
+  reading = Reading { ..@reading(), figures: amendment.written.figures() }
   @recount_from(@entries[..@at], reading, @entries[@at].usage, @answers_before)
 }
 
@@ -128,7 +129,7 @@ fn Revision.recount_after(self) -> Recount? {
       and identical(recount.answers, @answers_after)
       and if @instruction.amendment is some(amendment) {
         recount.last.meter == @reading().meter
-          and recount.last.figures == amendment.figures
+          and recount.last.figures == amendment.written.figures()
           and recount.was == @entries[@at + 1].usage
       } else {
         recount.last == @entries[@at - 1].reading
@@ -145,7 +146,7 @@ fn Revision.recount_after(self) -> Recount? {
   }
 
   turns = @recount_before()?.turns() else no_turns
-  amended = accounts.amended(@entries, @at, amendment.figures, turns)
+  amended = accounts.amended(@entries, @at, amendment.written.figures(), turns)
   @recount_from(@entries[..@at] + [amended], next.reading, next.usage, @answers_after)
 }
 
@@ -256,8 +257,8 @@ pub fn Revision.settle(self, edit account: Account, accepts_unusual: Bool) -> Ch
   claim if succeeds {
     result.reading == @reading()
       and if @instruction.amendment is some(amendment) {
-        accounts.is_amended(@entries, account.entries, @at, amendment.figures)
-          and result.remedy == :amend(amendment.figures)
+        accounts.is_amended(@entries, account.entries, @at, amendment.written.figures())
+          and result.remedy == :amend(amendment.written.figures())
       } else {
         accounts.is_withdrawn(@entries, account.entries, @at) and result.remedy == :withdraw
       }
@@ -303,7 +304,7 @@ pub fn Revision.settle(self, edit account: Account, accepts_unusual: Bool) -> Ch
   if account.history_size() != @history_size or account.entries != @entries { fail Refusal.stale }
 
   if @instruction.amendment is some(amendment) {
-    account.amend(@at, amendment.figures, @turns(:before), @turns(:after))
+    account.amend(@at, amendment.written.figures(), @turns(:before), @turns(:after))
   } else {
     account.withdraw(@at, @turns(:after))
   }

@@ -1,8 +1,9 @@
 // Values that several modules' tests start from.
 import time { Date }
 import ./accounts { Account }
-import ./explanations { Evidence, Lengths }
+import ./explanations { Evidence }
 import ./meters { Digits, Figures, Meter, Reading, Usage }
+import ./written { WrittenFigure, WrittenFigures }
 
 // Any figure that a four-digit dial can show.
 pub type Dial = Int where 0 <= it <= 9_999
@@ -40,17 +41,31 @@ pub fn account_read_at(days: [Int]) -> Account {
   account
 }
 
-// Returns the evidence about figures with no point or leading zero, when 600 kWh is expected by day
-// and 300 by night.
-pub fn evidence_for(digits: Digits, last: (Int, Int), entered: (Int, Int)) -> Evidence {
+// Whether the day and the night figure are each written with a point.
+pub data Points { day: Bool = false, night: Bool = false }
+
+// Returns the figures as they're written with no leading zeros.
+pub fn written_as(entered: (Int, Int), points: Points = Points {}) -> WrittenFigures {
+  WrittenFigures {
+    day: WrittenFigure { whole: entered.0, length: "{entered.0}".size, has_point: points.day },
+    night: WrittenFigure { whole: entered.1, length: "{entered.1}".size, has_point: points.night },
+  }
+}
+
+// Returns the evidence about some figures, when 600 kWh is expected by day and 300 by night.
+pub fn evidence_for(
+  digits: Digits,
+  last: (Int, Int),
+  entered: (Int, Int),
+  points: Points = Points {},
+) -> Evidence {
   Evidence {
     last: Reading {
       date: date("2026-01-01"),
       meter: Meter { serial: "M1", digits },
       figures: Figures { day: last.0, night: last.1 },
     },
-    entered: Figures { day: entered.0, night: entered.1 },
-    lengths: Lengths { day: "{entered.0}".size, night: "{entered.1}".size },
+    written: written_as(entered, points),
     expected: Usage { day: 600, night: 300 },
   }
 }
