@@ -7,7 +7,7 @@ import ./meters { Reading, Usage }
 import ./protocol { Request }
 import ./refusal { Refusal }
 import ./replies
-import ./revisions { Instruction, Revision }
+import ./revisions { Amendment, Revision }
 import ./state { State, database }
 
 type Dialogue = idle | inquiry(Inquiry) | revision(Revision)
@@ -55,13 +55,15 @@ pub fn Desk.respond(edit self, request: Request) -> Text {
 
   // A dialogue begins only with a request for one, as it was sent.
   claim before Inquiry.begin(report, _) { request == :report(report) }
-  claim before Revision.begin(instruction, _) { request == :revise(instruction) }
+  claim before Revision.to_amend(amendment, _) { request == :amend(amendment) }
+  claim before Revision.to_withdraw(id, date, _) { request == :withdraw(id, date) }
 
   match request {
     :open(id, opening, yearly) => open_account(id, opening, yearly)
     :estimate(id, until) => estimate(id, until)
     :report(report) => @begin_inquiry(report)
-    :revise(instruction) => @begin_revision(instruction)
+    :amend(amendment) => @begin_amendment(amendment)
+    :withdraw(id, date) => @begin_withdrawal(id, date)
     :answer(is_yes) => @answer(is_yes)
     :confirm(accepts_unusual) => @confirm(accepts_unusual)
     :cancel => @cancel()
@@ -104,16 +106,29 @@ fn Desk.begin_inquiry(edit self, report: Report) -> Text {
   replies.first_step(inquiry)
 }
 
-fn Desk.begin_revision(edit self, instruction: Instruction) -> Text {
+fn Desk.begin_amendment(edit self, amendment: Amendment) -> Text {
   claim if succeeds {
     @dialogue is :revision(begun)
-      and begun.instruction == instruction
-      and begun.answers_before.is_empty()
-      and begun.answers_after.is_empty()
+      and begun.amends(amendment)
+      and begun.is_unanswered()
       and result == replies.next_revision_step(begun)
   }
 
-  revision = Revision.begin(instruction, database.state().account(instruction.id))
+  @begin_revision(Revision.to_amend(amendment, database.state().account(amendment.id)))
+}
+
+fn Desk.begin_withdrawal(edit self, id: AccountId, date: Date) -> Text {
+  claim if succeeds {
+    @dialogue is :revision(begun)
+      and begun.withdraws(id, date)
+      and begun.is_unanswered()
+      and result == replies.next_revision_step(begun)
+  }
+
+  @begin_revision(Revision.to_withdraw(id, date, database.state().account(id)))
+}
+
+fn Desk.begin_revision(edit self, take revision: Revision) -> Text {
   reply = replies.next_revision_step(revision)
   @dialogue = :revision(revision)
   reply
@@ -147,7 +162,7 @@ fn Desk.confirm(edit self, accepts_unusual: Bool) -> Text {
   // No account is edited but the one that the dialogue is about.
   claim before State.edit_account(_, id, _) {
     (old @dialogue is :inquiry(open) and open.id == id)
-      or (old @dialogue is :revision(open) and open.instruction.id == id)
+      or (old @dialogue is :revision(open) and open.id == id)
   }
 
   // A proposal that has been stored can't be confirmed again.
@@ -164,7 +179,7 @@ fn Desk.confirm(edit self, accepts_unusual: Bool) -> Text {
       replies.stored(id, entry)
     }
     :revision(revision) => {
-      id = revision.instruction.id
+      id = revision.id
       change = database.change(rules.no_caller(), (state, _) => {
         state.revise_account(id, (edit account) => revision.settle(edit account, accepts_unusual))
       })

@@ -4,7 +4,7 @@ import ./accounts { AccountId }
 import ./inquiries { NewMeter, Report }
 import ./meters { Digits, Figure, Meter, Reading, Serial, Usage }
 import ./refusal { Refusal }
-import ./revisions { Amendment, Instruction }
+import ./revisions { Amendment }
 import ./written { WrittenFigure, WrittenFigures }
 
 const earliest_year = 1970
@@ -31,7 +31,8 @@ pub type Request =
   | open(id: AccountId, opening: Reading, yearly: Usage)
   | estimate(id: AccountId, until: Date)
   | report(Report)
-  | revise(Instruction)
+  | amend(Amendment)
+  | withdraw(id: AccountId, date: Date)
   | answer(is_yes: Bool)
   | confirm(accepts_unusual: Bool)
   | cancel
@@ -69,15 +70,13 @@ pub fn parse(line: Line, today: Date) -> Request {
   }
 
   // An amendment says how long its figures were too, and only WITHDRAW asks for a withdrawal.
-  claim if succeeds and result is :revise(instruction) {
-    if instruction.amendment is some(amendment) {
-      line.arguments is [_, _, _, day, night]
-        and amendment.written.day.length == day.size
-        and amendment.written.night.length == night.size
-    } else {
-      line.verb is :withdraw
-    }
+  claim if succeeds and result is :amend(amendment) {
+    line.arguments is [_, _, _, day, night]
+      and amendment.written.day.length == day.size
+      and amendment.written.night.length == night.size
   }
+
+  claim if succeeds and result is :withdraw(_, _) { line.verb is :withdraw }
 
   // No meter starts from figures that were written longer than its dials, by OPEN or by REPLACE.
   claim if succeeds and result is :open(_, opening, _) {
@@ -105,13 +104,13 @@ pub fn parse(line: Line, today: Date) -> Request {
       final = parse_report(parse_id(id), parse_date(date, today), final_day, final_night)
       :report(Report { ..final, new_meter: parse_new_meter(serial, digits, day, night) })
     }
-    (:amend, [id, date, serial, day, night]) => :revise(Instruction {
+    (:amend, [id, date, serial, day, night]) => :amend(Amendment {
       id: parse_id(id),
       date: parse_date(date, today),
-      amendment: Amendment { serial: parse_serial(serial), written: parse_wholes(day, night) },
+      serial: parse_serial(serial),
+      written: parse_wholes(day, night),
     })
-    (:withdraw, [id, date]) =>
-      :revise(Instruction { id: parse_id(id), date: parse_date(date, today) })
+    (:withdraw, [id, date]) => :withdraw(parse_id(id), parse_date(date, today))
     (:yes, []) => :answer(true)
     (:no, []) => :answer(false)
     (:confirm, []) => :confirm(false)

@@ -261,19 +261,12 @@ pub fn next_revision_step(revision: Revision) -> Text {
   claim if revision.step() is :ask(question, _) { result.starts_with("ASK {question.name} ") }
 
   // **What the clerk confirms.** A proposal ends with the reading's date and what becomes of it.
-  spec named = revision.instruction
+  spec reading = revision.reading()
   claim if revision.step() is :propose {
-    if named.amendment is some(amendment) {
-      result.ends_with(
-        read_back(
-          named.id,
-          named.date,
-          revision.reading().meter.digits,
-          amendment.written.figures(),
-        )
-      )
-    } else {
-      result.ends_with(" {named.id} {named.date} withdrawn")
+    match revision.remedy {
+      :amend(figures) =>
+        result.ends_with(read_back(revision.id, reading.date, reading.meter.digits, figures))
+      :withdraw => result.ends_with(" {revision.id} {reading.date} withdrawn")
     }
   }
 
@@ -312,16 +305,15 @@ fn past_turns_question(dial: Str, with_turns: Kwh, without: Kwh) -> Text {
 }
 
 fn revision_proposal(revision: Revision) -> Text {
-  instruction = revision.instruction
+  reading = revision.reading()
   verdict = if revision.is_usual() { "usual" } else { "unusual" }
-  outcome: Text = if instruction.amendment is some(amendment) {
-    dials_text(revision.reading().meter, amendment.written.figures())
-  } else {
-    "withdrawn"
+  outcome: Text = match revision.remedy {
+    :amend(figures) => dials_text(reading.meter, figures)
+    :withdraw => "withdrawn"
   }
 
   listing(
     revision.recounts().map(recount => period_text(recount.period())),
-    "PROPOSE {verdict} {instruction.id} {instruction.date} {outcome}",
+    "PROPOSE {verdict} {revision.id} {reading.date} {outcome}",
   )
 }

@@ -2,17 +2,15 @@
 // confirmed.
 import time { Date }
 import ./accounts { Account, AccountId, Entry }
-import ./changes { Change }
+import ./changes { Change, Remedy }
 import ./forecasts
 import ./meters { Reading, Serial, Turns, Usage, no_turns }
 import ./recounts { Recount, RecountAnswers, RecountQuestion }
 import ./refusal { Refusal }
 import ./written { WrittenFigures }
 
-// What the clerk has asked for. With no amendment, the reading is to be withdrawn.
-pub data Instruction { id: AccountId, date: Date, amendment: Amendment? = none }
-
-pub data Amendment { serial: Serial, written: WrittenFigures }
+// The new figures that AMEND gives, and the reading that they're for.
+pub data Amendment { id: AccountId, date: Date, serial: Serial, written: WrittenFigures }
 
 // The period that ends at the reading, or the one that ends at the next. A withdrawal has only the
 // second, which then runs from the reading before.
@@ -21,7 +19,8 @@ pub type Side = before | after
 pub type Step = ask(RecountQuestion, Side) | propose | unexplained
 
 pub type Revision {
-  pub readonly instruction: Instruction,
+  pub readonly id: AccountId,
+  pub readonly remedy: Remedy,
 
   // The account as it was when the dialogue began, and the reading's position among its entries.
   declared_yearly: Usage,
@@ -32,43 +31,54 @@ pub type Revision {
   pub readonly answers_before: RecountAnswers = RecountAnswers(),
   pub readonly answers_after: RecountAnswers = RecountAnswers(),
 }
-  claim @at < @entries.size and @entries[@at].reading.date == @instruction.date
-  claim if @instruction.amendment is some(amendment) {
-    @entries[@at].reading.meter.serial == amendment.serial and every i in @at + 1..@entries.size {
-      not is_named(@entries[i], @instruction.date, amendment.serial)
-    }
-  } else {
-    accounts.can_withdraw(@entries, @at)
+  claim @at < @entries.size
+  claim match @remedy {
+    :amend(_) => every i in @at + 1..@entries.size { not is_namesake(@entries[i], @entries[@at]) }
+    :withdraw => accounts.can_withdraw(@entries, @at)
   }
 
-spec fn is_named(entry: Entry, date: Date, serial: Serial) -> Bool {
-  entry.reading.date == date and entry.reading.meter.serial == serial
+spec fn is_namesake(a: Entry, b: Entry) -> Bool {
+  a.reading.date == b.reading.date and a.reading.meter.serial == b.reading.meter.serial
 }
 
-pub fn Revision.begin(instruction: Instruction, account: Account) -> Revision {
-  // The instruction is taken as it was given, and every earlier answer is forgotten.
+pub fn Revision.to_amend(amendment: Amendment, account: Account) -> Revision {
+  // The request is taken as it was given, and every earlier answer is forgotten.
   claim if succeeds {
-    result.instruction == instruction
-      and result.answers_before.is_empty()
-      and result.answers_after.is_empty()
-      and result.entries == account.entries
-      and result.history_size == account.history_size()
+    result.amends(amendment) and result.is_unanswered() and result.starts_from(account)
   }
 
   // No reading is given figures that were written longer than its dials.
-  claim if succeeds and instruction.amendment is some(amendment) {
+  claim if succeeds {
     max(amendment.written.day.length, amendment.written.night.length)
       <= result.reading().meter.digits
   }
 
-  at = if instruction.amendment is some(amendment) {
-    find_to_amend(account.entries, instruction.date, amendment)
-  } else {
-    find_to_withdraw(account.entries, instruction.date)
+  Amendment { id, date, serial, written } = amendment
+  at = account.entries.find_last_where(
+    entry => entry.reading.date == date and entry.reading.meter.serial == serial
+  ) else fail Refusal.no_reading
+  meter = account.entries[at].reading.meter
+  if written.either(figure => figure.is_longer_than_dial(meter)) { fail Refusal.too_many_digits }
+
+  Revision.begin(id, :amend(written.figures()), account, at)
+}
+
+pub fn Revision.to_withdraw(id: AccountId, date: Date, account: Account) -> Revision {
+  claim if succeeds {
+    result.withdraws(id, date) and result.is_unanswered() and result.starts_from(account)
   }
 
+  // READ has to be later than the latest reading, so only a date's first entry can be from one.
+  at = account.entries.find_where(entry => entry.reading.date == date) else fail Refusal.no_reading
+  if not accounts.can_withdraw(account.entries, at) { fail Refusal.meter_figures }
+
+  Revision.begin(id, :withdraw, account, at)
+}
+
+inline fn Revision.begin(id: AccountId, remedy: Remedy, account: Account, at: Size) -> Revision {
   Revision {
-    instruction,
+    id,
+    remedy,
     declared_yearly: account.declared_yearly,
     entries: account.entries,
     history_size: account.history_size(),
@@ -76,22 +86,23 @@ pub fn Revision.begin(instruction: Instruction, account: Account) -> Revision {
   }
 }
 
-fn find_to_amend(entries: [Entry], date: Date, amendment: Amendment) -> Size {
-  at = entries.find_last_where(
-    entry => entry.reading.date == date and entry.reading.meter.serial == amendment.serial
-  ) else fail Refusal.no_reading
-  if amendment.written.either(figure => figure.is_longer_than_dial(entries[at].reading.meter)) {
-    fail Refusal.too_many_digits
-  }
-
-  at
+pub spec fn Revision.amends(self, amendment: Amendment) -> Bool {
+  @id == amendment.id
+    and @reading().date == amendment.date
+    and @reading().meter.serial == amendment.serial
+    and @remedy == :amend(amendment.written.figures())
 }
 
-// READ has to be later than the latest reading, so only a date's first entry can be from one.
-fn find_to_withdraw(entries: [Entry], date: Date) -> Size {
-  at = entries.find_where(entry => entry.reading.date == date) else fail Refusal.no_reading
-  if not accounts.can_withdraw(entries, at) { fail Refusal.meter_figures }
-  at
+pub spec fn Revision.withdraws(self, id: AccountId, date: Date) -> Bool {
+  @id == id and @reading().date == date and @remedy is :withdraw
+}
+
+pub spec fn Revision.is_unanswered(self) -> Bool {
+  @answers_before.is_empty() and @answers_after.is_empty()
+}
+
+spec fn Revision.starts_from(self, account: Account) -> Bool {
+  @entries == account.entries and @history_size == account.history_size()
 }
 
 // Returns the reading as it's stored.
@@ -105,20 +116,20 @@ pub fn Revision.recount(self, side: Side) -> Recount? {
 }
 
 fn Revision.recount_before(self) -> Recount? {
-  claim if @instruction.amendment is some(amendment) and accounts.ends_period(@entries, @at) {
+  claim if @remedy is :amend(figures) and accounts.ends_period(@entries, @at) {
     result is some(recount)
       and recount.last == @entries[@at - 1].reading
-      and recount.figures == amendment.written.figures()
+      and recount.figures == figures
       and recount.was == @entries[@at].usage
       and identical(recount.answers, @answers_before)
   } else {
     result is none
   }
 
-  amendment = try @instruction.amendment
+  :amend(figures) = @remedy else return none
   if not accounts.ends_period(@entries, @at) { return none }
 
-  reading = Reading { ..@reading(), figures: amendment.written.figures() }
+  reading = Reading { ..@reading(), figures }
   @recount_from(@entries[..@at], reading, @entries[@at].usage, @answers_before)
 }
 
@@ -127,12 +138,11 @@ fn Revision.recount_after(self) -> Recount? {
   claim if result is some(recount) {
     recount.figures == @entries[@at + 1].reading.figures
       and identical(recount.answers, @answers_after)
-      and if @instruction.amendment is some(amendment) {
-        recount.last.meter == @reading().meter
-          and recount.last.figures == amendment.written.figures()
+      and match @remedy {
+        :amend(figures) => recount.last.meter == @reading().meter
+          and recount.last.figures == figures
           and recount.was == @entries[@at + 1].usage
-      } else {
-        recount.last == @entries[@at - 1].reading
+        :withdraw => recount.last == @entries[@at - 1].reading
           and recount.was == @entries[@at].usage.plus(@entries[@at + 1].usage)
       }
   }
@@ -140,14 +150,17 @@ fn Revision.recount_after(self) -> Recount? {
   if not accounts.ends_period(@entries, @at + 1) { return none }
 
   next = @entries[@at + 1]
-  amendment = @instruction.amendment else {
-    was = @entries[@at].usage.plus(next.usage)
-    return @recount_from(@entries[..@at], next.reading, was, @answers_after)
+  match @remedy {
+    :amend(figures) => {
+      turns = @recount_before()?.turns() else no_turns
+      amended = accounts.amended(@entries, @at, figures, turns)
+      @recount_from(@entries[..@at] + [amended], next.reading, next.usage, @answers_after)
+    }
+    :withdraw => {
+      was = @entries[@at].usage.plus(next.usage)
+      @recount_from(@entries[..@at], next.reading, was, @answers_after)
+    }
   }
-
-  turns = @recount_before()?.turns() else no_turns
-  amended = accounts.amended(@entries, @at, amendment.written.figures(), turns)
-  @recount_from(@entries[..@at] + [amended], next.reading, next.usage, @answers_after)
 }
 
 // Returns the period from the last of the earlier entries to this reading. It's expected to follow
@@ -255,13 +268,10 @@ pub fn Revision.settle(self, edit account: Account, accepts_unusual: Bool) -> Ch
 
   // Just the reading that was named is changed, as the clerk asked, and what it said is kept.
   claim if succeeds {
-    result.reading == @reading()
-      and if @instruction.amendment is some(amendment) {
-        accounts.is_amended(@entries, account.entries, @at, amendment.written.figures())
-          and result.remedy == :amend(amendment.written.figures())
-      } else {
-        accounts.is_withdrawn(@entries, account.entries, @at) and result.remedy == :withdraw
-      }
+    result.reading == @reading() and result.remedy == @remedy and match @remedy {
+      :amend(figures) => accounts.is_amended(@entries, account.entries, @at, figures)
+      :withdraw => accounts.is_withdrawn(@entries, account.entries, @at)
+    }
   }
 
   claim if succeeds { accounts.ends_history(result, old account, account) }
@@ -270,7 +280,7 @@ pub fn Revision.settle(self, edit account: Account, accepts_unusual: Bool) -> Ch
   claim if succeeds { accounts.estimates_follow(old account, account) }
 
   // Each period is given the use that was proposed for it.
-  spec next = if @instruction.amendment is none { @at } else { @at + 1 }
+  spec next = if @remedy is :withdraw { @at } else { @at + 1 }
   claim if succeeds and @recount(:before) is some(recount) {
     account.entries[@at].usage == recount.last.usage_until(recount.figures, @turns(:before))
   }
@@ -280,20 +290,20 @@ pub fn Revision.settle(self, edit account: Account, accepts_unusual: Bool) -> Ch
   }
 
   // **Only agreed rollovers and turns,** each by the answers about its own period.
-  claim if succeeds and @instruction.amendment is not none {
+  claim if succeeds and @remedy is :amend(_) {
     is_agreed_count(account.entries, @at, @answers_before)
   }
 
   claim if succeeds { is_agreed_count(account.entries, next, @answers_after) }
 
   // **No turn is dropped unasked.** A withdrawal's period had the use of both that it joins.
-  claim if succeeds and @instruction.amendment is not none and accounts.ends_period(@entries, @at) {
+  claim if succeeds and @remedy is :amend(_) and accounts.ends_period(@entries, @at) {
     keeps_turns(@entries[@at].usage, account.entries[@at], @answers_before)
   }
 
   claim if succeeds and accounts.ends_period(@entries, @at + 1) {
     later = @entries[@at + 1].usage
-    was = if @instruction.amendment is none { @entries[@at].usage.plus(later) } else { later }
+    was = if @remedy is :withdraw { @entries[@at].usage.plus(later) } else { later }
     keeps_turns(was, account.entries[next], @answers_after)
   }
 
@@ -303,10 +313,9 @@ pub fn Revision.settle(self, edit account: Account, accepts_unusual: Bool) -> Ch
   // Another clerk may have added to the history since the periods were counted.
   if account.history_size() != @history_size or account.entries != @entries { fail Refusal.stale }
 
-  if @instruction.amendment is some(amendment) {
-    account.amend(@at, amendment.written.figures(), @turns(:before), @turns(:after))
-  } else {
-    account.withdraw(@at, @turns(:after))
+  match @remedy {
+    :amend(figures) => account.amend(@at, figures, @turns(:before), @turns(:after))
+    :withdraw => account.withdraw(@at, @turns(:after))
   }
 }
 
