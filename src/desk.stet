@@ -7,10 +7,10 @@ import ./meters { Reading, Usage }
 import ./protocol { Request }
 import ./refusal { Refusal }
 import ./replies
-import ./revisions { Amendment, Revision }
+import ./pending_changes { Amendment, PendingChange }
 import ./state { State, database }
 
-type Dialogue = idle | inquiry(Inquiry) | revision(Revision)
+type Dialogue = idle | inquiry(Inquiry) | change(PendingChange)
 
 // Each connection has its own.
 pub type Desk { dialogue: Dialogue = :idle }
@@ -28,8 +28,8 @@ pub fn Desk.respond(edit self, request: Request) -> Text {
     request == :confirm(accepts_unusual) and identical(Dialogue.inquiry(inquiry), old @dialogue)
   }
 
-  claim before Revision.settle(revision, _, accepts_unusual) {
-    request == :confirm(accepts_unusual) and identical(Dialogue.revision(revision), old @dialogue)
+  claim before PendingChange.settle(pending, _, accepts_unusual) {
+    request == :confirm(accepts_unusual) and identical(Dialogue.change(pending), old @dialogue)
   }
 
   // Only YES or NO answers a question. It answers just one, in this dialogue, and as it was sent.
@@ -37,26 +37,26 @@ pub fn Desk.respond(edit self, request: Request) -> Text {
     request == :answer(is_yes) and identical(Dialogue.inquiry(inquiry), old @dialogue)
   }
 
-  claim before Revision.answer(revision, is_yes) {
-    request == :answer(is_yes) and identical(Dialogue.revision(revision), old @dialogue)
+  claim before PendingChange.answer(pending, is_yes) {
+    request == :answer(is_yes) and identical(Dialogue.change(pending), old @dialogue)
   }
 
-  claim Inquiry.answer.calls.size + Revision.answer.calls.size <= 1
+  claim Inquiry.answer.calls.size + PendingChange.answer.calls.size <= 1
 
   // An answer isn't acknowledged unless the dialogue has kept it.
   claim if succeeds and request is :answer(_) {
     (any Inquiry.answer(answered, _) returned _ {
       identical(Dialogue.inquiry(answered), @dialogue)
     })
-      or (any Revision.answer(answered, _) returned _ {
-        identical(Dialogue.revision(answered), @dialogue)
+      or (any PendingChange.answer(answered, _) returned _ {
+        identical(Dialogue.change(answered), @dialogue)
       })
   }
 
   // A dialogue begins only with a request for one, as it was sent.
   claim before Inquiry.begin(report, _) { request == :report(report) }
-  claim before Revision.to_amend(amendment, _) { request == :amend(amendment) }
-  claim before Revision.to_withdraw(id, date, _) { request == :withdraw(id, date) }
+  claim before PendingChange.to_amend(amendment, _) { request == :amend(amendment) }
+  claim before PendingChange.to_withdraw(id, date, _) { request == :withdraw(id, date) }
 
   match request {
     :open(id, opening, yearly) => open_account(id, opening, yearly)
@@ -98,39 +98,39 @@ fn Desk.begin_inquiry(edit self, report: Report) -> Text {
     @dialogue is :inquiry(begun)
       and begun.is_about(report)
       and begun.answers.is_empty()
-      and result.ends_with(replies.next_step(begun))
+      and result.ends_with(replies.inquiry_reply(begun))
   }
 
   inquiry = Inquiry.begin(report, database.state().account(report.id))
   @dialogue = :inquiry(inquiry)
-  replies.first_step(inquiry)
+  replies.first_inquiry_reply(inquiry)
 }
 
 fn Desk.begin_amendment(edit self, amendment: Amendment) -> Text {
   claim if succeeds {
-    @dialogue is :revision(begun)
+    @dialogue is :change(begun)
       and begun.amends(amendment)
       and begun.is_unanswered()
-      and result == replies.next_revision_step(begun)
+      and result == replies.change_reply(begun)
   }
 
-  @begin_revision(Revision.to_amend(amendment, database.state().account(amendment.id)))
+  @begin_change(PendingChange.to_amend(amendment, database.state().account(amendment.id)))
 }
 
 fn Desk.begin_withdrawal(edit self, id: AccountId, date: Date) -> Text {
   claim if succeeds {
-    @dialogue is :revision(begun)
+    @dialogue is :change(begun)
       and begun.withdraws(id, date)
       and begun.is_unanswered()
-      and result == replies.next_revision_step(begun)
+      and result == replies.change_reply(begun)
   }
 
-  @begin_revision(Revision.to_withdraw(id, date, database.state().account(id)))
+  @begin_change(PendingChange.to_withdraw(id, date, database.state().account(id)))
 }
 
-fn Desk.begin_revision(edit self, take revision: Revision) -> Text {
-  reply = replies.next_revision_step(revision)
-  @dialogue = :revision(revision)
+fn Desk.begin_change(edit self, take pending: PendingChange) -> Text {
+  reply = replies.change_reply(pending)
+  @dialogue = :change(pending)
   reply
 }
 
@@ -139,8 +139,8 @@ fn Desk.answer(edit self, is_yes: Bool) -> Text {
   claim if succeeds {
     match @dialogue {
       :idle => false
-      :inquiry(answered) => result == replies.next_step(answered)
-      :revision(answered) => result == replies.next_revision_step(answered)
+      :inquiry(answered) => result == replies.inquiry_reply(answered)
+      :change(answered) => result == replies.change_reply(answered)
     }
   }
 
@@ -148,11 +148,11 @@ fn Desk.answer(edit self, is_yes: Bool) -> Text {
     :idle => fail Refusal.no_question
     :inquiry(inquiry) => {
       inquiry.answer(is_yes)
-      replies.next_step(inquiry)
+      replies.inquiry_reply(inquiry)
     }
-    :revision(revision) => {
-      revision.answer(is_yes)
-      replies.next_revision_step(revision)
+    :change(pending) => {
+      pending.answer(is_yes)
+      replies.change_reply(pending)
     }
   }
 }
@@ -162,7 +162,7 @@ fn Desk.confirm(edit self, accepts_unusual: Bool) -> Text {
   // No account is edited but the one that the dialogue is about.
   claim before State.edit_account(_, id, _) {
     (old @dialogue is :inquiry(open) and open.id == id)
-      or (old @dialogue is :revision(open) and open.id == id)
+      or (old @dialogue is :change(open) and open.id == id)
   }
 
   // A proposal that has been stored can't be confirmed again.
@@ -178,10 +178,10 @@ fn Desk.confirm(edit self, accepts_unusual: Bool) -> Text {
 
       replies.stored(id, entry)
     }
-    :revision(revision) => {
-      id = revision.id
+    :change(pending) => {
+      id = pending.id
       change = database.change(rules.no_caller(), (state, _) => {
-        state.revise_account(id, (edit account) => revision.settle(edit account, accepts_unusual))
+        state.make_change(id, (edit account) => pending.settle(edit account, accepts_unusual))
       })
 
       replies.changed(id, change)

@@ -5,7 +5,7 @@ import ./counts
 import ./explanations { Evidence, Explanation }
 import ./forecasts
 import ./meters { Figures, Meter, Turns }
-import ./questions { Answers, Question, Step }
+import ./questions { Answers, Question, InquiryStep }
 import ./refusal { Refusal }
 import ./written { WrittenFigure, WrittenFigures }
 
@@ -97,7 +97,7 @@ pub fn Inquiry.suspects_latest(self) -> Bool {
   @without_latest is some(evidence) and questions.is_plainly_usual(evidence, @answers)
 }
 
-pub fn Inquiry.step(self) -> Step { questions.next_step(@evidence, @answers) }
+pub fn Inquiry.step(self) -> InquiryStep { questions.next_step(@evidence, @answers) }
 
 pub fn Inquiry.turns(self, chosen: Explanation) -> Turns {
   suggested = questions.suggested_turns(@evidence, chosen, @answers)

@@ -10,7 +10,7 @@ import server/saved_state
 import ./accounts { Account }
 import ./desk { Desk }
 import ./inquiries { Inquiry }
-import ./revisions { Revision }
+import ./pending_changes { PendingChange }
 import ./state { database }
 import ./talk
 
@@ -22,13 +22,13 @@ claim never uses Desk.confirm except [Desk.respond]
 claim never uses Desk.respond except [talk.respond]
 
 // Nor does anything else put a stored reading right.
-claim never uses Account.amend except [Revision.settle]
-claim never uses Account.withdraw except [Revision.settle]
-claim never uses Revision.settle except [Desk.confirm]
+claim never uses Account.amend except [PendingChange.settle]
+claim never uses Account.withdraw except [PendingChange.settle]
+claim never uses PendingChange.settle except [Desk.confirm]
 
 // Nothing answers for the householder.
 claim never uses Inquiry.answer except [Desk.respond]
-claim never uses Revision.answer except [Desk.respond]
+claim never uses PendingChange.answer except [Desk.respond]
 
 data Options is cli.Cli {
   port: net.Port,   // where clerks connect, on this machine

@@ -4,7 +4,7 @@ import ./accounts { AccountId }
 import ./inquiries { NewMeter, Report }
 import ./meters { Digits, Figure, Meter, Reading, Serial, Usage }
 import ./refusal { Refusal }
-import ./revisions { Amendment }
+import ./pending_changes { Amendment }
 import ./written { WrittenFigure, WrittenFigures }
 
 const earliest_year = 1970

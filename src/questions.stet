@@ -16,7 +16,7 @@ pub type Question =
 
 pub type Answers = Map<Question, Bool>
 
-pub type Step =
+pub type InquiryStep =
   | ask(Question, likeliest: Explanation)
   | propose(Explanation)
   | other_meter  // The figures aren't from the meter that's on record.
@@ -25,7 +25,7 @@ pub type Step =
 // These tell any two explanations apart, and are easier to answer than whether a dial passed zero.
 const about_mistakes: List<Question> = [:swapped, :day_tenths, :night_tenths]
 
-pub fn next_step(evidence: Evidence, answers: Answers) -> Step {
+pub fn next_step(evidence: Evidence, answers: Answers) -> InquiryStep {
   claim never panics
   claim if result is :ask(question, _) { not answers.has(question) }
   claim if result is :ask(_, likeliest) { evidence.is_possible(likeliest) }

@@ -2,7 +2,7 @@ import ./meters { Usage }
 import ./samples { Dial, Points, Tenths, evidence_for }
 
 // Returns the questions that are asked of a householder who says yes to just these, and the end.
-fn interview(evidence: Evidence, yes_to: [Question]) -> (List<Question>, Step) {
+fn interview(evidence: Evidence, yes_to: [Question]) -> (List<Question>, InquiryStep) {
   var answers = Answers()
   while next_step(evidence, answers) is :ask(question, _) {
     answers[question] = yes_to.has(question)

@@ -10,7 +10,7 @@ import ./protocol { Verb }
 import ./questions { Question }
 import ./recounts { Recount, RecountQuestion }
 import ./refusal { Refusal }
-import ./revisions { Revision }
+import ./pending_changes { PendingChange }
 import ./seasons { Share }
 import ./statements
 
@@ -34,7 +34,7 @@ fn dials_text(meter: Meter, figures: Figures) -> Text {
 fn share_text(share: Share) -> Text { "{share.span.from.year_month()} {usage_text(share.usage)}" }
 
 // Lists a reading's months, each with any estimate that it revised.
-fn revised_months(entry: Entry) -> List<Text> {
+fn revised_month_lines(entry: Entry) -> List<Text> {
   estimates = statements.estimated_months(entry.replaced)
   entry.shares.map(share => {
     estimate = estimates.first_where(estimate => estimate.month == share.span.from.year_month())
@@ -49,7 +49,7 @@ pub fn estimated(id: AccountId, estimates: [Share]) -> Text {
 
 pub fn stored(id: AccountId, entry: Entry) -> Text {
   listing(
-    revised_months(entry),
+    revised_month_lines(entry),
     "OK stored {id} {entry.reading.date} used {usage_text(entry.usage)}",
   )
 }
@@ -60,7 +60,7 @@ pub fn changed(id: AccountId, change: Change) -> Text {
     :withdraw => "withdrawn"
   }
 
-  listing(changed_months(change), "OK {done} {id} {change.reading.date}")
+  listing(changed_month_lines(change), "OK {done} {id} {change.reading.date}")
 }
 
 pub fn history(account: Account, changes: [Change]) -> Text {
@@ -69,7 +69,7 @@ pub fn history(account: Account, changes: [Change]) -> Text {
     add_entries(edit details, change.earlier)
     details.push(change_text(change))
     for period in change.periods { details.push("  {period_text(period)}") }
-    for month in changed_months(change) { details.push("  {month}") }
+    for month in changed_month_lines(change) { details.push("  {month}") }
   }
 
   add_entries(edit details, account.recent_entries())
@@ -79,7 +79,7 @@ pub fn history(account: Account, changes: [Change]) -> Text {
 fn add_entries(edit details: List<Text>, entries: [Entry]) {
   for entry in entries {
     details.push(entry_text(entry))
-    for month in revised_months(entry) { details.push("  {month}") }
+    for month in revised_month_lines(entry) { details.push("  {month}") }
   }
 }
 
@@ -109,7 +109,7 @@ fn period_text(period: Period) -> Text {
   "{period.from} to {period.until} use {usage_text(period.usage)} was {usage_text(period.was)}"
 }
 
-fn changed_months(change: Change) -> List<Text> {
+fn changed_month_lines(change: Change) -> List<Text> {
   change.months.map(it => "{it.month} {usage_text(it.usage)} was {usage_text(it.was)}")
 }
 
@@ -135,18 +135,18 @@ pub fn months(account: Account) -> Text {
 const unexplained = "UNRESOLVED unexplained Nothing fits those answers. Have the meter read again."
 
 // Says what the figures are being compared with, and then takes the first step.
-pub fn first_step(inquiry: Inquiry) -> Text {
+pub fn first_inquiry_reply(inquiry: Inquiry) -> Text {
   Evidence { last, expected, .. } = inquiry.evidence
   listing(
     [
       "last {last.date} {last.meter.serial} {dials_text(last.meter, last.figures)}",
       "expected use {usage_text(expected)}",
     ],
-    next_step(inquiry),
+    inquiry_reply(inquiry),
   )
 }
 
-pub fn next_step(inquiry: Inquiry) -> Text {
+pub fn inquiry_reply(inquiry: Inquiry) -> Text {
   // The question that's named is the one that the next answer is kept under.
   claim if inquiry.step() is :ask(question, _) { result.starts_with("ASK {question.name} ") }
 
@@ -165,7 +165,7 @@ pub fn next_step(inquiry: Inquiry) -> Text {
 
   match inquiry.step() {
     :ask(question, likeliest) => "ASK {question.name} {question_text(inquiry, question, likeliest)}"
-    :propose(chosen) => proposal(inquiry, chosen)
+    :propose(chosen) => inquiry_proposal(inquiry, chosen)
     :other_meter => "UNRESOLVED other_meter Check the account, or record the replacement first."
     :unexplained if inquiry.suspects_latest() =>
       listing(["suspect {inquiry.evidence.last.date}"], unexplained)
@@ -220,7 +220,7 @@ fn turns_question(dial: Str, with_turns: Kwh, without: Kwh) -> Text {
   "Has the {dial} dial gone all the way round, so that it counted {with_turns} kWh and not {without} kWh?"
 }
 
-fn proposal(inquiry: Inquiry, chosen: Explanation) -> Text {
+fn inquiry_proposal(inquiry: Inquiry, chosen: Explanation) -> Text {
   evidence = inquiry.evidence
   figures = evidence.figures(chosen)
   var details = Question.all
@@ -257,25 +257,25 @@ fn turns_finding(dial: Str, turns: TurnCount) -> Text {
 
 // ## Putting a reading right
 
-pub fn next_revision_step(revision: Revision) -> Text {
-  claim if revision.step() is :ask(question, _) { result.starts_with("ASK {question.name} ") }
+pub fn change_reply(pending: PendingChange) -> Text {
+  claim if pending.step() is :ask(question, _) { result.starts_with("ASK {question.name} ") }
 
   // **What the clerk confirms.** A proposal ends with the reading's date and what becomes of it.
-  spec reading = revision.reading()
-  claim if revision.step() is :propose {
-    match revision.remedy {
+  spec reading = pending.reading()
+  claim if pending.step() is :propose {
+    match pending.remedy {
       :amend(figures) =>
-        result.ends_with(read_back(revision.id, reading.date, reading.meter.digits, figures))
-      :withdraw => result.ends_with(" {revision.id} {reading.date} withdrawn")
+        result.ends_with(read_back(pending.id, reading.date, reading.meter.digits, figures))
+      :withdraw => result.ends_with(" {pending.id} {reading.date} withdrawn")
     }
   }
 
-  match revision.step() {
+  match pending.step() {
     :ask(question, side) => {
-      recount = revision.recount(side) else panic("a question is about a period")
+      recount = pending.recount(side) else panic("a question is about a period")
       "ASK {question.name} {recount_question(recount, question)}"
     }
-    :propose => revision_proposal(revision)
+    :propose => change_proposal(pending)
     :unexplained => unexplained
   }
 }
@@ -304,16 +304,16 @@ fn past_turns_question(dial: Str, with_turns: Kwh, without: Kwh) -> Text {
   "did the {dial} dial go all the way round, so that it counted {with_turns} kWh and not {without} kWh?"
 }
 
-fn revision_proposal(revision: Revision) -> Text {
-  reading = revision.reading()
-  verdict = if revision.is_usual() { "usual" } else { "unusual" }
-  outcome: Text = match revision.remedy {
+fn change_proposal(pending: PendingChange) -> Text {
+  reading = pending.reading()
+  verdict = if pending.is_usual() { "usual" } else { "unusual" }
+  outcome: Text = match pending.remedy {
     :amend(figures) => dials_text(reading.meter, figures)
     :withdraw => "withdrawn"
   }
 
   listing(
-    revision.recounts().map(recount => period_text(recount.period())),
-    "PROPOSE {verdict} {revision.id} {reading.date} {outcome}",
+    pending.recounts().map(recount => period_text(recount.period())),
+    "PROPOSE {verdict} {pending.id} {reading.date} {outcome}",
   )
 }

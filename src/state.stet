@@ -63,24 +63,24 @@ pub fn State.changes_to(self, id: AccountId) -> List<Change> { @changes.all().un
 pub fn State.edit_account<R, E>(
   edit self,
   id: AccountId,
-  change: fn(edit Account) -> R fails E,
+  update: fn(edit Account) -> R fails E,
 ) -> R {
   claim if succeeds { @accounts.differs_only_at(old @accounts, id) }
 
   var account = @account(id)
-  outcome = change(edit account)
+  outcome = update(edit account)
   @accounts.put(id, account)
   outcome
 }
 
 // Does the same for an edit that puts a reading right, and keeps the change that it returns.
-pub fn State.revise_account<E>(
+pub fn State.make_change<E>(
   edit self,
   id: AccountId,
-  revise: fn(edit Account) -> Change fails E,
+  put_right: fn(edit Account) -> Change fails E,
 ) -> Change {
   position = @account(id).history_size()
-  change = @edit_account(id, (edit account) => revise(edit account))
+  change = @edit_account(id, (edit account) => put_right(edit account))
   @changes.insert((id, position), change)
   change
 }

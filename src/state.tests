@@ -39,12 +39,12 @@ fn amend_to(edit account: Account, day: Int) -> Change {
   account.amend(1, Figures { day, night: 0 }, meters.no_turns, meters.no_turns)
 }
 
-fn revise(edit state: State, day: Int) {
-  _ = state.revise_account("ANN", (edit account) => amend_to(edit account, day))
+fn amend_ann(edit state: State, day: Int) {
+  _ = state.make_change("ANN", (edit account) => amend_to(edit account, day))
 }
 
 test "a reading can be amended, but only if the history keeps what it said before" {
-  expect allows(first_state(), (edit after) => revise(edit after, 150))
+  expect allows(first_state(), (edit after) => amend_ann(edit after, 150))
 
   var unrecorded = account_read_at([100]), other = account_read_at([101])
   _ = amend_to(edit unrecorded, 150)
@@ -59,9 +59,9 @@ test "a reading can be amended, but only if the history keeps what it said befor
 
 test "a change can't be altered, removed, undone or put earlier in the history" {
   var amended = first_state()
-  revise(edit amended, 150)
+  amend_ann(edit amended, 150)
   change = amended.changes_to("ANN")[0]
-  expect allows(amended, (edit after) => revise(edit after, 151))
+  expect allows(amended, (edit after) => amend_ann(edit after, 151))
   expect not allows(amended, (edit after) => after.changes.put(("ANN", 2), Change {
     ..change,
     months: [],

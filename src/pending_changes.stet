@@ -16,9 +16,9 @@ pub data Amendment { id: AccountId, date: Date, serial: Serial, written: Written
 // second, which then runs from the reading before.
 pub type Side = before | after
 
-pub type Step = ask(RecountQuestion, Side) | propose | unexplained
+pub type ChangeStep = ask(RecountQuestion, Side) | propose | unexplained
 
-pub type Revision {
+pub type PendingChange {
   pub readonly id: AccountId,
   pub readonly remedy: Remedy,
 
@@ -41,7 +41,7 @@ spec fn is_namesake(a: Entry, b: Entry) -> Bool {
   a.reading.date == b.reading.date and a.reading.meter.serial == b.reading.meter.serial
 }
 
-pub fn Revision.to_amend(amendment: Amendment, account: Account) -> Revision {
+pub fn PendingChange.to_amend(amendment: Amendment, account: Account) -> PendingChange {
   // The request is taken as it was given, and every earlier answer is forgotten.
   claim if succeeds {
     result.amends(amendment) and result.is_unanswered() and result.starts_from(account)
@@ -60,10 +60,10 @@ pub fn Revision.to_amend(amendment: Amendment, account: Account) -> Revision {
   meter = account.entries[at].reading.meter
   if written.either(figure => figure.is_longer_than_dial(meter)) { fail Refusal.too_many_digits }
 
-  Revision.begin(id, :amend(written.figures()), account, at)
+  PendingChange.begin(id, :amend(written.figures()), account, at)
 }
 
-pub fn Revision.to_withdraw(id: AccountId, date: Date, account: Account) -> Revision {
+pub fn PendingChange.to_withdraw(id: AccountId, date: Date, account: Account) -> PendingChange {
   claim if succeeds {
     result.withdraws(id, date) and result.is_unanswered() and result.starts_from(account)
   }
@@ -72,11 +72,16 @@ pub fn Revision.to_withdraw(id: AccountId, date: Date, account: Account) -> Revi
   at = account.entries.find_where(entry => entry.reading.date == date) else fail Refusal.no_reading
   if not accounts.can_withdraw(account.entries, at) { fail Refusal.meter_figures }
 
-  Revision.begin(id, :withdraw, account, at)
+  PendingChange.begin(id, :withdraw, account, at)
 }
 
-inline fn Revision.begin(id: AccountId, remedy: Remedy, account: Account, at: Size) -> Revision {
-  Revision {
+inline fn PendingChange.begin(
+  id: AccountId,
+  remedy: Remedy,
+  account: Account,
+  at: Size,
+) -> PendingChange {
+  PendingChange {
     id,
     remedy,
     declared_yearly: account.declared_yearly,
@@ -86,36 +91,36 @@ inline fn Revision.begin(id: AccountId, remedy: Remedy, account: Account, at: Si
   }
 }
 
-pub spec fn Revision.amends(self, amendment: Amendment) -> Bool {
+pub spec fn PendingChange.amends(self, amendment: Amendment) -> Bool {
   @id == amendment.id
     and @reading().date == amendment.date
     and @reading().meter.serial == amendment.serial
     and @remedy == :amend(amendment.written.figures())
 }
 
-pub spec fn Revision.withdraws(self, id: AccountId, date: Date) -> Bool {
+pub spec fn PendingChange.withdraws(self, id: AccountId, date: Date) -> Bool {
   @id == id and @reading().date == date and @remedy is :withdraw
 }
 
-pub spec fn Revision.is_unanswered(self) -> Bool {
+pub spec fn PendingChange.is_unanswered(self) -> Bool {
   @answers_before.is_empty() and @answers_after.is_empty()
 }
 
-spec fn Revision.starts_from(self, account: Account) -> Bool {
+spec fn PendingChange.starts_from(self, account: Account) -> Bool {
   @entries == account.entries and @history_size == account.history_size()
 }
 
 // Returns the reading as it's stored.
-pub fn Revision.reading(self) -> Reading { @entries[@at].reading }
+pub fn PendingChange.reading(self) -> Reading { @entries[@at].reading }
 
-pub fn Revision.recount(self, side: Side) -> Recount? {
+pub fn PendingChange.recount(self, side: Side) -> Recount? {
   match side {
     :before => @recount_before()
     :after => @recount_after()
   }
 }
 
-fn Revision.recount_before(self) -> Recount? {
+fn PendingChange.recount_before(self) -> Recount? {
   claim if @remedy is :amend(figures) and accounts.ends_period(@entries, @at) {
     result is some(recount)
       and recount.last == @entries[@at - 1].reading
@@ -133,7 +138,7 @@ fn Revision.recount_before(self) -> Recount? {
   @recount_from(@entries[..@at], reading, @entries[@at].usage, @answers_before)
 }
 
-fn Revision.recount_after(self) -> Recount? {
+fn PendingChange.recount_after(self) -> Recount? {
   claim (result is not none) == accounts.ends_period(@entries, @at + 1)
   claim if result is some(recount) {
     recount.figures == @entries[@at + 1].reading.figures
@@ -165,7 +170,7 @@ fn Revision.recount_after(self) -> Recount? {
 
 // Returns the period from the last of the earlier entries to this reading. It's expected to follow
 // just those entries.
-fn Revision.recount_from(
+fn PendingChange.recount_from(
   self,
   earlier: [Entry],
   reading: Reading,
@@ -177,9 +182,9 @@ fn Revision.recount_from(
   Recount { last, date: reading.date, figures: reading.figures, expected, was, answers }
 }
 
-pub fn Revision.recounts(self) -> List<Recount> { Side.all.filter_map(side => @recount(side)) }
+pub fn PendingChange.recounts(self) -> List<Recount> { Side.all.filter_map(side => @recount(side)) }
 
-fn Revision.turns(self, side: Side) -> Turns {
+fn PendingChange.turns(self, side: Side) -> Turns {
   spec answers = if side is :before { @answers_before } else { @answers_after }
   claim result.day == 0 or answers.get(:day_turns) == true
   claim result.night == 0 or answers.get(:night_turns) == true
@@ -192,10 +197,10 @@ fn Revision.turns(self, side: Side) -> Turns {
   @recount(side)?.turns() else no_turns
 }
 
-pub fn Revision.is_usual(self) -> Bool { @recounts().all(recount => recount.is_usual()) }
+pub fn PendingChange.is_usual(self) -> Bool { @recounts().all(recount => recount.is_usual()) }
 
 // The earlier period is settled first, since the later one's expected use goes by it.
-pub fn Revision.step(self) -> Step {
+pub fn PendingChange.step(self) -> ChangeStep {
   // Nothing is proposed while either period has a question left.
   claim if result is :propose {
     every side: Side {
@@ -224,16 +229,16 @@ pub fn Revision.step(self) -> Step {
   :propose
 }
 
-pub fn Revision.answer(edit self, is_yes: Bool) {
+pub fn PendingChange.answer(edit self, is_yes: Bool) {
   // **What the householder said** is kept under the question and the period that were asked about,
   // and nothing else changes.
   claim match (old self).step() {
     :ask(asked, :before) => succeeds
       and adds_answer(old @answers_before, @answers_before, asked, is_yes)
-      and identical(self, Revision { ..old self, answers_before: @answers_before })
+      and identical(self, PendingChange { ..old self, answers_before: @answers_before })
     :ask(asked, :after) => succeeds
       and adds_answer(old @answers_after, @answers_after, asked, is_yes)
-      and identical(self, Revision { ..old self, answers_after: @answers_after })
+      and identical(self, PendingChange { ..old self, answers_after: @answers_after })
     :propose | :unexplained => fails Refusal.no_question and identical(self, old self)
   }
 
@@ -255,7 +260,7 @@ spec fn adds_answer(
 }
 
 // Makes the proposed change to the account.
-pub fn Revision.settle(self, edit account: Account, accepts_unusual: Bool) -> Change {
+pub fn PendingChange.settle(self, edit account: Account, accepts_unusual: Bool) -> Change {
   // A proposal is stored just if any unusual use is accepted, the account is as it was when the
   // dialogue began, and its history has room.
   claim succeeds
