@@ -415,6 +415,8 @@ fn Account.record_change(
   proved require entries.size >= 1 and entries[0].event is :fitted and is_unused(entries[0])
   proved require every i in 1..entries.size { follows(entries[i - 1], entries[i]) }
 
+  claim if succeeds { @entries == old entries }
+
   if not @has_room_for_change() { fail Refusal.full }
 
   changed = Account {

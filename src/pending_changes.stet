@@ -31,14 +31,17 @@ pub type PendingChange {
   pub readonly answers_before: RecountAnswers = RecountAnswers(),
   pub readonly answers_after: RecountAnswers = RecountAnswers(),
 }
-  claim @at < @entries.size
-  claim match @remedy {
-    :amend(_) => every i in @at + 1..@entries.size { not is_namesake(@entries[i], @entries[@at]) }
-    :withdraw => accounts.can_withdraw(@entries, @at)
-  }
+  claim can_put_right(@entries, @at, @remedy)
 
-spec fn is_namesake(a: Entry, b: Entry) -> Bool {
-  a.reading.date == b.reading.date and a.reading.meter.serial == b.reading.meter.serial
+// Only the last reading with its date and serial can be amended.
+spec fn can_put_right(entries: [Entry], at: Size, remedy: Remedy) -> Bool {
+  at < entries.size and match remedy {
+    :amend(_) => every i in at + 1..entries.size {
+      entries[i].reading.date != entries[at].reading.date
+        or entries[i].reading.meter.serial != entries[at].reading.meter.serial
+    }
+    :withdraw => accounts.can_withdraw(entries, at)
+  }
 }
 
 pub fn PendingChange.to_amend(amendment: Amendment, account: Account) -> PendingChange {
@@ -75,12 +78,9 @@ pub fn PendingChange.to_withdraw(id: AccountId, date: Date, account: Account) ->
   PendingChange.begin(id, :withdraw, account, at)
 }
 
-inline fn PendingChange.begin(
-  id: AccountId,
-  remedy: Remedy,
-  account: Account,
-  at: Size,
-) -> PendingChange {
+fn PendingChange.begin(id: AccountId, remedy: Remedy, account: Account, at: Size) -> PendingChange {
+  proved require can_put_right(account.entries, at, remedy)
+
   PendingChange {
     id,
     remedy,
