@@ -24,4 +24,9 @@ pub fn WrittenFigures.either(self, holds: fn(WrittenFigure) -> Bool) -> Bool {
   holds(@day) or holds(@night)
 }
 
-pub fn WrittenFigures.figures(self) -> Figures { Figures { day: @day.whole, night: @night.whole } }
+pub fn WrittenFigures.figures(self) -> Figures {
+  // Other claims use this for what was entered, so they wouldn't notice a slip here.
+  claim result.day == @day.whole and result.night == @night.whole
+
+  Figures { day: @day.whole, night: @night.whole }
+}
