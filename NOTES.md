@@ -36,6 +36,12 @@
 - The serial is asked about first if a rollover is likely, or if no explanation is usual, since an unrecorded replacement looks like either.
 - It's also asked about first if the figures could be the final ones of any meter that the account has had, even swapped or with a digit too many, since people read them off a label. A figure with a point has no digit too many.
 - A dialogue belongs to one connection. It's dropped by any new READ, REPLACE, AMEND or WITHDRAW, even one that's refused, and when the connection ends, as it does after 30 idle minutes.
+- The latest reading is named as a suspect, when a READ or REPLACE is unexplained, only if it can be withdrawn, and the figures with any agreed corrections would be usual without it, with no dial passing zero.
+
+### Changes
+- Periods are recounted earliest first, and each is expected to follow the readings before it as put right. A change is unusual if any period's new use is.
+- A NO to a recounted period's rollover ends the dialogue as unexplained.
+- A withdrawn reading never matches an AMEND or a WITHDRAW again.
 
 ### Months
 - A reading's use is shared among its months by their days and the season, whatever their estimates were.

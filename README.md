@@ -1,12 +1,15 @@
 # Doubtful Meter Reading Desk
-A TCP server for clerks who take meter readings by phone. It compares a household's day and night figures with its earlier readings, the season and any meter replacement. If a dial may have passed zero, or the figures may be swapped or have an extra decimal digit, it asks the householder yes-or-no questions until one explanation is left. It then asks about any whole turns that the dials can't show. When the clerk confirms the reading, it revises the months that had only been estimated. A reading that was stored wrong can be amended or withdrawn.
+This is a TCP server for clerks who take meter readings by phone. It compares a household's day and night figures with its earlier readings, the season and any meter replacement. If a dial may have passed zero, or the figures may be swapped or have a digit too many, it gives the clerk yes-or-no questions to ask. When the clerk confirms the reading, it revises the months that had only been estimated.
 
-## Running it
+## Taking a reading
+Build the desk and start it:
 
     stet build
     tmp/main --port 7000 --data data
 
-It listens on 127.0.0.1, and has no sign-in. Connect with any line-based client, such as `nc`. Here the clerk's lines are marked with `>`:
+Connect with any line-based client, such as `nc 127.0.0.1 7000`. The examples on this page run in order on an empty desk, and the clerk's lines are marked with `>`.
+
+The clerk opens an account, whose five-digit meter shows 20000 by day and 07000 by night, and which should use 3,000 and 1,500 kWh a year. Two months are estimated. Then the householder calls, and reads out the dials in the wrong order, with a red tenths digit on one of them:
 
     > OPEN ANN 2026-01-01 M1 5 20000 07000 3000 1500
     OK opened ANN
@@ -32,8 +35,47 @@ It listens on 127.0.0.1, and has no sign-in. Connect with any line-based client,
     - 2026-02 day 326 night 207 was day 276 night 173
     OK stored ANN 2026-03-01 used day 700 night 450
 
-## The protocol
-A request is one line of words, in either case. Amounts are whole kWh, though a reading's figures may have a [decimal point](#decimal-points). A date is YYYY-MM-DD and a month is YYYY-MM.
+Put each question to the householder, and read the proposal back before you confirm it. Nothing is stored until then.
+
+### Points and red digits
+Type each figure as it's said, with its leading zeros. A figure in READ, or a final figure in REPLACE, may end in a point and one to three digits. Those are dropped and never rounded, and that doesn't count as a correction:
+
+    > READ ANN 2026-06-01 22420.4 07800.9
+    - last 2026-03-01 M1 day 20700 night 07450
+    - expected use day 753 night 383
+    - use day 1720 night 350
+    PROPOSE usual ANN 2026-06-01 day 22420 night 07800
+    > CONFIRM
+    - 2026-03 day 649 night 152
+    - 2026-04 day 553 night 112
+    - 2026-05 day 518 night 86
+    OK stored ANN 2026-06-01 used day 1720 night 350
+
+If such a figure has no point and one digit more than its dial, the desk asks whether the last digit is red. After NO the figure stands, if the dial can show it. Once either figure has a point or a red digit, the desk asks about the other too, unless it has a point.
+
+### Whole turns
+A four-digit dial looks the same after 2,000 kWh as after 12,000. So the desk finds the number of whole turns that brings each dial nearest to its expected use, and a tie goes to more. If that's one or more, it asks about them last, day first, unless the householder said that the dial hasn't passed zero. YES counts those turns. NO counts none, and makes the proposal unusual.
+
+## Putting a reading right
+AMEND gives new figures to a stored reading, which may be a meter's first or final one. In June, 21420 was misheard as 22420:
+
+    > AMEND ANN 2026-06-01 M1 21420 07800
+    - 2026-03-01 to 2026-06-01 use day 720 night 350 was day 1720 night 350
+    PROPOSE usual ANN 2026-06-01 day 21420 night 07800
+    > CONFIRM
+    - 2026-03 day 271 night 152 was day 649 night 152
+    - 2026-04 day 232 night 112 was day 553 night 112
+    - 2026-05 day 217 night 86 was day 518 night 86
+    OK amended ANN 2026-06-01
+
+WITHDRAW takes a reading out when nobody knows the true figures. Either one is called a *change*, and gets `ERR no_reading` if nothing matches. Confirming it lists each month whose total changed, actual and estimated together, for rebilling.
+
+A change recounts the periods on either side of its reading, or for a withdrawal the two as one. It forgets the earlier answers, and asks again about any dial that went lower. It then asks about the whole turns in the period's old use, or if there were none, about any that are expected. So amending a reading to the same figures puts right a wrong answer about turns.
+
+Withdrawing the latest reading frees its days to be read again. That, or any change that alters the expected yearly use, estimates afresh every day that was estimated or is freed, as one ESTIMATE would.
+
+## Requests and replies
+A request is one line of words, in either case. Amounts are in kWh, a date is YYYY-MM-DD and a month is YYYY-MM.
 
 | Request | What it does |
 |-|-|
@@ -47,124 +89,84 @@ A request is one line of words, in either case. Amounts are whole kWh, though a 
 | `CONFIRM`, `CONFIRM UNUSUAL` | Stores the proposal. Unusual use needs the second form |
 | `CANCEL` | Drops the dialogue |
 | `MONTHS account` | Lists each month's use as `actual`, `partial` (read up to some day in it) or `estimated` |
-| `HISTORY account` | Lists the readings, with their corrections, any whole turns (as in `turns day 1 night 0`) and the estimates that they revised, and each amendment or withdrawal, in the order that they were stored |
+| `HISTORY account` | Lists the readings and changes as they were stored, with their corrections, whole turns and months |
 | `HELP`, `QUIT` | Lists the requests, or hangs up |
 
 A reply is any number of lines that begin with `- `, and then one of these:
 
-| Last line | What it means |
+| Last line | What to do |
 |-|-|
-| `OK …` | It's done, and any change is on disk |
+| `OK …` | Carry on. Whatever was stored is on disk |
 | `ASK question …` | Put the rest of the line to the householder. The questions are `same_meter`, `swapped`, `day_tenths`, `night_tenths`, `day_rollover`, `night_rollover`, `day_turns` and `night_turns` |
 | `PROPOSE usual …`, `PROPOSE unusual …` | Read the figures back, and then confirm or cancel |
-| `UNRESOLVED reason …` | The figures are from another meter, or nothing fits the answers. They can't be confirmed |
-| `ERR reason …` | Nothing was stored, unless the reason is `uncertain`. An unknown command, or a line of over 1,024 bytes, also closes the connection |
+| `UNRESOLVED other_meter …` | Check the account, or record the replacement first |
+| `UNRESOLVED unexplained …` | Have the meter read again. If the line before is `- suspect` and a date, the figures would be usual without that reading, so it may need a change |
+| `ERR stale …` | A reading or a change was stored during your dialogue, so confirming again won't help. Look at HISTORY, and enter your request again if it's still needed |
+| `ERR uncertain …` | The save may or may not have happened. Wait a little, and send the same line again, which can't store it twice. If that's refused, or you've been cut off, look at HISTORY or MONTHS before you start over |
+| Any other `ERR reason …` | Nothing was stored, and the rest of the line says why |
 
-## Decimal points
-Each figure in READ, and each final figure in REPLACE, may end in a point and one to three digits. So the clerk can type what's said:
+## Limits
+**The desk can't see the meter,** so these mistakes can get through:
+- A mistake that looks more usual than the truth may be proposed with no question.
+- First figures and amended ones are taken as given, even if they're swapped or 12.4 is entered as `124`.
+- A second red digit can stay in a figure whose leading zeros were left out. So `12345`, for 00123.45, becomes 1234.
 
-    > READ ANN 2026-03-01 20600.4 07380.9
-    - last 2026-01-01 M1 day 20000 night 07000
-    - expected use day 594 night 376
-    - use day 600 night 380
-    PROPOSE usual ANN 2026-03-01 day 20600 night 07380
+**Only the number of turns that's asked about can be counted.**
+- A new reading's use of a turn or more is only counted in full if it's within half a turn of what was expected.
+- If a recounted period had turns, a change can only keep them all or drop them all.
+- An amendment goes by each period's own old use, so it can lose a turn that two periods only make together. If a four-digit dial read 1000, 7000 and 3000, amending the 7000 to 2000 takes 12,000 kWh to 2,000, with no question unless a turn is expected.
+- Withdrawing the latest reading recounts no period, and so asks nothing. Its turns go with the rest of its use.
 
-The digits after the point are dropped, and never rounded. That isn't a correction, and questions and HISTORY show only the whole kWh. The point settles where its figure ends, so that figure's tenths question isn't asked, and it loses no other digit. If it has more digits before the point than the dial has, counting leading zeros, the request gets `ERR too_many_digits`. The other questions are asked as usual.
+**Some things can't be put right.**
+- A replacement can't be undone, and a meter's first or final figures can't be withdrawn (`ERR meter_figures`).
+- An opening date or a declared use can't be changed.
+- A reading can't be entered before a later one.
+- If several readings have the same date and serial, only the last can be amended. So a READ on the day that its meter was replaced can only be withdrawn.
 
-Any other point, or a comma, in a figure gets `ERR bad_figure`. That includes OPEN, AMEND and a new meter's first figures. So does a figure of a billion or more, such as `1000000000.4`, before its length is looked at.
+**Some requests are refused for their size or form.**
+- A figure gets `ERR bad_figure` if it's a billion or more, or has a comma, or a point where none is allowed.
+- Any other figure gets `ERR too_many_digits` if it's longer than its dial, counting leading zeros but not what follows a point. The only exception is one digit that may be red, on a figure with no point in READ or in REPLACE's final figures. So enter `0012345` from a five-digit dial again as `00123.45`.
+- There's room for a million accounts. An account takes readings and replacements until its history has 2,000 entries, and changes until it has 2,100. Beyond any of those, the reply is `ERR full`.
+- A line of over 1,024 bytes, or an unknown command, also closes the connection.
 
-## Red digits
-If a figure in READ, or a final figure in REPLACE, has no point and is written with one digit more than the dial has, counting leading zeros, its tenths question has to be answered before any proposal. After NO, the figure stands, if the dial can show it. After YES to either tenths question, or if either figure has a point, the other figure's has to be answered too, unless it has a point itself. So `2700.4 453` asks whether 453 is really 45.3.
-
-A figure with two or more digits too many gets `ERR too_many_digits`, since a YES drops only one. So `0012345` from a five-digit dial has to be entered again with its point, as `00123.45`.
-
-OPEN and REPLACE refuse a meter's first figure with `ERR too_many_digits` if it's written with more digits than the dial has, counting leading zeros. **Other first figures are taken as given,** since there's no history to compare them with. So the desk doesn't notice if they're swapped, or if 12.4 is entered as `124`.
-
-## Whole turns
-A four-digit dial looks the same after 2,000 kWh as after 12,000. So once the figures and any rollovers are settled, the desk finds the number of whole turns that brings each dial's count nearest to its expected use, and a tie goes to more. If that's one or more, it asks `day_turns` or `night_turns`, day first, giving the use with those turns and without. It doesn't ask about a dial that the householder said hasn't passed zero.
-
-YES counts those turns, and the dial's whole use is judged like any other. NO counts none, and the proposal is unusual. This goes for REPLACE's final figures too.
-
-**No other number of turns can be entered.** So a new reading's use of a turn or more is only counted in full if it's within half a turn of what was expected. An earlier release can't open data that has a whole turn in it.
-
-## Putting a reading right
-Here 20600 was misheard as 21600, and confirmed:
-
-    > AMEND ANN 2026-03-01 M1 20600 07380
-    - 2026-01-01 to 2026-03-01 use day 600 night 380 was day 1600 night 380
-    PROPOSE usual ANN 2026-03-01 day 20600 night 07380
-    > CONFIRM
-    - 2026-01 day 321 night 205 was day 856 night 205
-    - 2026-02 day 279 night 175 was day 744 night 175
-    OK amended ANN 2026-03-01
-
-AMEND gives new figures to any stored reading, including a meter's first or final figures. They're taken as given, and one that's written longer than the dial gets `ERR too_many_digits`. They may be the same as before, which puts right a wrong answer about turns.
-
-**If several readings have that date and serial, only the last can be amended.** So a READ on the day that its meter was replaced can't be, though it can be withdrawn.
-
-WITHDRAW is for when nobody knows the true figures. A date that has only first or final figures gets `ERR meter_figures`. Either request gets `ERR no_reading` if nothing matches, and a withdrawn reading never does.
-
-A period runs between neighboring readings of one meter. AMEND recounts those on either side of the reading, and WITHDRAW recounts its two as one. Each is counted afresh, earliest first, and is expected to follow the readings before it as put right. Earlier answers are forgotten. The desk asks `day_rollover` and `night_rollover` if that dial's later figure is lower, and NO ends in `UNRESOLVED unexplained`.
-
-It then asks about whole turns. If the period's old use, shown after `was`, holds one or more turns of a dial, it asks about that many. Otherwise it goes by the expected use, as above. YES counts them and NO counts none, and the resulting use is judged like any other. The proposal is unusual if any period's new use is.
-
-**No other number of turns is offered.** So if a period had turns, a change can only keep them all or drop them all.
-
-If the latest reading is withdrawn, nothing is recounted. Its days are freed, and can be read again. Confirming that, or a change that alters either dial's expected yearly use, estimates afresh every day that's estimated or freed, as one ESTIMATE would from the readings as put right. Any other change leaves the estimates alone.
-
-Confirming lists each month whose total changed, actual and estimated together, for rebilling. HISTORY keeps every line that it had, and adds the change with its periods and months.
-
-When READ or REPLACE ends in `UNRESOLVED unexplained`, the line before may be `- suspect` and the latest reading's date. That means that it can be withdrawn, and that without it the new figures, with any agreed corrections, would be usual with no dial passing zero.
-
-**Some things can't be put right.** A replacement can't be undone, an opening date or declared use can't be changed, and a reading can't be entered before a later one.
-
-Confirming READ or REPLACE gets `ERR full` once the history has 2,000 entries. AMEND and WITHDRAW are accepted until it has 2,100.
-
-Readings that an earlier release stored can be put right too. It can't open data that has a change in it.
+The desk listens only on 127.0.0.1, and has no sign-in. A release from before whole turns or changes were added can't open data that has one. NOTES.md has the finer rules, such as what counts as usual.
 
 ## What's proved
-The proofs are about the figures and answers that the clerk enters. They can't tell whether those match the meter. So a mistake that looks usual, a wrong first figure or a whole turn that isn't asked about can still give the wrong use.
+`stet prove` proves these for all figures and answers that a clerk could enter.
 
-### Months and estimates
-- **Months add up.** A reading's months add up to exactly the use between its figures and those of the reading before, for day and for night. That holds through zero, and includes any whole turns that were counted. No month is negative.
-- **They're the right months.** A reading has one amount for each month since the reading before, and none for any other. Each is within 1 kWh of its share by the seasonal weights. MONTHS works out each actual month once and in order, as the sum of the readings' amounts for it.
-- **Estimates cover each day once.** They run on from the latest reading with no gap or overlap. A reading leaves those for later days as they were, and dividing one at its date loses none of it. How much is estimated, how much falls on each side of that date, and that MONTHS has one estimated line for a month are only tested.
+**Months and estimates**
+- A reading's months add up to exactly what the meter counted since the reading before, with any agreed turns, and none is negative. Each is within 1 kWh of its share by the seasonal weights, and MONTHS adds up each actual month once.
+- Estimates run on from the latest reading with no gap or overlap. A reading leaves later ones as they were, and dividing one at its date loses none of it.
+- A replacement neither creates nor loses consumption.
 
-### READ and REPLACE
-- **Only confirmed readings are stored.** After OPEN, no request but CONFIRM adds a reading or a meter, and unusual use takes CONFIRM UNUSUAL. Confirming adds the date and figures that the proposal's last line shows, any new meter that was given, and no other reading. The desk carries out only requests that the clerk sent, and none twice.
-- **A proposal is never stale.** A new reading is stored straight after the reading that it was compared with, on the same meter, and never once the history has grown. Otherwise CONFIRM is accepted, unless the history has no room for readings or it needed CONFIRM UNUSUAL.
-- **Repeating the latest request stores nothing more.** A READ has to be dated after the latest reading, and a REPLACE can't fit the meter that's already there.
-- **Only agreed corrections are proposed.** A dialogue begins with no answers, and each YES or NO is kept under the question that was just asked. A proposal has just the corrections that got a yes, and goes against no answer. A dial only goes lower if the householder said that it passed zero, on the same meter. No question is asked twice.
-- **A figure with a point is never rounded.** Exactly the number before the point is stored, on the other dial if a swap was agreed to. Its tenths question is never asked, and it's refused if that number was written longer than the dial. Which uses of a point are accepted is only tested.
-- **Red digits are asked about.** If a figure with no point is written longer than its dial, nothing is proposed until its tenths question is answered. Once either figure has a point or gets a yes, the same goes for any figure with no point. A yes drops just one digit, and a figure that would still be longer than its dial is refused. But a second red digit can stay in a figure whose leading zeros were left out: `12345`, for 00123.45, becomes 1234.
-- **Whole turns are asked about, and count only after a yes.** If one or more turns would bring a dial nearest to its expected use, nothing is proposed until the householder has answered that question. A yes counts that many, and otherwise none are counted. A dial that's said not to have passed zero isn't asked about, and gets none.
-- **True answers lead to the true figures,** if the use was usual and under a whole turn. The mistakes that this covers are a swap, and one digit too many on a figure with no point. If the use was under a turn but unusual, true answers still lead to a proposal, but it may be of wrong figures that look more usual.
-- **A reading isn't refused without a reason.** Once a request has been parsed and its account found, it's refused only for an early date, for fitting the meter that's already there, or for a figure that's written too long. That's one with more digits before its point than the dial has, or with no point and two or more digits too many.
-- **A replacement neither creates nor loses consumption.** A meter is only fitted straight after the old one's reading of that day, and fitting it adds no use. The next reading counts from the new meter's first figures, as they were given or amended. A removed meter's final figures, as they were stored or amended, are only proposed again if the householder says that they're from the present meter.
+**Confirming**
+- After OPEN, only CONFIRM stores a reading, a meter or a change, and unusual use takes CONFIRM UNUSUAL. It stores the date and figures that the proposal's last line shows.
+- A proposal is never stored once the account's history has grown, and no line is carried out twice.
+- Otherwise a proposal is accepted if the history has room, and a new reading always leaves room for a change.
 
-### AMEND and WITHDRAW
-- **Only confirmed changes are made.** No request but CONFIRM amends or withdraws a reading, and unusual use takes CONFIRM UNUSUAL. Apart from that, a proposal is accepted just if the history has room for a change, and hasn't changed since the dialogue began.
-- **There's room for a change** straight after any reading or replacement is stored. The limits of 2,000 and 2,100 entries are only tested.
-- **Just one reading changes.** An amendment gives the figures that the proposal's last line shows to the last reading with that date and serial. A withdrawal takes out one reading of that date. Only the periods next to it are recounted. Which requests are refused, and which of a date's readings is withdrawn, are only tested.
-- **A change counts no rollover or turn without a yes** for that period. Its dialogue begins with no answers, and each YES or NO is kept under the question and the period that were being asked about. Nothing is proposed while a period has a question left. If the period's old use had no turns, that a yes adds the right number is only tested.
-- **A change drops no turn without a no.** If a recounted period's old use held whole turns of a dial, its new use holds just as many, unless the householder said no to them for that period. The old use of a withdrawal's period is that of the two that it joins. Withdrawing the latest reading recounts nothing, so its turns go with the rest of its use.
-- **Actual months are as if only the right readings had been entered, with the same whole turns.** A period's use depends on nothing but its two readings and its turns, and a change shares it among the months just as a new reading does. The turns may not be the same, though. If an amendment takes a period's use past a whole turn, that turn is only asked about if the expected use suggests it.
-- **Estimates follow a change.** If it alters either dial's expected yearly use, or withdraws the latest reading, just the days that were estimated or are freed are estimated afresh, from the readings as put right. Otherwise the estimates stay as they were. The amounts come from the calculation that ESTIMATE uses, which is only tested.
+**Questions about a new reading**
+- A proposal has just the corrections that got a yes, and goes against no answer. A dial only goes lower if the householder said that it passed zero on the same meter. No question is asked twice.
+- A figure with a point is stored as exactly the number before the point. A figure that may end in a red digit is asked about as described above, and one that's too long is refused.
+- Nothing is proposed until any expected whole turns have been asked about, unless the dial hasn't passed zero. They count only after a yes.
+- A removed meter's final figures are only proposed again if the householder says that they're from the present meter.
+- If the use was usual and under a turn, true answers lead to the true figures, despite a swap or one digit too many on a figure with no point. If it was under a turn but unusual, they lead to a proposal, which may be of wrong figures that look more usual.
+- Once it's parsed and its account is found, a READ or REPLACE is refused only for an early date, for fitting the meter that's already there, or for a figure that's too long.
 
-### Every account
-- **No first or amended figure is longer than its dial.** One that's written longer is refused. That shorter ones are accepted is only tested.
-- **History only grows.** A stored reading is only altered or removed along with a new record of the change, and the history keeps the reading as it was first stored. Those records are never altered or removed. Each save checks that at run time too. That HISTORY then lists them all is only tested.
+**Changes**
+- A change alters just one reading, and recounts only the periods next to it.
+- A recounted period counts no rollover or turn without a yes, and drops no turn from its old use without a no.
+- Actual months are as if only the right readings had been entered, with the same whole turns.
+- Estimates are made afresh just when the expected yearly use is altered or the latest reading is withdrawn.
+- The history keeps each reading as it was first stored, and every change. Each save checks that again as it runs.
+- A first or amended figure that's written longer than its dial is refused.
 
-The proofs assume that Stet's libraries work as they say, including the store. Most of them don't rule out a panic, which ends that clerk's connection and saves nothing of an unfinished change.
+The proofs assume that Stet's libraries work as they say, including the store. Most of them don't rule out a panic, which ends that clerk's connection and saves nothing of an unfinished request.
 
 ## What's only tested
-Besides what's named above:
-- The seasonal weights, the expected use and what counts as usual, which several of the rules above depend on. Expected use goes by just the 365 days before the latest reading, and src/forecasts.tests compares it with a model that goes day by day.
-- Splitting a line into words, and reading its account, serial, dates and figures, apart from the values of a READ's figures and a REPLACE's final ones.
-- Sending replies, and their wording and numbers, apart from a question's name and the account, date and figures that end a proposal. That includes the use, the periods and the months that they list.
-- When the latest reading is named as a suspect.
-- When a dialogue is dropped, other than by a CONFIRM that succeeds.
-- That an accepted reading or change is put in the store, and survives a crash or a power failure.
-- Clerks who work at the same time.
-
-src/scenes compares the whole server with a plain model of two households, and compares changes with an account that's given only the right readings. test/largest.py runs it at its limits, which include a million accounts and `ERR busy`.
+`stet test --scripts` runs the examples on this page, compares the server with plain models, and runs it at its limits. These parts are tested, but not proved:
+- the seasonal weights, the expected use, the amounts of estimates and what counts as usual, though several of the proved rules depend on them
+- parsing a line, apart from the figures' lengths, and their values in READ and in REPLACE's final figures
+- the replies, including the use, months, history and suspect that they list, apart from a question's name and the end of a proposal
+- which other changes are refused, which of a date's readings is withdrawn, and how many turns a yes adds to a recounted period that had none
+- the numbers in the limits, when a dialogue is dropped, and clerks who work at the same time
+- that an accepted reading or change reaches the disk, and survives a crash or a power failure
